@@ -1,0 +1,75 @@
+// The shape of a village, and where each part of it is kept in memory.
+//
+// Crossings lie on a grid. Each has a cell, which is its index in every list of the simulation. The
+// same cell stands for the street to its east, the street to its south, and the block between those
+// two. Lists have blank cells before the first row and after the last, so a loop can read any
+// crossing's neighbours without testing for an edge.
+
+// This is enough for as many villagers as a u32 can count.
+pub type Side = Int where 2 <= it <= 1 << 17
+
+pub data Spot { column: Int, row: Int }
+
+pub type Heading = east | south
+
+// The street that leaves a crossing in this direction.
+pub data Street { cell: Int, heading: Heading }
+
+// The width is odd, so the cells of two neighbours are always one odd and one even, like the
+// squares of a chessboard. Tie-breaking depends on that.
+pub data Grid { width: Side, height: Side } where width % 2 == 1
+
+// The cell of the top left crossing.
+pub fn Grid.first(self) -> Int { @width + 1 }
+
+// The cell after the bottom right crossing.
+pub fn Grid.end(self) -> Int { @first() + @width * @height }
+
+// The size of a list that has an item for each cell.
+pub fn Grid.size(self) -> Size { @end() + @width + 1 }
+
+pub fn Grid.has(self, spot: Spot) -> Bool { 0 <= spot.column < @width and 0 <= spot.row < @height }
+
+pub fn Grid.cell(self, spot: Spot) -> Int {
+  require @has(spot)
+  claim @first() <= result < @end()
+
+  @first() + spot.row * @width + spot.column
+}
+
+pub fn Grid.spot(self, cell: Int) -> Spot {
+  require @first() <= cell < @end()
+  claim @has(result) and @cell(result) == cell
+
+  Spot { column: (cell - @first()) % @width, row: (cell - @first()) / @width }
+}
+
+// The crossing that a street leads to.
+pub fn Grid.far_end(self, street: Street) -> Int {
+  match street.heading {
+    :east => street.cell + 1
+    :south => street.cell + @width
+  }
+}
+
+// The streets on the north, west, south and east sides of a block.
+pub fn Grid.streets_around(self, block: Int) -> [Street; 4] {
+  [
+    Street { cell: block, heading: :east },
+    Street { cell: block, heading: :south },
+    Street { cell: block + @width, heading: :east },
+    Street { cell: block + 1, heading: :south },
+  ]
+}
+
+test "there's a cell on every side of every crossing, and on each diagonal" {
+  grid = Grid { width: 3, height: 2 }
+  expect grid.cell(Spot { column: 0, row: 0 }) - grid.width - 1 == 0
+  expect grid.cell(Spot { column: 2, row: 1 }) + grid.width + 1 == grid.size() - 1
+}
+
+test "the streets around a block join its four corners" {
+  grid = Grid { width: 3, height: 2 }
+  ends = grid.streets_around(5).map(street => (street.cell, grid.far_end(street)))
+  expect ends == [(5, 6), (5, 8), (8, 9), (6, 9)]
+}
