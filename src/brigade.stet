@@ -1,0 +1,183 @@
+// The villagers, their buckets and the streets that they pass them along.
+//
+// Each fact about a crossing has its own list of bytes, and each phase of a tick is a loop over
+// those lists in which no crossing depends on another's result. So the loops compile to vector
+// code.
+import ./grid { Grid, Heading, Street }
+import ./handover { Backlog, Capacity, queue_size }
+
+// The buckets that a well gives in a tick.
+const well_rate = 2
+
+// Streets are in four classes, by their heading and whether their cell is odd, so the four that
+// meet at a crossing are all in different classes. This has each class's rank, which breaks ties.
+pub type Ranks = [Rank; 4]
+pub type Rank = u8 where it < 4
+
+// All of the streets that have one heading.
+type Streets {
+  capacity: List<Capacity>,
+  // This tick's weight, with the street's rank in the low two bits.
+  bid: List<u8>,
+  // The buckets that crossed in the last tick. It's negative if they went west or north.
+  flow: List<Flow>,
+}
+
+type Flow = i8 where -handover.max_capacity <= it <= handover.max_capacity
+
+pub data Ledger { drawn: Int = 0, thrown: Int = 0, lost: Int = 0 }
+
+pub type Brigade {
+  grid: Grid,
+  pub readonly has_villager: List<Bool>,
+  pub readonly has_well: List<Bool>,
+  pub readonly backlog: List<Backlog>,
+  pub readonly ledger: Ledger = Ledger {},
+  east: Streets,
+  south: Streets,
+  // The highest bid among each crossing's streets.
+  best_bid: List<u8>,
+}
+  // No bucket goes missing.
+  tested claim @ledger.drawn == @backlog.sum() + @ledger.thrown + @ledger.lost
+
+// `east` and `south` have the capacity of each cell's streets.
+pub fn Brigade.new(grid: Grid, east: [Capacity], south: [Capacity]) -> Brigade {
+  require east.size == grid.size(), south.size == grid.size()
+
+  Brigade {
+    grid,
+    has_villager: List.filled(grid.size(), false),
+    has_well: List.filled(grid.size(), false),
+    backlog: List.filled(grid.size(), 0),
+    east: Streets.new(east),
+    south: Streets.new(south),
+    best_bid: List.filled(grid.size(), 0),
+  }
+}
+
+fn Streets.new(capacity: [Capacity]) -> Streets {
+  Streets {
+    capacity: copy capacity,
+    bid: List.filled(capacity.size, 0),
+    flow: List.filled(capacity.size, 0),
+  }
+}
+
+fn Brigade.streets(self, heading: Heading) -> edit Streets {
+  match heading {
+    :east => @east
+    :south => @south
+  }
+}
+
+pub fn Brigade.capacity(self, street: Street) -> Capacity {
+  @streets(street.heading).capacity[street.cell]
+}
+
+// The buckets that crossed in the last tick, which is negative if they went west or north.
+pub fn Brigade.flow(self, street: Street) -> Int { @streets(street.heading).flow[street.cell] }
+
+// This counts the queues, and isn't worked out from the ledger.
+pub fn Brigade.held(self) -> Int { @backlog.sum(count => Int(count)) }
+
+pub fn Brigade.add_villager(edit self, cell: Int) { @has_villager[cell] = true }
+
+pub fn Brigade.add_well(edit self, cell: Int) { @has_well[cell] = true }
+
+// Brings a street down. The villagers at its ends jump clear, and lose their buckets.
+pub fn Brigade.collapse(edit self, street: Street) {
+  if @capacity(street) == 0 { return }
+
+  edit streets = @streets(street.heading)
+  streets.capacity[street.cell] = 0
+  streets.flow[street.cell] = 0
+  for cell in [street.cell, @grid.far_end(street)] {
+    @ledger.lost += replace(edit @backlog[cell], 0)
+  }
+}
+
+// Each villager at a well draws as much as it gives and there's room for.
+pub simd fn Brigade.draw(edit self) {
+  size = @backlog.size
+  has_villager = @has_villager[..size]
+  has_well = @has_well[..size]
+  var drawn = 0
+  for at, edit backlog in @backlog {
+    count: u8 = if has_villager[at] & has_well[at] {
+      min(queue_size - backlog, well_rate)
+    } else {
+      0
+    }
+
+    backlog += count
+    drawn += count
+  }
+
+  @ledger.drawn += drawn
+}
+
+// Makes every handover that outbids all the others at both of its ends. Bids at one crossing are
+// never equal, so a villager takes part in one at most, and no bucket can go two streets.
+pub fn Brigade.hand_over(edit self, ranks: Ranks) {
+  require ranks[0] != ranks[1], ranks[0] != ranks[2], ranks[0] != ranks[3]
+  require ranks[1] != ranks[2], ranks[1] != ranks[3], ranks[2] != ranks[3]
+
+  width = @grid.width
+  @east.place_bids(1, @has_villager, @backlog, ranks[0], ranks[1])
+  @south.place_bids(width, @has_villager, @backlog, ranks[2], ranks[3])
+  find_best_bids(width, @east.bid, @south.bid, edit @best_bid)
+  @east.pick_winners(1, @best_bid, @backlog)
+  @south.pick_winners(width, @best_bid, @backlog)
+  carry(width, @east.flow, @south.flow, edit @backlog)
+}
+
+// Each street leads to the cell that's `step` after its own.
+simd fn Streets.place_bids(
+  edit self,
+  step: Size,
+  has_villager: [Bool],
+  backlog: [Backlog],
+  even_rank: Rank,
+  odd_rank: Rank,
+) {
+  require has_villager.size == backlog.size
+  require @capacity.size == backlog.size, @bid.size == backlog.size
+
+  for at in 0..backlog.size - step {
+    is_manned = has_villager[at] & has_villager[at + step]
+    capacity: Capacity = if is_manned { @capacity[at] } else { 0 }
+    weight = handover.weight(backlog[at], backlog[at + step], capacity)
+    rank = if (u8.wrap(at) & 1) == 0 { even_rank } else { odd_rank }
+    @bid[at] = if weight == 0 { 0 } else { (weight << 2) | rank }
+  }
+}
+
+simd fn find_best_bids(width: Size, east: [u8], south: [u8], edit best: [u8]) {
+  require width >= 1, east.size == best.size, south.size == best.size
+
+  for at in width..best.size {
+    best[at] = max(max(east[at], east[at - 1]), max(south[at], south[at - width]))
+  }
+}
+
+simd fn Streets.pick_winners(edit self, step: Size, best_bid: [u8], backlog: [Backlog]) {
+  require best_bid.size == backlog.size
+  require @capacity.size == backlog.size, @bid.size == backlog.size, @flow.size == backlog.size
+
+  for at in 0..backlog.size - step {
+    bid = @bid[at]
+    has_won = (bid != 0) & (bid == best_bid[at]) & (bid == best_bid[at + step])
+    flow = handover.flow(backlog[at], backlog[at + step], @capacity[at])
+    @flow[at] = if has_won { flow } else { 0 }
+  }
+}
+
+simd fn carry(width: Size, east: [Flow], south: [Flow], edit backlog: [Backlog]) {
+  require width >= 1, east.size == backlog.size, south.size == backlog.size
+
+  for at in width..backlog.size {
+    gain = east[at - 1] + south[at - width] - east[at] - south[at]
+    backlog[at] = u8(i8(backlog[at]) + gain)
+  }
+}

@@ -1,0 +1,196 @@
+import random
+import ./grid { Spot }
+
+// A row of villagers, with a well at its west end. Each capacity is that of the next street.
+fn line_of(capacities: [Capacity]) -> (Grid, Brigade) {
+  grid = Grid { width: (capacities.size + 1) | 3, height: 2 }
+  var east = List.filled(grid.size(), Capacity(0))
+  east[grid.first()..grid.first() + capacities.size].copy_from(capacities)
+  var line = Brigade.new(grid, east, List.filled(grid.size(), 0))
+  for i in 0..=capacities.size { line.add_villager(grid.first() + i) }
+  line.add_well(grid.first())
+  (grid, line)
+}
+
+fn Brigade.step(edit self, edit rng: random.Rng) {
+  var ranks: Ranks = [0, 1, 2, 3]
+  rng.shuffle(edit ranks)
+  @hand_over(ranks)
+  @draw()
+}
+
+// Returns how many ticks it takes for a bucket to reach the end of a line.
+fn ticks_to_cross(capacities: [Capacity]) -> Int? {
+  var (grid, line) = line_of(capacities), rng = random.new(1)
+  for tick in 1..=5000 {
+    line.step(edit rng)
+    if line.backlog[grid.first() + capacities.size] > 0 { return tick }
+  }
+
+  none
+}
+
+test "a well fills a queue and no more" {
+  var (grid, line) = line_of([])
+  for expected in [2, 4, 6, 8, 8] {
+    line.draw()
+    expect line.backlog[grid.first()] == expected and line.ledger.drawn == expected
+  }
+}
+
+test "a collapse loses the buckets at both ends, and nothing crosses afterwards" {
+  var (grid, line) = line_of([3, 3]), rng = random.new(1)
+  for _ in 0..100 { line.step(edit rng) }
+  line.collapse(Street { cell: grid.first(), heading: :east })
+  expect line.ledger == Ledger { drawn: 24, lost: 16 }
+
+  for _ in 0..100 { line.step(edit rng) }
+  expect line.backlog[grid.first()..grid.first() + 3] == [8, 4, 4]
+}
+
+test "a long line delivers, but later than a short one" {
+  short = ticks_to_cross(List.filled(5, 2)) else panic("the short line is stuck")
+  long = ticks_to_cross(List.filled(40, 2)) else panic("the long line is stuck")
+  expect 5 < short and short * 8 < long
+}
+
+// This one never delivers if a difference of one is weighted by capacity.
+test "wide streets don't starve the alleys between them" {
+  expect ticks_to_cross(List.filled_by(30, i => if i % 2 == 0 { 3 } else { 1 })) is not none
+}
+
+test "any line delivers, whatever its streets are" (seed: u32, length: u8) {
+  var rng = random.new(seed)
+  capacities = List.filled_by(1 + length % 24, _ => Capacity(u8(rng.between(1, 3))))
+  expect ticks_to_cross(capacities) is not none
+}
+
+// The plain version. Its buckets are numbered, so it can see one move twice.
+type Model {
+  queues: Map<Spot, List<Int>> = Map(),
+  wells: Set<Spot> = Set(),
+  roads: List<Road> = [],
+  drawn: Int = 0,
+  lost: Int = 0,
+}
+
+type Road { from: Spot, to: Spot, capacity: Int, flow: Int = 0 }
+
+fn Road.meets(self, other: Road) -> Bool {
+  @from == other.from or @from == other.to or @to == other.from or @to == other.to
+}
+
+fn Road.street(self, grid: Grid) -> Street {
+  Street { cell: grid.cell(@from), heading: if @from.row == @to.row { :east } else { :south } }
+}
+
+// Returns the weight and then the tie-break.
+fn Model.priority(self, road: Road, ranks: Ranks) -> (Int, Int) {
+  class =
+    (if road.from.row == road.to.row { 0 } else { 2 }) + (road.from.column + road.from.row) % 2
+  near = @queues.get(road.from) else return (0, 0)
+  far = @queues.get(road.to) else return (0, 0)
+  gap = (near.size - far.size).abs()
+  (if gap == 1 and road.capacity > 0 { 1 } else { gap * road.capacity }, ranks[class])
+}
+
+fn Model.hand_over(edit self, ranks: Ranks) {
+  priorities = @roads.map(road => @priority(road, ranks))
+  var moved = Set<Int>()
+  for i in 0..@roads.size {
+    @roads[i].flow = 0
+    road = @roads[i]
+    if priorities[i].0 == 0 { continue }
+    var is_heaviest = true
+    for j, other in @roads {
+      if j != i and priorities[j] >= priorities[i] and other.meets(road) { is_heaviest = false }
+    }
+
+    if not is_heaviest { continue }
+    gap = @queues[road.from].size - @queues[road.to].size
+    (giver, taker) = if gap > 0 { (road.from, road.to) } else { (road.to, road.from) }
+    for _ in 0..min(gap.abs().ceil_div(2), road.capacity) {
+      // The newest goes first, so one that had only just arrived would be caught.
+      bucket = @queues[giver].pop() else panic("nothing to give")
+      if moved.has(bucket) { panic("a bucket moved twice") }
+      moved.add(bucket)
+      @queues[taker].push(bucket)
+      @roads[i].flow += gap.sign()
+    }
+  }
+}
+
+fn Model.draw(edit self) {
+  for spot in @wells {
+    edit queue = @queues.get(spot) else continue
+    for _ in 0..2 {
+      if queue.size == 8 { break }
+      queue.push(@drawn)
+      @drawn += 1
+    }
+  }
+}
+
+fn Model.collapse(edit self, index: Int) {
+  road = @roads[index]
+  if road.capacity == 0 { return }
+  @roads[index] = Road { ..road, capacity: 0, flow: 0 }
+  for spot in [road.from, road.to] {
+    edit queue = @queues.get(spot) else continue
+    @lost += queue.size
+    queue.clear()
+  }
+}
+
+fn random_model(grid: Grid, edit rng: random.Rng) -> Model {
+  var model = Model {}
+  for row in 0..grid.height {
+    for column in 0..grid.width {
+      from = Spot { column, row }
+      if rng.chance(0.9) { model.queues[from] = [] }
+      if rng.chance(0.15) { model.wells.add(from) }
+      for to in [Spot { column: column + 1, row }, Spot { column, row: row + 1 }] {
+        if grid.has(to) { model.roads.push(Road { from, to, capacity: rng.below(4) }) }
+      }
+    }
+  }
+
+  model
+}
+
+fn brigade_like(model: Model, grid: Grid) -> Brigade {
+  blank = List.filled(grid.size(), Capacity(0))
+  var fast = Brigade.new(grid, blank, blank)
+  for road in model.roads {
+    street = road.street(grid)
+    fast.streets(street.heading).capacity[street.cell] = u8(road.capacity)
+  }
+
+  for spot, _ in model.queues { fast.add_villager(grid.cell(spot)) }
+  for spot in model.wells { fast.add_well(grid.cell(spot)) }
+  fast
+}
+
+test "it moves the same buckets as the plain version" (seed: u32) {
+  var rng = random.new(seed)
+  grid = Grid { width: 3 + 2 * rng.below(3), height: 2 + rng.below(4) }
+  var model = random_model(grid, edit rng)
+  var fast = brigade_like(model, grid)
+  for _ in 0..30 {
+    var ranks: Ranks = [0, 1, 2, 3]
+    rng.shuffle(edit ranks)
+    fast.hand_over(ranks)
+    fast.draw()
+    model.hand_over(ranks)
+    model.draw()
+    if rng.chance(0.2) {
+      index = rng.below(model.roads.size)
+      fast.collapse(model.roads[index].street(grid))
+      model.collapse(index)
+    }
+
+    for spot, queue in model.queues { expect fast.backlog[grid.cell(spot)] == queue.size }
+    for road in model.roads { expect fast.flow(road.street(grid)) == road.flow }
+    expect fast.ledger == Ledger { drawn: model.drawn, lost: model.lost }
+  }
+}
