@@ -48,6 +48,19 @@ test "a collapse loses the buckets at both ends, and nothing crosses afterwards"
   expect line.backlog[grid.first()..grid.first() + 3] == [8, 4, 4]
 }
 
+test "a villager throws one bucket, at the hottest fire beside them" {
+  var (grid, line) = line_of([1]), heat = List.filled(grid.size(), Heat(0))
+  line.draw()
+  line.hand_over([0, 1, 2, 3])
+  heat[grid.first()] = 20
+  heat[grid.first() + 1] = 21
+  line.throw(heat)
+  expect line.hits[grid.first()..grid.first() + 2] == [1, 1] and line.held() == 0
+
+  line.throw(heat)
+  expect line.ledger == Ledger { drawn: 2, thrown: 2 }
+}
+
 test "a long line delivers, but later than a short one" {
   short = ticks_to_cross(List.filled(5, 2)) else panic("the short line is stuck")
   long = ticks_to_cross(List.filled(40, 2)) else panic("the long line is stuck")
@@ -71,6 +84,7 @@ type Model {
   wells: Set<Spot> = Set(),
   roads: List<Road> = [],
   drawn: Int = 0,
+  thrown: Int = 0,
   lost: Int = 0,
 }
 
@@ -118,6 +132,27 @@ fn Model.hand_over(edit self, ranks: Ranks) {
       @roads[i].flow += gap.sign()
     }
   }
+}
+
+// A block has the spot of its north-west corner. Returns the hits on each.
+fn Model.throw(edit self, fires: Map<Spot, Int>) -> Map<Spot, Int> {
+  var hits = Map<Spot, Int>()
+  for spot in @queues.keys() {
+    var target: Spot? = none, hottest = 0
+    for row in [spot.row - 1, spot.row] {
+      for column in [spot.column - 1, spot.column] {
+        heat = fires.get(Spot { column, row }) else continue
+        if heat > hottest { (target, hottest) = (Spot { column, row }, heat) }
+      }
+    }
+
+    block = target else continue
+    if @queues[spot].pop() is none { continue }
+    hits.increment(block)
+    @thrown += 1
+  }
+
+  hits
 }
 
 fn Model.draw(edit self) {
@@ -179,6 +214,18 @@ test "it moves the same buckets as the plain version" (seed: u32) {
   for _ in 0..30 {
     var ranks: Ranks = [0, 1, 2, 3]
     rng.shuffle(edit ranks)
+
+    // There are only two heats, so that some are tied.
+    var fires = Map<Spot, Int>(), heat = List.filled(grid.size(), Heat(0))
+    for _ in 0..rng.below(4) {
+      block = Spot { column: rng.below(grid.width - 1), row: rng.below(grid.height - 1) }
+      fires[block] = rng.between(1, 2)
+      heat[grid.cell(block)] = u8(fires[block])
+    }
+
+    fast.throw(heat)
+    for block, count in model.throw(fires) { expect fast.hits[grid.cell(block)] == count }
+
     fast.hand_over(ranks)
     fast.draw()
     model.hand_over(ranks)
@@ -191,6 +238,6 @@ test "it moves the same buckets as the plain version" (seed: u32) {
 
     for spot, queue in model.queues { expect fast.backlog[grid.cell(spot)] == queue.size }
     for road in model.roads { expect fast.flow(road.street(grid)) == road.flow }
-    expect fast.ledger == Ledger { drawn: model.drawn, lost: model.lost }
+    expect fast.ledger == Ledger { drawn: model.drawn, thrown: model.thrown, lost: model.lost }
   }
 }
