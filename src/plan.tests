@@ -1,0 +1,44 @@
+fn generated(seed: u32, half_width: u8, height: u8, ticks: u32) -> Plan {
+  var rng = random.new(seed)
+  Plan.generate(Grid { width: 3 + 2 * (half_width % 8), height: 2 + height % 12 }, ticks, edit rng)
+}
+
+// A row's last cell is next to the first of the row below, so anything there would wrap around.
+test "no street or house is outside the village" (seed: u32, half_width: u8, height: u8) {
+  plan = generated(seed, half_width, height, 100)
+  grid = plan.grid
+  for cell in 0..grid.size() {
+    is_inside = grid.first() <= cell < grid.end()
+    has_east = is_inside and grid.spot(cell).column < grid.width - 1
+    has_south = is_inside and grid.spot(cell).row < grid.height - 1
+    expect has_east or plan.east[cell] == 0
+    expect has_south or plan.south[cell] == 0
+    expect (has_east and has_south) or plan.houses[cell].fuel == 0
+    expect is_inside or not plan.has_spring[cell]
+  }
+
+  expect plan.has_spring.has(true)
+}
+
+test "a fire starts at once, and each event hits something in time" (
+  seed: u32,
+  half_width: u8,
+  height: u8,
+  ticks: u32,
+) {
+  plan = generated(seed, half_width, height, ticks)
+  expect plan.events[0] is Event { tick: 0, hazard: :spark(_) }
+  expect plan.events.map(event => event.tick).is_sorted()
+  for event in plan.events {
+    expect event.tick <= max(ticks, 1)
+    match event.hazard {
+      :spark(block) => expect plan.houses[block].fuel > 0
+      :cave_in(street) => expect plan.capacity(street) > 0
+    }
+  }
+}
+
+test "the seed decides the village" {
+  expect generated(1, 4, 4, 100) == generated(1, 4, 4, 100)
+  expect generated(1, 4, 4, 100) != generated(2, 4, 4, 100)
+}
