@@ -133,6 +133,8 @@ pub simd fn Brigade.draw(edit self) {
 
 // Each villager who has a bucket and a fire beside them throws one, at the hottest.
 pub fn Brigade.throw(edit self, heat: [Heat]) {
+  require heat.size == @backlog.size
+
   // Every bucket that's counted as thrown lands on a fire.
   tested claim @ledger.thrown == old @ledger.thrown + @hits.sum()
   tested claim every block, count in @hits { count == 0 or heat[block] > 0 }

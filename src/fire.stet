@@ -88,11 +88,14 @@ pub fn Fire.spark(edit self, block: Int) {
   if @fuel[block] > 0 and @heat[block] == 0 { @heat[block] = kindling_heat }
 }
 
-// Runs one tick, and calls `on_collapse` with each house that it burns down.
-pub fn Fire.burn(edit self, hits: [Hits], on_collapse: fn(Int)) {
+// Runs one tick. Follow it with `collapse_burnt_out`.
+pub fn Fire.burn(edit self, hits: [Hits]) {
   count_blazing_neighbours(@grid.width, @heat, edit @blazing_neighbours)
   @update_houses(hits)
+}
 
+// Makes a ruin of each house whose fire has used all of its fuel, and passes its block on.
+pub fn Fire.collapse_burnt_out(edit self, on_collapse: fn(Int)) {
   var from = 0
   while find_burnt_out(@fuel[from..], @heat[from..]) is some(offset) {
     block = from + offset

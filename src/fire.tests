@@ -16,7 +16,8 @@ fn Fire.run(edit self, ticks: Int, hits_on_first: Hits = 0) -> List<(Int, Int)> 
   var hits = List.filled(wide.size(), Hits(0)), collapses = List<(Int, Int)>()
   hits[wide.first()] = hits_on_first
   for tick in 1..=ticks {
-    @burn(hits, block => collapses.push((tick, block - wide.first())))
+    @burn(hits)
+    @collapse_burnt_out(block => collapses.push((tick, block - wide.first())))
   }
 
   collapses
@@ -104,7 +105,8 @@ test "it burns the same houses as the plain version" (seed: u32) {
     }
 
     var collapsed = List<Spot>()
-    fire.burn(hits, block => collapsed.push(grid.spot(block)))
+    fire.burn(hits)
+    fire.collapse_burnt_out(block => collapsed.push(grid.spot(block)))
     next = plain_tick(model, plain_hits)
     expect collapsed == model.keys().filter(spot => not next.has(spot))
     model = next

@@ -1,0 +1,140 @@
+import ./fire { House }
+import ./grid { Grid }
+import ./plan { Event }
+
+// A ring of lanes around a 7 by 4 village. The well is at the top left. The fire is at the top
+// right, and water reaches it in 5 streets along the top, or in 11 the long way around.
+const ring = Grid { width: 7, height: 4 }
+const house_spot = Spot { column: 5, row: 0 }
+const short_cut = Street { cell: ring.first() + 2, heading: :east }
+const long_way = Street { cell: ring.first() + ring.width, heading: :south }
+
+fn ring_village(take events: List<Event>) -> Village {
+  var layout = Plan { ..Plan.empty(ring), events }, spots = List<Spot>()
+  for cell in ring.first()..ring.end() {
+    spot = ring.spot(cell)
+    (is_on_row, is_on_column) = (spot.row is 0 | 3, spot.column is 0 | 6)
+    if is_on_row and spot.column < 6 { layout.east[cell] = 2 }
+    if is_on_column and spot.row < 3 { layout.south[cell] = 2 }
+    if is_on_row or is_on_column { spots.push(spot) }
+  }
+
+  layout.has_spring[ring.first()] = true
+  layout.houses[ring.cell(house_spot)] = House { fuel: 250, damp: 1, heat: 60 }
+  var village = Village.new(layout, random.new(1))
+  for spot in spots { village.place_villager(spot) }
+  village.dig_well(Spot { column: 0, row: 0 })
+  village
+}
+
+fn ticks_to_douse(fallen: [Street]) -> Int? {
+  var village = ring_village(fallen.map(street => Event { tick: 1, hazard: :cave_in(street) }))
+  for tick in 1..=240 {
+    village.tick()
+    if village.fire.doused > 0 { return tick }
+  }
+
+  none
+}
+
+test "water goes the long way around a fallen street, more slowly, and stops if there's no way" {
+  direct = ticks_to_douse([]) else panic("the short cut didn't deliver")
+  detour = ticks_to_douse([short_cut]) else panic("the detour didn't deliver")
+  expect direct < detour
+  expect ticks_to_douse([short_cut, long_way]) is none
+}
+
+test "a cave-in is seen coming, and falls in its tick" {
+  var village = ring_village([Event { tick: 3, hazard: :cave_in(short_cut) }])
+  expect village.caves_in_within(short_cut, 3) and not village.caves_in_within(short_cut, 2)
+  expect not village.caves_in_within(long_way, 3)
+  for expected in [false, false, true] {
+    village.tick()
+    expect village.has_fallen(short_cut) == expected
+  }
+
+  expect village.damage() == Damage { houses: 1, ruins: 0, burning: 1, fallen_streets: 1 }
+}
+
+test "a house that burns down takes one of its streets with it" {
+  grid = Grid { width: 3, height: 2 }
+  var layout = Plan.empty(grid)
+  layout.houses[grid.first()] = House { fuel: 1, damp: 0, heat: 1 }
+  for street in grid.streets_around(grid.first()) { layout.capacity(street) = 1 }
+  var village = Village.new(layout, random.new(1))
+  village.tick()
+  expect village.damage() == Damage { houses: 1, ruins: 1, burning: 0, fallen_streets: 1 }
+}
+
+test "a placement that can't be made is refused" {
+  var village = ring_village([])
+  expect village.place_villager(Spot { column: 7, row: 0 }) fails :outside
+  expect village.dig_well(Spot { column: 0, row: -1 }) fails :outside
+  expect village.place_villager(Spot { column: 1, row: 0 }) fails :occupied
+  expect village.dig_well(Spot { column: 1, row: 0 }) fails :no_spring
+  expect village.dig_well(Spot { column: 0, row: 0 }) fails :already_dug
+}
+
+test "a bucket isn't handed over or thrown in the tick in which it arrives" {
+  grid = Grid { width: 3, height: 2 }
+  var layout = Plan.empty(grid)
+  layout.east[grid.first()] = 3
+  layout.has_spring[grid.first()] = true
+  layout.houses[grid.first() + 1] = House { fuel: 99, damp: 0, heat: 60 }
+  var village = Village.new(layout, random.new(1))
+  village.dig_well(Spot { column: 0, row: 0 })
+  for column in 0..2 { village.place_villager(Spot { column, row: 0 }) }
+
+  // These are the two backlogs and the buckets thrown, after each tick.
+  for expected in [(2, 0, 0), (3, 1, 0), (3, 2, 1)] {
+    village.tick()
+    backlog = village.brigade.backlog[grid.first()..]
+    expect (Int(backlog[0]), Int(backlog[1]), village.brigade.ledger.thrown) == expected
+  }
+}
+
+// Checks a tick against the spec's rules, by looking only at the village before and after it.
+fn expect_rules_kept(before: Village, after: Village) {
+  grid = after.plan.grid
+  ledger = after.brigade.ledger
+  expect ledger.drawn == after.brigade.held() + ledger.thrown + ledger.lost
+  if ledger.lost > before.brigade.ledger.lost {
+    expect after.damage().fallen_streets > before.damage().fallen_streets
+  }
+
+  var given = List.filled(grid.size(), 0), handovers = List.filled(grid.size(), 0)
+  for cell in grid.first()..grid.end() {
+    for heading in Heading.all {
+      street = Street { cell, heading }
+      flow = after.brigade.flow(street)
+      expect after.brigade.capacity(street) <= before.brigade.capacity(street)
+      expect flow.abs() <= after.brigade.capacity(street)
+      if flow == 0 { continue }
+      given[if flow > 0 { cell } else { grid.far_end(street) }] += flow.abs()
+      for end in [cell, grid.far_end(street)] { handovers[end] += 1 }
+    }
+  }
+
+  for cell, backlog in after.brigade.backlog {
+    expect backlog <= if after.brigade.has_villager[cell] { 8 } else { 0 }
+    expect handovers[cell] <= 1 and given[cell] <= before.brigade.backlog[cell]
+  }
+}
+
+test "every tick of a burning village keeps the rules" (seed: u32) {
+  var rng = random.new(seed)
+  grid = Grid { width: 3 + 2 * rng.below(3), height: 2 + rng.below(5) }
+  layout = Plan.generate(grid, 100, edit rng)
+  var village = Village.new(layout, random.stream(seed, 1))
+  density = 0.5 + rng.float()
+  for cell in grid.first()..grid.end() {
+    if rng.chance(density) { village.place_villager(grid.spot(cell)) }
+    if layout.has_spring[cell] { village.dig_well(grid.spot(cell)) }
+  }
+
+  for _ in 0..100 {
+    before = copy village
+    village.tick()
+    expect_rules_kept(before, village)
+  }
+}
