@@ -1,0 +1,33 @@
+// The lines that sum a village up.
+import ./village { Village }
+
+pub fn buckets(village: Village) -> Text {
+  ledger = village.brigade.ledger
+  drawn = ledger.drawn.with_commas()
+  held = village.brigade.held().with_commas()
+  thrown = ledger.thrown.with_commas()
+  "Buckets: {drawn} drawn = {held} held + {thrown} thrown + {ledger.lost.with_commas()} lost"
+}
+
+pub fn houses(village: Village) -> Text {
+  damage = village.damage()
+  standing = (damage.houses - damage.ruins).with_commas()
+  burning = damage.burning.with_commas()
+  "Houses: {standing} of {damage.houses.with_commas()} standing, {burning} burning"
+}
+
+pub fn summary(village: Village) -> Text {
+  villagers = village.brigade.has_villager.count(is_there => is_there)
+  wells = village.brigade.has_well.count(is_there => is_there)
+  """
+    Tick {village.ticks.with_commas()}: {counted(villagers, "villager")}, {counted(wells, "well")}
+    {houses(village)}
+    Fires put out: {village.fire.doused.with_commas()}
+    Streets fallen: {village.damage().fallen_streets.with_commas()}
+    {buckets(village)}
+    """
+}
+
+pub fn counted(count: Int, noun: Str) -> Text {
+  "{count.with_commas()} {noun}{if count == 1 { "" } else { "s" }}"
+}
