@@ -1,0 +1,96 @@
+// The game that's played by hand: turns, the player's supplies and the score.
+import random
+import ./grid { Grid }
+import ./move { Move }
+import ./plan { Plan }
+import ./village { Village }
+
+// The rain comes after this many turns, and ends the game.
+pub const turns = 30
+pub const ticks_per_turn = 10
+
+// The player wins if at least this percentage of the houses stand when the rain comes.
+pub const winning_percent = 80
+
+const first_villagers = 10
+const villagers_per_turn = 2
+const first_wells = 2
+const turns_per_well = 8
+
+pub type Game {
+  pub readonly seed: u64,
+  pub readonly moves: List<Move> = [],
+  pub readonly village: Village,
+  pub readonly turns_played: Size = 0,
+  pub readonly spare_villagers: Size = first_villagers,
+  pub readonly spare_wells: Size = first_wells,
+}
+
+pub data Refused { reason: Text }
+
+pub fn Game.new(seed: u64) -> Game {
+  var rng = random.new(seed)
+  grid = Grid { width: move.columns, height: move.rows }
+  layout = Plan.generate(grid, turns * ticks_per_turn, edit rng)
+  Game { seed, village: Village.new(layout, rng) }
+}
+
+pub fn Game.is_over(self) -> Bool { @turns_played >= turns }
+
+pub fn Game.play(edit self, next: Move) {
+  // The list of moves is the whole story, so replaying it gives the same game.
+  claim if fails { identical(self, old self) }
+  claim if succeeds { @moves == old @moves + [next] and @seed == old @seed }
+
+  if @is_over() { fail Refused { reason: "the game is over" } }
+  match next {
+    :villager(square) => {
+      if @spare_villagers == 0 { fail Refused { reason: "no villager is free this turn" } }
+      @village.place_villager(square) catch e { fail Refused { reason: e.message } }
+      @spare_villagers -= 1
+    }
+    :well(square) => {
+      if @spare_wells == 0 { fail Refused { reason: "no well can be dug this turn" } }
+      @village.dig_well(square) catch e { fail Refused { reason: e.message } }
+      @spare_wells -= 1
+    }
+    :end_turn => @end_turn()
+  }
+
+  @moves.push(next)
+}
+
+fn Game.end_turn(edit self) {
+  for _ in 0..ticks_per_turn { @village.tick() }
+  @turns_played += 1
+  @spare_villagers += villagers_per_turn
+  if @turns_played % turns_per_well == 0 { @spare_wells += 1 }
+}
+
+// Returns the game without its last placement, or none if nothing has been placed this turn.
+pub fn Game.undone(self) -> Game? {
+  if @moves.last() is none | some(:end_turn) { return none }
+  var earlier = Game.new(@seed)
+  for made in @moves[..@moves.size - 1] {
+    earlier.play(made) catch _ { panic("these moves were accepted the first time") }
+  }
+
+  earlier
+}
+
+// The percentage of the houses that stand, rounded down.
+pub fn Game.score(self) -> Int {
+  damage = @village.damage()
+  100 * (damage.houses - damage.ruins) / damage.houses
+}
+
+pub fn Game.verdict(self) -> Text {
+  score = @score()
+  if not @is_over() {
+    "{score}% of the village stands after turn {@turns_played} of {turns}."
+  } else if score >= winning_percent {
+    "The rain has come. {score}% of the village stands, and you have saved it!"
+  } else {
+    "The rain has come too late. {score}% of the village stands, and it needed {winning_percent}%."
+  }
+}
