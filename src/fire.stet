@@ -4,13 +4,13 @@ import ./grid { Grid }
 pub const max_heat = 60
 
 // A new fire has this heat, and gains 1 in each tick.
-const kindling_heat = 10
+const kindling_heat = 20
 
 // A fire that's this hot scorches the four houses across the streets from it.
 pub const blazing_heat = 30
 
 // The heat that one bucket takes away.
-const bucket_cooling = 5
+const bucket_cooling = 3
 
 // The damp of a house that has just been put out.
 const doused_damp = 40

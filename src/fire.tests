@@ -28,8 +28,8 @@ test "a fire that's left alone burns its house down, and then the next, but not 
   var fire = row_of([house, house, green, house])
   fire.spark(wide.first())
 
-  // The first blazes after 20 ticks, and takes 10 more to dry the second out.
-  expect fire.run(500) == [(50, 0), (80, 1)]
+  // The first blazes after 10 ticks, and takes 10 more to dry the second out.
+  expect fire.run(500) == [(50, 0), (70, 1)]
   expect fire.standing() == 1 and fire.burning() == 0 and fire.doused == 0
 }
 
@@ -37,11 +37,11 @@ test "water puts a fire out, and leaves the house damp" {
   var fire = row_of([House { fuel: 50, damp: 10 }])
   fire.spark(wide.first())
   expect fire.run(100, hits_on_first: 1).is_empty()
-  expect fire.house(wide.first()) == House { fuel: 48, damp: doused_damp } and fire.doused == 1
+  expect fire.house(wide.first()) == House { fuel: 41, damp: doused_damp } and fire.doused == 1
 }
 
 test "a house can be saved in its last tick" {
-  var fire = row_of([House { fuel: 1, damp: 0, heat: 4 }])
+  var fire = row_of([House { fuel: 1, damp: 0, heat: 2 }])
   expect fire.run(5, hits_on_first: 1).is_empty() and fire.standing() == 1
 }
 
@@ -60,7 +60,7 @@ fn plain_tick(houses: Map<Spot, PlainHouse>, hits: Map<Spot, Int>) -> Map<Spot, 
   for spot, was in houses {
     var house = was
     if was.heat > 0 {
-      house.heat = max(min(was.heat + 1, 60) - 5 * hits[spot], 0)
+      house.heat = max(min(was.heat + 1, 60) - 3 * hits[spot], 0)
       house.damp = if house.heat == 0 { 40 } else { 0 }
       if house.heat > 0 { house.fuel -= 1 }
     } else {
@@ -68,7 +68,7 @@ fn plain_tick(houses: Map<Spot, PlainHouse>, hits: Map<Spot, Int>) -> Map<Spot, 
         distance = (other.column - spot.column).abs() + (other.row - spot.row).abs()
         if distance != 1 or neighbour.heat < 30 { continue }
         house.damp = max(house.damp - 1, 0)
-        if house.damp == 0 { house.heat = 10 }
+        if house.damp == 0 { house.heat = 20 }
       }
     }
 

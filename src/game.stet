@@ -10,7 +10,7 @@ pub const turns = 30
 pub const ticks_per_turn = 10
 
 // The player wins if at least this percentage of the houses stand when the rain comes.
-pub const winning_percent = 80
+pub const winning_percent = 75
 
 const first_villagers = 10
 const villagers_per_turn = 2

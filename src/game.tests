@@ -114,7 +114,13 @@ fn final_score(seed: u64, is_trying: Bool) -> Int {
   game.score()
 }
 
-test "a sensible player wins where an idle one loses" {
-  seed = u64(each(1, 2, 3))
-  expect final_score(seed, false) < winning_percent <= final_score(seed, true)
+test "an idle player loses, and a simple one does far better but wins only some games" {
+  var wins = 0
+  for seed in 1..=4 {
+    (idle, trying) = (final_score(u64(seed), false), final_score(u64(seed), true))
+    expect idle < 50 and trying >= 2 * idle
+    wins += Int(trying >= winning_percent)
+  }
+
+  expect 0 < wins < 4
 }

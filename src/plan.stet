@@ -20,7 +20,7 @@ const spring_spacing = 5
 
 // Over a whole game, one house in this many is hit by a spark, and one street in this many caves
 // in.
-const houses_per_spark = 12
+const houses_per_spark = 8
 const streets_per_cave_in = 5
 
 pub type Hazard = spark(Int) | cave_in(Street)
@@ -112,7 +112,7 @@ fn Plan.build_houses(edit self, edit rng: Rng) -> List<Int> {
       // The first block always has a house, so even the smallest village has something to save.
       if not built.is_empty() and rng.chance(green_chance) { continue }
       block = @grid.cell(Spot { column, row })
-      @houses[block] = House { fuel: u8(rng.between(60, 100)), damp: u8(rng.between(15, 90)) }
+      @houses[block] = House { fuel: u8(rng.between(60, 100)), damp: u8(rng.between(10, 60)) }
       built.push(block)
     }
   }

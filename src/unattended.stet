@@ -5,7 +5,7 @@ import ./plan { Plan }
 import ./village { Village }
 
 // Only one spring in this many is dug, so that water has some way to go.
-const springs_per_well = 4
+const springs_per_well = 10
 
 // Returns a village with exactly this many villagers, and bad luck to last for `ticks`.
 pub fn populate(seed: u64, villagers: u32, ticks: u32) -> Village {
