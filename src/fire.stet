@@ -79,6 +79,11 @@ pub fn Fire.house(self, block: Int) -> House {
   House { fuel: @fuel[block], damp: @damp[block], heat: @heat[block] }
 }
 
+// Whether a blaze across one of its streets is drying this block out.
+pub fn Fire.is_scorched(self, block: Int) -> Bool {
+  [-@grid.width, -1, 1, @grid.width].any(step => @heat[block + step] >= blazing_heat)
+}
+
 pub fn Fire.standing(self) -> Int { @fuel.count(fuel => fuel > 0) }
 
 pub fn Fire.burning(self) -> Int { @heat.count(heat => heat > 0) }

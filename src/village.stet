@@ -88,14 +88,15 @@ pub fn Village.has_fallen(self, street: Street) -> Bool {
   @plan.capacity(street) > 0 and @brigade.capacity(street) == 0
 }
 
-// Whether the plan has this street caving in during the next `ticks` ticks.
-pub fn Village.caves_in_within(self, street: Street, ticks: Int) -> Bool {
+// Returns the streets that the plan has caving in during the next `ticks` ticks.
+pub fn Village.cave_ins_within(self, ticks: Int) -> Set<Street> {
+  var streets = Set<Street>()
   for event in @plan.events[@next_event..] {
     if event.tick > @ticks + ticks { break }
-    if event.hazard == :cave_in(street) { return true }
+    if event.hazard is :cave_in(street) { streets.add(street) }
   }
 
-  false
+  streets
 }
 
 pub data Damage { houses: Int, ruins: Int, burning: Int, fallen_streets: Int }

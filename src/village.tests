@@ -46,8 +46,7 @@ test "water goes the long way around a fallen street, more slowly, and stops if 
 
 test "a cave-in is seen coming, and falls in its tick" {
   var village = ring_village([Event { tick: 3, hazard: :cave_in(short_cut) }])
-  expect village.caves_in_within(short_cut, 3) and not village.caves_in_within(short_cut, 2)
-  expect not village.caves_in_within(long_way, 3)
+  expect village.cave_ins_within(3) == Set.of([short_cut]) and village.cave_ins_within(2).is_empty()
   for expected in [false, false, true] {
     village.tick()
     expect village.has_fallen(short_cut) == expected

@@ -1,0 +1,108 @@
+// The text map. A crossing is one character, with three between it and the next in its row and one
+// line between rows. Everything can be told apart without colour.
+import ./fire
+import ./grid { Spot, Street }
+import ./village { Village }
+
+// What a piece of the map is, which a terminal shows as its colour.
+pub type Ink =
+  | ground
+  | street
+  | cracked
+  | rubble
+  | dry
+  | water
+  | spring
+  | house
+  | smoke
+  | flame
+  | blaze
+
+pub data Mark { text: Text, ink: Ink }
+
+// A street or a house is marked with a ! if it's due to fall within this many ticks.
+const warning_ticks = 20
+
+// Returns the character and the line at which a crossing is drawn.
+pub fn position(spot: Spot) -> (Int, Int) { (4 * spot.column + 1, 2 * spot.row) }
+
+// Calls `show` with each line's number and marks, from the top down.
+pub fn each_line(village: Village, show: fn(Int, [Mark])) {
+  grid = village.plan.grid
+  cracked = village.cave_ins_within(warning_ticks)
+  for row in 0..grid.height {
+    var crossings = List<Mark>(), blocks: List<Mark> = [Mark { text: " ", ink: :ground }]
+    for column in 0..grid.width {
+      cell = grid.cell(Spot { column, row })
+      crossings.extend(crossing_marks(village, cell))
+      crossings.push(street_middle(village, cracked, Street { cell, heading: :east }))
+      blocks.push(street_middle(village, cracked, Street { cell, heading: :south }))
+      blocks.push(block(village, cell))
+    }
+
+    show(2 * row, crossings)
+    if row < grid.height - 1 { show(2 * row + 1, blocks) }
+  }
+}
+
+pub fn plain_text(marks: [Mark]) -> Text { marks.map(mark => mark.text).join("").trim_end() }
+
+// A crossing, and the character on each side of it.
+fn crossing_marks(village: Village, cell: Int) -> [Mark; 3] {
+  (left, right) = if village.brigade.has_well[cell] {
+    (Mark { text: "[", ink: :spring }, Mark { text: "]", ink: :spring })
+  } else if village.plan.has_spring[cell] {
+    (Mark { text: "(", ink: :spring }, Mark { text: ")", ink: :spring })
+  } else {
+    west = Street { cell: cell - 1, heading: :east }
+    (paving(village, west), paving(village, Street { cell, heading: :east }))
+  }
+
+  [left, crossing(village, cell), right]
+}
+
+fn crossing(village: Village, cell: Int) -> Mark {
+  if not village.brigade.has_villager[cell] { return Mark { text: "·", ink: :street } }
+  backlog = village.brigade.backlog[cell]
+  Mark { text: "{backlog}", ink: if backlog > 0 { :water } else { :dry } }
+}
+
+fn paving(village: Village, street: Street) -> Mark {
+  by_capacity = match street.heading {
+    :east => [" ", "╌", "─", "═"]
+    :south => [" ", "╎", "│", "║"]
+  }
+
+  Mark { text: by_capacity[village.brigade.capacity(street)], ink: :street }
+}
+
+fn street_middle(village: Village, cracked: Set<Street>, street: Street) -> Mark {
+  flow = village.brigade.flow(street)
+  if village.has_fallen(street) {
+    Mark { text: "x", ink: :rubble }
+  } else if cracked.has(street) {
+    Mark { text: "!", ink: :cracked }
+  } else if flow != 0 {
+    (forward, back) = if street.heading is :east { (">", "<") } else { ("v", "^") }
+    Mark { text: if flow > 0 { forward } else { back }, ink: :water }
+  } else {
+    paving(village, street)
+  }
+}
+
+fn block(village: Village, cell: Int) -> Mark {
+  house = village.fire.house(cell)
+  if village.plan.houses[cell].fuel == 0 {
+    Mark { text: "   ", ink: :ground }
+  } else if house.fuel == 0 {
+    Mark { text: "...", ink: :rubble }
+  } else if house.heat >= fire.blazing_heat {
+    Mark { text: if house.fuel <= warning_ticks { "*!*" } else { "***" }, ink: :blaze }
+  } else if house.heat > 0 {
+    Mark { text: if house.fuel <= warning_ticks { "/!\\" } else { "/*\\" }, ink: :flame }
+  } else if village.fire.is_scorched(cell) {
+    Mark { text: "/~\\", ink: :smoke }
+  } else {
+    Mark { text: "/_\\", ink: :house }
+  }
+}
