@@ -35,6 +35,28 @@ pub fn Game.new(seed: u64) -> Game {
   Game { seed, village: Village.new(layout, rng) }
 }
 
+// `number` counts from 1.
+pub data BadMove { number: Int, word: Text, reason: Text }
+
+// Plays written moves from the start of a game.
+pub fn Game.replay(seed: u64, words: [Text]) -> Game {
+  var game = Game.new(seed)
+  for index, word in words {
+    number = index + 1
+    next = Move.parse(word)
+      else fail BadMove { number, word, reason: "a move is like vc4, wc4 or a period" }
+
+    game.play(next) catch e { fail BadMove { number, word, reason: e.reason } }
+  }
+
+  game
+}
+
+// The arguments that replay this game.
+pub fn Game.arguments(self) -> Text {
+  (["--seed {@seed}"] + @moves.map(made => made.text())).join(" ")
+}
+
 pub fn Game.is_over(self) -> Bool { @turns_played >= turns }
 
 pub fn Game.play(edit self, next: Move) {

@@ -53,9 +53,7 @@ test "the same seed and moves replay the same game" (seed: u64, attempts: List<M
     game.play(attempt) catch _ {}
   }
 
-  var replay = Game.new(seed)
-  for made in game.moves { replay.play(made) }
-  expect replay.is_same_as(game)
+  expect Game.replay(seed, game.moves.map(made => made.text())).is_same_as(game)
 }
 
 // A simple player. It finds the fire that's cheapest to reach from a well or a spring, and returns

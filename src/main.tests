@@ -27,3 +27,51 @@ test "a number that's out of range is refused" with scenarios {
     }
   })
 }
+
+test "a replay stops at the first move that can't be made" with scenarios {
+  with_tool(() => {
+    expect run_command("replay --seed 1 va1 . va1") == CommandResult {
+      exit_code: 1,
+      stderr: "brigade: move 3 (va1): a villager is already there\n",
+    }
+
+    expect run_command("replay --seed 1 vz1").stderr
+      == "brigade: move 1 (vz1): a move is like vc4, wc4 or a period\n"
+    expect run_command("replay --seed 1{" .".repeat(31)}").stderr.contains("the game is over")
+    expect run_command("replay va1").exit_code == 2
+  })
+}
+
+// If this changes, games that players have written down no longer replay as they were played.
+test "a known game replays exactly" with scenarios {
+  expected = """
+       a   b   c   d   e   f   g   h   i   j   k   l   m   n   o   p   q   r   s
+    1  ·───·───·───·───·───·───·───·───·───·───·─!─·───·───·───·───·───·───·──(·)
+        /_\\│/_\\│/_\\║/_\\║/_\\│   │/_\\╎/_\\│/_\\ /_\\ /_\\╎/_\\│/_\\│/_\\╎   │/_\\╎/_\\╎/_\\│
+    2  ·╌╌╌·╌╌╌·╌╌╌·╌╌╌·   ·╌╌╌·   ·╌╌╌·╌╌╌·╌╌╌·╌╌╌·╌╌╌·╌╌╌·╌╌╌·╌╌╌·╌╌╌·╌╌╌·   ·
+       ╎/_\\│/_\\│/_\\║/_\\║   │   │/_\\ /_\\│/_\\╎/_\\╎/_\\╎/_\\│/_\\│/_\\ /_\\│   ╎/_\\╎/_\\│
+    3  ·═══·═══·═══·══(·)══·═══·═══·══(·)══·═══·═══·═══·═══·═══·═══·═══·═══·═══·
+       ╎   │/_\\│   ║/_\\║/_\\│/_\\│/_\\╎/_\\x/_\\╎/_\\╎/_\\╎   │/_\\│/_\\    │/_\\╎   ╎/_\\│
+    4  ·═══·═══·═══·═══·═══·═══·═══·═══·═══·═══·═══·══(·)══·═══·═══·═══·═══·═══·
+        /_\\│/_\\│/_\\║/_\\║/_\\│/_\\│/_\\╎/_\\│/_\\╎/_\\╎/~\\╎/_\\│   │/_\\!/_\\│/_\\╎/_\\╎/_\\│
+    5  ·═══·═══·═══·═══·═══·═══·═══·═══·═══·═══·═══·═══·═══·═══·═══·═══·═══·═══·
+       ╎/_\\│/_\\│   ║/_\\║/_\\│/_\\x/_\\╎/_\\│/_\\     ***╎/~\\│/_\\│   ╎   │/_\\╎/_\\╎/_\\│
+    6  ·═══·═══·═══·═══·═══·═══·═══·═!═·═══·═══0═══0═══·═══·═!═·═══·═══·═══·═══·
+       ╎/_\\│/_\\│/_\\║/_\\║/_\\│/_\\│/_\\ /_\\│/_\\╎    /~\\╎/_\\│/_\\│/_\\ /_\\│/_\\ /_\\╎/_\\│
+    7 (·)╌╌·   ·╌╌╌·╌╌╌·╌╌╌·╌╌╌·╌╌(·)╌╌·╌╌╌·╌╌[8]╌╌·╌╌╌·   ·╌╌╌·╌╌╌·╌╌╌·╌╌╌·╌╌╌·
+       ╎/_\\│   │/_\\║/_\\x/_\\│/_\\│    /_\\│/_\\╎/_\\╎    /_\\│/_\\│/_\\╎/_\\│   ╎/_\\ /_\\│
+    8  ·╌╌╌·╌╌╌·   ·   ·╌╌╌·   ·╌╌╌·╌╌╌·╌╌╌·╌╌╌·   ·╌╌╌·   ·╌╌╌·╌╌╌·╌╌╌·   ·╌╌╌·
+       ╎/_\\│/_\\│/_\\║/_\\║/_\\│/_\\│/_\\ /_\\│/_\\ /*\\╎/_\\╎   │/_\\│/_\\╎/_\\│/_\\╎/_\\╎/_\\│
+    9  ·───·───·───· x ·───·───·───·───·───·───·───·───·───·───·───·───·───·──(·)
+    Tick 20: 3 villagers, 1 well
+    Houses: 123 of 123 standing, 2 burning
+    Fires put out: 0
+    Streets fallen: 4
+    Buckets: 8 drawn = 8 held + 0 thrown + 0 lost
+    100% of the village stands after turn 2 of 30.
+    """
+  with_tool(() => {
+    expect run_command("replay --seed 7 wk7 vk7 vk6 vl6 . .")
+      == CommandResult { stdout: "{expected}\n" }
+  })
+}

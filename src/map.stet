@@ -2,6 +2,7 @@
 // line between rows. Everything can be told apart without colour.
 import ./fire
 import ./grid { Spot, Street }
+import ./move
 import ./village { Village }
 
 // What a piece of the map is, which a terminal shows as its colour.
@@ -23,8 +24,8 @@ pub data Mark { text: Text, ink: Ink }
 // A street or a house is marked with a ! if it's due to fall within this many ticks.
 const warning_ticks = 20
 
-// Returns the character and the line at which a crossing is drawn.
-pub fn position(spot: Spot) -> (Int, Int) { (4 * spot.column + 1, 2 * spot.row) }
+// Returns the character and the line at which a labeled map has a crossing.
+pub fn position(spot: Spot) -> (Int, Int) { (4 * spot.column + 3, 2 * spot.row + 1) }
 
 // Calls `show` with each line's number and marks, from the top down.
 pub fn each_line(village: Village, show: fn(Int, [Mark])) {
@@ -43,6 +44,18 @@ pub fn each_line(village: Village, show: fn(Int, [Mark])) {
     show(2 * row, crossings)
     if row < grid.height - 1 { show(2 * row + 1, blocks) }
   }
+}
+
+// Like `each_line`, with a letter above each column and a number beside each row, as in moves.
+pub fn each_labeled_line(village: Village, show: fn(Int, [Mark])) {
+  require village.plan.grid.width <= move.columns, village.plan.grid.height <= move.rows
+
+  letters = List.filled_by(village.plan.grid.width, column => "   {move.column_name(column)}")
+  show(0, [Mark { text: letters.join(""), ink: :ground }])
+  each_line(village, (number, marks) => {
+    label: Text = if number % 2 == 0 { "{number / 2 + 1} " } else { "  " }
+    show(number + 1, [Mark { text: label, ink: :ground }] + marks)
+  })
 }
 
 pub fn plain_text(marks: [Mark]) -> Text { marks.map(mark => mark.text).join("").trim_end() }

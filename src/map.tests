@@ -5,7 +5,7 @@ import ./plan { Event, Plan }
 
 fn drawn(village: Village) -> List<Text> {
   var lines = List<Text>()
-  each_line(village, (_, marks) => lines.push(plain_text(marks)))
+  each_labeled_line(village, (_, marks) => lines.push(plain_text(marks)))
   lines
 }
 
@@ -35,8 +35,12 @@ test "each kind of street, crossing and house has its own mark" {
   village.dig_well(Spot { column: 0, row: 0 })
   for column in 0..3 { village.place_villager(Spot { column, row: 0 }) }
   for _ in 0..2 { village.tick() }
-  expect drawn(village)
-    == [`[3]>═1───0╌╌╌·   ·───· x ·`, ` ║/_\│/*\!/~\ *** *!* ...`, ` ·   ·  (·)  ·   ·   ·   ·`]
+  expect drawn(village) == [
+    `   a   b   c   d   e   f   g`,
+    `1 [3]>═1───0╌╌╌·   ·───· x ·`,
+    `   ║/_\│/*\!/~\ *** *!* ...`,
+    `2  ·   ·  (·)  ·   ·   ·   ·`,
+  ]
 
   (column, row) = position(Spot { column: 2, row: 0 })
   expect drawn(village)[row].char_list()[column] == '0'
