@@ -101,18 +101,18 @@ pub fn Game.undone(self) -> Game? {
 }
 
 // The percentage of the houses that stand, rounded down.
-pub fn Game.score(self) -> Int {
-  damage = @village.damage()
+pub fn score(village: Village) -> Int {
+  damage = village.damage()
   100 * (damage.houses - damage.ruins) / damage.houses
 }
 
 pub fn Game.verdict(self) -> Text {
-  score = @score()
+  percent = score(@village)
   if not @is_over() {
-    "{score}% of the village stands after turn {@turns_played} of {turns}."
-  } else if score >= winning_percent {
-    "The rain has come. {score}% of the village stands, and you have saved it!"
+    "{percent}% of the village stands after turn {@turns_played} of {turns}."
+  } else if percent >= winning_percent {
+    "The rain has come. {percent}% of the village stands, and you have saved it!"
   } else {
-    "The rain has come too late. {score}% of the village stands, and it needed {winning_percent}%."
+    "The rain has come too late. {percent}% of the village stands, and it needed {winning_percent}%."
   }
 }

@@ -109,7 +109,7 @@ fn final_score(seed: u64, is_trying: Bool) -> Int {
     }
   }
 
-  game.score()
+  score(game.village)
 }
 
 test "an idle player loses, and a simple one does far better but wins only some games" {

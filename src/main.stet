@@ -1,16 +1,27 @@
 // The command line. This is the only module that reaches outside the program.
 import cli
 import io
+import screen_io { ScreenIo }
 import system
+import terminal
+import extra/term_ui as ui
+import ./app { App }
 import ./game { Game }
 import ./map
 import ./report
 import ./unattended
+import ./view
 
 // Fight a village's fires with a bucket brigade that nobody directs.
 type Command =
+  | play(Play)      // play a game on the full screen
   | replay(Replay)  // print where a seed and some moves lead
   | run(Run)        // let a large village fend for itself
+
+data Play {
+  seed: u64?,         // which village (a new one by default)
+  moves: List<Text>,  // the moves of an unfinished game, to carry on from
+} where moves.is_empty() or seed is not none, "moves need the --seed of their game"
 
 data Replay {
   seed: u64,          // which village
@@ -25,8 +36,37 @@ data Run {
 }
 
 Command is cli.Cli
+Play is cli.Cli { moves as "MOVE" }
 Replay is cli.Cli { moves as "MOVE" }
 Run is cli.Cli
+
+data NoScreen { reason: LogLine }
+
+fn play(options: Play) {
+  // A short seed is easier to pass on.
+  seed = options.seed else u64(Random.below(1_000_000))
+  var state = App.new(Game.replay(seed, options.moves))
+  (_, received) = terminal.full_screen(2s, screen => with ScreenIo = screen.io() {
+    keyboard_only = ui.Options { uses_mouse: false }
+    ui.run(edit state, keyboard_only, (edit draft, edit provider) => with ui.View = edit provider {
+      view.show(edit draft)
+    })
+  }) catch e {
+    fail NoScreen { reason: "{e}" }
+  }
+
+  // This takes effect when main returns, so the moves are still printed.
+  if received is some(signal) { Signals.exit_with_signal(signal) }
+
+  Console.print(state.game.verdict())
+  next = if state.game.is_over() {
+    "To see it again: brigade replay"
+  } else {
+    "To carry on: brigade play"
+  }
+
+  Console.print("{next} {state.game.arguments()}")
+}
 
 fn print_game(played: Game) {
   map.each_labeled_line(played.village, (_, marks) => Console.print(map.plain_text(marks)))
@@ -46,6 +86,7 @@ fn run_unattended(options: Run) {
 
 fn run(command: Command) {
   match command {
+    :play(options) => play(options)
     :replay(options) => print_game(Game.replay(options.seed, options.moves))
     :run(options) => run_unattended(options)
   }
@@ -53,9 +94,14 @@ fn run(command: Command) {
 
 fn main() -> u8 {
   command = cli.read<Command>("brigade") catch e { return cli.report(e) }
-  run(command) catch bad {
-    reason = system.unquoted_line(bad.reason)
-    return io.report(1, "brigade: move {bad.number} ({bad.word}): {reason}")
+  run(command) catch e {
+    return match e {
+      game.BadMove(bad) => {
+        reason = system.unquoted_line(bad.reason)
+        io.report(1, "brigade: move {bad.number} ({bad.word}): {reason}")
+      }
+      NoScreen(problem) => io.report(2, "brigade: can't use the terminal: {problem.reason}")
+    }
   }
 
   0

@@ -46,32 +46,39 @@ test "a replay stops at the first move that can't be made" with scenarios {
 test "a known game replays exactly" with scenarios {
   expected = """
        a   b   c   d   e   f   g   h   i   j   k   l   m   n   o   p   q   r   s
-    1  ·───·───·───·───·───·───·───·───·───·───·─!─·───·───·───·───·───·───·──(·)
+    1  ·───·───·───·───·───·───·───·───·───·───· x ·───·───·───·───·───·───·──(·)
         /_\\│/_\\│/_\\║/_\\║/_\\│   │/_\\╎/_\\│/_\\ /_\\ /_\\╎/_\\│/_\\│/_\\╎   │/_\\╎/_\\╎/_\\│
     2  ·╌╌╌·╌╌╌·╌╌╌·╌╌╌·   ·╌╌╌·   ·╌╌╌·╌╌╌·╌╌╌·╌╌╌·╌╌╌·╌╌╌·╌╌╌·╌╌╌·╌╌╌·╌╌╌·   ·
        ╎/_\\│/_\\│/_\\║/_\\║   │   │/_\\ /_\\│/_\\╎/_\\╎/_\\╎/_\\│/_\\│/_\\ /_\\│   ╎/_\\╎/_\\│
-    3  ·═══·═══·═══·══(·)══·═══·═══·══(·)══·═══·═══·═══·═══·═══·═══·═══·═══·═══·
-       ╎   │/_\\│   ║/_\\║/_\\│/_\\│/_\\╎/_\\x/_\\╎/_\\╎/_\\╎   │/_\\│/_\\    │/_\\╎   ╎/_\\│
+    3  ·═══·═══·═!═·══(·)══·═══·═══·══(·)══·═══·═══·═══·═══·═══·═══·═══·═══·═══·
+       ╎   │/_\\│   ║/_\\║/_\\│/_\\│/_\\╎/_\\x/_\\╎/_\\╎/_\\╎   │/*\\│/_\\    │/_\\╎   ╎/_\\│
     4  ·═══·═══·═══·═══·═══·═══·═══·═══·═══·═══·═══·══(·)══·═══·═══·═══·═══·═══·
-        /_\\│/_\\│/_\\║/_\\║/_\\│/_\\│/_\\╎/_\\│/_\\╎/_\\╎/~\\╎/_\\│   │/_\\!/_\\│/_\\╎/_\\╎/_\\│
+        /_\\│/_\\│/_\\║/_\\║/_\\│/_\\│/_\\╎/_\\│/_\\╎/_\\╎/_\\╎/_\\│   │/_\\x/_\\│/_\\╎/_\\╎/_\\│
     5  ·═══·═══·═══·═══·═══·═══·═══·═══·═══·═══·═══·═══·═══·═══·═══·═══·═══·═══·
-       ╎/_\\│/_\\│   ║/_\\║/_\\│/_\\x/_\\╎/_\\│/_\\     ***╎/~\\│/_\\│   ╎   │/_\\╎/_\\╎/_\\│
-    6  ·═══·═══·═══·═══·═══·═══·═══·═!═·═══·═══0═══0═══·═══·═!═·═══·═══·═══·═══·
-       ╎/_\\│/_\\│/_\\║/_\\║/_\\│/_\\│/_\\ /_\\│/_\\╎    /~\\╎/_\\│/_\\│/_\\ /_\\│/_\\ /_\\╎/_\\│
-    7 (·)╌╌·   ·╌╌╌·╌╌╌·╌╌╌·╌╌╌·╌╌(·)╌╌·╌╌╌·╌╌[8]╌╌·╌╌╌·   ·╌╌╌·╌╌╌·╌╌╌·╌╌╌·╌╌╌·
-       ╎/_\\│   │/_\\║/_\\x/_\\│/_\\│    /_\\│/_\\╎/_\\╎    /_\\│/_\\│/_\\╎/_\\│   ╎/_\\ /_\\│
+       ╎/_\\│/_\\│   ║/_\\║/_\\│/_\\x/_\\╎/_\\│/_\\     /*\\╎/_\\│/_\\│   ╎   │/_\\╎/_\\╎/_\\│
+    6  ·═══·═══·═══·═══·═══·═══·═══· x ·═══·═══·═══0═══·═══· x ·═══·═══·═══·═══·
+       ╎/_\\│/_\\│/_\\║/_\\║/_\\│/_\\│/_\\ /_\\│/_\\╎    /_\\╎/_\\│/_\\│/_\\ /_\\│/_\\ /_\\╎/_\\!
+    7 (·)╌╌·   ·╌╌╌·╌╌╌·╌╌╌·╌╌╌·╌╌(·)╌╌·╌╌╌·╌╌[8]>╌5╌╌╌·   ·╌╌╌·╌╌╌·╌╌╌·╌!╌·╌╌╌·
+       ╎/_\\│   │/_\\║/_\\x/_\\│/_\\│    /_\\│/_\\╎/~\\╎    /_\\│/_\\│/_\\╎/_\\│   ╎/_\\ /_\\│
     8  ·╌╌╌·╌╌╌·   ·   ·╌╌╌·   ·╌╌╌·╌╌╌·╌╌╌·╌╌╌·   ·╌╌╌·   ·╌╌╌·╌╌╌·╌╌╌·   ·╌╌╌·
-       ╎/_\\│/_\\│/_\\║/_\\║/_\\│/_\\│/_\\ /_\\│/_\\ /*\\╎/_\\╎   │/_\\│/_\\╎/_\\│/_\\╎/_\\╎/_\\│
-    9  ·───·───·───· x ·───·───·───·───·───·───·───·───·───·───·───·───·───·──(·)
-    Tick 20: 3 villagers, 1 well
-    Houses: 123 of 123 standing, 2 burning
+       ╎/_\\│/_\\│/_\\║/_\\║/_\\│/_\\│/_\\ /_\\│/~\\ ***╎/~\\╎   │/_\\│/_\\╎/_\\│/_\\╎/_\\╎/_\\│
+    9  ·───·───·───· x ·───·───·───·───·───·───·───·───·───·───·─!─·───·───·──(·)
+    Tick 40: 3 villagers, 1 well
+    Houses: 123 of 123 standing, 3 burning
     Fires put out: 0
-    Streets fallen: 4
-    Buckets: 8 drawn = 8 held + 0 thrown + 0 lost
-    100% of the village stands after turn 2 of 30.
+    Streets fallen: 8
+    Buckets: 30 drawn = 13 held + 17 thrown + 0 lost
+    100% of the village stands after turn 4 of 30.
     """
   with_tool(() => {
-    expect run_command("replay --seed 7 wk7 vk7 vk6 vl6 . .")
+    expect run_command("replay --seed 7 wk7 vk7 vl7 vl6 . . . .")
       == CommandResult { stdout: "{expected}\n" }
+  })
+}
+
+test "play needs a terminal, and moves need their seed" with scenarios {
+  with_tool(() => {
+    expect run_command("play").stderr.starts_with("brigade: can't use the terminal")
+    expect run_command("play va1").stderr.contains("moves need the --seed of their game")
   })
 }

@@ -74,7 +74,7 @@ fn crossing_marks(village: Village, cell: Int) -> [Mark; 3] {
   [left, crossing(village, cell), right]
 }
 
-fn crossing(village: Village, cell: Int) -> Mark {
+pub fn crossing(village: Village, cell: Int) -> Mark {
   if not village.brigade.has_villager[cell] { return Mark { text: "·", ink: :street } }
   backlog = village.brigade.backlog[cell]
   Mark { text: "{backlog}", ink: if backlog > 0 { :water } else { :dry } }

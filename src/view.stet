@@ -1,0 +1,117 @@
+// The screen and its keys.
+import extra/term_ui as ui
+import extra/tui { Frame, Key, Style }
+import ./app { App }
+import ./game
+import ./map { Ink, Mark }
+import ./report
+
+const tick_time = 90ms
+
+const screen_columns = 80
+const screen_rows = 24
+const map_top = 1
+
+table ink_style(ink: Ink) -> Style {
+  :ground  => Style { dim: true }
+  :street  => Style { color: :numbered(243) }
+  :cracked => Style { color: :magenta, bold: true }
+  :rubble  => Style { color: :numbered(131) }
+  :dry     => Style { bold: true }
+  :water   => Style { color: :cyan, bold: true }
+  :spring  => Style { color: :numbered(33), bold: true }
+  :house   => Style { color: :green }
+  :smoke   => Style { color: :yellow }
+  :flame   => Style { color: :black, background: :yellow }
+  :blaze   => Style { color: :numbered(226), background: :red, bold: true }
+}
+
+const legend: List<List<(Str, Ink, Str)>> = [
+  [
+    ("( )", :spring, "spring"),
+    ("[ ]", :spring, "well"),
+    ("0-8", :water, "villager's buckets"),
+    ("╌─═", :street, "carries 1, 2, 3"),
+    ("x", :rubble, "fallen"),
+  ],
+  [
+    (`/_\`, :house, "house"),
+    (`/~\`, :smoke, "scorching"),
+    (`/*\`, :flame, "alight"),
+    ("***", :blaze, "spreading"),
+    ("...", :rubble, "ruin"),
+    ("!", :cracked, "about to fall"),
+  ],
+]
+
+const key_help = "arrows or hjkl move   v villager   w well   u undo   space end turn   q quit"
+
+const cursor_keys: List<(Key, Char, Int, Int)> = [
+  (:left, 'h', -1, 0),
+  (:down, 'j', 0, 1),
+  (:up, 'k', 0, -1),
+  (:right, 'l', 1, 0),
+]
+
+pub fn show(edit state: App) {
+  ui.canvas((edit frame) => draw(edit frame, state))
+
+  for (arrow, letter, right, down) in cursor_keys {
+    if ui.is_pressed(arrow) or ui.is_pressed(:char(letter)) { state.move_cursor(right, down) }
+  }
+
+  if ui.is_pressed(:char('v')) { state.play(:villager(state.cursor)) }
+  if ui.is_pressed(:char('w')) { state.play(:well(state.cursor)) }
+  if ui.is_pressed(:char(' ')) { state.play(:end_turn) }
+  if ui.is_pressed(:char('u')) { state.undo() }
+  if ui.is_pressed(:char('q')) { ui.quit() }
+  if state.playback is not none and ui.every("tick", tick_time) { state.show_next_tick() }
+}
+
+fn draw(edit frame: Frame, state: App) {
+  if frame.columns < screen_columns or frame.rows < screen_rows {
+    frame.put(0, 0, "Enlarge this to {screen_columns} by {screen_rows},", Style {})
+    frame.put(0, 1, "or press q to quit.", Style {})
+    return
+  }
+
+  frame.put(0, 0, status(state), Style { bold: true })
+  map.each_labeled_line(state.village(), (number, marks) => {
+    put_marks(edit frame, map_top + number, marks)
+  })
+
+  draw_cursor(edit frame, state)
+
+  frame.put(0, 19, report.buckets(state.village()), Style {})
+  if state.playback is none { frame.put(0, 20, state.message, Style { bold: true }) }
+  for i, entries in legend {
+    var marks = List<Mark>()
+    for (text, ink, meaning) in entries {
+      marks.extend([Mark { text, ink }, Mark { text: " {meaning}  ", ink: :ground }])
+    }
+
+    put_marks(edit frame, 21 + i, marks)
+  }
+
+  frame.put(0, 23, key_help, Style {})
+}
+
+fn status(state: App) -> Text {
+  played = state.game
+  turn = min(state.village().ticks / game.ticks_per_turn + 1, game.turns)
+  spare = "{report.counted(played.spare_villagers, "villager")}, {report.counted(played.spare_wells, "well")}"
+  score = game.score(state.village())
+  "Turn {turn} of {game.turns}   To place: {spare}   Standing: {score}% (keep {game.winning_percent}%)"
+}
+
+fn put_marks(edit frame: Frame, row: Int, marks: [Mark]) {
+  frame.put_row(0, row, marks.map(mark => tui.Run { text: mark.text, style: ink_style(mark.ink) }))
+}
+
+// The terminal's own cursor is put there too, for a screen that can't show the highlight.
+fn draw_cursor(edit frame: Frame, state: App) {
+  (column, line) = map.position(state.cursor)
+  mark = map.crossing(state.village(), state.village().plan.grid.cell(state.cursor))
+  frame.put(column, map_top + line, mark.text, Style { reverse: true, bold: true })
+  frame.cursor = (column, map_top + line)
+}

@@ -1,0 +1,75 @@
+import ./game { Game }
+
+type Screen { session: ui.Session, state: App }
+
+fn Screen.new(size: (Int, Int) = (80, 24)) -> Screen {
+  Screen { session: ui.Session.new(size), state: App.new(Game.new(7)) }
+}
+
+// Returns what's on the screen after these keys.
+fn Screen.press(edit self, keys: Str) -> Text {
+  edit state = @state
+  @session.send_keys(keys)
+  @session.render((edit provider) => with ui.View = edit provider { show(edit state) }).text()
+}
+
+// The cursor starts at j5, and this village has a spring at k7 and a fire beside l6.
+const first_moves = "ljjwv\x1b[Cvkv"
+
+test "keys make moves at the cursor" {
+  var screen = Screen.new()
+  text = screen.press(first_moves)
+  expect screen.state.game.arguments() == "--seed 7 wk7 vk7 vl7 vl6"
+  expect text.contains("To place: 7 villagers, 1 well") and text.contains("[0]")
+
+  expect screen.press("v").contains("a villager is already there")
+  expect screen.press("u").contains("To place: 8 villagers")
+}
+
+test "a turn is shown a tick at a time, and ends where the game did" {
+  var screen = Screen.new()
+  expect screen.press("{first_moves} ").contains("Buckets: 0 drawn")
+  for tick in 1..=game.ticks_per_turn {
+    screen.session.advance(tick_time)
+    _ = screen.press("")
+    expect screen.state.village().ticks == tick
+  }
+
+  expect screen.state.playback is none and screen.press("").contains("buckets thrown")
+}
+
+test "the cursor stops at the edges" {
+  var screen = Screen.new()
+  _ = screen.press("{"hk".repeat(20)}v{"lj".repeat(20)}v")
+  expect screen.state.game.arguments() == "--seed 7 va1 vs9"
+}
+
+test "the game ends with its verdict, whatever is pressed afterwards" {
+  var screen = Screen.new()
+  expect screen.press(" ".repeat(31)).contains("The rain has come too late.")
+  expect screen.press("v").contains("The rain has come too late.")
+  _ = screen.press("q")
+  expect screen.session.has_quit()
+}
+
+test "whatever is pressed, the game is the one that its moves replay" (choices: List<u8>) {
+  var screen = Screen.new()
+  _ = screen.press(first_moves)
+  for choice in choices.first_items(30) {
+    events = screen.session.active_events()
+    screen.session.send_event(events[choice % events.size])
+    screen.session.advance(tick_time)
+    _ = screen.press("")
+  }
+
+  played = screen.state.game
+  replayed = Game.replay(7, played.moves.map(made => made.text()))
+  expect report.summary(replayed.village) == report.summary(played.village)
+}
+
+test "a screen that's too small says so" (columns: u8, rows: u8) {
+  var screen = Screen.new((Int(columns), Int(rows)))
+  text = screen.press("v")
+  expect text.contains("Turn 1") == (columns >= 80 and rows >= 24)
+  if 20 <= columns < 80 and rows > 0 { expect text.contains("Enlarge") }
+}
