@@ -22,7 +22,9 @@ type Streets {
   bid: List<u8>,
   // The buckets that crossed in the last tick. It's negative if they went west or north.
   flow: List<Flow>,
-}
+} where bid.size == capacity.size, flow.size == capacity.size
+  // No street carries more than it can, so nothing crosses one that has fallen.
+  claim every at in 0..@capacity.size { Int(@flow[at]).abs() <= @capacity[at] }
 
 type Flow = i8 where -handover.max_capacity <= it <= handover.max_capacity
 
@@ -50,12 +52,29 @@ pub type Brigade {
   // The buckets that landed on each block in the last tick.
   pub readonly hits: List<Hits>,
 }
+  where backlog.size == grid.size(),
+    has_villager.size == backlog.size,
+    has_well.size == backlog.size,
+    east.capacity.size == backlog.size,
+    south.capacity.size == backlog.size,
+    best_bid.size == backlog.size,
+    aim.size == backlog.size,
+    hits.size == backlog.size
   // No bucket goes missing.
-  tested claim @ledger.drawn == @backlog.sum() + @ledger.thrown + @ledger.lost
+  claim @ledger.drawn == @backlog.sum() + @ledger.thrown + @ledger.lost
+  claim has_blank_margins(@east.capacity, @grid.width)
+  claim has_blank_margins(@south.capacity, @grid.width)
+
+// The loops skip a row's worth of cells at one end or the other, so there mustn't be a street
+// there.
+fn has_blank_margins(capacity: [Capacity], width: Size) -> Bool {
+  every at in 0..capacity.size { width <= at < capacity.size - width or capacity[at] == 0 }
+}
 
 // `east` and `south` have the capacity of each cell's streets.
 pub fn Brigade.new(grid: Grid, east: [Capacity], south: [Capacity]) -> Brigade {
   require east.size == grid.size(), south.size == grid.size()
+  require has_blank_margins(east, grid.width), has_blank_margins(south, grid.width)
 
   Brigade {
     grid,
@@ -93,7 +112,11 @@ pub fn Brigade.capacity(self, street: Street) -> Capacity {
 pub fn Brigade.flow(self, street: Street) -> Int { @streets(street.heading).flow[street.cell] }
 
 // This counts the queues, and isn't worked out from the ledger.
-pub fn Brigade.held(self) -> Int { @backlog.sum(count => Int(count)) }
+pub fn Brigade.held(self) -> Int {
+  claim @ledger.drawn == result + @ledger.thrown + @ledger.lost
+
+  @backlog.sum(count => Int(count))
+}
 
 pub fn Brigade.add_villager(edit self, cell: Int) { @has_villager[cell] = true }
 
@@ -101,6 +124,8 @@ pub fn Brigade.add_well(edit self, cell: Int) { @has_well[cell] = true }
 
 // Brings a street down. The villagers at its ends jump clear, and lose their buckets.
 pub fn Brigade.collapse(edit self, street: Street) {
+  claim @capacity(street) == 0
+
   if @capacity(street) == 0 { return }
 
   edit streets = @streets(street.heading)
@@ -113,12 +138,9 @@ pub fn Brigade.collapse(edit self, street: Street) {
 
 // Each villager at a well draws as much as it gives and there's room for.
 pub simd fn Brigade.draw(edit self) {
-  size = @backlog.size
-  has_villager = @has_villager[..size]
-  has_well = @has_well[..size]
   var drawn = 0
   for at, edit backlog in @backlog {
-    count: u8 = if has_villager[at] & has_well[at] {
+    count: u8 = if @has_villager[at] & @has_well[at] {
       min(queue_size - backlog, well_rate)
     } else {
       0
@@ -181,6 +203,15 @@ pub fn Brigade.hand_over(edit self, ranks: Ranks) {
   require ranks[0] != ranks[1], ranks[0] != ranks[2], ranks[0] != ranks[3]
   require ranks[1] != ranks[2], ranks[1] != ranks[3], ranks[2] != ranks[3]
 
+  // A backlog that left its range would panic, so nobody is overfilled or overdrawn.
+  claim never panics
+
+  // Buckets only move along streets, and no villager uses two.
+  claim every at in @grid.first()..@grid.end() {
+    @backlog[at] == (old @backlog)[at] + gain(@grid.width, @east.flow, @south.flow, at)
+      and handover_count(@grid.width, @east.flow, @south.flow, at) <= 1
+  }
+
   width = @grid.width
   @east.place_bids(1, @has_villager, @backlog, ranks[0], ranks[1])
   @south.place_bids(width, @has_villager, @backlog, ranks[2], ranks[3])
@@ -188,6 +219,14 @@ pub fn Brigade.hand_over(edit self, ranks: Ranks) {
   @east.pick_winners(1, @best_bid, @backlog)
   @south.pick_winners(width, @best_bid, @backlog)
   carry(width, @east.flow, @south.flow, edit @backlog)
+}
+
+spec fn gain(width: Int, east: [Flow], south: [Flow], at: Int) -> Int {
+  Int(east[at - 1]) + south[at - width] - east[at] - south[at]
+}
+
+spec fn handover_count(width: Int, east: [Flow], south: [Flow], at: Int) -> Int {
+  Int(east[at - 1] != 0) + Int(south[at - width] != 0) + Int(east[at] != 0) + Int(south[at] != 0)
 }
 
 // Each street leads to the cell that's `step` after its own.
@@ -200,7 +239,10 @@ simd fn Streets.place_bids(
   odd_rank: Rank,
 ) {
   require has_villager.size == backlog.size
-  require @capacity.size == backlog.size, @bid.size == backlog.size
+  require @capacity.size == backlog.size
+  claim every at in 0..backlog.size - step {
+    @bid[at] == 0 or @bid[at] % 4 == if at % 2 == 0 { even_rank } else { odd_rank }
+  }
 
   for at in 0..backlog.size - step {
     is_manned = has_villager[at] & has_villager[at + step]
@@ -221,7 +263,12 @@ simd fn find_best_bids(width: Size, east: [u8], south: [u8], edit best: [u8]) {
 
 simd fn Streets.pick_winners(edit self, step: Size, best_bid: [u8], backlog: [Backlog]) {
   require best_bid.size == backlog.size
-  require @capacity.size == backlog.size, @bid.size == backlog.size, @flow.size == backlog.size
+  require @capacity.size == backlog.size
+
+  // A street carries buckets only if it has the best bid at both of its ends.
+  claim every at in 0..backlog.size - step {
+    @flow[at] == 0 or (@bid[at] != 0 and @bid[at] == best_bid[at] == best_bid[at + step])
+  }
 
   for at in 0..backlog.size - step {
     bid = @bid[at]
@@ -233,9 +280,18 @@ simd fn Streets.pick_winners(edit self, step: Size, best_bid: [u8], backlog: [Ba
 
 simd fn carry(width: Size, east: [Flow], south: [Flow], edit backlog: [Backlog]) {
   require width >= 1, east.size == backlog.size, south.size == backlog.size
+  require backlog.size >= 2 * width
+  proved require every at in 0..backlog.size {
+    width <= at < backlog.size - width or (east[at] == 0 and south[at] == 0)
+  }
+
+  claim backlog.sum() == old backlog.sum()
 
   for at in width..backlog.size {
-    gain = east[at - 1] + south[at - width] - east[at] - south[at]
-    backlog[at] = u8(i8(backlog[at]) + gain)
+    // These buckets have left a cell that's done, for one that isn't.
+    invariant backlog.sum() + east[at - 1] + south[at - width..at].sum() == old backlog.sum()
+
+    net = east[at - 1] + south[at - width] - east[at] - south[at]
+    backlog[at] = u8(i8(backlog[at]) + net)
   }
 }
