@@ -16,3 +16,22 @@
 5. **The heaviest handover in each neighbourhood wins, and water finds any detour that's left.**
 6. **The same seed and moves replay the same game.**
 7. **A tick allocates nothing,** and thousands of villagers run ten thousand ticks in seconds.
+
+## Other rules that a player would notice
+- Ties between streets are broken by an order that the seed shuffles anew in each tick. Of equally hot
+  fires, a villager picks the north-west one, then north-east, south-west and south-east.
+- A fire starts with a heat of 20 and gains 1 a tick, up to 60. A bucket takes away 3, and one that
+  wasn't needed still counts as thrown.
+- From a heat of 30, a fire dries out the four houses across the streets from it. Each catches after
+  10 to 60 ticks beside one such fire, or after 40 if it has been put out before.
+- A house collapses after 60 to 100 ticks of burning in all, and falls across one of its four sides,
+  chosen at random. That street isn't marked beforehand, though the house is.
+- Sparks hit one house in 8, over the first nine tenths of a game, and one street in 5 caves in. The
+  seed fixes where and when. Nothing is rebuilt, and no villager or well is ever harmed.
+- A house that's still burning when the rain comes counts as standing.
+- An unattended run spreads the same bad luck over however many ticks it has, so a short run isn't the
+  start of a longer one. It sizes the village so that about nine crossings in ten have a villager, and
+  digs one spring in ten.
+- Numbers of villagers and ticks go up to 4,294,967,295. A villager takes about 40 bytes of memory.
+- A move on the command line that can't be made exits with 1. A bad option, or `play` with no
+  terminal, exits with 2.
