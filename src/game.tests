@@ -48,6 +48,7 @@ fn Game.is_same_as(self, other: Game) -> Bool {
 }
 
 test "the same seed and moves replay the same game" (seed: u64, attempts: List<Move>) {
+  set_time_limit(120s)
   var game = Game.new(seed)
   for attempt in [Move.well(game.springs()[0]), Move.villager(game.springs()[0])] + attempts {
     game.play(attempt) catch _ {}

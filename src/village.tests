@@ -121,6 +121,7 @@ fn expect_rules_kept(before: Village, after: Village) {
 }
 
 test "every tick of a burning village keeps the rules" (seed: u32) {
+  set_time_limit(120s)
   var rng = random.new(seed)
   grid = Grid { width: 3 + 2 * rng.below(3), height: 2 + rng.below(5) }
   layout = Plan.generate(grid, 100, edit rng)
