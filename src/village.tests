@@ -101,6 +101,9 @@ fn expect_rules_kept(before: Village, after: Village) {
     expect after.damage().fallen_streets > before.damage().fallen_streets
   }
 
+  expect ledger.thrown - before.brigade.ledger.thrown == after.brigade.hits.sum(count => Int(count))
+  for block, count in after.brigade.hits { expect count == 0 or before.fire.heat[block] > 0 }
+
   var given = List.filled(grid.size(), 0), handovers = List.filled(grid.size(), 0)
   for cell in grid.first()..grid.end() {
     for heading in Heading.all {
