@@ -3,7 +3,7 @@
 // Each fact about a crossing has its own list of bytes, and each phase of a tick is a loop over
 // those lists in which no crossing depends on another's result. So the loops compile to vector
 // code.
-import ./fire { Heat, Hits }
+import ./fire { Fire }
 import ./grid { Grid, Heading, Street }
 import ./handover { Backlog, Capacity, queue_size }
 
@@ -28,14 +28,6 @@ type Streets {
 
 type Flow = i8 where -handover.max_capacity <= it <= handover.max_capacity
 
-// The block that a villager throws a bucket at, out of the four that meet at their crossing.
-type Aim = u8 where it <= south_east
-const no_aim = 0
-const north_west = 1
-const north_east = 2
-const south_west = 3
-const south_east = 4
-
 pub data Ledger { drawn: Int = 0, thrown: Int = 0, lost: Int = 0 }
 
 pub type Brigade {
@@ -48,20 +40,18 @@ pub type Brigade {
   south: Streets,
   // The highest bid among each crossing's streets.
   best_bid: List<u8>,
-  aim: List<Aim>,
-  // The buckets that landed on each block in the last tick.
-  pub readonly hits: List<Hits>,
+  // The first `hit_count` of these are the blocks that the last tick's buckets landed on.
+  targets: List<Size>,
+  hit_count: Size = 0,
 }
   where backlog.size == grid.size(),
     has_villager.size == backlog.size,
     has_well.size == backlog.size,
     east.capacity.size == backlog.size,
     south.capacity.size == backlog.size,
-    best_bid.size == backlog.size,
-    aim.size == backlog.size,
-    hits.size == backlog.size
+    best_bid.size == backlog.size
   // No bucket goes missing.
-  claim @ledger.drawn == @backlog.sum() + @ledger.thrown + @ledger.lost
+  tested claim @ledger.drawn == @backlog.sum() + @ledger.thrown + @ledger.lost
   claim has_blank_margins(@east.capacity, @grid.width)
   claim has_blank_margins(@south.capacity, @grid.width)
 
@@ -84,8 +74,7 @@ pub fn Brigade.new(grid: Grid, east: [Capacity], south: [Capacity]) -> Brigade {
     east: Streets.new(east),
     south: Streets.new(south),
     best_bid: List.filled(grid.size(), 0),
-    aim: List.filled(grid.size(), no_aim),
-    hits: List.filled(grid.size(), 0),
+    targets: List.filled(grid.size(), 0),
   }
 }
 
@@ -113,7 +102,7 @@ pub fn Brigade.flow(self, street: Street) -> Int { @streets(street.heading).flow
 
 // This counts the queues, and isn't worked out from the ledger.
 pub fn Brigade.held(self) -> Int {
-  claim @ledger.drawn == result + @ledger.thrown + @ledger.lost
+  tested claim @ledger.drawn == result + @ledger.thrown + @ledger.lost
 
   @backlog.sum(count => Int(count))
 }
@@ -154,48 +143,26 @@ pub simd fn Brigade.draw(edit self) {
 }
 
 // Each villager who has a bucket and a fire beside them throws one, at the hottest.
-pub fn Brigade.throw(edit self, heat: [Heat]) {
-  require heat.size == @backlog.size
-
+pub fn Brigade.throw(edit self, fire: Fire) {
   // Every bucket that's counted as thrown lands on a fire.
-  tested claim @ledger.thrown == old @ledger.thrown + @hits.sum()
-  tested claim every block, count in @hits { count == 0 or heat[block] > 0 }
+  tested claim @ledger.thrown == old @ledger.thrown + @hits().size
+  tested claim every block in @hits() { fire.house(block).heat > 0 }
 
-  @ledger.thrown += take_aim(@grid.width, heat, edit @backlog, edit @aim)
-  count_hits(@grid.width, @aim, edit @hits)
-}
-
-// Takes a bucket from each villager who has something to aim at, and returns how many there were.
-simd fn take_aim(width: Size, heat: [Heat], edit backlog: [Backlog], edit aim: [Aim]) -> Int {
-  require backlog.size == heat.size, aim.size == heat.size
-
-  var thrown = 0
-  for at in width + 1..heat.size {
-    hottest = max(max(heat[at - width - 1], heat[at - width]), max(heat[at - 1], heat[at]))
-    var choice: Aim = south_east
-    if heat[at - 1] == hottest { choice = south_west }
-    if heat[at - width] == hottest { choice = north_east }
-    if heat[at - width - 1] == hottest { choice = north_west }
-
-    count = min(backlog[at], min(hottest, 1))
-    aim[at] = if count == 0 { no_aim } else { choice }
-    backlog[at] -= count
-    thrown += count
+  @hit_count = 0
+  for block in fire.burning_blocks() {
+    for cell in @grid.corners(block) {
+      if @backlog[cell] == 0 or fire.hottest_beside(cell) != block { continue }
+      @backlog[cell] -= 1
+      @targets[@hit_count] = block
+      @hit_count += 1
+    }
   }
 
-  thrown
+  @ledger.thrown += @hit_count
 }
 
-simd fn count_hits(width: Size, aim: [Aim], edit hits: [Hits]) {
-  require hits.size == aim.size
-
-  for at in 0..aim.size - width - 1 {
-    hits[at] = u8(aim[at] == south_east)
-      + u8(aim[at + 1] == south_west)
-      + u8(aim[at + width] == north_east)
-      + u8(aim[at + width + 1] == north_west)
-  }
-}
+// The block that each bucket landed on in the last tick.
+pub fn Brigade.hits(self) -> [Size] { @targets[..@hit_count] }
 
 // Makes every handover that outbids all the others at both of its ends. Bids at one crossing are
 // never equal, so a villager takes part in one at most, and no bucket can go two streets.

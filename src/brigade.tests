@@ -1,4 +1,5 @@
 import random
+import ./fire { House }
 import ./grid { Spot }
 
 // A row of villagers, with a well at its west end. Each capacity is that of the next street.
@@ -49,15 +50,15 @@ test "a collapse loses the buckets at both ends, and nothing crosses afterwards"
 }
 
 test "a villager throws one bucket, at the hottest fire beside them" {
-  var (grid, line) = line_of([1]), heat = List.filled(grid.size(), Heat(0))
+  var (grid, line) = line_of([1]), fire = Fire.new(grid)
   line.draw()
   line.hand_over([0, 1, 2, 3])
-  heat[grid.first()] = 20
-  heat[grid.first() + 1] = 21
-  line.throw(heat)
-  expect line.hits[grid.first()..grid.first() + 2] == [1, 1] and line.held() == 0
+  fire.build(grid.first(), House { fuel: 9, damp: 0, heat: 20 })
+  fire.build(grid.first() + 1, House { fuel: 9, damp: 0, heat: 21 })
+  line.throw(fire)
+  expect line.hits().sorted() == [grid.first(), grid.first() + 1] and line.held() == 0
 
-  line.throw(heat)
+  line.throw(fire)
   expect line.ledger == Ledger { drawn: 2, thrown: 2 }
 }
 
@@ -216,15 +217,20 @@ test "it moves the same buckets as the plain version" (seed: u32) {
     rng.shuffle(edit ranks)
 
     // There are only two heats, so that some are tied.
-    var fires = Map<Spot, Int>(), heat = List.filled(grid.size(), Heat(0))
+    var fires = Map<Spot, Int>(), fire = Fire.new(grid)
     for _ in 0..rng.below(4) {
       block = Spot { column: rng.below(grid.width - 1), row: rng.below(grid.height - 1) }
       fires[block] = rng.between(1, 2)
-      heat[grid.cell(block)] = u8(fires[block])
     }
 
-    fast.throw(heat)
-    for block, count in model.throw(fires) { expect fast.hits[grid.cell(block)] == count }
+    for block, heat in fires {
+      fire.build(grid.cell(block), House { fuel: 9, damp: 0, heat: u8(heat) })
+    }
+
+    fast.throw(fire)
+    for block, count in model.throw(fires) {
+      expect fast.hits().count(hit => hit == grid.cell(block)) == count
+    }
 
     fast.hand_over(ranks)
     fast.draw()

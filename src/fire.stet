@@ -1,4 +1,9 @@
 // The houses, and how they burn. There's no chance in it, so a player can see what's coming.
+//
+// Few houses are alight at once, so they're kept in a list, and a tick visits only them and their
+// neighbours.
+import sorted
+import ./flags { Flags }
 import ./grid { Grid }
 
 pub const max_heat = 60
@@ -16,134 +21,189 @@ const bucket_cooling = 3
 const doused_damp = 40
 
 pub type Heat = u8 where it <= max_heat
-
-// The buckets that land on a block in one tick. It has a villager at each corner at most.
-pub type Hits = u8 where it <= 4
+pub type Damp = u8 where it <= 127
 
 pub data House {
   // The ticks that it can burn for. A block with none is a green or a ruin.
   fuel: u8,
   // Each blazing neighbour takes 1 of this in each tick, and the house catches when there's none.
-  damp: u8,
+  damp: Damp,
   heat: Heat = 0,
 }
 
-// Returns the house a tick later. If it's still hot and has no fuel, it's about to collapse.
-inline fn House.after_tick(self, hits: Hits, blazing_neighbours: u8) -> House {
-  // Greens and ruins never catch, and nor does a house with no blaze beside it.
-  claim if @heat == 0 and (@fuel == 0 or blazing_neighbours == 0) { result == self }
+// A house's heat if it's burning, and otherwise its damp with a minus sign. It's 0 if there's no
+// house.
+type Warmth = i8 where -127 <= it <= max_heat
 
-  // Only water puts a fire out, and only a fire that's left burning harms a house.
-  claim if @heat > 0 and hits == 0 { result.heat >= @heat }
-  claim if result.fuel != @fuel { @heat > 0 and result.heat > 0 and result.fuel == @fuel - 1 }
-
-  if @heat > 0 {
-    heat = min(@heat + 1, max_heat).saturating_sub(hits * bucket_cooling)
-    if heat == 0 {
-      House { fuel: @fuel, damp: doused_damp }
-    } else {
-      House { fuel: @fuel.saturating_sub(1), damp: 0, heat }
-    }
-  } else {
-    damp = if @fuel > 0 { @damp.saturating_sub(blazing_neighbours) } else { @damp }
-    catches = (@fuel > 0) & (blazing_neighbours > 0) & (damp == 0)
-    House { fuel: @fuel, damp, heat: if catches { kindling_heat } else { 0 } }
-  }
-}
-
-// Every block's House, with a list for each field so that a tick is vector code.
 pub type Fire {
   grid: Grid,
   fuel: List<u8>,
-  damp: List<u8>,
-  pub readonly heat: List<Heat>,
-  // What each block's neighbours were doing when the last tick began.
-  blazing_neighbours: List<u8>,
+  warmth: List<Warmth>,
+  ruins: Flags,
+  // The first `burning` of these are the blocks that are alight, in no order. There's room for
+  // every block, so that a tick needn't allocate, but a page takes no memory until it's used.
+  flames: List<Size>,
+  pub readonly burning: Size = 0,
+  // This many blocks come after those in `flames`, and have just collapsed.
+  collapse_count: Size = 0,
+  // How many houses were built.
+  pub readonly houses: Size = 0,
   // How many times a fire has been put out.
   pub readonly doused: Int = 0,
-}
+} where fuel.size == grid.size(), warmth.size == fuel.size, flames.size == fuel.size
 
-pub fn Fire.new(grid: Grid, houses: [House]) -> Fire {
-  require houses.size == grid.size()
-
+// Returns a village of greens.
+pub fn Fire.new(grid: Grid) -> Fire {
   Fire {
     grid,
-    fuel: houses.map(house => house.fuel),
-    damp: houses.map(house => house.damp),
-    heat: houses.map(house => house.heat),
-    blazing_neighbours: List.filled(grid.size(), 0),
+    fuel: List.filled(grid.size(), 0),
+    warmth: List.filled(grid.size(), 0),
+    ruins: Flags.new(grid.size()),
+    flames: List.filled(grid.size(), 0),
   }
+}
+
+pub inline fn Fire.build(edit self, block: Size, house: House) {
+  require house.fuel > 0, @fuel[block] == 0
+
+  @houses += 1
+  @fuel[block] = house.fuel
+
+  // A house with no damp catches in its first tick beside a blaze, just as one with 1 does.
+  @warmth[block] = -i8(max(house.damp, 1))
+  if house.heat > 0 { @ignite(block, house.heat) }
 }
 
 pub fn Fire.house(self, block: Int) -> House {
-  House { fuel: @fuel[block], damp: @damp[block], heat: @heat[block] }
+  warmth = @warmth[block]
+  House { fuel: @fuel[block], damp: u8(max(-warmth, 0)), heat: u8(max(warmth, 0)) }
 }
+
+pub fn Fire.is_ruin(self, block: Size) -> Bool { @ruins.has(block) }
+
+pub fn Fire.ruin_count(self) -> Int { @ruins.count() }
+
+pub fn Fire.burning_blocks(self) -> [Size] { @flames[..@burning] }
 
 // Whether a blaze across one of its streets is drying this block out.
 pub fn Fire.is_scorched(self, block: Int) -> Bool {
-  [-@grid.width, -1, 1, @grid.width].any(step => @heat[block + step] >= blazing_heat)
+  [-@grid.width, -1, 1, @grid.width].any(step => @warmth[block + step] >= blazing_heat)
 }
 
-pub fn Fire.standing(self) -> Int { @fuel.count(fuel => fuel > 0) }
+// Returns the hottest fire among the four blocks that meet at a crossing. Of equal ones, it's the
+// first in the order of cells.
+pub inline fn Fire.hottest_beside(self, cell: Size) -> Size? {
+  var target = cell - @grid.width - 1, hottest = @warmth[target]
+  for block in [cell - @grid.width, cell - 1, cell] {
+    target += (block - target) * Int(@warmth[block] > hottest)
+    hottest = max(hottest, @warmth[block])
+  }
 
-pub fn Fire.burning(self) -> Int { @heat.count(heat => heat > 0) }
+  if hottest > 0 { target } else { none }
+}
 
 // Sets a block alight, if it has a house that isn't burning already.
-pub fn Fire.spark(edit self, block: Int) {
-  if @fuel[block] > 0 and @heat[block] == 0 { @heat[block] = kindling_heat }
+pub fn Fire.spark(edit self, block: Size) {
+  if @warmth[block] < 0 { @ignite(block, kindling_heat) }
 }
 
-// Runs one tick. Follow it with `collapse_burnt_out`.
-pub fn Fire.burn(edit self, hits: [Hits]) {
-  count_blazing_neighbours(@grid.width, @heat, edit @blazing_neighbours)
-  @update_houses(hits)
+fn Fire.ignite(edit self, block: Size, heat: Heat) {
+  @warmth[block] = i8(heat)
+  @flames[@burning] = block
+  @burning += 1
+  @collapse_count = 0
 }
 
-// Makes a ruin of each house whose fire has used all of its fuel, and passes its block on.
-pub fn Fire.collapse_burnt_out(edit self, on_collapse: fn(Int)) {
-  var from = 0
-  while find_burnt_out(@fuel[from..], @heat[from..]) is some(offset) {
-    block = from + offset
-    @heat[block] = 0
-    on_collapse(block)
-    from = block + 1
+// Runs one tick. `hits` has a burning block for each bucket that was thrown.
+pub fn Fire.burn(edit self, hits: [Size]) {
+  require every block in hits { @warmth[block] > 0 }
+
+  tested claim every block in @grid.first()..@grid.end() {
+    before = (old self).house(block)
+    burns_fairly(before, @house(block), (old self).is_scorched(block), hits.has(block))
+  }
+
+  @collapse_count = 0
+  has_burnt_out = @spread()
+  doused_before = @doused
+  for block in hits { @splash(block) }
+  if has_burnt_out or @doused > doused_before { @remove_ended() }
+}
+
+// The blocks whose houses `burn` has just brought down, in order. A new fire empties this.
+pub fn Fire.collapsed(self) -> [Size] { @flames[@burning..@burning + @collapse_count] }
+
+spec fn burns_fairly(before: House, after: House, is_scorched: Bool, is_hit: Bool) -> Bool {
+  if before.heat == 0 {
+    // Greens and ruins never catch, and nor does a house with no blaze beside it.
+    after.fuel == before.fuel and (after == before or (before.fuel > 0 and is_scorched))
+  } else if after.fuel == before.fuel {
+    // Only water puts a fire out.
+    is_hit and after.heat == 0
+  } else {
+    // Only a fire that's left burning harms a house.
+    after.fuel == before.fuel - 1
+      and (after.fuel == 0 or after.heat >= if is_hit { 1 } else { before.heat })
   }
 }
 
-simd fn count_blazing_neighbours(width: Size, heat: [Heat], edit counts: [u8]) {
-  require width >= 1, counts.size == heat.size
+// Each fire grows, uses up fuel and scorches its neighbours, as if no water were coming. Those that
+// it starts wait for the next tick. Returns whether a house has run out of fuel.
+inline fn Fire.spread(edit self) -> Bool {
+  width = @grid.width
+  var has_burnt_out = false
+  for index in 0..@burning {
+    block = @flames[index]
+    heat = @warmth[block]
+    @warmth[block] = min(heat + 1, max_heat)
+    @fuel[block] -= 1
+    has_burnt_out |= @fuel[block] == 0
+    if heat < blazing_heat { continue }
+    for neighbour in [block - width, block - 1, block + 1, block + width] {
+      warmth = @warmth[neighbour]
+      @warmth[neighbour] = warmth + i8(warmth < 0)
+      if warmth == -1 { @ignite(neighbour, kindling_heat) }
+    }
+  }
 
-  for at in width..heat.size - width {
-    counts[at] = u8(heat[at - width] >= blazing_heat)
-      + u8(heat[at - 1] >= blazing_heat)
-      + u8(heat[at + 1] >= blazing_heat)
-      + u8(heat[at + width] >= blazing_heat)
+  has_burnt_out
+}
+
+// Lands one bucket, which does nothing if another has just put the fire out.
+inline fn Fire.splash(edit self, block: Size) {
+  heat = @warmth[block]
+  if heat > bucket_cooling {
+    @warmth[block] = heat - bucket_cooling
+  } else if heat > 0 {
+    // A house that's put out does no burning in that tick, so it gets its fuel back.
+    @warmth[block] = -doused_damp
+    @fuel[block] += 1
+    @doused += 1
   }
 }
 
-simd fn Fire.update_houses(edit self, hits: [Hits]) {
-  require @fuel.size == hits.size, @damp.size == hits.size, @heat.size == hits.size
-  require @blazing_neighbours.size == hits.size
+// Drops the fires that are out from the list, and makes a ruin of each house that has no fuel.
+fn Fire.remove_ended(edit self) {
+  var end = @burning, index: Size = 0
+  while index < @burning {
+    block = @flames[index]
+    if (@warmth[block] > 0) & (@fuel[block] > 0) {
+      index += 1
+      continue
+    }
 
-  var doused = 0
-  for at in 0..hits.size {
-    before = House { fuel: @fuel[at], damp: @damp[at], heat: @heat[at] }
-    after = before.after_tick(hits[at], @blazing_neighbours[at])
-    @fuel[at] = after.fuel
-    @damp[at] = after.damp
-    @heat[at] = after.heat
-    doused += Int((before.heat > 0) & (after.heat == 0))
+    // The new ruins gather between `burning` and `end`.
+    @burning -= 1
+    @flames.swap(index, @burning)
+    if @fuel[block] == 0 {
+      @warmth[block] = 0
+      @ruins.add(block)
+    } else {
+      end -= 1
+      @flames.swap(@burning, end)
+    }
   }
 
-  @doused += doused
-}
-
-simd fn find_burnt_out(fuel: [u8], heat: [Heat]) -> Size? {
-  require fuel.size == heat.size
-
-  for at in 0..fuel.size {
-    if (fuel[at] == 0) & (heat[at] > 0) { return at }
-  }
-
-  none
+  sorted.sort_unstable(edit @flames[@burning..end], (a, b) => a < b)
+  @collapse_count = end - @burning
 }

@@ -6,18 +6,24 @@ const wide = Grid { width: 5, height: 3 }
 
 // Puts the houses in the top row of blocks.
 fn row_of(houses: [House]) -> Fire {
-  var blocks = List.filled(wide.size(), green)
-  blocks[wide.first()..wide.first() + houses.size].copy_from(houses)
-  Fire.new(wide, blocks)
+  var fire = Fire.new(wide)
+  for column, house in houses {
+    if house != green { fire.build(wide.first() + column, house) }
+  }
+
+  fire
 }
 
-// Runs some ticks with these hits on the first house. Returns the tick and block of each collapse.
-fn Fire.run(edit self, ticks: Int, hits_on_first: Hits = 0) -> List<(Int, Int)> {
-  var hits = List.filled(wide.size(), Hits(0)), collapses = List<(Int, Int)>()
-  hits[wide.first()] = hits_on_first
+fn Fire.standing(self) -> Int { @houses - @ruin_count() }
+
+// Runs some ticks with these hits on the first house for as long as it burns. Returns the tick and
+// block of each collapse.
+fn Fire.run(edit self, ticks: Int, hits_on_first: Size = 0) -> List<(Int, Int)> {
+  var collapses = List<(Int, Int)>()
   for tick in 1..=ticks {
-    @burn(hits)
-    @collapse_burnt_out(block => collapses.push((tick, block - wide.first())))
+    count = if @house(wide.first()).heat > 0 { hits_on_first } else { 0 }
+    @burn(List.filled(count, wide.first()))
+    for block in @collapsed() { collapses.push((tick, block - wide.first())) }
   }
 
   collapses
@@ -30,7 +36,7 @@ test "a fire that's left alone burns its house down, and then the next, but not 
 
   // The first blazes after 10 ticks, and takes 10 more to dry the second out.
   expect fire.run(500) == [(50, 0), (70, 1)]
-  expect fire.standing() == 1 and fire.burning() == 0 and fire.doused == 0
+  expect fire.standing() == 1 and fire.burning == 0 and fire.doused == 0
 }
 
 test "water puts a fire out, and leaves the house damp" {
@@ -49,7 +55,7 @@ test "a spark doesn't light a green, or cool a fire" {
   var fire = row_of([green, House { fuel: 9, damp: 0, heat: 50 }])
   fire.spark(wide.first())
   fire.spark(wide.first() + 1)
-  expect fire.heat[wide.first()..wide.first() + 2] == [0, 50]
+  expect fire.house(wide.first()).heat == 0 and fire.house(wide.first() + 1).heat == 50
 }
 
 // The plain version. It has only the houses that stand, and drops each as it collapses.
@@ -81,32 +87,27 @@ fn plain_tick(houses: Map<Spot, PlainHouse>, hits: Map<Spot, Int>) -> Map<Spot, 
 test "it burns the same houses as the plain version" (seed: u32) {
   var rng = random.new(seed)
   grid = Grid { width: 3 + 2 * rng.below(3), height: 2 + rng.below(4) }
-  var blocks = List.filled(grid.size(), green), model = Map<Spot, PlainHouse>()
+  var fire = Fire.new(grid), model = Map<Spot, PlainHouse>()
   for row in 0..grid.height - 1 {
     for column in 0..grid.width - 1 {
       if rng.chance(0.2) { continue }
       heat = if rng.chance(0.3) { rng.between(1, 60) } else { 0 }
       house = PlainHouse { fuel: rng.between(1, 40), damp: rng.below(20), heat }
       model[Spot { column, row }] = house
-      blocks[grid.cell(Spot { column, row })] = House {
-        fuel: u8(house.fuel),
-        damp: u8(house.damp),
-        heat: u8(heat),
-      }
+      built = House { fuel: u8(house.fuel), damp: u8(house.damp), heat: u8(heat) }
+      fire.build(grid.cell(Spot { column, row }), built)
     }
   }
 
-  var fire = Fire.new(grid, blocks)
   for _ in 0..40 {
-    var hits = List.filled(grid.size(), Hits(0)), plain_hits = Map<Spot, Int>()
-    for spot, _ in model {
+    var hits = List<Size>(), plain_hits = Map<Spot, Int>()
+    for spot, house in model {
       plain_hits[spot] = if rng.chance(0.1) { rng.between(1, 4) } else { 0 }
-      hits[grid.cell(spot)] = u8(plain_hits[spot])
+      if house.heat > 0 { hits.grow_by(plain_hits[spot], grid.cell(spot)) }
     }
 
-    var collapsed = List<Spot>()
     fire.burn(hits)
-    fire.collapse_burnt_out(block => collapsed.push(grid.spot(block)))
+    collapsed = fire.collapsed().map(block => grid.spot(block))
     next = plain_tick(model, plain_hits)
     expect collapsed == model.keys().filter(spot => not next.has(spot))
     model = next
@@ -114,7 +115,11 @@ test "it burns the same houses as the plain version" (seed: u32) {
     expect fire.standing() == model.size
     for spot, plain in model {
       house = fire.house(grid.cell(spot))
-      expect PlainHouse { fuel: house.fuel, damp: house.damp, heat: house.heat } == plain
+
+      // A house that was built with no damp is given 1, which comes to the same.
+      damp = if plain.heat == 0 { max(plain.damp, 1) } else { plain.damp }
+      expect PlainHouse { fuel: house.fuel, damp: house.damp, heat: house.heat }
+        == PlainHouse { ..plain, damp }
     }
   }
 }

@@ -92,10 +92,8 @@ fn Game.sensible_move(self) -> Move {
   }
 
   var choices = List<(Int, Move)>()
-  for block, heat in @village.fire.heat {
-    if heat == 0 { continue }
-    corners = [block, block + 1, block + grid.width, block + grid.width + 1]
-    reached = corners.filter_map(corner => copy routes.get(corner))
+  for block in @village.fire.burning_blocks().sorted() {
+    reached = grid.corners(block).filter_map(corner => copy routes.get(corner))
     if reached.min_by(route => route.0) is some((cost, some(first))) { choices.push((cost, first)) }
   }
 

@@ -52,6 +52,11 @@ pub fn Grid.far_end(self, street: Street) -> Int {
   }
 }
 
+// The four crossings around a block.
+pub fn Grid.corners(self, block: Size) -> [Size; 4] {
+  [block, block + 1, block + @width, block + @width + 1]
+}
+
 // The streets on the north, west, south and east sides of a block.
 pub fn Grid.streets_around(self, block: Int) -> [Street; 4] {
   [

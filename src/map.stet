@@ -105,10 +105,10 @@ fn street_middle(village: Village, cracked: Set<Street>, street: Street) -> Mark
 
 fn block(village: Village, cell: Int) -> Mark {
   house = village.fire.house(cell)
-  if village.plan.houses[cell].fuel == 0 {
-    Mark { text: "   ", ink: :ground }
-  } else if house.fuel == 0 {
+  if village.fire.is_ruin(cell) {
     Mark { text: "...", ink: :rubble }
+  } else if house.fuel == 0 {
+    Mark { text: "   ", ink: :ground }
   } else if house.heat >= fire.blazing_heat {
     Mark { text: if house.fuel <= warning_ticks { "*!*" } else { "***" }, ink: :blaze }
   } else if house.heat > 0 {

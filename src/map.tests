@@ -17,14 +17,16 @@ test "each kind of street, crossing and house has its own mark" {
   layout.south[first..first + 3].copy_from([3, 2, 1])
   layout.has_spring[first] = true
   layout.has_spring[first + 9] = true
-  layout.houses[first..first + 6].copy_from([
+  houses = [
     House { fuel: 90, damp: 90 },
     House { fuel: 90, damp: 90, heat: 5 },
     House { fuel: 90, damp: 90 },
     House { fuel: 90, damp: 90, heat: 40 },
     House { fuel: 9, damp: 90, heat: 40 },
     House { fuel: 1, damp: 90, heat: 5 },
-  ])
+  ]
+
+  for column, house in houses { layout.fire.build(first + column, house) }
   layout.events = [
     Event { tick: 1, hazard: :cave_in(Street { cell: first + 5, heading: :east }) },
     Event { tick: 22, hazard: :cave_in(Street { cell: first + 2, heading: :south }) },

@@ -1,7 +1,7 @@
 // A village as it stands before the fire, and all the bad luck that's in store for it. None of this
 // depends on what the player does.
 import random { Rng }
-import ./fire { House }
+import ./fire { Fire, House }
 import ./grid { Grid, Heading, Spot, Street }
 import ./handover { Capacity }
 
@@ -32,7 +32,8 @@ pub data Plan {
   grid: Grid,
   east: List<Capacity>,
   south: List<Capacity>,
-  houses: List<House>,
+  // The houses.
+  fire: Fire,
   has_spring: List<Bool>,
   // These are in the order of their ticks.
   events: List<Event> = [],
@@ -44,7 +45,7 @@ pub fn Plan.empty(grid: Grid) -> Plan {
     grid,
     east: List.filled(grid.size(), 0),
     south: List.filled(grid.size(), 0),
-    houses: List.filled(grid.size(), House { fuel: 0, damp: 0 }),
+    fire: Fire.new(grid),
     has_spring: List.filled(grid.size(), false),
   }
 }
@@ -112,7 +113,7 @@ fn Plan.build_houses(edit self, edit rng: Rng) -> List<Int> {
       // The first block always has a house, so even the smallest village has something to save.
       if not built.is_empty() and rng.chance(green_chance) { continue }
       block = @grid.cell(Spot { column, row })
-      @houses[block] = House { fuel: u8(rng.between(60, 100)), damp: u8(rng.between(10, 60)) }
+      @fire.build(block, House { fuel: u8(rng.between(60, 100)), damp: u8(rng.between(10, 60)) })
       built.push(block)
     }
   }

@@ -13,7 +13,7 @@ test "no street or house is outside the village" (seed: u32, half_width: u8, hei
     has_south = is_inside and grid.spot(cell).row < grid.height - 1
     expect has_east or plan.east[cell] == 0
     expect has_south or plan.south[cell] == 0
-    expect (has_east and has_south) or plan.houses[cell].fuel == 0
+    expect (has_east and has_south) or plan.fire.house(cell).fuel == 0
     expect is_inside or not plan.has_spring[cell]
   }
 
@@ -32,7 +32,7 @@ test "a fire starts at once, and each event hits something in time" (
   for event in plan.events {
     expect event.tick <= max(ticks, 1)
     match event.hazard {
-      :spark(block) => expect plan.houses[block].fuel > 0
+      :spark(block) => expect plan.fire.house(block).fuel > 0
       :cave_in(street) => expect plan.capacity(street) > 0
     }
   }

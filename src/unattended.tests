@@ -8,9 +8,9 @@ fn plain_cell(village: Village, cell: Int) -> ModelCell {
     has_well: crew.has_well[cell],
     has_villager: crew.has_villager[cell],
     backlog: crew.backlog[cell],
-    was_built: village.plan.houses[cell].fuel > 0,
+    was_built: house.fuel > 0 or village.fire.is_ruin(cell),
     fuel: house.fuel,
-    damp: if house.heat > 0 { 0 } else { house.damp },
+    damp: house.damp,
     heat: house.heat,
   }
 

@@ -26,7 +26,7 @@ pub table Refusal | message: Str {
 pub fn Village.new(take plan: Plan, take rng: Rng) -> Village {
   var village = Village {
     brigade: Brigade.new(plan.grid, plan.east, plan.south),
-    fire: Fire.new(plan.grid, plan.houses),
+    fire: plan.fire,
     plan,
     rng,
   }
@@ -57,14 +57,14 @@ pub fn Village.tick(edit self) {
   claim never frees
 
   @ticks += 1
-  @brigade.throw(@fire.heat)
-  @fire.burn(@brigade.hits)
+  @brigade.throw(@fire)
+  @fire.burn(@brigade.hits())
 
   // A house that collapses falls across one of its four streets.
-  edit brigade = @brigade
-  edit rng = @rng
-  grid = @plan.grid
-  @fire.collapse_burnt_out(block => brigade.collapse(grid.streets_around(block)[rng.below(4)]))
+  for block in @fire.collapsed() {
+    @brigade.collapse(@plan.grid.streets_around(block)[@rng.below(4)])
+  }
+
   @run_due_events()
 
   var ranks: Ranks = [0, 1, 2, 3]
@@ -102,11 +102,10 @@ pub fn Village.cave_ins_within(self, ticks: Int) -> Set<Street> {
 pub data Damage { houses: Int, ruins: Int, burning: Int, fallen_streets: Int }
 
 pub fn Village.damage(self) -> Damage {
-  houses = @plan.houses.count(house => house.fuel > 0)
   var fallen_streets = 0
   for cell in @plan.grid.first()..@plan.grid.end() {
     for heading in Heading.all { fallen_streets += Int(@has_fallen(Street { cell, heading })) }
   }
 
-  Damage { houses, ruins: houses - @fire.standing(), burning: @fire.burning(), fallen_streets }
+  Damage { houses: @fire.houses, ruins: @fire.ruin_count(), burning: @fire.burning, fallen_streets }
 }

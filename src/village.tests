@@ -20,7 +20,7 @@ fn ring_village(take events: List<Event>) -> Village {
   }
 
   layout.has_spring[ring.first()] = true
-  layout.houses[ring.cell(house_spot)] = House { fuel: 250, damp: 1, heat: 60 }
+  layout.fire.build(ring.cell(house_spot), House { fuel: 250, damp: 1, heat: 60 })
   var village = Village.new(layout, random.new(1))
   for spot in spots { village.place_villager(spot) }
   village.dig_well(Spot { column: 0, row: 0 })
@@ -58,7 +58,7 @@ test "a cave-in is seen coming, and falls in its tick" {
 test "a house that burns down takes one of its streets with it" {
   grid = Grid { width: 3, height: 2 }
   var layout = Plan.empty(grid)
-  layout.houses[grid.first()] = House { fuel: 1, damp: 0, heat: 1 }
+  layout.fire.build(grid.first(), House { fuel: 1, damp: 0, heat: 1 })
   for street in grid.streets_around(grid.first()) { layout.capacity(street) = 1 }
   var village = Village.new(layout, random.new(1))
   village.tick()
@@ -79,7 +79,7 @@ test "a bucket isn't handed over or thrown in the tick in which it arrives" {
   var layout = Plan.empty(grid)
   layout.east[grid.first()] = 3
   layout.has_spring[grid.first()] = true
-  layout.houses[grid.first() + 1] = House { fuel: 99, damp: 0, heat: 60 }
+  layout.fire.build(grid.first() + 1, House { fuel: 99, damp: 0, heat: 60 })
   var village = Village.new(layout, random.new(1))
   village.dig_well(Spot { column: 0, row: 0 })
   for column in 0..2 { village.place_villager(Spot { column, row: 0 }) }
@@ -101,8 +101,8 @@ fn expect_rules_kept(before: Village, after: Village) {
     expect after.damage().fallen_streets > before.damage().fallen_streets
   }
 
-  expect ledger.thrown - before.brigade.ledger.thrown == after.brigade.hits.sum(count => Int(count))
-  for block, count in after.brigade.hits { expect count == 0 or before.fire.heat[block] > 0 }
+  expect ledger.thrown - before.brigade.ledger.thrown == after.brigade.hits().size
+  for block in after.brigade.hits() { expect before.fire.house(block).heat > 0 }
 
   var given = List.filled(grid.size(), 0), handovers = List.filled(grid.size(), 0)
   for cell in grid.first()..grid.end() {
