@@ -6,17 +6,18 @@
 import ./fire { Fire }
 import ./grid { Grid, Heading, Street }
 import ./handover { Backlog, Capacity, queue_size }
+import ./streets { Streets }
 
 // The buckets that a well gives in a tick.
 const well_rate = 2
 
-// Streets are in four classes, by their heading and whether their cell is odd, so the four that
+// Lanes are in four classes, by their heading and whether their cell is odd, so the four that
 // meet at a crossing are all in different classes. This has each class's rank, which breaks ties.
 pub type Ranks = [Rank; 4]
 pub type Rank = u8 where it < 4
 
 // All of the streets that have one heading.
-type Streets {
+type Lanes {
   capacity: List<Capacity>,
   // This tick's weight, with the street's rank in the low two bits.
   bid: List<u8>,
@@ -32,12 +33,13 @@ pub data Ledger { drawn: Int = 0, thrown: Int = 0, lost: Int = 0 }
 
 pub type Brigade {
   grid: Grid,
+  pub readonly streets: Streets,
   pub readonly has_villager: List<Bool>,
   pub readonly has_well: List<Bool>,
   pub readonly backlog: List<Backlog>,
   pub readonly ledger: Ledger = Ledger {},
-  east: Streets,
-  south: Streets,
+  east: Lanes,
+  south: Lanes,
   // The highest bid among each crossing's streets.
   best_bid: List<u8>,
   // The first `hit_count` of these are the blocks that the last tick's buckets landed on.
@@ -52,8 +54,8 @@ pub type Brigade {
     best_bid.size == backlog.size
   // No bucket goes missing.
   tested claim @ledger.drawn == @backlog.sum() + @ledger.thrown + @ledger.lost
-  claim has_blank_margins(@east.capacity, @grid.width)
-  claim has_blank_margins(@south.capacity, @grid.width)
+  tested claim has_blank_margins(@east.capacity, @grid.width)
+  tested claim has_blank_margins(@south.capacity, @grid.width)
 
 // The loops skip a row's worth of cells at one end or the other, so there mustn't be a street
 // there.
@@ -61,32 +63,36 @@ fn has_blank_margins(capacity: [Capacity], width: Size) -> Bool {
   every at in 0..capacity.size { width <= at < capacity.size - width or capacity[at] == 0 }
 }
 
-// `east` and `south` have the capacity of each cell's streets.
-pub fn Brigade.new(grid: Grid, east: [Capacity], south: [Capacity]) -> Brigade {
-  require east.size == grid.size(), south.size == grid.size()
-  require has_blank_margins(east, grid.width), has_blank_margins(south, grid.width)
+pub fn Brigade.new(grid: Grid, take streets: Streets) -> Brigade {
+  require every cell in 0..grid.size() {
+    grid.first() <= cell < grid.end()
+      or Heading.all.all(heading => streets.capacity(Street { cell, heading }) == 0)
+  }
 
+  east = List.filled_by(grid.size(), cell => streets.capacity(Street { cell, heading: :east }))
+  south = List.filled_by(grid.size(), cell => streets.capacity(Street { cell, heading: :south }))
   Brigade {
     grid,
+    streets,
     has_villager: List.filled(grid.size(), false),
     has_well: List.filled(grid.size(), false),
     backlog: List.filled(grid.size(), 0),
-    east: Streets.new(east),
-    south: Streets.new(south),
+    east: Lanes.new(east),
+    south: Lanes.new(south),
     best_bid: List.filled(grid.size(), 0),
     targets: List.filled(grid.size(), 0),
   }
 }
 
-fn Streets.new(capacity: [Capacity]) -> Streets {
-  Streets {
+fn Lanes.new(capacity: [Capacity]) -> Lanes {
+  Lanes {
     capacity: copy capacity,
     bid: List.filled(capacity.size, 0),
     flow: List.filled(capacity.size, 0),
   }
 }
 
-fn Brigade.streets(self, heading: Heading) -> edit Streets {
+fn Brigade.lanes(self, heading: Heading) -> edit Lanes {
   match heading {
     :east => @east
     :south => @south
@@ -94,11 +100,11 @@ fn Brigade.streets(self, heading: Heading) -> edit Streets {
 }
 
 pub fn Brigade.capacity(self, street: Street) -> Capacity {
-  @streets(street.heading).capacity[street.cell]
+  @lanes(street.heading).capacity[street.cell]
 }
 
 // The buckets that crossed in the last tick, which is negative if they went west or north.
-pub fn Brigade.flow(self, street: Street) -> Int { @streets(street.heading).flow[street.cell] }
+pub fn Brigade.flow(self, street: Street) -> Int { @lanes(street.heading).flow[street.cell] }
 
 // This counts the queues, and isn't worked out from the ledger.
 pub fn Brigade.held(self) -> Int {
@@ -115,11 +121,11 @@ pub fn Brigade.add_well(edit self, cell: Int) { @has_well[cell] = true }
 pub fn Brigade.collapse(edit self, street: Street) {
   claim @capacity(street) == 0
 
-  if @capacity(street) == 0 { return }
+  if not @streets.collapse(street) { return }
 
-  edit streets = @streets(street.heading)
-  streets.capacity[street.cell] = 0
-  streets.flow[street.cell] = 0
+  edit lanes = @lanes(street.heading)
+  lanes.capacity[street.cell] = 0
+  lanes.flow[street.cell] = 0
   for cell in [street.cell, @grid.far_end(street)] {
     @ledger.lost += replace(edit @backlog[cell], 0)
   }
@@ -197,7 +203,7 @@ spec fn handover_count(width: Int, east: [Flow], south: [Flow], at: Int) -> Int 
 }
 
 // Each street leads to the cell that's `step` after its own.
-simd fn Streets.place_bids(
+simd fn Lanes.place_bids(
   edit self,
   step: Size,
   has_villager: [Bool],
@@ -228,7 +234,7 @@ simd fn find_best_bids(width: Size, east: [u8], south: [u8], edit best: [u8]) {
   }
 }
 
-simd fn Streets.pick_winners(edit self, step: Size, best_bid: [u8], backlog: [Backlog]) {
+simd fn Lanes.pick_winners(edit self, step: Size, best_bid: [u8], backlog: [Backlog]) {
   require best_bid.size == backlog.size
   require @capacity.size == backlog.size
 

@@ -5,9 +5,12 @@ import ./grid { Spot }
 // A row of villagers, with a well at its west end. Each capacity is that of the next street.
 fn line_of(capacities: [Capacity]) -> (Grid, Brigade) {
   grid = Grid { width: (capacities.size + 1) | 3, height: 2 }
-  var east = List.filled(grid.size(), Capacity(0))
-  east[grid.first()..grid.first() + capacities.size].copy_from(capacities)
-  var line = Brigade.new(grid, east, List.filled(grid.size(), 0))
+  var streets = Streets.new(grid)
+  for i, capacity in capacities {
+    streets.lay(Street { cell: grid.first() + i, heading: :east }, capacity)
+  }
+
+  var line = Brigade.new(grid, streets)
   for i in 0..=capacities.size { line.add_villager(grid.first() + i) }
   line.add_well(grid.first())
   (grid, line)
@@ -195,13 +198,9 @@ fn random_model(grid: Grid, edit rng: random.Rng) -> Model {
 }
 
 fn brigade_like(model: Model, grid: Grid) -> Brigade {
-  blank = List.filled(grid.size(), Capacity(0))
-  var fast = Brigade.new(grid, blank, blank)
-  for road in model.roads {
-    street = road.street(grid)
-    fast.streets(street.heading).capacity[street.cell] = u8(road.capacity)
-  }
-
+  var streets = Streets.new(grid)
+  for road in model.roads { streets.lay(road.street(grid), u8(road.capacity)) }
+  var fast = Brigade.new(grid, streets)
   for spot, _ in model.queues { fast.add_villager(grid.cell(spot)) }
   for spot in model.wells { fast.add_well(grid.cell(spot)) }
   fast

@@ -1,13 +1,12 @@
 import ./grid { Heading, Spot, Street }
 import ./move { Square }
 
-fn Game.square(self, cell: Int) -> Square { Square(@village.plan.grid.spot(cell)) }
+fn Game.square(self, cell: Int) -> Square { Square(@village.grid.spot(cell)) }
 
 fn Game.springs(self) -> List<Square> {
-  layout = @village.plan
   List
-    .filled_by(layout.grid.size(), cell => cell)
-    .filter(cell => layout.has_spring[cell])
+    .filled_by(@village.grid.size(), cell => cell)
+    .filter(cell => @village.springs.has(cell))
     .map(cell => @square(cell))
 }
 
@@ -61,7 +60,7 @@ test "the same seed and moves replay the same game" (seed: u64, attempts: List<M
 // the first move toward it. A new villager costs more than a street that's already manned.
 fn Game.sensible_move(self) -> Move {
   crew = @village.brigade
-  grid = @village.plan.grid
+  grid = @village.grid
   var routes = Map<Int, (Int, Move?)>()
   for spring in @springs() {
     cell = grid.cell(spring)

@@ -15,6 +15,13 @@ pub type Heading = east | south
 // The street that leaves a crossing in this direction.
 pub data Street { cell: Int, heading: Heading }
 
+// Each cell has two numbers, for its two streets.
+pub inline fn Street.number(self) -> Size { 2 * @cell + Int(@heading) }
+
+pub inline fn Street.numbered(number: Size) -> Street {
+  Street { cell: number >> 1, heading: if (number & 1) == 0 { :east } else { :south } }
+}
+
 // The width is odd, so the cells of two neighbours are always one odd and one even, like the
 // squares of a chessboard. Tie-breaking depends on that.
 pub data Grid { width: Side, height: Side } where width % 2 == 1

@@ -29,7 +29,7 @@ pub fn position(spot: Spot) -> (Int, Int) { (4 * spot.column + 3, 2 * spot.row +
 
 // Calls `show` with each line's number and marks, from the top down.
 pub fn each_line(village: Village, show: fn(Int, [Mark])) {
-  grid = village.plan.grid
+  grid = village.grid
   cracked = village.cave_ins_within(warning_ticks)
   for row in 0..grid.height {
     var crossings = List<Mark>(), blocks: List<Mark> = [Mark { text: " ", ink: :ground }]
@@ -48,9 +48,9 @@ pub fn each_line(village: Village, show: fn(Int, [Mark])) {
 
 // Like `each_line`, with a letter above each column and a number beside each row, as in moves.
 pub fn each_labeled_line(village: Village, show: fn(Int, [Mark])) {
-  require village.plan.grid.width <= move.columns, village.plan.grid.height <= move.rows
+  require village.grid.width <= move.columns, village.grid.height <= move.rows
 
-  letters = List.filled_by(village.plan.grid.width, column => "   {move.column_name(column)}")
+  letters = List.filled_by(village.grid.width, column => "   {move.column_name(column)}")
   show(0, [Mark { text: letters.join(""), ink: :ground }])
   each_line(village, (number, marks) => {
     label: Text = if number % 2 == 0 { "{number / 2 + 1} " } else { "  " }
@@ -64,7 +64,7 @@ pub fn plain_text(marks: [Mark]) -> Text { marks.map(mark => mark.text).join("")
 fn crossing_marks(village: Village, cell: Int) -> [Mark; 3] {
   (left, right) = if village.brigade.has_well[cell] {
     (Mark { text: "[", ink: :spring }, Mark { text: "]", ink: :spring })
-  } else if village.plan.has_spring[cell] {
+  } else if village.springs.has(cell) {
     (Mark { text: "(", ink: :spring }, Mark { text: ")", ink: :spring })
   } else {
     west = Street { cell: cell - 1, heading: :east }

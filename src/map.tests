@@ -1,7 +1,9 @@
 import random
+import ./deck { Deck }
 import ./fire { House }
 import ./grid { Grid }
-import ./plan { Event, Plan }
+import ./plan { Plan }
+import ./schedule { Schedule }
 
 fn drawn(village: Village) -> List<Text> {
   var lines = List<Text>()
@@ -13,10 +15,16 @@ test "each kind of street, crossing and house has its own mark" {
   grid = Grid { width: 7, height: 2 }
   first = grid.first()
   var layout = Plan.empty(grid)
-  layout.east[first..first + 6].copy_from([3, 2, 1, 0, 2, 2])
-  layout.south[first..first + 3].copy_from([3, 2, 1])
-  layout.has_spring[first] = true
-  layout.has_spring[first + 9] = true
+  for i, capacity in [3, 2, 1, 0, 2, 2] {
+    layout.streets.lay(Street { cell: first + i, heading: :east }, u8(capacity))
+  }
+
+  for i in 0..3 {
+    layout.streets.lay(Street { cell: first + i, heading: :south }, u8(3 - i))
+  }
+
+  layout.springs.add(first)
+  layout.springs.add(first + 9)
   houses = [
     House { fuel: 90, damp: 90 },
     House { fuel: 90, damp: 90, heat: 5 },
@@ -27,11 +35,11 @@ test "each kind of street, crossing and house has its own mark" {
   ]
 
   for column, house in houses { layout.fire.build(first + column, house) }
-  layout.events = [
-    Event { tick: 1, hazard: :cave_in(Street { cell: first + 5, heading: :east }) },
-    Event { tick: 22, hazard: :cave_in(Street { cell: first + 2, heading: :south }) },
-    Event { tick: 23, hazard: :cave_in(Street { cell: first + 1, heading: :south }) },
-  ]
+
+  // The first caves in at tick 1, and the others at ticks 22 and 23.
+  falls = List.filled(21, Street { cell: first + 5, heading: :east })
+    + [Street { cell: first + 2, heading: :south }, Street { cell: first + 1, heading: :south }]
+  layout.cave_ins = Schedule.new(Deck.of(falls.map(street => street.number())), 1, 23)
 
   var village = Village.new(layout, random.new(1))
   village.dig_well(Spot { column: 0, row: 0 })

@@ -1,9 +1,13 @@
 // A village as it stands before the fire, and all the bad luck that's in store for it. None of this
 // depends on what the player does.
 import random { Rng }
+import ./deck { Deck }
 import ./fire { Fire, House }
-import ./grid { Grid, Heading, Spot, Street }
+import ./flags { Flags }
+import ./grid { Grid, Spot, Street }
 import ./handover { Capacity }
+import ./schedule { Schedule }
+import ./streets { Streets }
 
 const alley: Capacity = 1
 const lane: Capacity = 2
@@ -23,102 +27,71 @@ const spring_spacing = 5
 const houses_per_spark = 8
 const streets_per_cave_in = 5
 
-pub type Hazard = spark(Int) | cave_in(Street)
-
-// `tick` counts from 1, so an event at 0 comes before the first.
-pub data Event { tick: Int, hazard: Hazard }
-
 pub data Plan {
   grid: Grid,
-  east: List<Capacity>,
-  south: List<Capacity>,
+  streets: Streets,
   // The houses.
   fire: Fire,
-  has_spring: List<Bool>,
-  // These are in the order of their ticks.
-  events: List<Event> = [],
+  springs: Flags,
+  // A spark's target is a block, and a cave-in's is a street's number.
+  sparks: Schedule,
+  cave_ins: Schedule,
 }
 
 // Returns a village with no streets, houses or springs.
 pub fn Plan.empty(grid: Grid) -> Plan {
   Plan {
     grid,
-    east: List.filled(grid.size(), 0),
-    south: List.filled(grid.size(), 0),
+    streets: Streets.new(grid),
     fire: Fire.new(grid),
-    has_spring: List.filled(grid.size(), false),
+    springs: Flags.new(grid.size()),
+    sparks: Schedule.empty(),
+    cave_ins: Schedule.empty(),
   }
 }
 
 // The bad luck is spread over `ticks`, so a long run has fires and cave-ins until near its end.
 pub fn Plan.generate(grid: Grid, ticks: u32, edit rng: Rng) -> Plan {
   var plan = Plan.empty(grid)
-  streets = plan.lay_streets(edit rng)
-  blocks = plan.build_houses(edit rng)
+  plan.lay_streets(edit rng)
+  plan.build_houses(edit rng)
   plan.find_springs(edit rng)
 
-  sparks = rng.sample(blocks, blocks.size.ceil_div(houses_per_spark))
-  for i, block in sparks {
-    plan.events.push(Event {
-      tick: share(Int(ticks) * 9 / 10, i, sparks.size),
-      hazard: :spark(block),
-    })
-  }
+  sparks = plan.built_blocks().sample(plan.fire.houses.ceil_div(houses_per_spark), edit rng)
+  plan.sparks = Schedule.new(sparks, first_tick: 0, duration: u32(Int(ticks) * 9 / 10))
 
-  cave_ins = rng.sample(streets, streets.size / streets_per_cave_in)
-  for i, street in cave_ins {
-    plan.events.push(Event { tick: 1 + share(ticks, i, cave_ins.size), hazard: :cave_in(street) })
-  }
-
-  plan.events.sort_by_int(event => event.tick)
+  laid = plan.laid_streets()
+  count = laid.size / streets_per_cave_in
+  plan.cave_ins = Schedule.new(laid.sample(count, edit rng), first_tick: 1, duration: ticks)
   plan
 }
 
-fn share(total: Int, part: Int, whole: Int) -> Int { Int(i128(total) * part / whole) }
-
-pub fn Plan.capacity(self, street: Street) -> edit Capacity {
-  match street.heading {
-    :east => @east[street.cell]
-    :south => @south[street.cell]
-  }
-}
-
-// Returns the streets that it laid.
-fn Plan.lay_streets(edit self, edit rng: Rng) -> List<Street> {
+fn Plan.lay_streets(edit self, edit rng: Rng) {
   rows = List.filled_by(@grid.height, _ => road_kinds[rng.below(road_kinds.size)])
   columns = List.filled_by(@grid.width, _ => road_kinds[rng.below(road_kinds.size)])
-  var laid = List<Street>()
-  for cell in @grid.first()..@grid.end() {
-    spot = @grid.spot(cell)
-    for heading in Heading.all {
-      (kind, leaves_village) = match heading {
-        :east => (rows[spot.row], spot.column == @grid.width - 1)
-        :south => (columns[spot.column], spot.row == @grid.height - 1)
-      }
-
-      if leaves_village or (kind == alley and rng.chance(missing_alley_chance)) { continue }
-      @capacity(Street { cell, heading }) = kind
-      laid.push(Street { cell, heading })
+  for row, across in rows {
+    for column, down in columns {
+      cell = @grid.cell(Spot { column, row })
+      if column < @grid.width - 1 { @lay(Street { cell, heading: :east }, across, edit rng) }
+      if row < @grid.height - 1 { @lay(Street { cell, heading: :south }, down, edit rng) }
     }
   }
-
-  laid
 }
 
-// Returns the blocks that it built on.
-fn Plan.build_houses(edit self, edit rng: Rng) -> List<Int> {
-  var built = List<Int>()
+inline fn Plan.lay(edit self, street: Street, kind: Capacity, edit rng: Rng) {
+  is_missing = kind == alley and rng.chance(missing_alley_chance)
+  @streets.lay(street, kind * u8(not is_missing))
+}
+
+fn Plan.build_houses(edit self, edit rng: Rng) {
   for row in 0..@grid.height - 1 {
     for column in 0..@grid.width - 1 {
       // The first block always has a house, so even the smallest village has something to save.
-      if not built.is_empty() and rng.chance(green_chance) { continue }
+      if @fire.houses > 0 and rng.chance(green_chance) { continue }
       block = @grid.cell(Spot { column, row })
       @fire.build(block, House { fuel: u8(rng.between(60, 100)), damp: u8(rng.between(10, 60)) })
-      built.push(block)
     }
   }
-
-  built
 }
 
 fn Plan.find_springs(edit self, edit rng: Rng) {
@@ -126,7 +99,17 @@ fn Plan.find_springs(edit self, edit rng: Rng) {
     for left in 0..@grid.width by spring_spacing {
       column = left + rng.below(min(spring_spacing, @grid.width - left))
       row = top + rng.below(min(spring_spacing, @grid.height - top))
-      @has_spring[@grid.cell(Spot { column, row })] = true
+      @springs.add(@grid.cell(Spot { column, row }))
     }
   }
+}
+
+fn Plan.built_blocks(self) -> Deck {
+  Deck.of_those_in(@grid.first(), @grid.end(), block => @fire.house(block).fuel > 0)
+}
+
+fn Plan.laid_streets(self) -> Deck {
+  Deck.of_those_in(2 * @grid.first(), 2 * @grid.end(), number => {
+    @streets.capacity(Street.numbered(number)) > 0
+  })
 }

@@ -11,13 +11,13 @@ test "no street or house is outside the village" (seed: u32, half_width: u8, hei
     is_inside = grid.first() <= cell < grid.end()
     has_east = is_inside and grid.spot(cell).column < grid.width - 1
     has_south = is_inside and grid.spot(cell).row < grid.height - 1
-    expect has_east or plan.east[cell] == 0
-    expect has_south or plan.south[cell] == 0
+    expect has_east or plan.streets.capacity(Street { cell, heading: :east }) == 0
+    expect has_south or plan.streets.capacity(Street { cell, heading: :south }) == 0
     expect (has_east and has_south) or plan.fire.house(cell).fuel == 0
-    expect is_inside or not plan.has_spring[cell]
+    expect is_inside or not plan.springs.has(cell)
   }
 
-  expect plan.has_spring.has(true)
+  expect plan.springs.count() > 0
 }
 
 test "a fire starts at once, and each event hits something in time" (
@@ -27,14 +27,15 @@ test "a fire starts at once, and each event hits something in time" (
   ticks: u32,
 ) {
   plan = generated(seed, half_width, height, ticks)
-  expect plan.events[0] is Event { tick: 0, hazard: :spark(_) }
-  expect plan.events.map(event => event.tick).is_sorted()
-  for event in plan.events {
-    expect event.tick <= max(ticks, 1)
-    match event.hazard {
-      :spark(block) => expect plan.fire.house(block).fuel > 0
-      :cave_in(street) => expect plan.capacity(street) > 0
-    }
+  expect plan.sparks.due_by(0).size > 0 and plan.cave_ins.due_by(0).is_empty()
+  for events in [plan.sparks, plan.cave_ins] {
+    expect List.filled_by(events.targets.size, index => events.tick_of(index)).is_sorted()
+    expect events.due_by(max(ticks, 1)).size == events.targets.size
+  }
+
+  for block in plan.sparks.due_by(max(ticks, 1)) { expect plan.fire.house(block).fuel > 0 }
+  for number in plan.cave_ins.due_by(max(ticks, 1)) {
+    expect plan.streets.capacity(Street.numbered(number)) > 0
   }
 }
 

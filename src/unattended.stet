@@ -1,5 +1,7 @@
 // The unattended mode: a large village, whose villagers and wells are scattered at random.
 import random { Rng }
+import ./deck { Deck }
+import ./flags { Flags }
 import ./grid { Grid }
 import ./plan { Plan }
 import ./village { Village }
@@ -12,26 +14,33 @@ pub fn populate(seed: u64, villagers: u32, ticks: u32) -> Village {
   var rng = random.new(seed)
   grid = grid_for(villagers)
   layout = Plan.generate(grid, ticks, edit rng)
-  cells = List.filled_by(grid.width * grid.height, i => grid.first() + i)
-  springs = cells.filter(cell => layout.has_spring[cell])
-  wells = rng.sample(springs, springs.size.ceil_div(springs_per_well))
+  wells = choose_wells(layout, edit rng)
 
   // The wells are manned first.
-  is_well = Set.of(wells)
-  var others = cells.filter(cell => not is_well.has(cell))
-  rng.shuffle(edit others)
-  posts = wells + others
+  var is_well = Flags.new(grid.size())
+  for index in 0..wells.size { is_well.add(wells.card(index)) }
+  var others = Deck.of_those_in(grid.first(), grid.end(), cell => not is_well.has(cell))
+  at_wells = min(wells.size, villagers)
+  others.shuffle_from(villagers - at_wells, edit rng)
 
   var village = Village.new(layout, rng)
-  for cell in wells {
-    village.dig_well(grid.spot(cell)) catch _ { panic("each spring is sampled once") }
+  for index in 0..wells.size {
+    village.dig_well(grid.spot(wells.card(index))) catch _ { panic("each spring is sampled once") }
   }
 
-  for cell in posts[..villagers] {
+  for index in 0..Int(villagers) {
+    cell = if index < at_wells { wells.card(index) } else { others.card(index - at_wells) }
     village.place_villager(grid.spot(cell)) catch _ { panic("each crossing is listed once") }
   }
 
   village
+}
+
+fn choose_wells(layout: Plan, edit rng: Rng) -> Deck {
+  grid = layout.grid
+  springs = Deck.of_those_in(grid.first(), grid.end(), cell => layout.springs.has(cell))
+  count = springs.size.ceil_div(springs_per_well)
+  springs.sample(count, edit rng)
 }
 
 // Returns a nearly square grid, on which about nine crossings in ten will have a villager.

@@ -4,7 +4,7 @@ import ./plain { Model, ModelCell }
 fn plain_cell(village: Village, cell: Int) -> ModelCell {
   (crew, house) = (village.brigade, village.fire.house(cell))
   var plain = ModelCell {
-    has_spring: village.plan.has_spring[cell],
+    has_spring: village.springs.has(cell),
     has_well: crew.has_well[cell],
     has_villager: crew.has_villager[cell],
     backlog: crew.backlog[cell],
@@ -25,7 +25,7 @@ fn plain_cell(village: Village, cell: Int) -> ModelCell {
 }
 
 fn expect_same(village: Village, plain: Model) {
-  grid = village.plan.grid
+  grid = village.grid
   for cell in grid.first()..grid.end() { expect plain_cell(village, cell) == plain.cells[cell] }
   ledger = village.brigade.ledger
   expect (ledger.drawn, ledger.thrown, ledger.lost) == (plain.drawn, plain.thrown, plain.lost)

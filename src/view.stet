@@ -111,7 +111,7 @@ fn put_marks(edit frame: Frame, row: Int, marks: [Mark]) {
 // The terminal's own cursor is put there too, for a screen that can't show the highlight.
 fn draw_cursor(edit frame: Frame, state: App) {
   (column, line) = map.position(state.cursor)
-  mark = map.crossing(state.village(), state.village().plan.grid.cell(state.cursor))
+  mark = map.crossing(state.village(), state.village().grid.cell(state.cursor))
   frame.put(column, map_top + line, mark.text, Style { reverse: true, bold: true })
   frame.cursor = (column, map_top + line)
 }

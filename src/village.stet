@@ -2,17 +2,20 @@
 import random { Rng }
 import ./brigade { Brigade, Ranks }
 import ./fire { Fire }
-import ./grid { Heading, Spot, Street }
+import ./flags { Flags }
+import ./grid { Grid, Spot, Street }
 import ./plan { Plan }
+import ./schedule { Schedule }
 
 pub type Village {
-  pub readonly plan: Plan,
+  pub readonly grid: Grid,
+  pub readonly springs: Flags,
   pub readonly brigade: Brigade,
   pub readonly fire: Fire,
   // The ticks that have been run.
   pub readonly ticks: Int = 0,
-  // The first of the plan's events that's still to come.
-  next_event: Size = 0,
+  sparks: Schedule,
+  cave_ins: Schedule,
   rng: Rng,
 }
 
@@ -24,28 +27,24 @@ pub table Refusal | message: Str {
 }
 
 pub fn Village.new(take plan: Plan, take rng: Rng) -> Village {
-  var village = Village {
-    brigade: Brigade.new(plan.grid, plan.east, plan.south),
-    fire: plan.fire,
-    plan,
-    rng,
-  }
-
+  Plan { grid, streets, fire, springs, sparks, cave_ins } = take plan
+  brigade = Brigade.new(grid, streets)
+  var village = Village { grid, springs, brigade, fire, sparks, cave_ins, rng }
   village.run_due_events()
   village
 }
 
 pub fn Village.place_villager(edit self, spot: Spot) {
-  if not @plan.grid.has(spot) { fail Refusal.outside }
-  cell = @plan.grid.cell(spot)
+  if not @grid.has(spot) { fail Refusal.outside }
+  cell = @grid.cell(spot)
   if @brigade.has_villager[cell] { fail Refusal.occupied }
   @brigade.add_villager(cell)
 }
 
 pub fn Village.dig_well(edit self, spot: Spot) {
-  if not @plan.grid.has(spot) { fail Refusal.outside }
-  cell = @plan.grid.cell(spot)
-  if not @plan.has_spring[cell] { fail Refusal.no_spring }
+  if not @grid.has(spot) { fail Refusal.outside }
+  cell = @grid.cell(spot)
+  if not @springs.has(cell) { fail Refusal.no_spring }
   if @brigade.has_well[cell] { fail Refusal.already_dug }
   @brigade.add_well(cell)
 }
@@ -62,7 +61,7 @@ pub fn Village.tick(edit self) {
 
   // A house that collapses falls across one of its four streets.
   for block in @fire.collapsed() {
-    @brigade.collapse(@plan.grid.streets_around(block)[@rng.below(4)])
+    @brigade.collapse(@grid.streets_around(block)[@rng.below(4)])
   }
 
   @run_due_events()
@@ -74,38 +73,24 @@ pub fn Village.tick(edit self) {
 }
 
 fn Village.run_due_events(edit self) {
-  while @plan.events.get(@next_event) is some(event) and event.tick <= @ticks {
-    match event.hazard {
-      :spark(block) => @fire.spark(block)
-      :cave_in(street) => @brigade.collapse(street)
-    }
-
-    @next_event += 1
-  }
+  while @sparks.pop_due(@ticks) is some(block) { @fire.spark(block) }
+  while @cave_ins.pop_due(@ticks) is some(number) { @brigade.collapse(Street.numbered(number)) }
 }
 
-pub fn Village.has_fallen(self, street: Street) -> Bool {
-  @plan.capacity(street) > 0 and @brigade.capacity(street) == 0
-}
+pub fn Village.has_fallen(self, street: Street) -> Bool { @brigade.streets.has_fallen(street) }
 
 // Returns the streets that the plan has caving in during the next `ticks` ticks.
 pub fn Village.cave_ins_within(self, ticks: Int) -> Set<Street> {
-  var streets = Set<Street>()
-  for event in @plan.events[@next_event..] {
-    if event.tick > @ticks + ticks { break }
-    if event.hazard is :cave_in(street) { streets.add(street) }
-  }
-
-  streets
+  Set.of(@cave_ins.due_by(@ticks + ticks).map(number => Street.numbered(number)))
 }
 
 pub data Damage { houses: Int, ruins: Int, burning: Int, fallen_streets: Int }
 
 pub fn Village.damage(self) -> Damage {
-  var fallen_streets = 0
-  for cell in @plan.grid.first()..@plan.grid.end() {
-    for heading in Heading.all { fallen_streets += Int(@has_fallen(Street { cell, heading })) }
+  Damage {
+    houses: @fire.houses,
+    ruins: @fire.ruin_count(),
+    burning: @fire.burning,
+    fallen_streets: @brigade.streets.fallen_count(),
   }
-
-  Damage { houses: @fire.houses, ruins: @fire.ruin_count(), burning: @fire.burning, fallen_streets }
 }

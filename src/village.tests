@@ -1,6 +1,6 @@
+import ./deck { Deck }
 import ./fire { House }
-import ./grid { Grid }
-import ./plan { Event }
+import ./grid { Heading }
 
 // A ring of lanes around a 7 by 4 village. The well is at the top left. The fire is at the top
 // right, and water reaches it in 5 streets along the top, or in 11 the long way around.
@@ -9,17 +9,18 @@ const house_spot = Spot { column: 5, row: 0 }
 const short_cut = Street { cell: ring.first() + 2, heading: :east }
 const long_way = Street { cell: ring.first() + ring.width, heading: :south }
 
-fn ring_village(take events: List<Event>) -> Village {
-  var layout = Plan { ..Plan.empty(ring), events }, spots = List<Spot>()
+fn ring_village(falls: [Street], tick: u32 = 1) -> Village {
+  cave_ins = Schedule.new(Deck.of(falls.map(street => street.number())), tick, 0)
+  var layout = Plan { ..Plan.empty(ring), cave_ins }, spots = List<Spot>()
   for cell in ring.first()..ring.end() {
     spot = ring.spot(cell)
     (is_on_row, is_on_column) = (spot.row is 0 | 3, spot.column is 0 | 6)
-    if is_on_row and spot.column < 6 { layout.east[cell] = 2 }
-    if is_on_column and spot.row < 3 { layout.south[cell] = 2 }
+    if is_on_row and spot.column < 6 { layout.streets.lay(Street { cell, heading: :east }, 2) }
+    if is_on_column and spot.row < 3 { layout.streets.lay(Street { cell, heading: :south }, 2) }
     if is_on_row or is_on_column { spots.push(spot) }
   }
 
-  layout.has_spring[ring.first()] = true
+  layout.springs.add(ring.first())
   layout.fire.build(ring.cell(house_spot), House { fuel: 250, damp: 1, heat: 60 })
   var village = Village.new(layout, random.new(1))
   for spot in spots { village.place_villager(spot) }
@@ -28,7 +29,7 @@ fn ring_village(take events: List<Event>) -> Village {
 }
 
 fn ticks_to_douse(fallen: [Street]) -> Int? {
-  var village = ring_village(fallen.map(street => Event { tick: 1, hazard: :cave_in(street) }))
+  var village = ring_village(fallen)
   for tick in 1..=240 {
     village.tick()
     if village.fire.doused > 0 { return tick }
@@ -45,7 +46,7 @@ test "water goes the long way around a fallen street, more slowly, and stops if 
 }
 
 test "a cave-in is seen coming, and falls in its tick" {
-  var village = ring_village([Event { tick: 3, hazard: :cave_in(short_cut) }])
+  var village = ring_village([short_cut], tick: 3)
   expect village.cave_ins_within(3) == Set.of([short_cut]) and village.cave_ins_within(2).is_empty()
   for expected in [false, false, true] {
     village.tick()
@@ -59,7 +60,7 @@ test "a house that burns down takes one of its streets with it" {
   grid = Grid { width: 3, height: 2 }
   var layout = Plan.empty(grid)
   layout.fire.build(grid.first(), House { fuel: 1, damp: 0, heat: 1 })
-  for street in grid.streets_around(grid.first()) { layout.capacity(street) = 1 }
+  for street in grid.streets_around(grid.first()) { layout.streets.lay(street, 1) }
   var village = Village.new(layout, random.new(1))
   village.tick()
   expect village.damage() == Damage { houses: 1, ruins: 1, burning: 0, fallen_streets: 1 }
@@ -77,8 +78,8 @@ test "a placement that can't be made is refused" {
 test "a bucket isn't handed over or thrown in the tick in which it arrives" {
   grid = Grid { width: 3, height: 2 }
   var layout = Plan.empty(grid)
-  layout.east[grid.first()] = 3
-  layout.has_spring[grid.first()] = true
+  layout.streets.lay(Street { cell: grid.first(), heading: :east }, 3)
+  layout.springs.add(grid.first())
   layout.fire.build(grid.first() + 1, House { fuel: 99, damp: 0, heat: 60 })
   var village = Village.new(layout, random.new(1))
   village.dig_well(Spot { column: 0, row: 0 })
@@ -94,7 +95,7 @@ test "a bucket isn't handed over or thrown in the tick in which it arrives" {
 
 // Checks a tick against the spec's rules, by looking only at the village before and after it.
 fn expect_rules_kept(before: Village, after: Village) {
-  grid = after.plan.grid
+  grid = after.grid
   ledger = after.brigade.ledger
   expect ledger.drawn == after.brigade.held() + ledger.thrown + ledger.lost
   if ledger.lost > before.brigade.ledger.lost {
@@ -132,7 +133,7 @@ test "every tick of a burning village keeps the rules" (seed: u32) {
   density = 0.5 + rng.float()
   for cell in grid.first()..grid.end() {
     if rng.chance(density) { village.place_villager(grid.spot(cell)) }
-    if layout.has_spring[cell] { village.dig_well(grid.spot(cell)) }
+    if layout.springs.has(cell) { village.dig_well(grid.spot(cell)) }
   }
 
   for _ in 0..100 {
