@@ -10,7 +10,7 @@ fn line_of(capacities: [Capacity]) -> (Grid, Brigade) {
     streets.lay(Street { cell: grid.first() + i, heading: :east }, capacity)
   }
 
-  var line = Brigade.new(grid, streets)
+  var line = Brigade.new(grid, streets, Flags.new(grid.size()))
   for i in 0..=capacities.size { line.add_villager(grid.first() + i) }
   line.add_well(grid.first())
   (grid, line)
@@ -19,8 +19,7 @@ fn line_of(capacities: [Capacity]) -> (Grid, Brigade) {
 fn Brigade.step(edit self, edit rng: random.Rng) {
   var ranks: Ranks = [0, 1, 2, 3]
   rng.shuffle(edit ranks)
-  @hand_over(ranks)
-  @draw()
+  @hand_over_and_draw(ranks)
 }
 
 // Returns how many ticks it takes for a bucket to reach the end of a line.
@@ -28,7 +27,7 @@ fn ticks_to_cross(capacities: [Capacity]) -> Int? {
   var (grid, line) = line_of(capacities), rng = random.new(1)
   for tick in 1..=5000 {
     line.step(edit rng)
-    if line.backlog[grid.first() + capacities.size] > 0 { return tick }
+    if line.backlog(grid.first() + capacities.size) > 0 { return tick }
   }
 
   none
@@ -37,8 +36,8 @@ fn ticks_to_cross(capacities: [Capacity]) -> Int? {
 test "a well fills a queue and no more" {
   var (grid, line) = line_of([])
   for expected in [2, 4, 6, 8, 8] {
-    line.draw()
-    expect line.backlog[grid.first()] == expected and line.ledger.drawn == expected
+    line.hand_over_and_draw([0, 1, 2, 3])
+    expect line.backlog(grid.first()) == expected and line.ledger.drawn == expected
   }
 }
 
@@ -49,20 +48,20 @@ test "a collapse loses the buckets at both ends, and nothing crosses afterwards"
   expect line.ledger == Ledger { drawn: 24, lost: 16 }
 
   for _ in 0..100 { line.step(edit rng) }
-  expect line.backlog[grid.first()..grid.first() + 3] == [8, 4, 4]
+  expect List.filled_by(3, i => line.backlog(grid.first() + i)) == [8, 4, 4]
 }
 
 test "a villager throws one bucket, at the hottest fire beside them" {
   var (grid, line) = line_of([1]), fire = Fire.new(grid)
-  line.draw()
-  line.hand_over([0, 1, 2, 3])
+  for _ in 0..2 { line.hand_over_and_draw([0, 1, 2, 3]) }
   fire.build(grid.first(), House { fuel: 9, damp: 0, heat: 20 })
   fire.build(grid.first() + 1, House { fuel: 9, damp: 0, heat: 21 })
   line.throw(fire)
-  expect line.hits().sorted() == [grid.first(), grid.first() + 1] and line.held() == 0
+  expect line.hits().sorted() == [grid.first(), grid.first() + 1] and line.held() == 2
 
-  line.throw(fire)
-  expect line.ledger == Ledger { drawn: 2, thrown: 2 }
+  // Only the first has any left.
+  for _ in 0..3 { line.throw(fire) }
+  expect line.ledger == Ledger { drawn: 4, thrown: 4 }
 }
 
 test "a long line delivers, but later than a short one" {
@@ -200,7 +199,7 @@ fn random_model(grid: Grid, edit rng: random.Rng) -> Model {
 fn brigade_like(model: Model, grid: Grid) -> Brigade {
   var streets = Streets.new(grid)
   for road in model.roads { streets.lay(road.street(grid), u8(road.capacity)) }
-  var fast = Brigade.new(grid, streets)
+  var fast = Brigade.new(grid, streets, Flags.new(grid.size()))
   for spot, _ in model.queues { fast.add_villager(grid.cell(spot)) }
   for spot in model.wells { fast.add_well(grid.cell(spot)) }
   fast
@@ -231,8 +230,7 @@ test "it moves the same buckets as the plain version" (seed: u32) {
       expect fast.hits().count(hit => hit == grid.cell(block)) == count
     }
 
-    fast.hand_over(ranks)
-    fast.draw()
+    fast.hand_over_and_draw(ranks)
     model.hand_over(ranks)
     model.draw()
     if rng.chance(0.2) {
@@ -241,7 +239,7 @@ test "it moves the same buckets as the plain version" (seed: u32) {
       model.collapse(index)
     }
 
-    for spot, queue in model.queues { expect fast.backlog[grid.cell(spot)] == queue.size }
+    for spot, queue in model.queues { expect fast.backlog(grid.cell(spot)) == queue.size }
     for road in model.roads { expect fast.flow(road.street(grid)) == road.flow }
     expect fast.ledger == Ledger { drawn: model.drawn, thrown: model.thrown, lost: model.lost }
   }

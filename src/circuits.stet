@@ -29,7 +29,7 @@ pub inline fn capacity_code(capacity: Capacity) -> [Bool; 3] {
 
 inline fn is_set(byte: u8, bit: Bit) -> Bool { ((byte >> bit) & 1) != 0 }
 
-inline fn digit(byte: u8, bit: Bit) -> u8 { (byte >> bit) & 1 }
+pub inline fn digit(byte: u8, bit: Bit) -> u8 { (byte >> bit) & 1 }
 
 pub inline fn backlog_at(backlogs: Backlogs, bit: Bit) -> u8 {
   digit(backlogs[0], bit)

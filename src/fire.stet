@@ -5,6 +5,7 @@
 import sorted
 import ./flags { Flags }
 import ./grid { Grid }
+import ./strips { Strips }
 
 pub const max_heat = 60
 
@@ -40,6 +41,9 @@ pub type Fire {
   fuel: List<u8>,
   warmth: List<Warmth>,
   ruins: Flags,
+  strips: Strips,
+  // The crossings that have a fire beside them, as a plane for each colour with no margins.
+  pub readonly fronts: List<u8>,
   // The first `burning` of these are the blocks that are alight, in no order. There's room for
   // every block, so that a tick needn't allocate, but a page takes no memory until it's used.
   flames: List<Size>,
@@ -54,11 +58,14 @@ pub type Fire {
 
 // Returns a village of greens.
 pub fn Fire.new(grid: Grid) -> Fire {
+  strips = Strips.of(grid)
   Fire {
     grid,
     fuel: List.filled(grid.size(), 0),
     warmth: List.filled(grid.size(), 0),
     ruins: Flags.new(grid.size()),
+    strips,
+    fronts: List.filled(2 * strips.length, 0),
     flames: List.filled(grid.size(), 0),
   }
 }
@@ -82,8 +89,6 @@ pub fn Fire.house(self, block: Int) -> House {
 pub fn Fire.is_ruin(self, block: Size) -> Bool { @ruins.has(block) }
 
 pub fn Fire.ruin_count(self) -> Int { @ruins.count() }
-
-pub fn Fire.burning_blocks(self) -> [Size] { @flames[..@burning] }
 
 // Whether a blaze across one of its streets is drying this block out.
 pub fn Fire.is_scorched(self, block: Int) -> Bool {
@@ -112,6 +117,13 @@ fn Fire.ignite(edit self, block: Size, heat: Heat) {
   @flames[@burning] = block
   @burning += 1
   @collapse_count = 0
+  for cell in @grid.corners(block) { @mark_front(cell, true) }
+}
+
+inline fn Fire.mark_front(edit self, cell: Size, is_beside_fire: Bool) {
+  place = @strips.place(cell - @grid.first())
+  at = place.colour * @strips.length + place.byte
+  place.write(edit @fronts[at], is_beside_fire)
 }
 
 // Runs one tick. `hits` has a burning block for each bucket that was thrown.
@@ -202,6 +214,8 @@ fn Fire.remove_ended(edit self) {
       end -= 1
       @flames.swap(@burning, end)
     }
+
+    for cell in @grid.corners(block) { @mark_front(cell, @hottest_beside(cell) is not none) }
   }
 
   sorted.sort_unstable(edit @flames[@burning..end], (a, b) => a < b)

@@ -64,8 +64,8 @@ fn Game.sensible_move(self) -> Move {
   var routes = Map<Int, (Int, Move?)>()
   for spring in @springs() {
     cell = grid.cell(spring)
-    if crew.has_well[cell] {
-      routes[cell] = if crew.has_villager[cell] { (0, none) } else { (3, :villager(spring)) }
+    if crew.wells.has(cell) {
+      routes[cell] = if crew.villagers.has(cell) { (0, none) } else { (3, :villager(spring)) }
     } else if @spare_wells > 0 {
       routes[cell] = (12, :well(spring))
     }
@@ -82,16 +82,17 @@ fn Game.sensible_move(self) -> Move {
       (Street { cell: cell - grid.width, heading: :south }, cell - grid.width),
     ] {
       if crew.capacity(street) == 0 { continue }
-      total = cost + if crew.has_villager[next] { 1 } else { 3 }
+      total = cost + if crew.villagers.has(next) { 1 } else { 3 }
       if routes.get(next) is some((known, _)) and known <= total { continue }
-      needed: Move? = if crew.has_villager[next] { none } else { :villager(@square(next)) }
+      needed: Move? = if crew.villagers.has(next) { none } else { :villager(@square(next)) }
       routes[next] = (total, first else needed)
       pending.push(next)
     }
   }
 
   var choices = List<(Int, Move)>()
-  for block in @village.fire.burning_blocks().sorted() {
+  for block in grid.first()..grid.end() {
+    if @village.fire.house(block).heat == 0 { continue }
     reached = grid.corners(block).filter_map(corner => copy routes.get(corner))
     if reached.min_by(route => route.0) is some((cost, some(first))) { choices.push((cost, first)) }
   }

@@ -59,6 +59,16 @@ pub fn Grid.far_end(self, street: Street) -> Int {
   }
 }
 
+// The streets to the east, west, south and north of a crossing.
+pub inline fn Grid.streets_at(self, cell: Int) -> [Street; 4] {
+  [
+    Street { cell, heading: :east },
+    Street { cell: cell - 1, heading: :east },
+    Street { cell, heading: :south },
+    Street { cell: cell - @width, heading: :south },
+  ]
+}
+
 // The four crossings around a block.
 pub fn Grid.corners(self, block: Size) -> [Size; 4] {
   [block, block + 1, block + @width, block + @width + 1]

@@ -62,7 +62,7 @@ pub fn plain_text(marks: [Mark]) -> Text { marks.map(mark => mark.text).join("")
 
 // A crossing, and the character on each side of it.
 fn crossing_marks(village: Village, cell: Int) -> [Mark; 3] {
-  (left, right) = if village.brigade.has_well[cell] {
+  (left, right) = if village.brigade.wells.has(cell) {
     (Mark { text: "[", ink: :spring }, Mark { text: "]", ink: :spring })
   } else if village.springs.has(cell) {
     (Mark { text: "(", ink: :spring }, Mark { text: ")", ink: :spring })
@@ -75,8 +75,8 @@ fn crossing_marks(village: Village, cell: Int) -> [Mark; 3] {
 }
 
 pub fn crossing(village: Village, cell: Int) -> Mark {
-  if not village.brigade.has_villager[cell] { return Mark { text: "·", ink: :street } }
-  backlog = village.brigade.backlog[cell]
+  if not village.brigade.villagers.has(cell) { return Mark { text: "·", ink: :street } }
+  backlog = village.brigade.backlog(cell)
   Mark { text: "{backlog}", ink: if backlog > 0 { :water } else { :dry } }
 }
 

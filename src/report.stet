@@ -17,8 +17,8 @@ pub fn houses(village: Village) -> Text {
 }
 
 pub fn summary(village: Village) -> Text {
-  villagers = village.brigade.has_villager.count(is_there => is_there)
-  wells = village.brigade.has_well.count(is_there => is_there)
+  villagers = village.brigade.villagers.count()
+  wells = village.brigade.wells.count()
   """
     Tick {village.ticks.with_commas()}: {counted(villagers, "villager")}, {counted(wells, "well")}
     {houses(village)}

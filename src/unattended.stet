@@ -15,22 +15,10 @@ pub fn populate(seed: u64, villagers: u32, ticks: u32) -> Village {
   grid = grid_for(villagers)
   layout = Plan.generate(grid, ticks, edit rng)
   wells = choose_wells(layout, edit rng)
-
-  // The wells are manned first.
-  var is_well = Flags.new(grid.size())
-  for index in 0..wells.size { is_well.add(wells.card(index)) }
-  var others = Deck.of_those_in(grid.first(), grid.end(), cell => not is_well.has(cell))
-  at_wells = min(wells.size, villagers)
-  others.shuffle_from(villagers - at_wells, edit rng)
-
-  var village = Village.new(layout, rng)
+  posts = choose_posts(grid, wells, villagers, edit rng)
+  var village = Village.with_villagers(layout, posts, rng)
   for index in 0..wells.size {
     village.dig_well(grid.spot(wells.card(index))) catch _ { panic("each spring is sampled once") }
-  }
-
-  for index in 0..Int(villagers) {
-    cell = if index < at_wells { wells.card(index) } else { others.card(index - at_wells) }
-    village.place_villager(grid.spot(cell)) catch _ { panic("each crossing is listed once") }
   }
 
   village
@@ -41,6 +29,19 @@ fn choose_wells(layout: Plan, edit rng: Rng) -> Deck {
   springs = Deck.of_those_in(grid.first(), grid.end(), cell => layout.springs.has(cell))
   count = springs.size.ceil_div(springs_per_well)
   springs.sample(count, edit rng)
+}
+
+// Returns the cells that get a villager. The wells are manned first.
+fn choose_posts(grid: Grid, wells: Deck, villagers: Size, edit rng: Rng) -> Flags {
+  var posts = Flags.new(grid.size())
+  for index in 0..wells.size { posts.add(wells.card(index)) }
+  var others = Deck.of_those_in(grid.first(), grid.end(), cell => not posts.has(cell))
+  for index in villagers..wells.size { posts.set(wells.card(index), false) }
+
+  elsewhere = max(villagers - wells.size, 0)
+  others.shuffle_from(elsewhere, edit rng)
+  for index in 0..elsewhere { posts.add(others.card(index)) }
+  posts
 }
 
 // Returns a nearly square grid, on which about nine crossings in ten will have a villager.
@@ -59,9 +60,9 @@ expect grid_for(u32.max_value()).width == 69_081
 
 test "it has the villagers that were asked for, and the wells are manned" (seed: u64, count: u8) {
   crew = populate(seed, count, 100).brigade
-  expect crew.has_villager.count(is_there => is_there) == count
-  expect crew.has_well.has(true)
-  for cell, has_well in crew.has_well {
-    expect count == 0 or not has_well or crew.has_villager[cell]
+  expect crew.villagers.count() == count
+  expect crew.wells.count() > 0
+  for cell in 0..grid_for(count).size() {
+    expect count == 0 or not crew.wells.has(cell) or crew.villagers.has(cell)
   }
 }

@@ -5,9 +5,9 @@ fn plain_cell(village: Village, cell: Int) -> ModelCell {
   (crew, house) = (village.brigade, village.fire.house(cell))
   var plain = ModelCell {
     has_spring: village.springs.has(cell),
-    has_well: crew.has_well[cell],
-    has_villager: crew.has_villager[cell],
-    backlog: crew.backlog[cell],
+    has_well: crew.wells.has(cell),
+    has_villager: crew.villagers.has(cell),
+    backlog: crew.backlog(cell),
     was_built: house.fuel > 0 or village.fire.is_ruin(cell),
     fuel: house.fuel,
     damp: house.damp,

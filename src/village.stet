@@ -27,8 +27,14 @@ pub table Refusal | message: Str {
 }
 
 pub fn Village.new(take plan: Plan, take rng: Rng) -> Village {
+  nobody = Flags.new(plan.grid.size())
+  Village.with_villagers(plan, nobody, rng)
+}
+
+// `villagers` has the cells of their crossings.
+pub fn Village.with_villagers(take plan: Plan, take villagers: Flags, take rng: Rng) -> Village {
   Plan { grid, streets, fire, springs, sparks, cave_ins } = take plan
-  brigade = Brigade.new(grid, streets)
+  brigade = Brigade.new(grid, streets, villagers)
   var village = Village { grid, springs, brigade, fire, sparks, cave_ins, rng }
   village.run_due_events()
   village
@@ -37,7 +43,7 @@ pub fn Village.new(take plan: Plan, take rng: Rng) -> Village {
 pub fn Village.place_villager(edit self, spot: Spot) {
   if not @grid.has(spot) { fail Refusal.outside }
   cell = @grid.cell(spot)
-  if @brigade.has_villager[cell] { fail Refusal.occupied }
+  if @brigade.villagers.has(cell) { fail Refusal.occupied }
   @brigade.add_villager(cell)
 }
 
@@ -45,7 +51,7 @@ pub fn Village.dig_well(edit self, spot: Spot) {
   if not @grid.has(spot) { fail Refusal.outside }
   cell = @grid.cell(spot)
   if not @springs.has(cell) { fail Refusal.no_spring }
-  if @brigade.has_well[cell] { fail Refusal.already_dug }
+  if @brigade.wells.has(cell) { fail Refusal.already_dug }
   @brigade.add_well(cell)
 }
 
@@ -68,8 +74,7 @@ pub fn Village.tick(edit self) {
 
   var ranks: Ranks = [0, 1, 2, 3]
   @rng.shuffle(edit ranks)
-  @brigade.hand_over(ranks)
-  @brigade.draw()
+  @brigade.hand_over_and_draw(ranks)
 }
 
 fn Village.run_due_events(edit self) {

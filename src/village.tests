@@ -88,8 +88,8 @@ test "a bucket isn't handed over or thrown in the tick in which it arrives" {
   // These are the two backlogs and the buckets thrown, after each tick.
   for expected in [(2, 0, 0), (3, 1, 0), (3, 2, 1)] {
     village.tick()
-    backlog = village.brigade.backlog[grid.first()..]
-    expect (Int(backlog[0]), Int(backlog[1]), village.brigade.ledger.thrown) == expected
+    (crew, first) = (village.brigade, grid.first())
+    expect (Int(crew.backlog(first)), Int(crew.backlog(first + 1)), crew.ledger.thrown) == expected
   }
 }
 
@@ -118,9 +118,9 @@ fn expect_rules_kept(before: Village, after: Village) {
     }
   }
 
-  for cell, backlog in after.brigade.backlog {
-    expect backlog <= if after.brigade.has_villager[cell] { 8 } else { 0 }
-    expect handovers[cell] <= 1 and given[cell] <= before.brigade.backlog[cell]
+  for cell in grid.first()..grid.end() {
+    expect after.brigade.backlog(cell) <= if after.brigade.villagers.has(cell) { 8 } else { 0 }
+    expect handovers[cell] <= 1 and given[cell] <= before.brigade.backlog(cell)
   }
 }
 

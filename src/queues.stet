@@ -1,0 +1,360 @@
+// Every villager's queue of buckets, as planes of bits (strips.stet) that logic gates work through
+// 512 villagers at a time (circuits.stet).
+//
+// Every street has one red end, so the red villagers weigh the streets for everyone. A round of
+// handovers is three passes, and each reads what its neighbours wrote in the one before.
+import masks
+import ./circuits { Bids, Bit, select }
+import ./grid { Grid }
+import ./handover { Backlog, Capacity }
+import ./strips {
+  Colour, Length, Place, Row, Strips, black, column, load, red, row_size, rows_by, small_stride,
+  store,
+}
+
+// The way that a street leads from its red end. A black villager uses the same names, so its `east`
+// street is the one to its west.
+pub type Direction = Int where 0 <= it < 4
+pub const east = 0
+pub const west = 1
+pub const south = 2
+pub const north = 3
+
+// The directions, starting with the one that wins ties.
+pub type Order = [Direction; 4]
+
+// These give the first plane of each group.
+inline fn backlog_planes(colour: Colour) -> Size { 4 * colour }
+
+// A well counts only if there's a villager at it.
+inline fn well_plane(colour: Colour) -> Size { 8 + colour }
+
+// A street has a capacity here only if there's a villager at each end.
+inline fn capacity_planes(direction: Direction) -> Size { 10 + 3 * direction }
+inline fn bid_planes(direction: Direction) -> Size { 22 + 5 * direction }
+
+// A villager picks the best of its streets by a knockout, in the round's order. These say whether
+// the second beat the first, whether the later pair won the final, and whether the fourth beat the
+// third.
+inline fn choice_planes(colour: Colour) -> Size { 45 + 3 * colour }
+
+// The handover that each red villager would make on the street that it picked.
+const offer_planes = 42
+const plane_count = 51
+
+type Choice = [Row; 3]
+
+pub type Queues {
+  pub readonly strips: Strips,
+  // How many crossings of one colour there are in a row of the village, rounded down.
+  half_width: Length,
+  planes: List<u8>,
+  // This is the last round's.
+  order: Order = [east, west, south, north],
+} where planes.size == plane_count * strips.stride, half_width < strips.margin
+
+pub fn Queues.new(grid: Grid) -> Queues {
+  strips = Strips.of(grid)
+  Queues { strips, half_width: grid.width / 2, planes: List.filled(plane_count * strips.stride, 0) }
+}
+
+inline fn Queues.offset(self, plane: Size, place: Place) -> Size {
+  plane * @strips.stride + @strips.margin + place.byte
+}
+
+// Returns the bytes of n planes that have this place's bit.
+inline fn Queues.bytes_at<n>(self, first: Size, place: Place) -> [u8; n] {
+  var bytes = [u8(0); n]
+  for plane in 0..n { bytes[plane] = @planes[@offset(first + plane, place)] }
+  bytes
+}
+
+inline fn Queues.write(edit self, plane: Size, place: Place, is_set: Bool) {
+  at = @offset(plane, place)
+  place.write(edit @planes[at], is_set)
+}
+
+pub inline fn Queues.backlog(self, place: Place) -> Backlog {
+  circuits.backlog_at(@bytes_at<4>(backlog_planes(place.colour), place), place.bit)
+}
+
+// Returns the buckets that were in the queue.
+pub inline fn Queues.empty(edit self, place: Place) -> Backlog {
+  backlog = @backlog(place)
+  for plane in 0..4 { @write(backlog_planes(place.colour) + plane, place, false) }
+  backlog
+}
+
+pub fn Queues.held(self) -> Int {
+  var held = 0
+  for plane in 0..8 {
+    start = plane * @strips.stride + @strips.margin
+    held += @planes[start..start + @strips.length].sum(byte => byte.count_ones()) << (plane % 4)
+  }
+
+  held
+}
+
+pub fn Queues.man_well(edit self, place: Place) { @write(well_plane(place.colour), place, true) }
+
+// `place` is the street's red end.
+pub inline fn Queues.set_capacity(
+  edit self,
+  place: Place,
+  direction: Direction,
+  capacity: Capacity,
+) {
+  for plane, is_set in circuits.capacity_code(capacity) {
+    @write(capacity_planes(direction) + plane, place, is_set)
+  }
+}
+
+// The buckets that went from a street's red end to its black end in the last round.
+pub fn Queues.flow(self, red_end: Place, black_end: Place, direction: Direction) -> Int {
+  if @choice(red_end) != direction or @choice(black_end) != direction { return 0 }
+  circuits.flow_at(@bytes_at<3>(offer_planes, red_end), red_end.bit)
+}
+
+fn Queues.choice(self, place: Place) -> Direction {
+  [second, later, fourth] = @bytes_at<3>(choice_planes(place.colour), place)
+  @order[
+    2 * circuits.digit(later, place.bit) + circuits.digit(select(later, fourth, second), place.bit)
+  ]
+}
+
+// Takes a bucket from each villager who has one and is beside a fire, and passes on their crossing.
+// `fronts` has a plane of those places for each colour, with no margins.
+pub inline fn Queues.throw(edit self, fronts: [u8], on_throw: fn(Size)) {
+  require fronts.size == 2 * @strips.length
+
+  Strips { length, margin, stride } = @strips
+  for colour in 0..2 {
+    for at in 0..length - row_size + 1 by row_size {
+      start = backlog_planes(colour) * stride + margin + at
+      backlogs = load<4>(@planes, start, stride)
+      [beside_fire] = load<1>(fronts, colour * length + at, 0)
+      [b0, b1, b2, b3, throws] =
+        rows_by<5>(lane => circuits.throw(column(backlogs, lane), beside_fire[lane]))
+      var lanes = masks.bitmask_x64(lane => throws[lane] != 0)
+      if lanes == 0 { continue }
+
+      store(edit @planes, start, stride, [b0, b1, b2, b3])
+      while lanes != 0 {
+        lane = masks.first_set_bit(lanes)
+        var bits = throws[lane]
+        while bits != 0 {
+          on_throw(@strips.crossing(Place { colour, byte: at + lane, bit: bits.trailing_zeros() }))
+          bits &= bits - 1
+        }
+
+        lanes = masks.clear_first_set_bit(lanes)
+      }
+    }
+  }
+}
+
+// Makes every handover that both of its villagers pick, and then has those at wells draw. Returns
+// the buckets drawn.
+pub fn Queues.hand_over_and_draw(edit self, order: Order) -> Int {
+  @order = order
+  if @strips.stride == small_stride and @strips.margin == row_size {
+    run_small_round(edit @planes, @strips.length, @half_width, order)
+  } else {
+    run_large_round(edit @planes, @strips, @half_width, order)
+  }
+}
+
+simd fn run_small_round(
+  edit planes: [u8],
+  length: Length,
+  half_width: Length,
+  order: Order,
+) -> Int {
+  require planes.size == plane_count * small_stride, half_width < row_size
+  require row_size <= length <= small_stride - 2 * row_size
+
+  Round.new(Strips { length, margin: row_size, stride: small_stride }, half_width, order)
+    .run(edit planes)
+}
+
+simd fn run_large_round(
+  edit planes: [u8],
+  strips: Strips,
+  half_width: Length,
+  order: Order,
+) -> Int {
+  require planes.size == plane_count * strips.stride, half_width < strips.margin
+
+  Round.new(strips, half_width, order).run(edit planes)
+}
+
+// `steps` has the bytes from a red villager to the black one in each of `order`'s directions.
+type Round { strips: Strips, order: Order, steps: [Int; 4] }
+
+inline fn Round.new(strips: Strips, half_width: Length, order: Order) -> Round {
+  steps = [0, -1, half_width, -half_width - 1]
+  Round {
+    strips,
+    order,
+    steps: [steps[order[0]], steps[order[1]], steps[order[2]], steps[order[3]]],
+  }
+}
+
+inline fn Round.run(self, edit planes: [u8]) -> Int {
+  @strips.wrap_back<4>(edit planes, backlog_planes(black))
+  @strips.wrap_forward<4>(edit planes, backlog_planes(black))
+  for at in 0..@strips.length - row_size + 1 by row_size { @make_offers(edit planes, at) }
+
+  // A black villager reads the offers and choices on every side, but each bid on only one.
+  @strips.wrap_back<6>(edit planes, offer_planes)
+  @strips.wrap_forward<6>(edit planes, offer_planes)
+  @strips.wrap_forward<5>(edit planes, bid_planes(west))
+  @strips.wrap_back<5>(edit planes, bid_planes(south))
+  @strips.wrap_forward<5>(edit planes, bid_planes(north))
+  drawn = @count_draws(at => @answer_offers(edit planes, at))
+
+  @strips.wrap_back<3>(edit planes, choice_planes(black))
+  @strips.wrap_forward<3>(edit planes, choice_planes(black))
+  drawn + @count_draws(at => @hear_answers(edit planes, at))
+}
+
+// A lane draws at most 16 buckets in a row, so a byte can hold the total of this many rows.
+const rows_per_tally = 15
+
+// Runs a pass on each row, and adds up the buckets that it says each lane drew.
+inline fn Round.count_draws(self, pass: fn(Length) -> Draws) -> Int {
+  var drawn = 0, at: Length = 0
+  while at + row_size <= @strips.length {
+    var draws = [u8(0); row_size], short_draws = [u8(0); row_size]
+    end = min(at + rows_per_tally * row_size, @strips.length)
+    while at + row_size <= end {
+      [drew, drew_one] = pass(at)
+      for lane in 0..row_size {
+        draws[lane] +%= u8(drew[lane].count_ones())
+        short_draws[lane] +%= u8(drew_one[lane].count_ones())
+      }
+
+      at += row_size
+    }
+
+    for lane in 0..row_size { drawn += draws[lane] +% draws[lane] -% short_draws[lane] }
+  }
+
+  drawn
+}
+
+// Who drew from a well, and who of those had room for only one bucket.
+type Draws = [Row; 2]
+
+inline fn Round.load<n>(self, planes: [u8], first: Size, at: Int) -> [Row; n] {
+  load<n>(planes, first * @strips.stride + @strips.margin + at, @strips.stride)
+}
+
+inline fn Round.store<n>(self, edit planes: [u8], first: Size, at: Length, rows: [Row; n]) {
+  store(edit planes, first * @strips.stride + @strips.margin + at, @strips.stride, rows)
+}
+
+// The first pass. Red villagers weigh their streets, and each offers a handover on its best.
+inline fn Round.make_offers(self, edit planes: [u8], at: Length) {
+  near = @load<4>(planes, backlog_planes(red), at)
+  ([second, later, fourth], best) = knock_out<7>(turn => {
+    far = @load<4>(planes, backlog_planes(black), at + @steps[turn])
+    capacities = @load<3>(planes, capacity_planes(@order[turn]), at)
+    bids = rows_by<7>(
+      lane => circuits.bid(column(near, lane), column(far, lane), column(capacities, lane))
+    )
+    @store(edit planes, bid_planes(@order[turn]), at, [bids[0], bids[1], bids[2], bids[3], bids[4]])
+    bids
+  })
+
+  @store(edit planes, choice_planes(red), at, [second, later, fourth])
+  @store(
+    edit planes,
+    offer_planes,
+    at,
+    rows_by<3>(lane => circuits.offer(column(best, lane), column(near, lane))),
+  )
+}
+
+// The second pass. Each black villager picks its best street, and accepts if there's an offer on
+// it.
+inline fn Round.answer_offers(self, edit planes: [u8], at: Length) -> Draws {
+  (choice, _) = knock_out<5>(turn => @load<5>(planes, bid_planes(@order[turn]), at - @steps[turn]))
+  @store(edit planes, choice_planes(black), at, choice)
+
+  [second, later, fourth] = choice
+  offers = pick(
+    later,
+    pick(fourth, @offers_from(planes, at, 3), @offers_from(planes, at, 2)),
+    pick(second, @offers_from(planes, at, 1), @offers_from(planes, at, 0)),
+  )
+
+  @settle(edit planes, black, at, choice, offers)
+}
+
+inline fn Round.offers_from(self, planes: [u8], at: Length, turn: Direction) -> [Row; 3] {
+  @load<3>(planes, offer_planes, at - @steps[turn])
+}
+
+// The third pass. Each red villager makes its side of the handover, if that was accepted.
+inline fn Round.hear_answers(self, edit planes: [u8], at: Length) -> Draws {
+  offers = @load<3>(planes, offer_planes, at)
+  turned = rows_by<3>(lane => [offers[0][lane], offers[1][lane], ~offers[2][lane]])
+  @settle(edit planes, red, at, @load<3>(planes, choice_planes(red), at), turned)
+}
+
+inline fn Round.settle(
+  self,
+  edit planes: [u8],
+  colour: Colour,
+  at: Length,
+  choice: Choice,
+  offers: [Row; 3],
+) -> Draws {
+  // Each neighbour's choice is told by its final and one of its other two planes.
+  (theirs, sign) = (choice_planes(1 - colour), 1 - 2 * colour)
+  [second0, later0] = @load<2>(planes, theirs, at + sign * @steps[0])
+  [second1, later1] = @load<2>(planes, theirs, at + sign * @steps[1])
+  [later2, fourth2] = @load<2>(planes, theirs + 1, at + sign * @steps[2])
+  [later3, fourth3] = @load<2>(planes, theirs + 1, at + sign * @steps[3])
+  backlogs = @load<4>(planes, backlog_planes(colour), at)
+  [wells] = @load<1>(planes, well_plane(colour), at)
+
+  [b0, b1, b2, b3, drew, drew_one] = rows_by<6>(lane => {
+    [second, later, fourth] = column(choice, lane)
+    is_agreed = select(
+      later,
+      select(fourth, later3[lane] & fourth3[lane], later2[lane] & ~fourth2[lane]),
+      select(second, ~later1[lane] & second1[lane], ~later0[lane] & ~second0[lane]),
+    )
+
+    circuits.settle(column(backlogs, lane), column(offers, lane), is_agreed, wells[lane])
+  })
+
+  @store(edit planes, backlog_planes(colour), at, [b0, b1, b2, b3])
+  [drew, drew_one]
+}
+
+// Returns which of four bids is the highest, and that bid. The earlier one wins a tie.
+inline fn knock_out<n>(bid_in: fn(Direction) -> [Row; n]) -> (Choice, [Row; n]) {
+  (second, earlier_best) = duel(bid_in(0), bid_in(1))
+  (fourth, later_best) = duel(bid_in(2), bid_in(3))
+  (later, best) = duel(earlier_best, later_best)
+  ([second, later, fourth], best)
+}
+
+inline fn duel<n>(first: [Row; n], second: [Row; n]) -> (Row, [Row; n]) {
+  [is_outbid] = rows_by<1>(lane => [circuits.is_outbid(column(first, lane), column(second, lane))])
+  (is_outbid, pick(is_outbid, second, first))
+}
+
+inline fn pick<n>(mask: Row, chosen: [Row; n], other: [Row; n]) -> [Row; n] {
+  var rows = [[u8(0); row_size]; n]
+  for plane in 0..n {
+    for lane in 0..row_size {
+      rows[plane][lane] = select(mask[lane], chosen[plane][lane], other[plane][lane])
+    }
+  }
+
+  rows
+}
