@@ -2,9 +2,10 @@
 //
 // Few houses are alight at once, so they're kept in a list, and a tick visits only them and their
 // neighbours.
+import hint
 import sorted
 import ./flags { Flags }
-import ./grid { Grid }
+import ./grid { Grid, Side }
 import ./strips { Strips }
 
 pub const max_heat = 60
@@ -98,13 +99,15 @@ pub fn Fire.is_scorched(self, block: Int) -> Bool {
 // Returns the hottest fire among the four blocks that meet at a crossing. Of equal ones, it's the
 // first in the order of cells.
 pub inline fn Fire.hottest_beside(self, cell: Size) -> Size? {
-  var target = cell - @grid.width - 1, hottest = @warmth[target]
-  for block in [cell - @grid.width, cell - 1, cell] {
-    target += (block - target) * Int(@warmth[block] > hottest)
-    hottest = max(hottest, @warmth[block])
-  }
+  (north_west, south_west) = (cell - @grid.width - 1, cell - 1)
+  (north, south) = (@warmth[north_west..north_west + 2], @warmth[south_west..south_west + 2])
+  (northern, southern) = (max(north[0], north[1]), max(south[0], south[1]))
+  if max(northern, southern) <= 0 { return none }
 
-  if hottest > 0 { target } else { none }
+  // Which is hottest can't be predicted, so there's no branch on it.
+  in_north = north_west + Int(north[1] > north[0])
+  in_south = south_west + Int(south[1] > south[0])
+  in_north + (in_south - in_north) * Int(southern > northern)
 }
 
 // Sets a block alight, if it has a house that isn't burning already.
@@ -117,13 +120,18 @@ fn Fire.ignite(edit self, block: Size, heat: Heat) {
   @flames[@burning] = block
   @burning += 1
   @collapse_count = 0
-  for cell in @grid.corners(block) { @mark_front(cell, true) }
+  @mark_fronts(block)
 }
 
-inline fn Fire.mark_front(edit self, cell: Size, is_beside_fire: Bool) {
-  place = @strips.place(cell - @grid.first())
-  at = place.colour * @strips.length + place.byte
-  place.write(edit @fronts[at], is_beside_fire)
+// Brings `fronts` up to date around a block that has caught or gone out.
+fn Fire.mark_fronts(edit self, block: Size) {
+  hint.no_inline()
+  for cell in @grid.corners(block) {
+    place = @strips.place(cell - @grid.first())
+    at = place.colour * @strips.length + place.byte
+    is_beside_fire = @hottest_beside(cell) is not none
+    place.write(edit @fronts[at], is_beside_fire)
+  }
 }
 
 // Runs one tick. `hits` has a burning block for each bucket that was thrown.
@@ -136,7 +144,10 @@ pub fn Fire.burn(edit self, hits: [Size]) {
   }
 
   @collapse_count = 0
-  has_burnt_out = @spread()
+  (count, has_burnt_out) = spread(@grid.width, @burning, edit @flames, edit @warmth, edit @fuel)
+  for index in @burning..count { @mark_fronts(@flames[index]) }
+  @burning = count
+
   doused_before = @doused
   for block in hits { @splash(block) }
   if has_burnt_out or @doused > doused_before { @remove_ended() }
@@ -159,26 +170,46 @@ spec fn burns_fairly(before: House, after: House, is_scorched: Bool, is_hit: Boo
   }
 }
 
-// Each fire grows, uses up fuel and scorches its neighbours, as if no water were coming. Those that
-// it starts wait for the next tick. Returns whether a house has run out of fuel.
-inline fn Fire.spread(edit self) -> Bool {
-  width = @grid.width
-  var has_burnt_out = false
-  for index in 0..@burning {
-    block = @flames[index]
-    heat = @warmth[block]
-    @warmth[block] = min(heat + 1, max_heat)
-    @fuel[block] -= 1
-    has_burnt_out |= @fuel[block] == 0
+// Each of the first `burning` flames grows, uses up fuel and scorches its neighbours, as if no
+// water were coming. Those that it starts are added, and wait for the next tick. Returns how many
+// flames there are then, and whether a house has run out of fuel.
+fn spread(
+  width: Side,
+  burning: Size,
+  edit flames: [Size],
+  edit warmth: [Warmth],
+  edit fuel: [u8],
+) -> (Size, Bool) {
+  require fuel.size == warmth.size, burning <= flames.size
+
+  hint.no_inline()
+  var count = burning, has_burnt_out = false
+  for index in 0..burning {
+    block = flames[index]
+    if block < width or block >= warmth.size - width { panic("a house is inside the village") }
+    heat = warmth[block]
+    warmth[block] = min(heat + 1, max_heat)
+    left = fuel[block] - 1
+    fuel[block] = left
+    if left == 0 { has_burnt_out = true }
     if heat < blazing_heat { continue }
-    for neighbour in [block - width, block - 1, block + 1, block + width] {
-      warmth = @warmth[neighbour]
-      @warmth[neighbour] = warmth + i8(warmth < 0)
-      if warmth == -1 { @ignite(neighbour, kindling_heat) }
-    }
+    scorch(block - width, edit warmth, edit flames, edit count)
+    scorch(block - 1, edit warmth, edit flames, edit count)
+    scorch(block + 1, edit warmth, edit flames, edit count)
+    scorch(block + width, edit warmth, edit flames, edit count)
   }
 
-  has_burnt_out
+  (count, has_burnt_out)
+}
+
+inline fn scorch(block: Size, edit warmth: [Warmth], edit flames: [Size], edit count: Size) {
+  before = warmth[block]
+  warmth[block] = before + i8(before < 0)
+  if before == -1 {
+    warmth[block] = kindling_heat
+    flames[count] = block
+    count += 1
+  }
 }
 
 // Lands one bucket, which does nothing if another has just put the fire out.
@@ -215,7 +246,7 @@ fn Fire.remove_ended(edit self) {
       @flames.swap(@burning, end)
     }
 
-    for cell in @grid.corners(block) { @mark_front(cell, @hottest_beside(cell) is not none) }
+    @mark_fronts(block)
   }
 
   sorted.sort_unstable(edit @flames[@burning..end], (a, b) => a < b)

@@ -237,7 +237,13 @@ inline fn Round.count_draws(self, pass: fn(Length) -> Draws) -> Int {
       at += row_size
     }
 
-    for lane in 0..row_size { drawn += draws[lane] +% draws[lane] -% short_draws[lane] }
+    for lane in 0..row_size {
+      draws[lane] = draws[lane] +% draws[lane] -% short_draws[lane]
+    }
+
+    var total = 0
+    for lane in 0..row_size { total += draws[lane] }
+    drawn += total
   }
 
   drawn

@@ -34,7 +34,9 @@ pub const small_stride = 19 * row_size
 pub fn Strips.of(grid: Grid) -> Strips {
   margin = (grid.width / 2 + 1).round_up(row_size)
   length = max((grid.width * grid.height).ceil_div(16).round_up(row_size), margin)
-  Strips { length, margin, stride: max(length + 2 * margin, small_stride) }
+
+  // An odd number of rows keeps the planes from competing for the same few sets of the cache.
+  Strips { length, margin, stride: max((length + 2 * margin) | row_size, small_stride) }
 }
 
 // `byte` counts from the end of the first margin.
