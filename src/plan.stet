@@ -1,11 +1,11 @@
 // A village as it stands before the fire, and all the bad luck that's in store for it. None of this
 // depends on what the player does.
 import random { Rng }
-import ./deck { Deck }
 import ./fire { Fire, House }
 import ./flags { Flags }
 import ./grid { Grid, Spot, Street }
 import ./handover { Capacity }
+import ./roll { Roll }
 import ./schedule { Schedule }
 import ./streets { Streets }
 
@@ -53,45 +53,59 @@ pub fn Plan.empty(grid: Grid) -> Plan {
 // The bad luck is spread over `ticks`, so a long run has fires and cave-ins until near its end.
 pub fn Plan.generate(grid: Grid, ticks: u32, edit rng: Rng) -> Plan {
   var plan = Plan.empty(grid)
-  plan.lay_streets(edit rng)
-  plan.build_houses(edit rng)
+  laid = plan.lay_streets(edit rng)
+  built = plan.build_houses(edit rng)
   plan.find_springs(edit rng)
 
-  sparks = plan.built_blocks().sample(plan.fire.houses.ceil_div(houses_per_spark), edit rng)
+  sparks = built.sample(built.size.ceil_div(houses_per_spark), edit rng)
   plan.sparks = Schedule.new(sparks, first_tick: 0, duration: u32(Int(ticks) * 9 / 10))
 
-  laid = plan.laid_streets()
-  count = laid.size / streets_per_cave_in
-  plan.cave_ins = Schedule.new(laid.sample(count, edit rng), first_tick: 1, duration: ticks)
+  cave_ins = laid.sample(laid.size / streets_per_cave_in, edit rng)
+  plan.cave_ins = Schedule.new(cave_ins, first_tick: 1, duration: ticks)
   plan
 }
 
-fn Plan.lay_streets(edit self, edit rng: Rng) {
+// Returns the numbers of the streets that it laid.
+fn Plan.lay_streets(edit self, edit rng: Rng) -> Roll {
   rows = List.filled_by(@grid.height, _ => road_kinds[rng.below(road_kinds.size)])
   columns = List.filled_by(@grid.width, _ => road_kinds[rng.below(road_kinds.size)])
+  var laid = Flags.new(2 * @grid.size())
   for row, across in rows {
     for column, down in columns {
       cell = @grid.cell(Spot { column, row })
-      if column < @grid.width - 1 { @lay(Street { cell, heading: :east }, across, edit rng) }
-      if row < @grid.height - 1 { @lay(Street { cell, heading: :south }, down, edit rng) }
+      if column < @grid.width - 1 {
+        @lay(Street { cell, heading: :east }, across, edit laid, edit rng)
+      }
+
+      if row < @grid.height - 1 {
+        @lay(Street { cell, heading: :south }, down, edit laid, edit rng)
+      }
     }
   }
+
+  Roll.new(laid)
 }
 
-inline fn Plan.lay(edit self, street: Street, kind: Capacity, edit rng: Rng) {
+inline fn Plan.lay(edit self, street: Street, kind: Capacity, edit laid: Flags, edit rng: Rng) {
   is_missing = kind == alley and rng.chance(missing_alley_chance)
   @streets.lay(street, kind * u8(not is_missing))
+  laid.set(street.number(), not is_missing)
 }
 
-fn Plan.build_houses(edit self, edit rng: Rng) {
+// Returns the blocks that it built on.
+fn Plan.build_houses(edit self, edit rng: Rng) -> Roll {
+  var built = Flags.new(@grid.size())
   for row in 0..@grid.height - 1 {
     for column in 0..@grid.width - 1 {
       // The first block always has a house, so even the smallest village has something to save.
       if @fire.houses > 0 and rng.chance(green_chance) { continue }
       block = @grid.cell(Spot { column, row })
       @fire.build(block, House { fuel: u8(rng.between(60, 100)), damp: u8(rng.between(10, 60)) })
+      built.add(block)
     }
   }
+
+  Roll.new(built)
 }
 
 fn Plan.find_springs(edit self, edit rng: Rng) {
@@ -102,14 +116,4 @@ fn Plan.find_springs(edit self, edit rng: Rng) {
       @springs.add(@grid.cell(Spot { column, row }))
     }
   }
-}
-
-fn Plan.built_blocks(self) -> Deck {
-  Deck.of_those_in(@grid.first(), @grid.end(), block => @fire.house(block).fuel > 0)
-}
-
-fn Plan.laid_streets(self) -> Deck {
-  Deck.of_those_in(2 * @grid.first(), 2 * @grid.end(), number => {
-    @streets.capacity(Street.numbered(number)) > 0
-  })
 }

@@ -29,8 +29,8 @@ test "a fire starts at once, and each event hits something in time" (
   plan = generated(seed, half_width, height, ticks)
   expect plan.sparks.due_by(0).size > 0 and plan.cave_ins.due_by(0).is_empty()
   for events in [plan.sparks, plan.cave_ins] {
-    expect List.filled_by(events.targets.size, index => events.tick_of(index)).is_sorted()
-    expect events.due_by(max(ticks, 1)).size == events.targets.size
+    expect List.filled_by(events.targets.size(), index => events.tick_of(index)).is_sorted()
+    expect events.due_by(max(ticks, 1)).size == events.targets.size()
   }
 
   for block in plan.sparks.due_by(max(ticks, 1)) { expect plan.fire.house(block).fuel > 0 }

@@ -19,19 +19,19 @@ pub fn Schedule.new(take targets: Deck, first_tick: u32, duration: u32) -> Sched
 pub fn Schedule.empty() -> Schedule { Schedule.new(Deck.of([]), 0, 0) }
 
 pub fn Schedule.tick_of(self, index: Size) -> Int {
-  require index <= @targets.size, @targets.size > 0
+  require index <= @targets.size(), @targets.size() > 0
 
   // Dividing in 128 bits is slow, and only a village of billions needs it.
   if Int(@duration).checked_mul(index) is some(product) {
-    return @first_tick + product / @targets.size
+    return @first_tick + product / @targets.size()
   }
 
-  @first_tick + Int(i128(@duration) * index / @targets.size)
+  @first_tick + Int(i128(@duration) * index / @targets.size())
 }
 
 // Removes and returns the next target, if it's due by this tick.
 pub inline fn Schedule.pop_due(edit self, tick: Int) -> Size? {
-  if @next_tick > tick or @next >= @targets.size { return none }
+  if @next_tick > tick or @next >= @targets.size() { return none }
   @next += 1
   @next_tick = @tick_of(@next)
   @targets.card(@next - 1)
@@ -40,7 +40,7 @@ pub inline fn Schedule.pop_due(edit self, tick: Int) -> Size? {
 // Returns the targets that are still to come, and are due by this tick.
 pub fn Schedule.due_by(self, tick: Int) -> List<Size> {
   var due = List<Size>()
-  for index in @next..@targets.size {
+  for index in @next..@targets.size() {
     if @tick_of(index) > tick { break }
     due.push(@targets.card(index))
   }

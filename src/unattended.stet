@@ -1,9 +1,9 @@
 // The unattended mode: a large village, whose villagers and wells are scattered at random.
 import random { Rng }
-import ./deck { Deck }
 import ./flags { Flags }
 import ./grid { Grid }
 import ./plan { Plan }
+import ./roll { Roll }
 import ./village { Village }
 
 // Only one spring in this many is dug, so that water has some way to go.
@@ -14,33 +14,25 @@ pub fn populate(seed: u64, villagers: u32, ticks: u32) -> Village {
   var rng = random.new(seed)
   grid = grid_for(villagers)
   layout = Plan.generate(grid, ticks, edit rng)
-  wells = choose_wells(layout, edit rng)
+  springs = Roll.new(layout.springs)
+  wells = springs.sample(springs.size.ceil_div(springs_per_well), edit rng).list()
   posts = choose_posts(grid, wells, villagers, edit rng)
   var village = Village.with_villagers(layout, posts, rng)
-  for index in 0..wells.size {
-    village.dig_well(grid.spot(wells.card(index))) catch _ { panic("each spring is sampled once") }
+  for cell in wells {
+    village.dig_well(grid.spot(cell)) catch _ { panic("each spring is sampled once") }
   }
 
   village
 }
 
-fn choose_wells(layout: Plan, edit rng: Rng) -> Deck {
-  grid = layout.grid
-  springs = Deck.of_those_in(grid.first(), grid.end(), cell => layout.springs.has(cell))
-  count = springs.size.ceil_div(springs_per_well)
-  springs.sample(count, edit rng)
-}
-
 // Returns the cells that get a villager. The wells are manned first.
-fn choose_posts(grid: Grid, wells: Deck, villagers: Size, edit rng: Rng) -> Flags {
-  var posts = Flags.new(grid.size())
-  for index in 0..wells.size { posts.add(wells.card(index)) }
-  var others = Deck.of_those_in(grid.first(), grid.end(), cell => not posts.has(cell))
-  for index in villagers..wells.size { posts.set(wells.card(index), false) }
+fn choose_posts(grid: Grid, wells: [Size], villagers: Size, edit rng: Rng) -> Flags {
+  var others = Flags.new(grid.size())
+  others.add_range(grid.first(), grid.end())
+  for cell in wells { others.set(cell, false) }
 
-  elsewhere = max(villagers - wells.size, 0)
-  others.shuffle_from(elsewhere, edit rng)
-  for index in 0..elsewhere { posts.add(others.card(index)) }
+  var posts = Roll.new(others).first_after_shuffle(max(villagers - wells.size, 0), edit rng)
+  for cell in wells.first_items(villagers) { posts.add(cell) }
   posts
 }
 
