@@ -107,7 +107,7 @@ pub fn Brigade.add_well(edit self, cell: Int) {
 
 // Brings a street down. The villagers at its ends jump clear, and lose their buckets.
 pub fn Brigade.collapse(edit self, street: Street) {
-  tested claim @capacity(street) == 0
+  claim @capacity(street) == 0
 
   if not @streets.collapse(street) { return }
 
@@ -119,8 +119,8 @@ pub fn Brigade.collapse(edit self, street: Street) {
 // Each villager who has a bucket and a fire beside them throws one, at the hottest.
 pub simd fn Brigade.throw(edit self, fire: Fire) {
   // Every bucket that's counted as thrown lands on a fire.
-  tested claim @ledger.thrown == old @ledger.thrown + @hits().size
-  tested claim every block in @hits() { fire.house(block).heat > 0 }
+  claim @ledger.thrown == old @ledger.thrown + @hits().size
+  claim every block in @hits() { fire.house(block).heat > 0 }
 
   @hit_count = 0
   if fire.burning == 0 { return }
@@ -129,6 +129,9 @@ pub simd fn Brigade.throw(edit self, fire: Fire) {
   var count: Size = 0
   first = @grid.first()
   @queues.throw(fire.fronts, crossing => {
+    invariant count <= targets.size
+    invariant every index in 0..count { fire.house(targets[index]).heat > 0 }
+
     targets[count] =
       fire.hottest_beside(first + crossing) else panic("a front has a fire beside it")
     count += 1

@@ -30,7 +30,7 @@ pub inline fn Streets.lay(edit self, street: Street, capacity: Capacity) {
 
 // Brings a street down. Returns false if it had fallen already, or was never laid.
 pub fn Streets.collapse(edit self, street: Street) -> Bool {
-  tested claim @capacity(street) == 0
+  claim @capacity(street) == 0
 
   if @capacity(street) == 0 { return false }
   @lay(street, 0)
