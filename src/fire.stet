@@ -1,10 +1,8 @@
 // The houses, and how they burn. There's no chance in it, so a player can see what's coming.
 //
-// Few houses are alight at once, so they're kept in a list, and a tick visits only them and their
-// neighbours.
+// Few houses are alight at once, so a tick visits only them and their neighbours.
 import hint
-import sorted
-import ./flags { Flags }
+import ./flags { Flags, SparseFlags }
 import ./grid { Grid, Side }
 import ./strips { Strips }
 
@@ -45,17 +43,19 @@ pub type Fire {
   strips: Strips,
   // The crossings that have a fire beside them, as a plane for each colour with no margins.
   pub readonly fronts: List<u8>,
-  // The first `burning` of these are the blocks that are alight, in no order. There's room for
-  // every block, so that a tick needn't allocate, but a page takes no memory until it's used.
-  flames: List<Size>,
+  // The blocks that are alight, and how many there are.
+  flames: SparseFlags,
   pub readonly burning: Size = 0,
-  // This many blocks come after those in `flames`, and have just collapsed.
+  // A tick notes the blocks that run out of fuel at the start of this, and those that catch at its
+  // end. There's room for every block, so that it needn't allocate, but a page takes no memory
+  // until it's used.
+  changes: List<Size>,
   collapse_count: Size = 0,
   // How many houses were built.
   pub readonly houses: Size = 0,
   // How many times a fire has been put out.
   pub readonly doused: Int = 0,
-} where fuel.size == grid.size(), warmth.size == fuel.size, flames.size == fuel.size
+} where fuel.size == grid.size(), warmth.size == fuel.size, changes.size == fuel.size
 
 // Returns a village of greens.
 pub fn Fire.new(grid: Grid) -> Fire {
@@ -67,7 +67,8 @@ pub fn Fire.new(grid: Grid) -> Fire {
     ruins: Flags.new(grid.size()),
     strips,
     fronts: List.filled(2 * strips.length, 0),
-    flames: List.filled(grid.size(), 0),
+    flames: SparseFlags.new(grid.size()),
+    changes: List.filled(grid.size(), 0),
   }
 }
 
@@ -117,19 +118,19 @@ pub fn Fire.spark(edit self, block: Size) {
 
 fn Fire.ignite(edit self, block: Size, heat: Heat) {
   @warmth[block] = i8(heat)
-  @flames[@burning] = block
-  @burning += 1
-  @collapse_count = 0
-  @mark_fronts(block)
+  @note_change(block)
 }
 
-// Brings `fronts` up to date around a block that has caught or gone out.
-fn Fire.mark_fronts(edit self, block: Size) {
+// Updates what's known about the flames, after a block has caught or gone out.
+fn Fire.note_change(edit self, block: Size) {
   hint.no_inline()
+  is_alight = @warmth[block] > 0
+  @flames.set(block, is_alight)
+  @burning += if is_alight { 1 } else { -1 }
   for cell in @grid.corners(block) {
     place = @strips.place(cell - @grid.first())
     at = place.colour * @strips.length + place.byte
-    is_beside_fire = @hottest_beside(cell) is not none
+    is_beside_fire = is_alight or @hottest_beside(cell) is not none
     place.write(edit @fronts[at], is_beside_fire)
   }
 }
@@ -144,17 +145,20 @@ pub fn Fire.burn(edit self, hits: [Size]) {
   }
 
   @collapse_count = 0
-  (count, has_burnt_out) = spread(@grid.width, @burning, edit @flames, edit @warmth, edit @fuel)
-  for index in @burning..count { @mark_fronts(@flames[index]) }
-  @burning = count
+  if @burning == 0 { return }
 
-  doused_before = @doused
+  (spent, caught) = spread(@grid.width, @flames, edit @warmth, edit @fuel, edit @changes)
+  for index in caught..@changes.size { @note_change(@changes[index]) }
   for block in hits { @splash(block) }
-  if has_burnt_out or @doused > doused_before { @remove_ended() }
+  for index in 0..spent {
+    // It has fuel again if it was put out just in time.
+    block = @changes[index]
+    if @fuel[block] == 0 { @collapse(block) }
+  }
 }
 
-// The blocks whose houses `burn` has just brought down, in order. A new fire empties this.
-pub fn Fire.collapsed(self) -> [Size] { @flames[@burning..@burning + @collapse_count] }
+// The blocks whose houses the last tick brought down, in order.
+pub fn Fire.collapsed(self) -> [Size] { @changes[..@collapse_count] }
 
 spec fn burns_fairly(before: House, after: House, is_scorched: Bool, is_hit: Bool) -> Bool {
   if before.heat == 0 {
@@ -170,45 +174,47 @@ spec fn burns_fairly(before: House, after: House, is_scorched: Bool, is_hit: Boo
   }
 }
 
-// Each of the first `burning` flames grows, uses up fuel and scorches its neighbours, as if no
-// water were coming. Those that it starts are added, and wait for the next tick. Returns how many
-// flames there are then, and whether a house has run out of fuel.
+// Each flame grows, uses up fuel and scorches its neighbours, as if no water were coming. Returns
+// where the blocks that ran out of fuel end in `changes`, and where those that caught begin.
 fn spread(
   width: Side,
-  burning: Size,
-  edit flames: [Size],
+  flames: SparseFlags,
   edit warmth: [Warmth],
   edit fuel: [u8],
-) -> (Size, Bool) {
-  require fuel.size == warmth.size, burning <= flames.size
+  edit changes: [Size],
+) -> (Size, Size) {
+  require fuel.size == warmth.size
 
   hint.no_inline()
-  var count = burning, has_burnt_out = false
-  for index in 0..burning {
-    block = flames[index]
+  var spent: Size = 0, caught: Size = changes.size
+  flames.each(block => {
+    // This one test stands in for a guard on each index below.
     if block < width or block >= warmth.size - width { panic("a house is inside the village") }
     heat = warmth[block]
     warmth[block] = min(heat + 1, max_heat)
-    left = fuel[block] - 1
-    fuel[block] = left
-    if left == 0 { has_burnt_out = true }
-    if heat < blazing_heat { continue }
-    scorch(block - width, edit warmth, edit flames, edit count)
-    scorch(block - 1, edit warmth, edit flames, edit count)
-    scorch(block + 1, edit warmth, edit flames, edit count)
-    scorch(block + width, edit warmth, edit flames, edit count)
-  }
+    fuel[block] -= 1
+    if fuel[block] == 0 {
+      changes[spent] = block
+      spent += 1
+    }
 
-  (count, has_burnt_out)
+    if heat < blazing_heat { return }
+    scorch(block - width, edit warmth, edit changes, edit caught)
+    scorch(block - 1, edit warmth, edit changes, edit caught)
+    scorch(block + 1, edit warmth, edit changes, edit caught)
+    scorch(block + width, edit warmth, edit changes, edit caught)
+  })
+
+  (spent, caught)
 }
 
-inline fn scorch(block: Size, edit warmth: [Warmth], edit flames: [Size], edit count: Size) {
+inline fn scorch(block: Size, edit warmth: [Warmth], edit changes: [Size], edit caught: Size) {
   before = warmth[block]
   warmth[block] = before + i8(before < 0)
   if before == -1 {
     warmth[block] = kindling_heat
-    flames[count] = block
-    count += 1
+    caught -= 1
+    changes[caught] = block
   }
 }
 
@@ -222,33 +228,14 @@ inline fn Fire.splash(edit self, block: Size) {
     @warmth[block] = -doused_damp
     @fuel[block] += 1
     @doused += 1
+    @note_change(block)
   }
 }
 
-// Drops the fires that are out from the list, and makes a ruin of each house that has no fuel.
-fn Fire.remove_ended(edit self) {
-  var end = @burning, index: Size = 0
-  while index < @burning {
-    block = @flames[index]
-    if (@warmth[block] > 0) & (@fuel[block] > 0) {
-      index += 1
-      continue
-    }
-
-    // The new ruins gather between `burning` and `end`.
-    @burning -= 1
-    @flames.swap(index, @burning)
-    if @fuel[block] == 0 {
-      @warmth[block] = 0
-      @ruins.add(block)
-    } else {
-      end -= 1
-      @flames.swap(@burning, end)
-    }
-
-    @mark_fronts(block)
-  }
-
-  sorted.sort_unstable(edit @flames[@burning..end], (a, b) => a < b)
-  @collapse_count = end - @burning
+fn Fire.collapse(edit self, block: Size) {
+  @warmth[block] = 0
+  @note_change(block)
+  @ruins.add(block)
+  @changes[@collapse_count] = block
+  @collapse_count += 1
 }

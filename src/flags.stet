@@ -1,5 +1,6 @@
 // A set of numbers below a size that's fixed when it's made. Each takes one bit, and adding one
 // never allocates.
+import masks { Lane64 }
 
 pub type Flags { pub readonly words: List<u64> }
 
@@ -29,6 +30,53 @@ pub fn Flags.add_range(edit self, start: Size, end: Size) {
 }
 
 pub fn Flags.count(self) -> Int { @words.sum(word => word.count_ones()) }
+
+// Flags that are quick to go through even if very few are set.
+pub type SparseFlags {
+  flags: Flags,
+  // The words of `flags` that aren't 0.
+  used_words: Flags,
+}
+
+pub fn SparseFlags.new(size: Size) -> SparseFlags {
+  SparseFlags { flags: Flags.new(size), used_words: Flags.new(size.ceil_div(64)) }
+}
+
+pub inline fn SparseFlags.set(edit self, number: Size, is_member: Bool) {
+  @flags.set(number, is_member)
+  @used_words.set(number >> 6, @flags.words[number >> 6] != 0)
+}
+
+// Visits the members from the smallest up.
+pub inline fn SparseFlags.each(self, visit: fn(Size)) {
+  for group, used in @used_words.words {
+    each_set_bit(used, word => {
+      index = 64 * group + word
+      each_set_bit(@flags.words[index], bit => visit(64 * index + bit))
+    })
+  }
+}
+
+// Visits the positions of a word's set bits, from the lowest up.
+pub inline fn each_set_bit(word: u64, visit: fn(Lane64)) {
+  var left = word
+  while left != 0 {
+    visit(left.trailing_zeros())
+    left &= left - 1
+  }
+}
+
+test "sparse flags visit their members in order" (changes: List<(u16, Bool)>, removals: u8) {
+  var flags = SparseFlags.new(1 << 16), model = Set<Size>(), visited = List<Size>()
+  for (number, is_member) in changes
+      + changes.first_items(removals % 4).map(change => (change.0, false)) {
+    flags.set(number, is_member)
+    if is_member { model.add(number) } else { model.retain(member => member != number) }
+  }
+
+  flags.each(number => visited.push(number))
+  expect visited == model.keys().sorted()
+}
 
 test "it agrees with a list of Bools" (start: u8, end: u8, changes: List<(u8, Bool)>) {
   var flags = Flags.new(256), model = [false; 256]

@@ -5,6 +5,7 @@
 // handovers is three passes, and each reads what its neighbours wrote in the one before.
 import masks
 import ./circuits { Bids, Bit, select }
+import ./flags { each_set_bit }
 import ./grid { Grid }
 import ./handover { Backlog, Capacity }
 import ./strips {
@@ -135,20 +136,13 @@ pub inline fn Queues.throw(edit self, fronts: [u8], on_throw: fn(Size)) {
       [beside_fire] = load<1>(fronts, colour * length + at, 0)
       [b0, b1, b2, b3, throws] =
         rows_by<5>(lane => circuits.throw(column(backlogs, lane), beside_fire[lane]))
-      var lanes = masks.bitmask_x64(lane => throws[lane] != 0)
+      lanes = masks.bitmask_x64(lane => throws[lane] != 0)
       if lanes == 0 { continue }
 
       store(edit @planes, start, stride, [b0, b1, b2, b3])
-      while lanes != 0 {
-        lane = masks.first_set_bit(lanes)
-        var bits = throws[lane]
-        while bits != 0 {
-          on_throw(@strips.crossing(Place { colour, byte: at + lane, bit: bits.trailing_zeros() }))
-          bits &= bits - 1
-        }
-
-        lanes = masks.clear_first_set_bit(lanes)
-      }
+      each_set_bit(lanes, lane => each_set_bit(throws[lane], bit => {
+        on_throw(@strips.crossing(Place { colour, byte: at + lane, bit }))
+      }))
     }
   }
 }
