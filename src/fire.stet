@@ -137,7 +137,7 @@ fn Fire.note_change(edit self, block: Size) {
 
 // Runs one tick. `hits` has a burning block for each bucket that was thrown.
 pub fn Fire.burn(edit self, hits: [Size]) {
-  require every block in hits { @warmth[block] > 0 }
+  require every block in hits { @house(block).heat > 0 }
 
   tested claim every block in @grid.first()..@grid.end() {
     before = (old self).house(block)

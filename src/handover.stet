@@ -35,6 +35,9 @@ pub inline fn flow(a: Backlog, b: Backlog, capacity: Capacity) -> i8 {
   claim min(a, b) <= Int(a) - result <= max(a, b)
   claim min(a, b) <= Int(b) + result <= max(a, b)
 
+  // The gates that carry a handover out rely on this (circuits.settle).
+  claim 2 * Int(result).abs() <= (Int(a) - b).abs() + 1
+
   // A street carries no more than it can, so a fallen one carries nothing.
   claim Int(result).abs() <= capacity
 
