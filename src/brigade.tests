@@ -41,6 +41,16 @@ test "a well fills a queue and no more" {
   }
 }
 
+test "every bucket is counted when a large village is all wells" {
+  grid = Grid { width: 129, height: 130 }
+  var everyone = Flags.new(grid.size())
+  everyone.add_range(grid.first(), grid.end())
+  var crew = Brigade.new(grid, Streets.new(grid), everyone)
+  for cell in grid.first()..grid.end() { crew.add_well(cell) }
+  crew.hand_over_and_draw([0, 1, 2, 3])
+  expect crew.ledger.drawn == 2 * 129 * 130 and crew.held() == crew.ledger.drawn
+}
+
 test "a collapse loses the buckets at both ends, and nothing crosses afterwards" {
   var (grid, line) = line_of([3, 3]), rng = random.new(1)
   for _ in 0..100 { line.step(edit rng) }

@@ -155,8 +155,8 @@ pub proof fn codes_keep_their_order(
 }
 
 // Carries out each offer that's agreed, and then has each villager at a well draw. Here an offer's
-// third bit is set if this villager gives. Returns the new backlogs, then who drew, and then who of
-// those had room for only one.
+// third bit is set if this villager gives. Returns the new backlogs, then who drew a bucket, and
+// then who drew a second.
 pub inline fn settle(backlogs: Backlogs, offers: Offers, is_agreed: u8, has_well: u8) -> [u8; 6] {
   claim every bit in 0..8 {
     before = Int(backlog_at(backlogs, bit))
@@ -166,25 +166,25 @@ pub inline fn settle(backlogs: Backlogs, offers: Offers, is_agreed: u8, has_well
     // A handover takes at most half of the difference, rounded up.
     if before <= queue_size and -before - 1 <= 2 * gain <= queue_size + 1 - before {
       backlog_at([result[0], result[1], result[2], result[3]], bit) == before + gain + drawn
-        and 2 * Int(digit(result[4], bit)) - digit(result[5], bit) == drawn
+        and digit(result[4], bit) + digit(result[5], bit) == drawn
     }
   } by bits
 
   [b0, b1, b2, b3] = backlogs
   [load0, load1, gives] = offers
-  g0 = b3 ^ (~b2 | gives)
-  g1 = b1 ^ gives
-  g2 = b0 ^ (load0 & is_agreed)
-  g3 = (g2 ^ b0) & (gives ^ b0)
-  g4 = (g3 & load1) ^ (is_agreed & (g3 | load1))
-  g5 = g3 ^ (g4 & (g1 ^ g3))
-  g6 = g5 ^ b2
-  draws = has_well & (g6 | g0)
-  after1 = b1 ^ draws ^ g4
-  after2 = g6 ^ (~after1 & draws)
-  after3 = ~after2 & (~g0 | g6)
-  after0 = g2 & ~(after3 & g6)
-  [after0, after1, after2, after3, draws, ~after0 & g2]
+  g0 = b0 ^ (is_agreed & load0)
+  g1 = (g0 ^ b0) & (gives ^ b0)
+  g2 = g1 ^ (load1 & (g1 | is_agreed))
+  g3 = ~(g2 & (b1 ^ gives))
+  g4 = g2 ^ (g3 & (g1 | g2))
+  g5 = b2 ^ g4
+  g6 = gives ^ (b2 | (b3 ^ gives))
+  draws = has_well & (~g6 | g5)
+  after1 = g2 ^ b1 ^ draws
+  after2 = g5 ^ (~after1 & draws)
+  after0 = g0 & (~g5 | after2)
+  after3 = after2 ^ (g5 | (after2 ^ g6))
+  [after0, after1, after2, after3, draws, draws ^ (g0 & after3)]
 }
 
 // Has each villager beside a fire throw a bucket, if they have one. Returns the new backlogs, and

@@ -12,11 +12,12 @@ test "every handover moves the buckets that its rule says, and a well tops them 
   offers = offer(bid_for(near, far, capacity), bits_of(near))
   for is_agreed in 0..2 {
     for has_well in 0..2 {
-      [b0, b1, b2, b3, draws, draws_one] = settle(bits_of(far), offers, u8(is_agreed), u8(has_well))
+      [b0, b1, b2, b3, draws, draws_again] =
+        settle(bits_of(far), offers, u8(is_agreed), u8(has_well))
       held = far + is_agreed * handover.flow(near, far, capacity)
       after = min(held + 2 * has_well, 8)
       expect backlog_at([b0, b1, b2, b3], 0) == after
-      expect 2 * digit(draws, 0) - digit(draws_one, 0) == after - held
+      expect digit(draws, 0) + digit(draws_again, 0) == after - held
     }
   }
 }

@@ -1,7 +1,6 @@
 // The houses, and how they burn. There's no chance in it, so a player can see what's coming.
 //
 // Few houses are alight at once, so a tick visits only them and their neighbours.
-import hint
 import ./flags { Flags, SparseFlags }
 import ./grid { Grid, Side }
 import ./strips { Strips }
@@ -123,7 +122,6 @@ fn Fire.ignite(edit self, block: Size, heat: Heat) {
 
 // Updates what's known about the flames, after a block has caught or gone out.
 fn Fire.note_change(edit self, block: Size) {
-  hint.no_inline()
   is_alight = @warmth[block] > 0
   @flames.set(block, is_alight)
   @burning += if is_alight { 1 } else { -1 }
@@ -185,7 +183,6 @@ fn spread(
 ) -> (Size, Size) {
   require fuel.size == warmth.size
 
-  hint.no_inline()
   var spent: Size = 0, caught: Size = changes.size
   flames.each(block => {
     // This one test stands in for a guard on each index below.

@@ -4,7 +4,7 @@
 // Every street has one red end, so the red villagers weigh the streets for everyone. A round of
 // handovers is three passes, and each reads what its neighbours wrote in the one before.
 import masks
-import ./circuits { Bids, Bit, select }
+import ./circuits { select }
 import ./flags { each_set_bit }
 import ./grid { Grid }
 import ./handover { Backlog, Capacity }
@@ -34,13 +34,15 @@ inline fn well_plane(colour: Colour) -> Size { 8 + colour }
 inline fn capacity_planes(direction: Direction) -> Size { 10 + 3 * direction }
 inline fn bid_planes(direction: Direction) -> Size { 22 + 5 * direction }
 
+// The handover that each red villager would make on the street that it picked. These come just
+// before the red choices, so that the margins of both are filled together.
+const offer_planes = 42
+
 // A villager picks the best of its streets by a knockout, in the round's order. These say whether
 // the second beat the first, whether the later pair won the final, and whether the fourth beat the
 // third.
 inline fn choice_planes(colour: Colour) -> Size { 45 + 3 * colour }
 
-// The handover that each red villager would make on the street that it picked.
-const offer_planes = 42
 const plane_count = 51
 
 type Choice = [Row; 3]
@@ -217,33 +219,31 @@ const rows_per_tally = 15
 
 // Runs a pass on each row, and adds up the buckets that it says each lane drew.
 inline fn Round.count_draws(self, pass: fn(Length) -> Draws) -> Int {
-  var drawn = 0, at: Length = 0
-  while at + row_size <= @strips.length {
-    var draws = [u8(0); row_size], short_draws = [u8(0); row_size]
-    end = min(at + rows_per_tally * row_size, @strips.length)
-    while at + row_size <= end {
-      [drew, drew_one] = pass(at)
+  var drawn = 0, start: Length = 0
+  while start + row_size <= @strips.length {
+    var firsts = [u8(0); row_size], seconds = [u8(0); row_size]
+    rows = min(rows_per_tally, (@strips.length - start) / row_size)
+    for row in 0..rows {
+      invariant every lane in 0..row_size { firsts[lane] <= 8 * row and seconds[lane] <= 8 * row }
+
+      [drew, drew_again] = pass(start + row * row_size)
       for lane in 0..row_size {
-        draws[lane] +%= u8(drew[lane].count_ones())
-        short_draws[lane] +%= u8(drew_one[lane].count_ones())
+        firsts[lane] += u8(drew[lane].count_ones())
+        seconds[lane] += u8(drew_again[lane].count_ones())
       }
-
-      at += row_size
     }
 
-    for lane in 0..row_size {
-      draws[lane] = draws[lane] +% draws[lane] -% short_draws[lane]
-    }
-
+    for lane in 0..row_size { firsts[lane] += seconds[lane] }
     var total = 0
-    for lane in 0..row_size { total += draws[lane] }
+    for lane in 0..row_size { total += firsts[lane] }
     drawn += total
+    start += rows * row_size
   }
 
   drawn
 }
 
-// Who drew from a well, and who of those had room for only one bucket.
+// Who drew a bucket from a well, and who drew a second.
 type Draws = [Row; 2]
 
 inline fn Round.load<n>(self, planes: [u8], first: Size, at: Int) -> [Row; n] {
@@ -320,7 +320,7 @@ inline fn Round.settle(
   backlogs = @load<4>(planes, backlog_planes(colour), at)
   [wells] = @load<1>(planes, well_plane(colour), at)
 
-  [b0, b1, b2, b3, drew, drew_one] = rows_by<6>(lane => {
+  [b0, b1, b2, b3, drew, drew_again] = rows_by<6>(lane => {
     [second, later, fourth] = column(choice, lane)
     is_agreed = select(
       later,
@@ -332,7 +332,7 @@ inline fn Round.settle(
   })
 
   @store(edit planes, backlog_planes(colour), at, [b0, b1, b2, b3])
-  [drew, drew_one]
+  [drew, drew_again]
 }
 
 // Returns which of four bids is the highest, and that bid. The earlier one wins a tie.
