@@ -32,6 +32,6 @@
 - An unattended run spreads the same bad luck over however many ticks it has, so a short run isn't the
   start of a longer one. It sizes the village so that about nine crossings in ten have a villager, and
   digs one spring in ten.
-- Numbers of villagers and ticks go up to 4,294,967,295. A villager takes about 40 bytes of memory.
+- Numbers of villagers and ticks go up to 4,294,967,295. A villager takes about 10 bytes of memory.
 - A move on the command line that can't be made exits with 1. A bad option, or `play` with no
   terminal, exits with 2.
