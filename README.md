@@ -42,35 +42,36 @@ move, `vc4` is a villager at column c and row 4, `wc4` is a well, and `.` ends a
 
 ## How it's made fast
 - A backlog is four bits, and each is kept in a plane with that bit of everyone else's
-  (src/strips.stet). The rules for a handover are written as logic gates (src/circuits.stet), which a
-  processor with AVX-512 runs for 512 villagers at once (src/queues.stet). Other processors give the
-  same answers more slowly.
+  (src/strips.stet). The rules for a handover are written as logic gates (src/circuits.stet), which
+  a processor with AVX-512 runs for 512 villagers at once (src/queues.stet). Other processors give
+  the same answers more slowly.
 - A tick visits only the houses that are alight, and their neighbours (src/fire.stet).
-- A village is generated without listing its streets or crossings (src/roll.stet), and takes about 10
-  bytes a villager.
+- A village is generated without listing its streets or crossings (src/roll.stet), and takes about
+  10 bytes a villager.
 - It uses one core, since a parallel loop may allocate and a tick mustn't.
 
 With AVX-512, 10,000 ticks take about 4 ms for 5,000 villagers, and 0.27 s and 5 MB for 300,000.
 
 ## What's proved
-- The rule for one handover never overfills or overdraws a queue, and moves no more than the street's
-  capacity, so it moves nothing at a capacity of 0.
-- The gates follow the rules, for any backlogs and capacity. They put two streets in the order of their
-  weights, and offer the buckets that the rule for a handover gives. They add those to a queue or take
-  them from it, top it up at a well to no more than 8, and count what was drawn. A throw takes exactly
-  one bucket. That the gates are given the right neighbours and capacities is only tested.
+- The rule for one handover never overfills or overdraws a queue, and moves no more than the
+  street's capacity, so it moves nothing at a capacity of 0.
+- The gates follow the rules, for any backlogs and capacity. They put two streets in the order of
+  their weights, and offer the buckets that the rule for a handover gives. They add those to a queue
+  or take them from it, top it up at a well to no more than 8, and count what was drawn. A throw
+  takes exactly one bucket. That the gates are given the right neighbours and capacities is only
+  tested.
 - A collapse records its street's capacity as 0. That handovers then keep off it is only tested.
 - Every bucket that's counted as thrown is aimed at a burning house.
 - A tick allocates and frees nothing.
 - A move that's refused changes nothing, and one that's accepted is added to the game's moves.
 
 ## What's only tested
-- Across a whole village: buckets drawn equal those held, thrown or lost, no queue holds more than 8,
-  no street carries more than it can, and no bucket moves twice in a tick. A bucket is lost only in a
-  collapse.
+- Across a whole village: buckets drawn equal those held, thrown or lost, no queue holds more than
+  8, no street carries more than it can, and no bucket moves twice in a tick. A bucket is lost only
+  in a collapse.
 - The heaviest handovers win, and fires spread and go out as described. Both are compared with slow,
   plain versions, and so is every tick of whole villages (src/plain.tests).
 - Water gets around a fallen street, and along lines of any mix of streets.
-- The same seed and moves replay the same game, and known runs of up to 2 million villagers print what
-  they always have.
+- The same seed and moves replay the same game, and known runs of up to 2 million villagers print
+  what they always have.
 - Village generation, the score, the map, the keys, and the speed of the unattended mode.

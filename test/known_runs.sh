@@ -1,6 +1,7 @@
 #!/bin/sh
 # A seed gives the same run as it always has. These are checksums of what the first version of the
 # program printed, map and all, and they cover sizes that are too large for the other tests.
+# This takes seconds with `stet test --thorough --scripts`, but minutes on a development build.
 set -eu
 
 while read -r expected arguments; do
