@@ -10,7 +10,6 @@ import ./grid { Grid }
 import ./handover { Backlog, Capacity }
 import ./strips {
   Colour, Length, Place, Row, Strips, black, column, load, red, row_size, rows_by, small_stride,
-  store,
 }
 
 // The way that a street leads from its red end. A black villager uses the same names, so its `east`
@@ -130,18 +129,18 @@ fn Queues.choice(self, place: Place) -> Direction {
 pub inline fn Queues.throw(edit self, fronts: [u8], on_throw: fn(Size)) {
   require fronts.size == 2 * @strips.length
 
-  Strips { length, margin, stride } = @strips
+  layout = @strips
+  length = layout.length
   for colour in 0..2 {
     for at in 0..length - row_size + 1 by row_size {
-      start = backlog_planes(colour) * stride + margin + at
-      backlogs = load<4>(@planes, start, stride)
+      backlogs = layout.load<4>(@planes, backlog_planes(colour), at)
       [beside_fire] = load<1>(fronts, colour * length + at, 0)
       [b0, b1, b2, b3, throws] =
         rows_by<5>(lane => circuits.throw(column(backlogs, lane), beside_fire[lane]))
       lanes = masks.bitmask_x64(lane => throws[lane] != 0)
       if lanes == 0 { continue }
 
-      store(edit @planes, start, stride, [b0, b1, b2, b3])
+      layout.store(edit @planes, backlog_planes(colour), at, [b0, b1, b2, b3])
       each_set_bit(lanes, lane => each_set_bit(throws[lane], bit => {
         on_throw(@strips.crossing(Place { colour, byte: at + lane, bit }))
       }))
@@ -152,6 +151,8 @@ pub inline fn Queues.throw(edit self, fronts: [u8], on_throw: fn(Size)) {
 // Makes every handover that both of its villagers pick, and then has those at wells draw. Returns
 // the buckets drawn.
 pub fn Queues.hand_over_and_draw(edit self, order: Order) -> Int {
+  claim never panics
+
   @order = order
   if @strips.stride == small_stride and @strips.margin == row_size {
     run_small_round(edit @planes, @strips.length, @half_width, order)
@@ -167,7 +168,7 @@ simd fn run_small_round(
   order: Order,
 ) -> Int {
   require planes.size == plane_count * small_stride, half_width < row_size
-  require row_size <= length <= small_stride - 2 * row_size
+  require row_size <= length <= small_stride - 2 * row_size, length % row_size == 0
 
   Round.new(Strips { length, margin: row_size, stride: small_stride }, half_width, order)
     .run(edit planes)
@@ -246,29 +247,27 @@ inline fn Round.count_draws(self, pass: fn(Length) -> Draws) -> Int {
 // Who drew a bucket from a well, and who drew a second.
 type Draws = [Row; 2]
 
-inline fn Round.load<n>(self, planes: [u8], first: Size, at: Int) -> [Row; n] {
-  load<n>(planes, first * @strips.stride + @strips.margin + at, @strips.stride)
-}
-
-inline fn Round.store<n>(self, edit planes: [u8], first: Size, at: Length, rows: [Row; n]) {
-  store(edit planes, first * @strips.stride + @strips.margin + at, @strips.stride, rows)
-}
-
 // The first pass. Red villagers weigh their streets, and each offers a handover on its best.
 inline fn Round.make_offers(self, edit planes: [u8], at: Length) {
-  near = @load<4>(planes, backlog_planes(red), at)
+  near = @strips.load<4>(planes, backlog_planes(red), at)
   ([second, later, fourth], best) = knock_out<7>(turn => {
-    far = @load<4>(planes, backlog_planes(black), at + @steps[turn])
-    capacities = @load<3>(planes, capacity_planes(@order[turn]), at)
+    far = @strips.load<4>(planes, backlog_planes(black), at + @steps[turn])
+    capacities = @strips.load<3>(planes, capacity_planes(@order[turn]), at)
     bids = rows_by<7>(
       lane => circuits.bid(column(near, lane), column(far, lane), column(capacities, lane))
     )
-    @store(edit planes, bid_planes(@order[turn]), at, [bids[0], bids[1], bids[2], bids[3], bids[4]])
+    @strips.store(edit planes, bid_planes(@order[turn]), at, [
+      bids[0],
+      bids[1],
+      bids[2],
+      bids[3],
+      bids[4],
+    ])
     bids
   })
 
-  @store(edit planes, choice_planes(red), at, [second, later, fourth])
-  @store(
+  @strips.store(edit planes, choice_planes(red), at, [second, later, fourth])
+  @strips.store(
     edit planes,
     offer_planes,
     at,
@@ -279,8 +278,9 @@ inline fn Round.make_offers(self, edit planes: [u8], at: Length) {
 // The second pass. Each black villager picks its best street, and accepts if there's an offer on
 // it.
 inline fn Round.answer_offers(self, edit planes: [u8], at: Length) -> Draws {
-  (choice, _) = knock_out<5>(turn => @load<5>(planes, bid_planes(@order[turn]), at - @steps[turn]))
-  @store(edit planes, choice_planes(black), at, choice)
+  (choice, _) =
+    knock_out<5>(turn => @strips.load<5>(planes, bid_planes(@order[turn]), at - @steps[turn]))
+  @strips.store(edit planes, choice_planes(black), at, choice)
 
   [second, later, fourth] = choice
   offers = pick(
@@ -293,14 +293,14 @@ inline fn Round.answer_offers(self, edit planes: [u8], at: Length) -> Draws {
 }
 
 inline fn Round.offers_from(self, planes: [u8], at: Length, turn: Direction) -> [Row; 3] {
-  @load<3>(planes, offer_planes, at - @steps[turn])
+  @strips.load<3>(planes, offer_planes, at - @steps[turn])
 }
 
 // The third pass. Each red villager makes its side of the handover, if that was accepted.
 inline fn Round.hear_answers(self, edit planes: [u8], at: Length) -> Draws {
-  offers = @load<3>(planes, offer_planes, at)
+  offers = @strips.load<3>(planes, offer_planes, at)
   turned = rows_by<3>(lane => [offers[0][lane], offers[1][lane], ~offers[2][lane]])
-  @settle(edit planes, red, at, @load<3>(planes, choice_planes(red), at), turned)
+  @settle(edit planes, red, at, @strips.load<3>(planes, choice_planes(red), at), turned)
 }
 
 inline fn Round.settle(
@@ -313,12 +313,12 @@ inline fn Round.settle(
 ) -> Draws {
   // Each neighbour's choice is told by its final and one of its other two planes.
   (theirs, sign) = (choice_planes(1 - colour), 1 - 2 * colour)
-  [second0, later0] = @load<2>(planes, theirs, at + sign * @steps[0])
-  [second1, later1] = @load<2>(planes, theirs, at + sign * @steps[1])
-  [later2, fourth2] = @load<2>(planes, theirs + 1, at + sign * @steps[2])
-  [later3, fourth3] = @load<2>(planes, theirs + 1, at + sign * @steps[3])
-  backlogs = @load<4>(planes, backlog_planes(colour), at)
-  [wells] = @load<1>(planes, well_plane(colour), at)
+  [second0, later0] = @strips.load<2>(planes, theirs, at + sign * @steps[0])
+  [second1, later1] = @strips.load<2>(planes, theirs, at + sign * @steps[1])
+  [later2, fourth2] = @strips.load<2>(planes, theirs + 1, at + sign * @steps[2])
+  [later3, fourth3] = @strips.load<2>(planes, theirs + 1, at + sign * @steps[3])
+  backlogs = @strips.load<4>(planes, backlog_planes(colour), at)
+  [wells] = @strips.load<1>(planes, well_plane(colour), at)
 
   [b0, b1, b2, b3, drew, drew_again] = rows_by<6>(lane => {
     [second, later, fourth] = column(choice, lane)
@@ -331,7 +331,7 @@ inline fn Round.settle(
     circuits.settle(column(backlogs, lane), column(offers, lane), is_agreed, wells[lane])
   })
 
-  @store(edit planes, backlog_planes(colour), at, [b0, b1, b2, b3])
+  @strips.store(edit planes, backlog_planes(colour), at, [b0, b1, b2, b3])
   [drew, drew_again]
 }
 

@@ -8,7 +8,9 @@
 //
 // A neighbour can be past the end of a strip, and in the next one. So a plane has a margin at each
 // end, which is filled with the bytes at its other end, shifted by a bit.
-import ./circuits { Bit }
+part proofs/strips
+
+import ./circuits { Bit, digit }
 import ./grid { Grid }
 
 // The bytes in a vector.
@@ -25,13 +27,18 @@ pub type Length = Int where 0 <= it <= 1 << 31
 
 // `length` and `margin` are whole rows. `stride` is the distance from one plane to the next.
 pub data Strips { length: Length, margin: Length, stride: Length }
-  where row_size <= margin <= length, length + 2 * margin <= stride
+  where row_size <= margin <= length,
+    length + 2 * margin <= stride,
+    length % row_size == 0,
+    margin % row_size == 0
 
 // A village whose margins are one row and whose planes fit in this stride is small. All of those
 // use it, so that their code can have constant offsets.
 pub const small_stride = 19 * row_size
 
 pub fn Strips.of(grid: Grid) -> Strips {
+  claim grid.width / 2 < result.margin and grid.width * grid.height <= 16 * result.length
+
   margin = (grid.width / 2 + 1).round_up(row_size)
   length = max((grid.width * grid.height).ceil_div(16).round_up(row_size), margin)
 
@@ -44,6 +51,8 @@ pub data Place { colour: Colour, byte: Length, bit: Bit }
 
 // Crossings are numbered in the order of their cells, from 0.
 pub inline fn Strips.place(self, crossing: Size) -> Place {
+  claim result.byte < @length and @crossing(result) == crossing
+
   index = crossing >> 1
   Place { colour: crossing & 1, byte: index % @length, bit: index / @length }
 }
@@ -52,13 +61,88 @@ pub inline fn Strips.crossing(self, place: Place) -> Size {
   2 * (place.bit * @length + place.byte) + place.colour
 }
 
+// Where a byte of a plane is, among all the planes. It counts from the end of the first margin.
+pub inline fn Strips.offset(self, plane: Size, byte: Int) -> Int {
+  plane * @stride + @margin + byte
+}
+
 pub inline fn Place.write(self, edit byte: u8, is_set: Bool) {
+  claim every bit in 0..8 {
+    digit(byte, bit) == if bit == @bit { u8(is_set) } else { digit(old byte, bit) }
+  } by bits
+
   byte = (byte & ~(u8(1) << @bit)) | (u8(is_set) << @bit)
 }
 
-// Returns a row from each of n planes, starting with the one at `start`.
+// A byte of a plane, counting from the end of its first margin.
+pub spec fn Strips.byte(self, planes: [u8], plane: Int, byte: Int) -> u8 {
+  opaque
+  planes.get(plane * @stride + @margin + byte) else 0
+}
+
+// The number that one bit of a byte spells out down `count` planes, from plane `first` on.
+pub spec fn Strips.number(self, planes: [u8], first: Int, count: Int, byte: Int, bit: Bit) -> Int {
+  opaque
+
+  claim result >= 0
+
+  Int(digit(@byte(planes, first, byte), bit))
+    + (if count > 1 { 2 * Int(digit(@byte(planes, first + 1, byte), bit)) } else { 0 })
+    + (if count > 2 { 4 * Int(digit(@byte(planes, first + 2, byte), bit)) } else { 0 })
+    + (if count > 3 { 8 * Int(digit(@byte(planes, first + 3, byte), bit)) } else { 0 })
+    + (if count > 4 { 16 * Int(digit(@byte(planes, first + 4, byte), bit)) } else { 0 })
+    + (if count > 5 { 32 * Int(digit(@byte(planes, first + 5, byte), bit)) } else { 0 })
+}
+
+// The same for rows that have been loaded.
+pub spec fn number_in<n>(rows: [Row; n], lane: Lane, bit: Bit) -> Int {
+  opaque
+
+  claim result >= 0
+
+  Int(digit(rows[0][lane], bit))
+    + (if n > 1 { 2 * Int(digit(rows[1][lane], bit)) } else { 0 })
+    + (if n > 2 { 4 * Int(digit(rows[2][lane], bit)) } else { 0 })
+    + (if n > 3 { 8 * Int(digit(rows[3][lane], bit)) } else { 0 })
+    + (if n > 4 { 16 * Int(digit(rows[4][lane], bit)) } else { 0 })
+    + (if n > 5 { 32 * Int(digit(rows[5][lane], bit)) } else { 0 })
+    + (if n > 6 { 64 * Int(digit(rows[6][lane], bit)) } else { 0 })
+}
+
+// Some bytes of some planes.
+pub spec data Area { first: Int, count: Int, from: Int, to: Int }
+
+pub spec fn Area.has(self, plane: Int, byte: Int) -> Bool {
+  @first <= plane < @first + @count and @from <= byte < @to
+}
+
+pub spec fn Strips.is_byte(self, byte: Int) -> Bool { -@margin <= byte < @length + @margin }
+
+pub spec fn Strips.differ_only(self, before: [u8], after: [u8], area: Area) -> Bool {
+  opaque
+  every plane: Int {
+    every byte in -@margin..@length + @margin {
+      area.has(plane, byte) or @byte(after, plane, byte) == @byte(before, plane, byte)
+    }
+  }
+}
+
+// Returns a row from each of n planes, starting with plane `first`.
+pub inline fn Strips.load<n>(self, planes: [u8], first: Size, at: Int) -> [Row; n] {
+  claim every plane in 0..n {
+    every lane in 0..row_size {
+      result[plane][lane] == @byte(planes, first + plane, at + lane)
+    }
+  }
+
+  load<n>(planes, @offset(first, at), @stride)
+}
+
 pub inline fn load<n>(planes: [u8], start: Int, stride: Length) -> [Row; n] {
   require 0 <= start, start + (n - 1) * stride + row_size <= planes.size
+  claim every plane in 0..n {
+    every lane in 0..row_size { result[plane][lane] == planes[start + plane * stride + lane] }
+  }
 
   var rows = [[u8(0); row_size]; n]
   for plane in 0..n {
@@ -68,18 +152,47 @@ pub inline fn load<n>(planes: [u8], start: Int, stride: Length) -> [Row; n] {
   rows
 }
 
-pub inline fn store<n>(edit planes: [u8], start: Int, stride: Length, rows: [Row; n]) {
-  require 0 <= start, start + (n - 1) * stride + row_size <= planes.size
-
-  for plane in 0..n {
-    for lane in 0..row_size { planes[start + plane * stride + lane] = rows[plane][lane] }
+pub inline fn Strips.store<n>(self, edit planes: [u8], first: Size, at: Int, rows: [Row; n]) {
+  require 0 <= @offset(first, at), @offset(first, at) + (n - 1) * @stride + row_size <= planes.size
+  proved require -@margin <= at <= @length + @margin - row_size
+  claim @differ_only(old planes, planes, Area { first, count: n, from: at, to: at + row_size })
+  claim every plane in first..first + n {
+    every byte in at..at + row_size { @byte(planes, plane, byte) == rows[plane - first][byte - at] }
   }
+
+  start = @offset(first, at)
+  for plane in 0..n {
+    invariant @differ_only(old planes, planes, Area {
+      first,
+      count: plane,
+      from: at,
+      to: at + row_size,
+    })
+
+    invariant every done in first..first + plane {
+      every byte in at..at + row_size { @byte(planes, done, byte) == rows[done - first][byte - at] }
+    }
+
+    spec before = planes
+    store_row(edit planes, start + plane * @stride, rows[plane])
+    proof planes_are_apart(self, before, planes, first + plane, at, rows[plane])
+  }
+}
+
+inline fn store_row(edit planes: [u8], start: Int, row: Row) {
+  claim every i in 0..planes.size {
+    planes[i] == if start <= i < start + row_size { row[i - start] } else { (old planes)[i] }
+  }
+
+  for lane in 0..row_size { planes[start + lane] = row[lane] }
 }
 
 pub type Lane = Int where 0 <= it < row_size
 
 // Returns one byte of each row.
 pub inline fn column<n>(rows: [Row; n], lane: Lane) -> [u8; n] {
+  claim every plane in 0..n { result[plane] == rows[plane][lane] }
+
   var bytes = [u8(0); n]
   for plane in 0..n { bytes[plane] = rows[plane][lane] }
   bytes
@@ -87,6 +200,10 @@ pub inline fn column<n>(rows: [Row; n], lane: Lane) -> [u8; n] {
 
 // Builds n rows from their columns. This is how a circuit becomes vector code.
 pub inline fn rows_by<n>(column_at: fn(Lane) -> [u8; n]) -> [Row; n] {
+  claim every lane in 0..row_size {
+    every plane in 0..n { result[plane][lane] == column_at(lane)[plane] }
+  }
+
   var rows = [[u8(0); row_size]; n]
   for lane in 0..row_size {
     bytes = column_at(lane)
@@ -98,24 +215,86 @@ pub inline fn rows_by<n>(column_at: fn(Lane) -> [u8; n]) -> [Row; n] {
 
 // Fills the margin before each of n planes, starting with plane `first`.
 pub inline fn Strips.wrap_back<n>(self, edit planes: [u8], first: Size) {
-  for at in 0..@margin by row_size {
-    var rows = load<n>(planes, first * @stride + @length + at, @stride)
-    for plane in 0..n {
-      for lane in 0..row_size { rows[plane][lane] = rows[plane][lane] <<% 1 }
-    }
+  claim @wraps(old planes, planes, Area { first, count: n, from: -@margin, to: 0 })
 
-    store(edit planes, first * @stride + at, @stride, rows)
+  for row in 0..@margin / row_size {
+    invariant @wraps(old planes, planes, Area {
+      first,
+      count: n,
+      from: -@margin,
+      to: row * row_size - @margin,
+    })
+
+    at = row * row_size - @margin
+    rows = map_bytes(@load<n>(planes, first, at + @length), byte => byte <<% 1)
+    spec before = planes
+    @store(edit planes, first, at, rows)
+    proof wraps_further(self, old planes, before, planes, Area {
+      first,
+      count: n,
+      from: -@margin,
+      to: at,
+    })
   }
 }
 
 // Fills the margin after each of n planes, starting with plane `first`.
 pub inline fn Strips.wrap_forward<n>(self, edit planes: [u8], first: Size) {
-  for at in 0..@margin by row_size {
-    var rows = load<n>(planes, first * @stride + @margin + at, @stride)
-    for plane in 0..n {
-      for lane in 0..row_size { rows[plane][lane] = rows[plane][lane] >> 1 }
-    }
+  claim @wraps(old planes, planes, Area { first, count: n, from: @length, to: @length + @margin })
 
-    store(edit planes, first * @stride + @margin + @length + at, @stride, rows)
+  for row in 0..@margin / row_size {
+    invariant @wraps(old planes, planes, Area {
+      first,
+      count: n,
+      from: @length,
+      to: @length + row * row_size,
+    })
+
+    at = @length + row * row_size
+    rows = map_bytes(@load<n>(planes, first, at - @length), byte => byte >> 1)
+    spec before = planes
+    @store(edit planes, first, at, rows)
+    proof wraps_further(self, old planes, before, planes, Area {
+      first,
+      count: n,
+      from: @length,
+      to: at,
+    })
   }
+}
+
+// Whether an area of the margins has been filled, and nothing else has changed.
+pub spec fn Strips.wraps(self, before: [u8], after: [u8], area: Area) -> Bool {
+  opaque
+  every plane: Int {
+    every byte in -@margin..@length + @margin {
+      @byte(after, plane, byte)
+        == if area.has(plane, byte) {
+          @wrapped(before, plane, byte)
+        } else {
+          @byte(before, plane, byte)
+        }
+    }
+  }
+}
+
+spec fn Strips.wrapped(self, planes: [u8], plane: Int, byte: Int) -> u8 {
+  if byte < 0 {
+    @byte(planes, plane, byte + @length) <<% 1
+  } else {
+    @byte(planes, plane, byte - @length) >> 1
+  }
+}
+
+inline fn map_bytes<n>(rows: [Row; n], change: fn(u8) -> u8) -> [Row; n] {
+  claim every plane in 0..n {
+    every lane in 0..row_size { result[plane][lane] == change(rows[plane][lane]) }
+  }
+
+  var changed = rows
+  for plane in 0..n {
+    for lane in 0..row_size { changed[plane][lane] = change(rows[plane][lane]) }
+  }
+
+  changed
 }

@@ -1,0 +1,164 @@
+// Lemmas about planes of bits.
+part of strips
+
+proof fn planes_are_apart(
+  strips: Strips,
+  before: [u8],
+  after: [u8],
+  plane: Int,
+  at: Int,
+  row: Row,
+) {
+  spec start = plane * strips.stride + strips.margin + at
+
+  require -strips.margin <= at <= strips.length + strips.margin - row_size
+  require after.size == before.size, 0 <= start <= after.size - row_size
+  require every i in 0..after.size {
+    after[i] == if start <= i < start + row_size { row[i - start] } else { before[i] }
+  }
+
+  claim every other: Int {
+    every byte in -strips.margin..strips.length + strips.margin {
+      strips.byte(after, other, byte)
+        == if other == plane and at <= byte < at + row_size {
+          row[byte - at]
+        } else {
+          strips.byte(before, other, byte)
+        }
+    }
+  }
+}
+
+proof fn wraps_further(strips: Strips, start: [u8], before: [u8], after: [u8], done: Area) {
+  spec row = Area { ..done, from: done.to, to: done.to + row_size }
+
+  require done.from <= done.to
+  require (done.from == -strips.margin and row.to <= 0)
+    or (done.from == strips.length and row.to <= strips.length + strips.margin)
+  require strips.wraps(start, before, done), strips.differ_only(before, after, row)
+  require every plane in row.first..row.first + row.count {
+    every byte in row.from..row.to {
+      strips.byte(after, plane, byte) == strips.wrapped(before, plane, byte)
+    }
+  }
+
+  claim strips.wraps(start, after, Area { ..done, to: row.to })
+
+  unfold strips.wraps(start, before, done)
+  unfold strips.differ_only(before, after, row)
+  unfold strips.wraps(start, after, Area { ..done, to: row.to })
+}
+
+// Outside an area that was written, every number stays as it was.
+pub proof fn number_is_kept(
+  strips: Strips,
+  before: [u8],
+  after: [u8],
+  area: Area,
+  first: Int,
+  count: Int,
+  byte: Int,
+  bit: Bit,
+) {
+  require strips.differ_only(before, after, area), strips.is_byte(byte)
+  require 0 <= first < 64, count > 0
+  require first + count <= area.first
+    or area.first + area.count <= first
+    or not area.from <= byte < area.to
+  claim strips.number(after, first, count, byte, bit)
+    == strips.number(before, first, count, byte, bit)
+
+  unfold strips.differ_only(before, after, area)
+  unfold strips.number(after, first, count, byte, bit)
+  unfold strips.number(before, first, count, byte, bit)
+}
+
+pub proof fn wrap_writes_only_margins(strips: Strips, before: [u8], after: [u8], area: Area) {
+  require strips.wraps(before, after, area)
+  claim strips.differ_only(before, after, area)
+}
+
+// A filled margin carries on into the strip before or after, and has zeros beyond the last ones.
+pub proof fn margin_continues(
+  strips: Strips,
+  before: [u8],
+  after: [u8],
+  area: Area,
+  first: Int,
+  count: Int,
+  byte: Int,
+  bit: Bit,
+) {
+  require strips.wraps(before, after, area), strips.is_byte(byte)
+  require 0 <= first < 64, count > 0, area.has(first, byte), area.has(first + count - 1, byte)
+  claim strips.number(after, first, count, byte, bit)
+    == if byte < 0 {
+      if bit == 0 {
+        0
+      } else {
+        strips.number(before, first, count, byte + strips.length, bit - 1)
+      }
+    } else {
+      if bit == 7 {
+        0
+      } else {
+        strips.number(before, first, count, byte - strips.length, bit + 1)
+      }
+    }
+
+  unfold strips.wraps(before, after, area)
+  prove every plane in first..first + min(count, 6) {
+    digit(strips.byte(after, plane, byte), bit)
+      == if byte < 0 {
+        if bit == 0 {
+          0
+        } else {
+          digit(strips.byte(before, plane, byte + strips.length), bit - 1)
+        }
+      } else {
+        if bit == 7 {
+          0
+        } else {
+          digit(strips.byte(before, plane, byte - strips.length), bit + 1)
+        }
+      }
+  } by {
+    shifts_move_digits(strips.byte(before, plane, byte + strips.length), bit)
+    shifts_move_digits(strips.byte(before, plane, byte - strips.length), bit)
+  }
+
+  unfold strips.number(after, first, count, byte, bit)
+  if bit > 0 {
+    unfold strips.number(before, first, count, byte + strips.length, bit - 1)
+  }
+
+  if bit < 7 {
+    unfold strips.number(before, first, count, byte - strips.length, bit + 1)
+  }
+}
+
+proof fn shifts_move_digits(byte: u8, bit: Bit) {
+  claim digit(byte <<% 1, bit) == if bit == 0 { 0 } else { digit(byte, bit - 1) } by bits
+  claim digit(byte >> 1, bit) == if bit == 7 { 0 } else { digit(byte, bit + 1) } by bits
+}
+
+// Rows spell out the same numbers as the planes that they were loaded from or stored in.
+pub proof fn rows_match<n>(
+  strips: Strips,
+  planes: [u8],
+  first: Int,
+  at: Int,
+  rows: [Row; n],
+  byte: Int,
+  bit: Bit,
+) {
+  require 1 <= n <= 6, at <= byte < at + row_size
+  require every plane in 0..n {
+    rows[plane][byte - at] == strips.byte(planes, first + plane, byte)
+  }
+
+  claim number_in(rows, byte - at, bit) == strips.number(planes, first, n, byte, bit)
+
+  unfold number_in(rows, byte - at, bit)
+  unfold strips.number(planes, first, n, byte, bit)
+}
