@@ -27,7 +27,7 @@ pub inline fn capacity_code(capacity: Capacity) -> [Bool; 3] {
   [capacity >= 2, (capacity == 1) | (capacity == 2), capacity >= 1]
 }
 
-inline fn is_set(byte: u8, bit: Bit) -> Bool { ((byte >> bit) & 1) != 0 }
+pub inline fn is_set(byte: u8, bit: Bit) -> Bool { ((byte >> bit) & 1) != 0 }
 
 pub inline fn digit(byte: u8, bit: Bit) -> u8 { (byte >> bit) & 1 }
 
@@ -44,12 +44,12 @@ pub inline fn flow_at(offers: Offers, bit: Bit) -> i8 {
   if is_set(offers[2], bit) { -load } else { load }
 }
 
-spec fn code_at<n>(bids: [u8; n], bit: Bit) -> u8 {
+pub spec fn code_at<n>(bids: [u8; n], bit: Bit) -> u8 {
   backlog_at([bids[0], bids[1], bids[2], bids[3]], bit) + 16 * digit(bids[4], bit)
 }
 
 // Codes are in the order of their weights, which is all that matters about them.
-table weight_code(weight: u8) -> u8 {
+pub table weight_code(weight: u8) -> u8 {
   0       => 0
   1       => 2
   2       => 3

@@ -14,11 +14,25 @@ pub type Weight = u8 where it <= queue_size * max_capacity
 
 inline fn difference(a: Backlog, b: Backlog) -> Backlog { max(a, b) - min(a, b) }
 
+// The two rules as README.md words them, which is how the claims about a village name them.
+pub spec fn weight_by_rule(a: Int, b: Int, capacity: Int) -> Int {
+  opaque
+
+  claim if capacity >= 0 { result >= 0 and (result == 0) == (a == b or capacity == 0) }
+
+  if (a - b).abs() == 1 { min(capacity, 1) } else { (a - b).abs() * capacity }
+}
+
+pub spec fn flow_by_rule(a: Int, b: Int, capacity: Int) -> Int {
+  if a > b { min((a - b + 1) / 2, capacity) } else { -min((b - a + 1) / 2, capacity) }
+}
+
 // How much a handover is wanted. One that weighs 0 doesn't take place.
 //
 // A difference of one only swaps the two backlogs. If that weighed more on a wide street, the odd
 // bucket would go back and forth there for ever, and an alley beside it would never get a turn.
 pub inline fn weight(a: Backlog, b: Backlog, capacity: Capacity) -> Weight {
+  claim result == weight_by_rule(a, b, capacity)
   claim (result == 0) == (a == b or capacity == 0)
   claim if (Int(a) - b).abs() > 1 { result == (Int(a) - b).abs() * capacity }
   claim if (Int(a) - b).abs() == 1 { result <= 1 }
@@ -31,6 +45,8 @@ pub inline fn weight(a: Backlog, b: Backlog, capacity: Capacity) -> Weight {
 // It's half of the difference, rounded up so that even the last bucket travels, if the street can
 // carry that many.
 pub inline fn flow(a: Backlog, b: Backlog, capacity: Capacity) -> i8 {
+  claim result == flow_by_rule(a, b, capacity)
+
   // Nobody is overfilled or gives what they don't have, and water never runs uphill.
   claim min(a, b) <= Int(a) - result <= max(a, b)
   claim min(a, b) <= Int(b) + result <= max(a, b)

@@ -5,6 +5,7 @@ part round
 import masks
 import ./circuits { select }
 import ./flags { each_set_bit }
+import ./gates { Choice, Draws, duel }
 import ./grid { Grid }
 import ./handover { Backlog, Capacity }
 import ./strips {
@@ -36,14 +37,9 @@ inline fn bid_planes(direction: Direction) -> Size { 22 + 5 * direction }
 // before the red choices, so that the margins of both are filled together.
 const offer_planes = 42
 
-// A villager picks the best of its streets by a knockout, in the round's order. These say whether
-// the second beat the first, whether the later pair won the final, and whether the fourth beat the
-// third.
 inline fn choice_planes(colour: Colour) -> Size { 45 + 3 * colour }
 
 const plane_count = 51
-
-type Choice = [Row; 3]
 
 pub type Queues {
   pub readonly strips: Strips,
@@ -134,12 +130,11 @@ pub inline fn Queues.throw(edit self, fronts: [u8], on_throw: fn(Size)) {
     for at in 0..length - row_size + 1 by row_size {
       backlogs = layout.load<4>(@planes, backlog_planes(colour), at)
       [beside_fire] = load<1>(fronts, colour * length + at, 0)
-      [b0, b1, b2, b3, throws] =
-        rows_by<5>(lane => circuits.throw(column(backlogs, lane), beside_fire[lane]))
+      (after, throws) = gates.throw(backlogs, beside_fire)
       lanes = masks.bitmask_x64(lane => throws[lane] != 0)
       if lanes == 0 { continue }
 
-      layout.store(edit @planes, backlog_planes(colour), at, [b0, b1, b2, b3])
+      layout.store(edit @planes, backlog_planes(colour), at, after)
       each_set_bit(lanes, lane => each_set_bit(throws[lane], bit => {
         on_throw(@strips.crossing(Place { colour, byte: at + lane, bit }))
       }))

@@ -87,52 +87,50 @@ inline fn Round.count_draws(self, pass: fn(Length) -> Draws) -> Int {
   drawn
 }
 
-// Who drew a bucket from a well, and who drew a second.
-type Draws = [Row; 2]
-
 // The first pass. Red villagers weigh their streets, and each offers a handover on its best.
 inline fn Round.make_offers(self, edit planes: [u8], at: Length) {
   near = @strips.load<4>(planes, backlog_planes(red), at)
-  ([second, later, fourth], best) = knock_out<7>(turn => {
-    far = @strips.load<4>(planes, backlog_planes(black), at + @steps[turn])
-    capacities = @strips.load<3>(planes, capacity_planes(@order[turn]), at)
-    bids = rows_by<7>(
-      lane => circuits.bid(column(near, lane), column(far, lane), column(capacities, lane))
-    )
-    @strips.store(edit planes, bid_planes(@order[turn]), at, [
-      bids[0],
-      bids[1],
-      bids[2],
-      bids[3],
-      bids[4],
-    ])
-    bids
-  })
+  (second, earlier_best) = duel(@bid(edit planes, at, near, 0), @bid(edit planes, at, near, 1))
+  (fourth, later_best) = duel(@bid(edit planes, at, near, 2), @bid(edit planes, at, near, 3))
+  (later, best) = duel(earlier_best, later_best)
+  @strips.store(edit planes, choice_planes(red), at, gates.choice(second, later, fourth))
+  @strips.store(edit planes, offer_planes, at, gates.offer(best, near))
+}
 
-  @strips.store(edit planes, choice_planes(red), at, [second, later, fourth])
-  @strips.store(
-    edit planes,
-    offer_planes,
-    at,
-    rows_by<3>(lane => circuits.offer(column(best, lane), column(near, lane))),
-  )
+inline fn Round.bid(
+  self,
+  edit planes: [u8],
+  at: Length,
+  near: [Row; 4],
+  turn: Direction,
+) -> [Row; 7] {
+  far = @strips.load<4>(planes, backlog_planes(black), at + @steps[turn])
+  bids = gates.bid(near, far, @strips.load<3>(planes, capacity_planes(@order[turn]), at))
+  @strips.store(edit planes, bid_planes(@order[turn]), at, gates.codes(bids))
+  bids
 }
 
 // The second pass. Each black villager picks its best street, and accepts if there's an offer on
 // it.
 inline fn Round.answer_offers(self, edit planes: [u8], at: Length) -> Draws {
-  (choice, _) =
-    knock_out<5>(turn => @strips.load<5>(planes, bid_planes(@order[turn]), at - @steps[turn]))
+  (second, earlier_best) = duel(@bids_from(planes, at, 0), @bids_from(planes, at, 1))
+  (fourth, later_best) = duel(@bids_from(planes, at, 2), @bids_from(planes, at, 3))
+  (later, _) = duel(earlier_best, later_best)
+  choice = gates.choice(second, later, fourth)
   @strips.store(edit planes, choice_planes(black), at, choice)
 
-  [second, later, fourth] = choice
-  offers = pick(
-    later,
-    pick(fourth, @offers_from(planes, at, 3), @offers_from(planes, at, 2)),
-    pick(second, @offers_from(planes, at, 1), @offers_from(planes, at, 0)),
+  offers = gates.chosen_offer(
+    choice,
+    @offers_from(planes, at, 0),
+    @offers_from(planes, at, 1),
+    @offers_from(planes, at, 2),
+    @offers_from(planes, at, 3),
   )
-
   @settle(edit planes, black, at, choice, offers)
+}
+
+inline fn Round.bids_from(self, planes: [u8], at: Length, turn: Direction) -> [Row; 5] {
+  @strips.load<5>(planes, bid_planes(@order[turn]), at - @steps[turn])
 }
 
 inline fn Round.offers_from(self, planes: [u8], at: Length, turn: Direction) -> [Row; 3] {
@@ -141,9 +139,8 @@ inline fn Round.offers_from(self, planes: [u8], at: Length, turn: Direction) -> 
 
 // The third pass. Each red villager makes its side of the handover, if that was accepted.
 inline fn Round.hear_answers(self, edit planes: [u8], at: Length) -> Draws {
-  offers = @strips.load<3>(planes, offer_planes, at)
-  turned = rows_by<3>(lane => [offers[0][lane], offers[1][lane], ~offers[2][lane]])
-  @settle(edit planes, red, at, @strips.load<3>(planes, choice_planes(red), at), turned)
+  offers = gates.turn_around(@strips.load<3>(planes, offer_planes, at))
+  @settle(edit planes, red, at, @strips.load<3>(planes, choice_planes(red), at), offers)
 }
 
 inline fn Round.settle(
@@ -154,50 +151,27 @@ inline fn Round.settle(
   choice: Choice,
   offers: [Row; 3],
 ) -> Draws {
-  // Each neighbour's choice is told by its final and one of its other two planes.
-  (theirs, sign) = (choice_planes(1 - colour), 1 - 2 * colour)
-  [second0, later0] = @strips.load<2>(planes, theirs, at + sign * @steps[0])
-  [second1, later1] = @strips.load<2>(planes, theirs, at + sign * @steps[1])
-  [later2, fourth2] = @strips.load<2>(planes, theirs + 1, at + sign * @steps[2])
-  [later3, fourth3] = @strips.load<2>(planes, theirs + 1, at + sign * @steps[3])
+  is_agreed = gates.agreement(
+    choice,
+    @choices_from(planes, colour, at, 0),
+    @choices_from(planes, colour, at, 1),
+    @choices_from(planes, colour, at, 2),
+    @choices_from(planes, colour, at, 3),
+  )
   backlogs = @strips.load<4>(planes, backlog_planes(colour), at)
-  [wells] = @strips.load<1>(planes, well_plane(colour), at)
-
-  [b0, b1, b2, b3, drew, drew_again] = rows_by<6>(lane => {
-    [second, later, fourth] = column(choice, lane)
-    is_agreed = select(
-      later,
-      select(fourth, later3[lane] & fourth3[lane], later2[lane] & ~fourth2[lane]),
-      select(second, ~later1[lane] & second1[lane], ~later0[lane] & ~second0[lane]),
-    )
-
-    circuits.settle(column(backlogs, lane), column(offers, lane), is_agreed, wells[lane])
-  })
-
-  @strips.store(edit planes, backlog_planes(colour), at, [b0, b1, b2, b3])
-  [drew, drew_again]
+  wells = @strips.load<1>(planes, well_plane(colour), at)
+  (after, draws) = gates.settle(backlogs, offers, is_agreed, wells)
+  @strips.store(edit planes, backlog_planes(colour), at, after)
+  draws
 }
 
-// Returns which of four bids is the highest, and that bid. The earlier one wins a tie.
-inline fn knock_out<n>(bid_in: fn(Direction) -> [Row; n]) -> (Choice, [Row; n]) {
-  (second, earlier_best) = duel(bid_in(0), bid_in(1))
-  (fourth, later_best) = duel(bid_in(2), bid_in(3))
-  (later, best) = duel(earlier_best, later_best)
-  ([second, later, fourth], best)
-}
-
-inline fn duel<n>(first: [Row; n], second: [Row; n]) -> (Row, [Row; n]) {
-  [is_outbid] = rows_by<1>(lane => [circuits.is_outbid(column(first, lane), column(second, lane))])
-  (is_outbid, pick(is_outbid, second, first))
-}
-
-inline fn pick<n>(mask: Row, chosen: [Row; n], other: [Row; n]) -> [Row; n] {
-  var rows = [[u8(0); row_size]; n]
-  for plane in 0..n {
-    for lane in 0..row_size {
-      rows[plane][lane] = select(mask[lane], chosen[plane][lane], other[plane][lane])
-    }
-  }
-
-  rows
+// Returns the choices of this colour's neighbours.
+inline fn Round.choices_from(
+  self,
+  planes: [u8],
+  colour: Colour,
+  at: Length,
+  turn: Direction,
+) -> Choice {
+  @strips.load<3>(planes, choice_planes(1 - colour), at + (1 - 2 * colour) * @steps[turn])
 }

@@ -95,18 +95,15 @@ pub spec fn Strips.number(self, planes: [u8], first: Int, count: Int, byte: Int,
 }
 
 // The same for rows that have been loaded.
-pub spec fn number_in<n>(rows: [Row; n], lane: Lane, bit: Bit) -> Int {
+pub spec fn number_in<n>(rows: [Row; n], lane: Lane, bit: Bit) -> u8 {
   opaque
-
-  claim result >= 0
-
-  Int(digit(rows[0][lane], bit))
-    + (if n > 1 { 2 * Int(digit(rows[1][lane], bit)) } else { 0 })
-    + (if n > 2 { 4 * Int(digit(rows[2][lane], bit)) } else { 0 })
-    + (if n > 3 { 8 * Int(digit(rows[3][lane], bit)) } else { 0 })
-    + (if n > 4 { 16 * Int(digit(rows[4][lane], bit)) } else { 0 })
-    + (if n > 5 { 32 * Int(digit(rows[5][lane], bit)) } else { 0 })
-    + (if n > 6 { 64 * Int(digit(rows[6][lane], bit)) } else { 0 })
+  digit(rows[0][lane], bit)
+    + (if n > 1 { 2 * digit(rows[1][lane], bit) } else { 0 })
+    + (if n > 2 { 4 * digit(rows[2][lane], bit) } else { 0 })
+    + (if n > 3 { 8 * digit(rows[3][lane], bit) } else { 0 })
+    + (if n > 4 { 16 * digit(rows[4][lane], bit) } else { 0 })
+    + (if n > 5 { 32 * digit(rows[5][lane], bit) } else { 0 })
+    + (if n > 6 { 64 * digit(rows[6][lane], bit) } else { 0 })
 }
 
 // Some bytes of some planes.
