@@ -1,15 +1,16 @@
 // Every villager's queue of buckets, as planes of bits (strips.stet) that logic gates work through
 // 512 villagers at a time (circuits.stet).
-part round
+part round, proofs/queues
 
 import masks
 import ./circuits { select }
 import ./flags { each_set_bit }
-import ./gates { Choice, Draws, duel }
+import ./gates { Choice, Draws, capacity_in, capacity_number, duel, flow_in, turn_in }
 import ./grid { Grid }
-import ./handover { Backlog, Capacity }
+import ./handover { Backlog, Capacity, queue_size }
 import ./strips {
-  Colour, Length, Place, Row, Strips, black, column, load, red, row_size, rows_by, small_stride,
+  Colour, Length, Place, Row, Strips, black, blank_planes_are_empty, colour_of, value_is_kept,
+  column, load, red, row_size, rows_by, small_stride,
 }
 
 // The way that a street leads from its red end. A black villager uses the same names, so its `east`
@@ -44,41 +45,147 @@ const plane_count = 51
 pub type Queues {
   pub readonly strips: Strips,
   // How many crossings of one colour there are in a row of the village, rounded down.
-  half_width: Length,
+  pub readonly half_width: Length,
   planes: List<u8>,
   // This is the last round's.
   order: Order = [east, west, south, north],
 } where planes.size == plane_count * strips.stride, half_width < strips.margin
+  // No queue overfills.
+  claim backlogs_fit(@strips, @planes)
+  claim capacities_fit(@strips, @half_width, @planes)
+  claim is_order(@order)
+
+spec fn backlogs_fit(strips: Strips, planes: [u8]) -> Bool {
+  opaque
+  every crossing in 0..strips.room() {
+    strips.value(planes, backlog_planes(colour_of(crossing)), 4, crossing) <= queue_size
+  }
+}
+
+// Each street has one of the four capacities, and leads somewhere unless that's 0.
+spec fn capacities_fit(strips: Strips, half_width: Int, planes: [u8]) -> Bool {
+  opaque
+  every crossing in 0..strips.room() {
+    every direction in 0..4 {
+      number = strips.value(planes, capacity_planes(direction), 3, crossing)
+      colour_of(crossing) == black
+        or number == 0
+        or (capacity_in(number) > 0
+          and 0 <= crossing + 2 * step(half_width, direction) + 1 < strips.room())
+    }
+  }
+}
+
+pub spec fn is_order(order: Order) -> Bool {
+  order[0] != order[1]
+    and order[0] != order[2]
+    and order[0] != order[3]
+    and order[1] != order[2]
+    and order[1] != order[3]
+    and order[2] != order[3]
+}
+
+// The bytes from a red villager to the black one in this direction.
+spec fn step(half_width: Int, direction: Direction) -> Int {
+  gates.by_turn(direction, 0, -1, half_width, -half_width - 1)
+}
+
+// The crossing at the other end of a street.
+pub spec fn Queues.partner(self, crossing: Int, direction: Direction) -> Int {
+  distance = 2 * step(@half_width, direction) + 1
+  if colour_of(crossing) == red { crossing + distance } else { crossing - distance }
+}
+
+// These three say what the planes mean. Beyond the crossings, there's nothing.
+pub spec fn Queues.backlog_of(self, crossing: Int) -> Int {
+  opaque
+
+  claim 0 <= result <= queue_size and (0 <= crossing < @strips.room() or result == 0) by {
+    unfold backlogs_fit(@strips, @planes)
+  }
+
+  @strips.value(@planes, backlog_planes(colour_of(crossing)), 4, crossing)
+}
+
+pub spec fn Queues.has_well(self, crossing: Int) -> Bool {
+  opaque
+  @strips.value(@planes, well_plane(colour_of(crossing)), 1, crossing) == 1
+}
+
+// `crossing` is the street's red end.
+pub spec fn Queues.capacity_of(self, crossing: Int, direction: Direction) -> Int {
+  opaque
+
+  claim 0 <= result <= 3
+  claim result == 0
+      or (0 <= crossing < @strips.room()
+        and 0 <= @partner(crossing, direction) < @strips.room()
+        and colour_of(crossing) == red) by {
+    unfold capacities_fit(@strips, @half_width, @planes)
+  }
+
+  if colour_of(crossing) == black { return 0 }
+  capacity_in(@strips.value(@planes, capacity_planes(direction), 3, crossing))
+}
+
+pub spec fn Queues.has_layout_of(self, other: Queues) -> Bool {
+  @strips == other.strips and @half_width == other.half_width
+}
+
+pub spec fn Queues.has_backlogs_of(self, other: Queues) -> Bool {
+  every crossing in 0..@strips.room() { @backlog_of(crossing) == other.backlog_of(crossing) }
+}
+
+pub spec fn Queues.has_wells_of(self, other: Queues) -> Bool {
+  every crossing in 0..@strips.room() { @has_well(crossing) == other.has_well(crossing) }
+}
+
+pub spec fn Queues.has_capacities_of(self, other: Queues) -> Bool {
+  every crossing in 0..@strips.room() {
+    every direction in 0..4 {
+      @capacity_of(crossing, direction) == other.capacity_of(crossing, direction)
+    }
+  }
+}
 
 pub fn Queues.new(grid: Grid) -> Queues {
+  claim result.half_width == grid.width / 2 and result.strips == Strips.of(grid)
+  claim every crossing in 0..result.strips.room() {
+    result.backlog_of(crossing) == 0 and not result.has_well(crossing)
+  }
+
+  claim every crossing in 0..result.strips.room() {
+    every direction in 0..4 { result.capacity_of(crossing, direction) == 0 }
+  }
+
   strips = Strips.of(grid)
-  Queues { strips, half_width: grid.width / 2, planes: List.filled(plane_count * strips.stride, 0) }
-}
-
-inline fn Queues.offset(self, plane: Size, place: Place) -> Size {
-  plane * @strips.stride + @strips.margin + place.byte
-}
-
-// Returns the bytes of n planes that have this place's bit.
-inline fn Queues.bytes_at<n>(self, first: Size, place: Place) -> [u8; n] {
-  var bytes = [u8(0); n]
-  for plane in 0..n { bytes[plane] = @planes[@offset(first + plane, place)] }
-  bytes
-}
-
-inline fn Queues.write(edit self, plane: Size, place: Place, is_set: Bool) {
-  at = @offset(plane, place)
-  place.write(edit @planes[at], is_set)
+  planes = List.filled(plane_count * strips.stride, u8(0))
+  proof blank_planes_are_empty(strips, planes)
+  Queues { strips, half_width: grid.width / 2, planes }
 }
 
 pub inline fn Queues.backlog(self, place: Place) -> Backlog {
-  circuits.backlog_at(@bytes_at<4>(backlog_planes(place.colour), place), place.bit)
+  proved require place.byte < @strips.length
+  claim result == @backlog_of(@strips.crossing(place))
+
+  circuits.backlog_at(@strips.bytes_at<4>(@planes, backlog_planes(place.colour), place), place.bit)
 }
 
 // Returns the buckets that were in the queue.
 pub inline fn Queues.empty(edit self, place: Place) -> Backlog {
+  spec emptied = (old @strips).crossing_at(place.colour, place.byte, place.bit)
+  proved require place.byte < @strips.length
+  claim result == (old self).backlog_of(emptied)
+  claim every crossing in 0..@strips.room() {
+    @backlog_of(crossing) == if crossing == emptied { 0 } else { (old self).backlog_of(crossing) }
+  }
+
+  claim @has_layout_of(old self) and @has_wells_of(old self) and @has_capacities_of(old self)
+
   backlog = @backlog(place)
-  for plane in 0..4 { @write(backlog_planes(place.colour) + plane, place, false) }
+  @strips.write(edit @planes, backlog_planes(place.colour), place, [false; 4])
+  proof write_keeps_the_rest(old self, @planes, backlog_planes(place.colour), 4, place)
+  proof has_meaning(self)
   backlog
 }
 
@@ -92,7 +199,18 @@ pub fn Queues.held(self) -> Int {
   held
 }
 
-pub fn Queues.man_well(edit self, place: Place) { @write(well_plane(place.colour), place, true) }
+pub fn Queues.man_well(edit self, place: Place) {
+  proved require place.byte < @strips.length
+  claim every crossing in 0..@strips.room() {
+    @has_well(crossing) == (crossing == @strips.crossing(place) or (old self).has_well(crossing))
+  }
+
+  claim @has_layout_of(old self) and @has_backlogs_of(old self) and @has_capacities_of(old self)
+
+  @strips.write(edit @planes, well_plane(place.colour), place, [true])
+  proof write_keeps_the_rest(old self, @planes, well_plane(place.colour), 1, place)
+  proof has_meaning(self)
+}
 
 // `place` is the street's red end.
 pub inline fn Queues.set_capacity(
@@ -101,21 +219,60 @@ pub inline fn Queues.set_capacity(
   direction: Direction,
   capacity: Capacity,
 ) {
-  for plane, is_set in circuits.capacity_code(capacity) {
-    @write(capacity_planes(direction) + plane, place, is_set)
+  spec red_end = (old @strips).crossing_at(place.colour, place.byte, place.bit)
+  proved require place.byte < @strips.length and place.colour == red
+  proved require capacity == 0 or 0 <= @partner(red_end, direction) < @strips.room()
+  claim every crossing in 0..@strips.room() {
+    every other in 0..4 {
+      @capacity_of(crossing, other)
+        == if crossing == red_end and other == direction {
+          capacity
+        } else {
+          (old self).capacity_of(crossing, other)
+        }
+    }
   }
+
+  claim @has_layout_of(old self) and @has_backlogs_of(old self) and @has_wells_of(old self)
+
+  @strips.write(edit @planes, capacity_planes(direction), place, circuits.capacity_code(capacity))
+  proof write_keeps_the_rest(old self, @planes, capacity_planes(direction), 3, place)
+  proof has_meaning(self)
+}
+
+// What the last round left in the planes about the street from this red crossing.
+pub spec fn Queues.flow_of(self, crossing: Int, direction: Direction) -> Int {
+  opaque
+  if @last_choice(crossing) != direction
+      or @last_choice(@partner(crossing, direction)) != direction {
+    return 0
+  }
+
+  flow_in(@strips.value(@planes, offer_planes, 3, crossing))
+}
+
+spec fn Queues.last_choice(self, crossing: Int) -> Direction {
+  @order[turn_in(@strips.value(@planes, choice_planes(colour_of(crossing)), 3, crossing))]
 }
 
 // The buckets that went from a street's red end to its black end in the last round.
 pub fn Queues.flow(self, red_end: Place, black_end: Place, direction: Direction) -> Int {
+  proved require red_end.byte < @strips.length and black_end.byte < @strips.length
+  proved require @strips.crossing(black_end) == @partner(@strips.crossing(red_end), direction)
+  claim result == @flow_of(@strips.crossing(red_end), direction)
+
   if @choice(red_end) != direction or @choice(black_end) != direction { return 0 }
-  circuits.flow_at(@bytes_at<3>(offer_planes, red_end), red_end.bit)
+  circuits.flow_at(@strips.bytes_at<3>(@planes, offer_planes, red_end), red_end.bit)
 }
 
 fn Queues.choice(self, place: Place) -> Direction {
-  [second, later, fourth] = @bytes_at<3>(choice_planes(place.colour), place)
+  proved require place.byte < @strips.length
+  claim result == @last_choice(@strips.crossing(place))
+
+  [second, later, fourth] = @strips.bytes_at<3>(@planes, choice_planes(place.colour), place)
+  is_later = circuits.is_set(later, place.bit)
   @order[
-    2 * circuits.digit(later, place.bit) + circuits.digit(select(later, fourth, second), place.bit)
+    if is_later { 2 + circuits.digit(fourth, place.bit) } else { circuits.digit(second, place.bit) }
   ]
 }
 

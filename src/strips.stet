@@ -94,7 +94,107 @@ pub spec fn Strips.number(self, planes: [u8], first: Int, count: Int, byte: Int,
     + (if count > 5 { 32 * Int(digit(@byte(planes, first + 5, byte), bit)) } else { 0 })
 }
 
-// The same for rows that have been loaded.
+// How many crossings there's room for.
+pub spec fn Strips.room(self) -> Int { 16 * @length }
+
+pub spec fn colour_of(crossing: Int) -> Colour {
+  if crossing % 2 == 0 { red } else { black }
+}
+
+// The crossing that a bit stands for. One in a margin may be before the first or after the last.
+pub spec fn Strips.crossing_at(self, colour: Colour, byte: Int, bit: Bit) -> Int {
+  2 * (bit * @length + byte) + colour
+}
+
+pub spec fn Strips.place_of(self, crossing: Int) -> Place {
+  opaque
+
+  require 0 <= crossing < @room()
+  claim result.byte < @length and result.colour == colour_of(crossing)
+  claim @crossing_at(result.colour, result.byte, result.bit) == crossing
+
+  Place { colour: colour_of(crossing), byte: crossing / 2 % @length, bit: crossing / 2 / @length }
+}
+
+// The number that some planes have for a crossing, which is 0 if there's no such crossing.
+pub spec fn Strips.value(self, planes: [u8], first: Int, count: Int, crossing: Int) -> Int {
+  opaque
+
+  claim result >= 0 and (0 <= crossing < @room() or result == 0)
+
+  if not 0 <= crossing < @room() { return 0 }
+  @number(planes, first, count, @place_of(crossing).byte, @place_of(crossing).bit)
+}
+
+// Returns the bytes of n planes that have this place's bit.
+pub inline fn Strips.bytes_at<n>(self, planes: [u8], first: Size, place: Place) -> [u8; n] {
+  proved require place.byte < @length
+  claim number_of(result, place.bit) == @value(planes, first, n, @crossing(place))
+
+  var bytes = [u8(0); n]
+  for plane in 0..n { bytes[plane] = planes[@offset(first + plane, place.byte)] }
+  prove every plane in 0..n { bytes[plane] == @byte(planes, first + plane, place.byte) }
+  proof value_is_number(self, planes, first, n, place.colour, place.byte, place.bit)
+  proof unfold @number(planes, first, n, place.byte, place.bit)
+  bytes
+}
+
+pub spec fn number_of<n>(bytes: [u8; n], bit: Bit) -> Int {
+  Int(digit(bytes[0], bit))
+    + (if n > 1 { 2 * Int(digit(bytes[1], bit)) } else { 0 })
+    + (if n > 2 { 4 * Int(digit(bytes[2], bit)) } else { 0 })
+    + (if n > 3 { 8 * Int(digit(bytes[3], bit)) } else { 0 })
+}
+
+// Sets a place's bit in each of n planes.
+pub inline fn Strips.write<n>(self, edit planes: [u8], first: Size, place: Place, bits: [Bool; n]) {
+  proved require place.byte < @length
+  claim @differ_at(old planes, planes, first, n, place)
+  claim @value(planes, first, n, @crossing(place)) == spelled(bits)
+
+  for plane in 0..n {
+    invariant @differ_at(old planes, planes, first, plane, place)
+    invariant every done in 0..plane {
+      digit(@byte(planes, first + done, place.byte), place.bit) == u8(bits[done])
+    }
+
+    spec before = planes
+    place.write(edit planes[@offset(first + plane, place.byte)], bits[plane])
+    proof one_byte_differs(self, before, planes, first + plane, place.byte)
+  }
+
+  proof value_is_number(self, planes, first, n, place.colour, place.byte, place.bit)
+  proof unfold @number(planes, first, n, place.byte, place.bit)
+}
+
+pub spec fn spelled<n>(bits: [Bool; n]) -> Int {
+  Int(bits[0])
+    + (if n > 1 { 2 * Int(bits[1]) } else { 0 })
+    + (if n > 2 { 4 * Int(bits[2]) } else { 0 })
+    + (if n > 3 { 8 * Int(bits[3]) } else { 0 })
+}
+
+// Whether the only bits that differ are this place's, in `count` planes from `first` on.
+pub spec fn Strips.differ_at(
+  self,
+  before: [u8],
+  after: [u8],
+  first: Int,
+  count: Int,
+  place: Place,
+) -> Bool {
+  opaque
+  every plane: Int {
+    every byte in 0..@length {
+      every bit in 0..8 {
+        (first <= plane < first + count and byte == place.byte and bit == place.bit)
+          or digit(@byte(after, plane, byte), bit) == digit(@byte(before, plane, byte), bit)
+      }
+    }
+  }
+}
+
+// The same as `Strips.number`, for rows that have been loaded.
 pub spec fn number_in<n>(rows: [Row; n], lane: Lane, bit: Bit) -> u8 {
   opaque
   digit(rows[0][lane], bit)

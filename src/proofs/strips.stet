@@ -162,3 +162,114 @@ pub proof fn rows_match<n>(
   unfold number_in(rows, byte - at, bit)
   unfold strips.number(planes, first, n, byte, bit)
 }
+
+pub proof fn value_is_number(
+  strips: Strips,
+  planes: [u8],
+  first: Int,
+  count: Int,
+  colour: Colour,
+  byte: Int,
+  bit: Bit,
+) {
+  spec crossing = strips.crossing_at(colour, byte, bit)
+
+  require 0 <= byte < strips.length
+
+  claim 0 <= crossing < strips.room() and colour_of(crossing) == colour
+  claim strips.value(planes, first, count, crossing)
+    == strips.number(planes, first, count, byte, bit)
+
+  places_are_distinct(strips, colour, byte, bit)
+  unfold strips.value(planes, first, count, crossing)
+}
+
+pub proof fn places_are_distinct(strips: Strips, colour: Colour, byte: Int, bit: Bit) {
+  spec crossing = strips.crossing_at(colour, byte, bit)
+
+  require 0 <= byte < strips.length
+
+  claim 0 <= crossing < strips.room() and colour_of(crossing) == colour
+  claim strips.place_of(crossing).byte == byte and strips.place_of(crossing).bit == bit
+
+  cases bit
+}
+
+proof fn one_byte_differs(strips: Strips, before: [u8], after: [u8], plane: Int, byte: Int) {
+  spec at = plane * strips.stride + strips.margin + byte
+
+  require 0 <= byte < strips.length, after.size == before.size, 0 <= at < after.size
+  require every i in 0..after.size { i == at or after[i] == before[i] }
+
+  claim strips.byte(after, plane, byte) == after[at]
+    and strips.byte(before, plane, byte) == before[at]
+  claim every other: Int {
+    every other_byte in 0..strips.length {
+      (other == plane and other_byte == byte)
+        or strips.byte(after, other, other_byte) == strips.byte(before, other, other_byte)
+    }
+  }
+}
+
+// A write leaves alone the other planes, and the other crossings of its colour.
+pub proof fn value_is_kept(
+  strips: Strips,
+  before: [u8],
+  after: [u8],
+  written: Int,
+  written_count: Int,
+  place: Place,
+  first: Int,
+  count: Int,
+  crossing: Int,
+) {
+  require strips.differ_at(before, after, written, written_count, place), 0 <= first < 64, count > 0
+  claim if first + count <= written
+      or written + written_count <= first
+      or (colour_of(crossing) == place.colour
+        and crossing != strips.crossing_at(place.colour, place.byte, place.bit)) {
+    strips.value(after, first, count, crossing) == strips.value(before, first, count, crossing)
+  }
+
+  if 0 <= crossing < strips.room() {
+    unfold strips.differ_at(before, after, written, written_count, place)
+    unfold strips.value(after, first, count, crossing)
+    unfold strips.value(before, first, count, crossing)
+    unfold strips.number(
+      after,
+      first,
+      count,
+      strips.place_of(crossing).byte,
+      strips.place_of(crossing).bit,
+    )
+    unfold strips.number(
+      before,
+      first,
+      count,
+      strips.place_of(crossing).byte,
+      strips.place_of(crossing).bit,
+    )
+  }
+}
+
+pub proof fn blank_planes_are_empty(strips: Strips, planes: [u8]) {
+  require every byte in planes { byte == 0 }
+  claim every first: Int {
+    every count: Int {
+      every crossing in 0..strips.room() { strips.value(planes, first, count, crossing) == 0 }
+    }
+  } by {
+    blank_value(strips, planes, first, count, crossing)
+  }
+}
+
+proof fn blank_value(strips: Strips, planes: [u8], first: Int, count: Int, crossing: Int) {
+  require every byte in planes { byte == 0 }
+  require 0 <= crossing < strips.room()
+  claim strips.value(planes, first, count, crossing) == 0
+
+  place = strips.place_of(crossing)
+  prove every plane in first..first + 6 { strips.byte(planes, plane, place.byte) == 0 }
+  unfold strips.value(planes, first, count, crossing)
+  unfold strips.number(planes, first, count, place.byte, place.bit)
+}
