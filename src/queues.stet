@@ -1,13 +1,13 @@
 // Every villager's queue of buckets, as planes of bits (strips.stet) that logic gates work through
 // 512 villagers at a time (circuits.stet).
-part round, proofs/queues
+part outcome, round, proofs/queues
 
 import masks
 import ./circuits { select }
 import ./flags { each_set_bit }
-import ./gates { Choice, Draws, capacity_in, capacity_number, duel, flow_in, turn_in }
+import ./gates { Choice, Draws, capacity_in, capacity_number, draw_for, duel, flow_in, turn_in }
 import ./grid { Grid }
-import ./handover { Backlog, Capacity, queue_size }
+import ./handover { Backlog, Capacity, flow_by_rule, queue_size, weight_by_rule }
 import ./strips {
   Colour, Length, Place, Row, Strips, black, blank_planes_are_empty, colour_of, value_is_kept,
   column, load, red, row_size, rows_by, small_stride,
@@ -48,7 +48,7 @@ pub type Queues {
   pub readonly half_width: Length,
   planes: List<u8>,
   // This is the last round's.
-  order: Order = [east, west, south, north],
+  pub readonly order: Order = [east, west, south, north],
 } where planes.size == plane_count * strips.stride, half_width < strips.margin
   // No queue overfills.
   claim backlogs_fit(@strips, @planes)
