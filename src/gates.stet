@@ -41,6 +41,9 @@ pub spec fn flow_in(offer: Int) -> Int {
 // The code of the weight of a street between two backlogs.
 pub spec fn code_for(a: Int, b: Int, capacity: Int) -> Int {
   opaque
+
+  claim 0 <= result < 32 and (capacity != 0 or result == 0)
+
   if 0 <= a <= queue_size and 0 <= b <= queue_size and 0 <= capacity <= 3 {
     circuits.weight_code(handover.weight(u8(a), u8(b), u8(capacity)))
   } else {

@@ -1,16 +1,19 @@
 // Every villager's queue of buckets, as planes of bits (strips.stet) that logic gates work through
 // 512 villagers at a time (circuits.stet).
-part outcome, round, proofs/queues
+part outcome, round, proofs/queues, proofs/round
 
 import masks
-import ./circuits { select }
+import ./circuits { Bit }
 import ./flags { each_set_bit }
-import ./gates { Choice, Draws, capacity_in, capacity_number, draw_for, duel, flow_in, turn_in }
+import ./gates {
+  Choice, Draws, capacity_in, capacity_number, code_for, draw_for, duel, flow_in, turn_in,
+}
 import ./grid { Grid }
 import ./handover { Backlog, Capacity, flow_by_rule, queue_size, weight_by_rule }
 import ./strips {
-  Colour, Length, Place, Row, Strips, black, blank_planes_are_empty, colour_of, value_is_kept,
-  column, load, red, row_size, rows_by, small_stride,
+  Colour, Length, Place, Row, Strips, black, number_in, Area, margin_continues, number_is_kept,
+  rows_match, value_is_number, wrap_writes_only_margins, blank_planes_are_empty, colour_of,
+  value_is_kept, column, load, red, row_size, rows_by, small_stride,
 }
 
 // The way that a street leads from its red end. A black villager uses the same names, so its `east`
@@ -302,10 +305,28 @@ pub inline fn Queues.throw(edit self, fronts: [u8], on_throw: fn(Size)) {
 // Makes every handover that both of its villagers pick, and then has those at wells draw. Returns
 // the buckets drawn.
 pub fn Queues.hand_over_and_draw(edit self, order: Order) -> Int {
+  spec start = (old self).in_order(order)
+  proved require is_order(order)
+  claim never panics
+  claim every crossing in 0..@strips.room() { @backlog_of(crossing) == start.outcome_of(crossing) }
+  claim @has_layout_of(old self) and @has_wells_of(old self) and @has_capacities_of(old self)
+
   @order = order
-  if @strips.stride == small_stride and @strips.margin == row_size {
-    run_small_round(edit @planes, @strips.length, @half_width, order)
+  drawn = if @strips.stride == small_stride and @strips.margin == row_size {
+    run_small_round(edit @planes, @strips.length, @half_width, order, proof_only(start))
   } else {
-    run_large_round(edit @planes, @strips, @half_width, order)
+    run_large_round(edit @planes, @strips, @half_width, order, proof_only(start))
   }
+
+  proof round_is_sound(start, @planes)
+  proof has_meaning(self)
+  proof has_meaning(start)
+  proof has_meaning(old self)
+  drawn
+}
+
+pub spec fn Queues.in_order(self, order: Order) -> Queues {
+  require is_order(order)
+
+  Queues { ..self, order }
 }

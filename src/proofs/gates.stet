@@ -264,3 +264,19 @@ proof fn throw_in_lane(
   unfold number_in(backlogs, lane, bit)
   unfold number_in(after, lane, bit)
 }
+
+// Comparing two codes is comparing their weights.
+pub proof fn codes_follow_weights(a: Int, b: Int, ab: Int, c: Int, d: Int, cd: Int) {
+  require 0 <= a <= queue_size, 0 <= b <= queue_size, 0 <= ab <= 3
+  require 0 <= c <= queue_size, 0 <= d <= queue_size, 0 <= cd <= 3
+  claim (code_for(a, b, ab) < code_for(c, d, cd))
+    == (weight_by_rule(a, b, ab) < weight_by_rule(c, d, cd))
+
+  circuits.codes_keep_their_order(u8(a), u8(b), u8(ab), u8(c), u8(d), u8(cd))
+  unfold code_for(a, b, ab)
+  unfold code_for(c, d, cd)
+}
+
+pub proof fn codes_are_symmetric(a: Int, b: Int, capacity: Int) {
+  claim code_for(a, b, capacity) == code_for(b, a, capacity)
+}
