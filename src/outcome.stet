@@ -146,7 +146,7 @@ pub spec fn Queues.total_drawn(self) -> Int {
 }
 
 // Handovers neither make buckets nor lose them.
-pub proof fn round_keeps_buckets(before: Queues, after: Queues) {
+proof fn round_keeps_buckets(before: Queues, after: Queues) {
   require after.strips == before.strips
   require every crossing in 0..before.strips.room() {
     after.backlog_of(crossing) == before.outcome_of(crossing)

@@ -1,6 +1,6 @@
 // Every villager's queue of buckets, as planes of bits (strips.stet) that logic gates work through
 // 512 villagers at a time (circuits.stet).
-part outcome, round, proofs/queues, proofs/round
+part outcome, round, proofs/queues, proofs/round, proofs/totals
 
 import masks
 import ./circuits { Bit }
@@ -11,9 +11,10 @@ import ./gates {
 import ./grid { Grid }
 import ./handover { Backlog, Capacity, flow_by_rule, queue_size, weight_by_rule }
 import ./strips {
-  Colour, Length, Place, Row, Strips, black, number_in, Area, margin_continues, number_is_kept,
-  rows_match, value_is_number, wrap_writes_only_margins, blank_planes_are_empty, colour_of,
-  value_is_kept, column, load, red, row_size, rows_by, small_stride,
+  Colour, Length, Place, Row, Strips, black, Lane, bytes_cover_crossings, ones_are_digits,
+  number_in, Area, margin_continues, number_is_kept, rows_match, value_is_number,
+  wrap_writes_only_margins, blank_planes_are_empty, colour_of, value_is_kept, column, load, red,
+  row_size, rows_by, small_stride,
 }
 
 // The way that a street leads from its red end. A black villager uses the same names, so its `east`
@@ -193,13 +194,31 @@ pub inline fn Queues.empty(edit self, place: Place) -> Backlog {
 }
 
 pub fn Queues.held(self) -> Int {
-  var held = 0
-  for plane in 0..8 {
-    start = plane * @strips.stride + @strips.margin
-    held += @planes[start..start + @strips.length].sum(byte => byte.count_ones()) << (plane % 4)
+  claim result == @total()
+
+  proof ones_are_buckets(self)
+  @held_by(red) + @held_by(black)
+}
+
+fn Queues.held_by(self, colour: Colour) -> Int {
+  claim result == @weighed_ones(colour, @strips.length)
+
+  first = backlog_planes(colour)
+  @ones(first) + 2 * @ones(first + 1) + 4 * @ones(first + 2) + 8 * @ones(first + 3)
+}
+
+fn Queues.ones(self, plane: Size) -> Int {
+  claim result == @ones_before(plane, @strips.length)
+
+  start = @strips.offset(plane, 0)
+  var count = 0
+  for at, byte in @planes[start..start + @strips.length] {
+    invariant count == @ones_before(plane, at)
+
+    count += byte.count_ones()
   }
 
-  held
+  count
 }
 
 pub fn Queues.man_well(edit self, place: Place) {
@@ -309,6 +328,16 @@ pub fn Queues.hand_over_and_draw(edit self, order: Order) -> Int {
   proved require is_order(order)
   claim never panics
   claim every crossing in 0..@strips.room() { @backlog_of(crossing) == start.outcome_of(crossing) }
+  claim every crossing in 0..@strips.room() {
+    every direction in 0..4 {
+      colour_of(crossing) == black
+        or @flow_of(crossing, direction) == start.gift_toward(crossing, direction)
+    }
+  } by {
+    flow_is_gift(start, self, crossing, direction)
+  }
+
+  claim @total() == (old self).total() + result and result == start.total_drawn()
   claim @has_layout_of(old self) and @has_wells_of(old self) and @has_capacities_of(old self)
 
   @order = order
@@ -322,6 +351,8 @@ pub fn Queues.hand_over_and_draw(edit self, order: Order) -> Int {
   proof has_meaning(self)
   proof has_meaning(start)
   proof has_meaning(old self)
+  proof round_keeps_buckets(start, self)
+  proof same_backlogs_same_total(start, old self)
   drawn
 }
 

@@ -17,7 +17,7 @@ simd fn run_small_round(
   proved require start.strips == Strips { length, margin: row_size, stride: small_stride }
   proved require start.planes == planes and start.half_width == half_width and start.order == order
   claim never panics
-  claim start.has_reached(planes, :hearing, length)
+  claim start.has_reached(planes, :hearing, length) and result == start.total_drawn()
 
   Round.new(Strips { length, margin: row_size, stride: small_stride }, half_width, order, start)
     .run(edit planes)
@@ -34,7 +34,7 @@ simd fn run_large_round(
   proved require start.strips == strips
   proved require start.planes == planes and start.half_width == half_width and start.order == order
   claim never panics
-  claim start.has_reached(planes, :hearing, strips.length)
+  claim start.has_reached(planes, :hearing, strips.length) and result == start.total_drawn()
 
   Round.new(strips, half_width, order, start).run(edit planes)
 }
@@ -65,9 +65,10 @@ inline fn Round.new(
 inline fn Round.run(self, edit planes: [u8]) -> Int {
   proved require planes == @start.planes
   claim never panics
-  claim @start.has_reached(planes, :hearing, @strips.length)
+  claim @start.has_reached(planes, :hearing, @strips.length) and result == @start.total_drawn()
 
   proof start_is_right(@start)
+  proof both_colours_draw(@start)
   @share_backlogs(edit planes)
   @make_all_offers(edit planes)
   @share_offers(edit planes)
@@ -240,18 +241,23 @@ inline fn Round.settle_all(self, edit planes: [u8], colour: Colour) -> Int {
   proved require @start.fits(planes) and @start.has_reached(planes, pass_of(colour), 0)
   claim never panics
   claim @start.has_reached(planes, pass_of(colour), @strips.length)
-  claim 0 <= result <= 256 * @strips.length
+  claim result == @start.drawn_before(colour, @strips.length)
+    and 0 <= result <= 256 * @strips.length
 
   var drawn = 0, start: Length = 0
   while start + row_size <= @strips.length {
     invariant start % row_size == 0 and start <= @strips.length and 0 <= drawn <= 256 * start
     invariant @start.has_reached(planes, pass_of(colour), start)
+    invariant drawn == @start.drawn_before(colour, start)
 
     var firsts = [u8(0); row_size], seconds = [u8(0); row_size]
     rows = min(rows_per_tally, (@strips.length - start) / row_size)
+    proof blank_tally(firsts, seconds, row_size)
     for row in 0..rows {
       invariant every lane in 0..row_size { firsts[lane] <= 8 * row and seconds[lane] <= 8 * row }
       invariant @start.has_reached(planes, pass_of(colour), start + row * row_size)
+      invariant drawn + tally(firsts, seconds, row_size)
+        == @start.drawn_before(colour, start + row * row_size)
 
       at = start + row * row_size
       [drew, drew_again] = if colour == black {
@@ -260,20 +266,44 @@ inline fn Round.settle_all(self, edit planes: [u8], colour: Colour) -> Int {
         @hear_answers(edit planes, at)
       }
 
+      spec before = [firsts, seconds]
       for lane in 0..row_size {
         firsts[lane] += u8(drew[lane].count_ones())
         seconds[lane] += u8(drew_again[lane].count_ones())
       }
+
+      proof row_is_tallied(
+        @start,
+        colour,
+        at,
+        [drew, drew_again],
+        before,
+        [firsts, seconds],
+        row_size,
+      )
     }
 
-    for lane in 0..row_size { firsts[lane] += seconds[lane] }
-    var total = 0
-    for lane in 0..row_size { total += firsts[lane] }
-    drawn += total
+    drawn += add_up(firsts, seconds)
     start += rows * row_size
   }
 
   drawn
+}
+
+inline fn add_up(firsts: Row, seconds: Row) -> Int {
+  proved require every lane in 0..row_size { firsts[lane] + seconds[lane] <= 255 }
+  claim never panics
+  claim result == tally(firsts, seconds, row_size) and 0 <= result <= 255 * row_size
+
+  var both = firsts, total = 0
+  for lane in 0..row_size { both[lane] += seconds[lane] }
+  for lane in 0..row_size {
+    invariant total == tally(firsts, seconds, lane) and 0 <= total <= 255 * lane
+
+    total += both[lane]
+  }
+
+  total
 }
 
 // The second pass. Each black villager picks its best street, and accepts if there's an offer on

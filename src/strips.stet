@@ -395,3 +395,15 @@ inline fn map_bytes<n>(rows: [Row; n], change: fn(u8) -> u8) -> [Row; n] {
 
   changed
 }
+
+// What the 8 crossings of one byte add up to.
+pub spec fn Strips.sum_at(self, colour: Colour, byte: Int, amount: fn(Int) -> Int) -> Int {
+  amount(@crossing_at(colour, byte, 0))
+    + amount(@crossing_at(colour, byte, 1))
+    + amount(@crossing_at(colour, byte, 2))
+    + amount(@crossing_at(colour, byte, 3))
+    + amount(@crossing_at(colour, byte, 4))
+    + amount(@crossing_at(colour, byte, 5))
+    + amount(@crossing_at(colour, byte, 6))
+    + amount(@crossing_at(colour, byte, 7))
+}

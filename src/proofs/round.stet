@@ -619,3 +619,23 @@ proof fn round_is_sound(start: Queues, planes: [u8]) {
     unfold capacities_fit(layout, start.half_width, planes)
   }
 }
+
+// The flow that's reported afterwards is the one that the round made.
+proof fn flow_is_gift(start: Queues, after: Queues, crossing: Int, direction: Direction) {
+  spec partner = start.partner(crossing, direction)
+
+  require after.has_layout_of(start), after.order == start.order
+  require start.has_reached(after.planes, :hearing, start.strips.length)
+  require 0 <= crossing < start.strips.room(), colour_of(crossing) == red
+
+  claim after.flow_of(crossing, direction) == start.gift_toward(crossing, direction)
+
+  result_is_right(start, after.planes, :offers, crossing)
+  result_is_right(start, after.planes, :choices(red), crossing)
+  if 0 <= partner < start.strips.room() {
+    result_is_right(start, after.planes, :choices(black), partner)
+  }
+
+  unfold after.flow_of(crossing, direction)
+  unfold start.gift_toward(crossing, direction)
+}

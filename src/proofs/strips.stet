@@ -273,3 +273,88 @@ proof fn blank_value(strips: Strips, planes: [u8], first: Int, count: Int, cross
   unfold strips.value(planes, first, count, crossing)
   unfold strips.number(planes, first, count, place.byte, place.bit)
 }
+
+// Adding up a byte at a time is adding up every crossing.
+pub proof fn bytes_cover_crossings(
+  strips: Strips,
+  amount: fn(Int) -> Int,
+  reds: fn(Int) -> Int,
+  blacks: fn(Int) -> Int,
+) {
+  require every byte in 0..strips.length {
+    reds(byte) == strips.sum_at(red, byte, amount)
+      and blacks(byte) == strips.sum_at(black, byte, amount)
+  }
+
+  claim range_list(0, strips.room()).sum(amount)
+    == range_list(0, strips.length).sum(reds) + range_list(0, strips.length).sum(blacks)
+
+  bytes_cover_strips(strips, amount, reds, blacks, strips.length)
+}
+
+spec fn strip_sum(strips: Strips, amount: fn(Int) -> Int, bit: Bit, end: Int) -> Int {
+  range_list(0, strips.crossing_at(red, end, bit)).sum(amount)
+    - range_list(0, strips.crossing_at(red, 0, bit)).sum(amount)
+}
+
+proof fn bytes_cover_strips(
+  strips: Strips,
+  amount: fn(Int) -> Int,
+  reds: fn(Int) -> Int,
+  blacks: fn(Int) -> Int,
+  end: Int,
+) {
+  require 0 <= end <= strips.length
+  require every byte in 0..strips.length {
+    reds(byte) == strips.sum_at(red, byte, amount)
+      and blacks(byte) == strips.sum_at(black, byte, amount)
+  }
+
+  decreases end
+  claim range_list(0, end).sum(reds) + range_list(0, end).sum(blacks)
+    == strip_sum(strips, amount, 0, end)
+      + strip_sum(strips, amount, 1, end)
+      + strip_sum(strips, amount, 2, end)
+      + strip_sum(strips, amount, 3, end)
+      + strip_sum(strips, amount, 4, end)
+      + strip_sum(strips, amount, 5, end)
+      + strip_sum(strips, amount, 6, end)
+      + strip_sum(strips, amount, 7, end)
+
+  if end > 0 {
+    bytes_cover_strips(strips, amount, reds, blacks, end - 1)
+    strip_grows(strips, amount, 0, end)
+    strip_grows(strips, amount, 1, end)
+    strip_grows(strips, amount, 2, end)
+    strip_grows(strips, amount, 3, end)
+    strip_grows(strips, amount, 4, end)
+    strip_grows(strips, amount, 5, end)
+    strip_grows(strips, amount, 6, end)
+    strip_grows(strips, amount, 7, end)
+  }
+}
+
+proof fn strip_grows(strips: Strips, amount: fn(Int) -> Int, bit: Bit, end: Int) {
+  require end > 0
+  claim strip_sum(strips, amount, bit, end)
+    == strip_sum(strips, amount, bit, end - 1)
+      + amount(strips.crossing_at(red, end - 1, bit))
+      + amount(strips.crossing_at(black, end - 1, bit))
+
+  next = strips.crossing_at(red, end - 1, bit)
+  prove range_list(0, next + 1).sum(amount) == range_list(0, next).sum(amount) + amount(next)
+  prove range_list(0, next + 2).sum(amount)
+    == range_list(0, next + 1).sum(amount) + amount(next + 1)
+}
+
+pub proof fn ones_are_digits(byte: u8) {
+  claim byte.count_ones()
+    == digit(byte, 0)
+      + digit(byte, 1)
+      + digit(byte, 2)
+      + digit(byte, 3)
+      + digit(byte, 4)
+      + digit(byte, 5)
+      + digit(byte, 6)
+      + digit(byte, 7) by bits
+}
