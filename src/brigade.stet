@@ -126,16 +126,14 @@ pub simd fn Brigade.throw(edit self, fire: Fire) {
   if fire.burning == 0 { return }
 
   edit targets = @targets
-  var count: Size = 0
+  count = @queues.throw(fire.fronts, edit targets)
   first = @grid.first()
-  @queues.throw(fire.fronts, crossing => {
-    invariant count <= targets.size
-    invariant every index in 0..count { fire.house(targets[index]).heat > 0 }
+  for at in 0..count {
+    invariant every index in 0..at { fire.house(targets[index]).heat > 0 }
 
-    targets[count] =
-      fire.hottest_beside(first + crossing) else panic("a front has a fire beside it")
-    count += 1
-  })
+    targets[at] =
+      fire.hottest_beside(first + targets[at]) else panic("a front has a fire beside it")
+  }
 
   @hit_count = count
   @ledger.thrown += count

@@ -90,3 +90,36 @@ test "it agrees with a list of Bools" (start: u8, end: u8, changes: List<(u8, Bo
   for number, is_member in model { expect flags.has(number) == is_member }
   expect flags.count() == model.count(is_member => is_member)
 }
+
+// The set bits of a word that are at `from` or above.
+pub spec fn is_rest(word: u64, left: u64, from: Int) -> Bool {
+  opaque
+  0 <= from <= 64
+    and every bit in 0..64 { has_bit(left, bit) == (bit >= from and has_bit(word, bit)) }
+}
+
+// One step of a loop that visits a word's set bits from the lowest up. It skips none.
+pub proof fn next_set_bit(word: u64, left: u64, from: Int) {
+  spec next = left.trailing_zeros()
+
+  require is_rest(word, left, from)
+
+  claim 0 <= from <= next <= 64 and (next == 64) == (left == 0)
+  claim every bit in from..next { not has_bit(word, bit) }
+  claim if left != 0 {
+    has_bit(word, next) and is_rest(word, left & (left - 1), next + 1)
+  }
+
+  lowest_set_bit(left)
+  unfold is_rest(word, left, from)
+  if left != 0 { unfold is_rest(word, left & (left - 1), next + 1) }
+}
+
+proof fn lowest_set_bit(word: u64) {
+  spec lowest = word.trailing_zeros()
+  claim (lowest == 64) == (word == 0) and (word == 0 or has_bit(word, lowest)) by bits
+  claim every bit in 0..64 { bit >= lowest or not has_bit(word, bit) } by bits
+  claim every bit in 0..64 {
+    has_bit(word & (word -% 1), bit) == (bit != lowest and has_bit(word, bit))
+  } by bits
+}

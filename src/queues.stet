@@ -1,20 +1,21 @@
 // Every villager's queue of buckets, as planes of bits (strips.stet) that logic gates work through
 // 512 villagers at a time (circuits.stet).
-part outcome, round, proofs/queues, proofs/round, proofs/totals
+part outcome, round, throws, proofs/queues, proofs/round, proofs/throws, proofs/totals
 
 import masks
 import ./circuits { Bit }
-import ./flags { each_set_bit }
+import ./flags { is_rest, next_set_bit }
 import ./gates {
   Choice, Draws, capacity_in, capacity_number, code_for, draw_for, duel, flow_in, turn_in,
 }
 import ./grid { Grid }
 import ./handover { Backlog, Capacity, flow_by_rule, queue_size, weight_by_rule }
 import ./strips {
-  Colour, Length, Place, Row, Strips, black, Lane, bytes_cover_crossings, ones_are_digits,
-  number_in, Area, margin_continues, number_is_kept, rows_match, value_is_number,
-  wrap_writes_only_margins, blank_planes_are_empty, colour_of, value_is_kept, column, load, red,
-  row_size, rows_by, small_stride,
+  Colour, Length, Place, Row, Strips, black, mark_is_digit, places_are_distinct,
+  value_outside_is_kept, Lane, bytes_cover_crossings, ones_are_digits, number_in, Area,
+  margin_continues, number_is_kept, rows_match, value_is_number, wrap_writes_only_margins,
+  blank_planes_are_empty, colour_of, value_is_kept, column, load, red, row_size, rows_by,
+  small_stride,
 }
 
 // The way that a street leads from its red end. A black villager uses the same names, so its `east`
@@ -296,29 +297,6 @@ fn Queues.choice(self, place: Place) -> Direction {
   @order[
     if is_later { 2 + circuits.digit(fourth, place.bit) } else { circuits.digit(second, place.bit) }
   ]
-}
-
-// Takes a bucket from each villager who has one and is beside a fire, and passes on their crossing.
-// `fronts` has a plane of those places for each colour, with no margins.
-pub inline fn Queues.throw(edit self, fronts: [u8], on_throw: fn(Size)) {
-  require fronts.size == 2 * @strips.length
-
-  layout = @strips
-  length = layout.length
-  for colour in 0..2 {
-    for at in 0..length - row_size + 1 by row_size {
-      backlogs = layout.load<4>(@planes, backlog_planes(colour), at)
-      [beside_fire] = load<1>(fronts, colour * length + at, 0)
-      (after, throws) = gates.throw(backlogs, beside_fire)
-      lanes = masks.bitmask_x64(lane => throws[lane] != 0)
-      if lanes == 0 { continue }
-
-      layout.store(edit @planes, backlog_planes(colour), at, after)
-      each_set_bit(lanes, lane => each_set_bit(throws[lane], bit => {
-        on_throw(@strips.crossing(Place { colour, byte: at + lane, bit }))
-      }))
-    }
-  }
 }
 
 // Makes every handover that both of its villagers pick, and then has those at wells draw. Returns

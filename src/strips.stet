@@ -407,3 +407,11 @@ pub spec fn Strips.sum_at(self, colour: Colour, byte: Int, amount: fn(Int) -> In
     + amount(@crossing_at(colour, byte, 6))
     + amount(@crossing_at(colour, byte, 7))
 }
+
+// `marks` has a plane for each colour, with no margins.
+pub spec fn Strips.is_marked(self, marks: [u8], crossing: Int) -> Bool {
+  opaque
+  if not 0 <= crossing < @room() { return false }
+  place = @place_of(crossing)
+  digit(marks.get(place.colour * @length + place.byte) else 0, place.bit) == 1
+}

@@ -358,3 +358,41 @@ pub proof fn ones_are_digits(byte: u8) {
       + digit(byte, 6)
       + digit(byte, 7) by bits
 }
+
+pub proof fn mark_is_digit(strips: Strips, marks: [u8], colour: Colour, byte: Int, bit: Bit) {
+  require 0 <= byte < strips.length, marks.size == 2 * strips.length
+  claim strips.is_marked(marks, strips.crossing_at(colour, byte, bit))
+    == (digit(marks[colour * strips.length + byte], bit) == 1)
+
+  places_are_distinct(strips, colour, byte, bit)
+  unfold strips.is_marked(marks, strips.crossing_at(colour, byte, bit))
+}
+
+pub proof fn value_outside_is_kept(
+  strips: Strips,
+  before: [u8],
+  after: [u8],
+  area: Area,
+  first: Int,
+  count: Int,
+  crossing: Int,
+) {
+  require strips.differ_only(before, after, area),
+    0 <= first < 64,
+    count > 0,
+    0 <= crossing < strips.room()
+  claim if first + count <= area.first
+      or area.first + area.count <= first
+      or not area.from <= strips.place_of(crossing).byte < area.to {
+    strips.value(after, first, count, crossing) == strips.value(before, first, count, crossing)
+  }
+
+  place = strips.place_of(crossing)
+  if first + count <= area.first
+      or area.first + area.count <= first
+      or not area.from <= place.byte < area.to {
+    number_is_kept(strips, before, after, area, first, count, place.byte, place.bit)
+    unfold strips.value(after, first, count, crossing)
+    unfold strips.value(before, first, count, crossing)
+  }
+}
