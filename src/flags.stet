@@ -4,17 +4,41 @@ import masks { Lane64 }
 
 pub type Flags { pub readonly words: List<u64> }
 
-pub fn Flags.new(size: Size) -> Flags { Flags { words: List.filled(size.ceil_div(64), 0) } }
+pub spec fn Flags.holds(self, number: Int) -> Bool {
+  opaque
+  0 <= number < 64 * @words.size and has_bit(@words[number / 64], number % 64)
+}
+
+pub fn Flags.new(size: Size) -> Flags {
+  claim every number: Int { not result.holds(number) }
+  claim result.words.size == size.ceil_div(64)
+
+  Flags { words: List.filled(size.ceil_div(64), 0) }
+}
 
 pub inline fn Flags.has(self, number: Size) -> Bool {
+  claim result == @holds(number)
+
   ((@words[number >> 6] >> (number & 63)) & 1) != 0
 }
 
 pub inline fn Flags.add(edit self, number: Size) { @set(number, true) }
 
 pub inline fn Flags.set(edit self, number: Size, is_member: Bool) {
+  claim every other: Int {
+    @holds(other) == if other == number { is_member } else { (old self).holds(other) }
+  }
+
   edit word = @words[number >> 6]
-  word = (word & ~(u64(1) << (number & 63))) | (u64(is_member) << (number & 63))
+  word = with_bit(word, number & 63, is_member)
+}
+
+inline fn with_bit(word: u64, bit: Lane64, is_set: Bool) -> u64 {
+  claim every other in 0..64 {
+    has_bit(result, other) == if other == bit { is_set } else { has_bit(word, other) }
+  } by bits
+
+  (word & ~(u64(1) << bit)) | (u64(is_set) << bit)
 }
 
 pub fn Flags.clear(edit self) { @words.fill(0) }

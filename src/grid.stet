@@ -51,11 +51,30 @@ pub fn Grid.spot(self, cell: Int) -> Spot {
   Spot { column: (cell - @first()) % @width, row: (cell - @first()) / @width }
 }
 
+pub proof fn spot_of_cell(grid: Grid, spot: Spot) {
+  require grid.has(spot)
+  claim grid.spot(grid.cell(spot)) == spot
+}
+
 // The crossing that a street leads to.
 pub fn Grid.far_end(self, street: Street) -> Int {
   match street.heading {
     :east => street.cell + 1
     :south => street.cell + @width
+  }
+}
+
+// Whether a street would join two neighbouring crossings, and so not cross the village's edge.
+pub spec fn Grid.is_inside(self, street: Street) -> Bool {
+  opaque
+
+  claim if result {
+    @first() <= street.cell < @end() and @far_end(street) < @end()
+  }
+
+  @first() <= street.cell < @end() and match street.heading {
+    :east => @spot(street.cell).column < @width - 1
+    :south => @spot(street.cell).row < @height - 1
   }
 }
 

@@ -3,7 +3,7 @@
 import random { Rng }
 import ./fire { Fire, House }
 import ./flags { Flags }
-import ./grid { Grid, Spot, Street }
+import ./grid { Grid, Spot, Street, spot_of_cell }
 import ./handover { Capacity }
 import ./roll { Roll }
 import ./schedule { Schedule }
@@ -40,6 +40,8 @@ pub data Plan {
 
 // Returns a village with no streets, houses or springs.
 pub fn Plan.empty(grid: Grid) -> Plan {
+  claim result.grid == grid and result.streets.grid == grid and result.streets.are_standing()
+
   Plan {
     grid,
     streets: Streets.new(grid),
@@ -52,6 +54,8 @@ pub fn Plan.empty(grid: Grid) -> Plan {
 
 // The bad luck is spread over `ticks`, so a long run has fires and cave-ins until near its end.
 pub fn Plan.generate(grid: Grid, ticks: u32, edit rng: Rng) -> Plan {
+  claim result.grid == grid and result.streets.grid == grid
+
   var plan = Plan.empty(grid)
   laid = plan.lay_streets(edit rng)
   built = plan.build_houses(edit rng)
@@ -67,11 +71,19 @@ pub fn Plan.generate(grid: Grid, ticks: u32, edit rng: Rng) -> Plan {
 
 // Returns the numbers of the streets that it laid.
 fn Plan.lay_streets(edit self, edit rng: Rng) -> Roll {
+  proved require @streets.grid == @grid and @streets.are_standing()
+  claim @streets.grid == @grid
+
   rows = List.filled_by(@grid.height, _ => road_kinds[rng.below(road_kinds.size)])
   columns = List.filled_by(@grid.width, _ => road_kinds[rng.below(road_kinds.size)])
   var laid = Flags.new(2 * @grid.size())
   for row, across in rows {
+    invariant @streets.grid == @grid and @streets.are_standing()
+
     for column, down in columns {
+      invariant @streets.grid == @grid and @streets.are_standing()
+
+      proof spot_of_cell(@grid, Spot { column, row })
       cell = @grid.cell(Spot { column, row })
       if column < @grid.width - 1 {
         @lay(Street { cell, heading: :east }, across, edit laid, edit rng)
