@@ -1,11 +1,16 @@
 // The villagers, their buckets and the streets that they pass them along.
+part proofs/brigade
+
 import ./fire { Fire }
 import ./flags { Flags }
 import ./grid { Grid, Street }
 import ./handover { Backlog, Capacity }
-import ./queues { Direction, Order, Queues }
+import ./queues {
+  Direction, Order, Queues, both_ends_agree, is_order, one_street_gives, order_changes_nothing,
+  same_backlogs_same_total,
+}
 import ./streets { Streets }
-import ./strips { Place, red }
+import ./strips { Place, Strips, colour_of, red }
 
 // Streets are in four classes, by their heading and whether their cell is odd, so the four that
 // meet at a crossing are all in different classes. This has each class's rank, which breaks ties.
@@ -16,7 +21,7 @@ pub type Rank = u8 where it < 4
 pub data Ledger { drawn: Int = 0, thrown: Int = 0, lost: Int = 0 }
 
 pub type Brigade {
-  grid: Grid,
+  pub readonly grid: Grid,
   pub readonly streets: Streets,
   pub readonly villagers: Flags,
   pub readonly wells: Flags,
@@ -28,99 +33,242 @@ pub type Brigade {
   hit_count: Size = 0,
 }
   // No bucket goes missing.
-  tested claim @ledger.drawn == @queues.held() + @ledger.thrown + @ledger.lost
+  claim @ledger.drawn == @queues.total() + @ledger.thrown + @ledger.lost
+  claim @streets.grid == @grid and is_laid_out(@grid, @queues)
+  // The queues' copies of the streets and the wells are never out of date.
+  claim knows_streets(@grid, @streets, @villagers, @queues)
+  claim knows_wells(@grid, @wells, @villagers, @queues)
+  // Only villagers hold buckets.
+  claim is_held_by(@grid, @villagers, @queues)
+
+// The buckets at any cell, for claims.
+pub spec fn Brigade.holds(self, cell: Int) -> Int { @queues.backlog_of(cell - @grid.first()) }
+
+// What a street can carry between the villagers at its ends, which is 0 if either is missing.
+spec fn usable(grid: Grid, streets: Streets, villagers: Flags, street: Street) -> Int {
+  if streets.carries(street) > 0
+      and villagers.holds(street.cell)
+      and villagers.holds(grid.far_end(street)) {
+    streets.carries(street)
+  } else {
+    0
+  }
+}
+
+pub spec fn Brigade.has_people_of(self, other: Brigade) -> Bool {
+  @grid == other.grid and @villagers == other.villagers and @wells == other.wells
+}
 
 // `villagers` has the cells of those who are there from the start.
 pub fn Brigade.new(grid: Grid, take streets: Streets, take villagers: Flags) -> Brigade {
-  var brigade = Brigade {
-    grid,
-    streets,
-    villagers,
-    wells: Flags.new(grid.size()),
-    queues: Queues.new(grid),
-    targets: List.filled(grid.size(), 0),
-  }
+  proved require streets.grid == grid
+  claim result.grid == grid and result.streets == streets and result.ledger == Ledger {}
 
-  strips = brigade.queues.strips
+  var queues = Queues.new(grid)
+  layout = queues.strips
   for bit in 0..8 {
-    for byte in 0..strips.length {
+    invariant is_empty(grid, queues)
+      and is_connected_before(grid, streets, villagers, queues, 2 * bit * layout.length)
+
+    for byte in 0..layout.length {
+      invariant is_empty(grid, queues)
+        and is_connected_before(grid, streets, villagers, queues, 2 * (bit * layout.length + byte))
+
       place = Place { colour: red, byte, bit }
-      cell = grid.first() + strips.crossing(place)
-      if cell < grid.end() { brigade.connect(cell, place) }
+      cell = grid.first() + layout.crossing(place)
+      if cell < grid.end() { connect(grid, streets, villagers, edit queues, cell, place) }
     }
   }
 
-  brigade
+  wells = Flags.new(grid.size())
+  proof empty_queues_hold_nothing(grid, queues)
+  Brigade { grid, streets, villagers, wells, queues, targets: List.filled(grid.size(), 0) }
 }
 
 inline fn Brigade.place(self, cell: Int) -> Place { @queues.strips.place(cell - @grid.first()) }
 
 // Tells the queues what a red crossing's streets can carry. One with an empty end carries nothing.
-inline fn Brigade.connect(edit self, cell: Int, place: Place) {
-  for direction, street in @grid.streets_at(cell) {
-    is_manned = @villagers.has(street.cell) & @villagers.has(@grid.far_end(street))
-    @queues.set_capacity(place, direction, @streets.capacity(street) * u8(is_manned))
+inline fn connect(
+  grid: Grid,
+  streets: Streets,
+  villagers: Flags,
+  edit queues: Queues,
+  cell: Int,
+  place: Place,
+) {
+  proved require streets.grid == grid
+    and is_laid_out(grid, queues)
+    and place.byte < queues.strips.length
+  proved require place.colour == red and cell == grid.first() + queues.strips.crossing(place)
+  claim connects(grid, streets, villagers, old queues, queues, cell, 4)
+
+  for direction, street in grid.streets_at(cell) {
+    invariant connects(grid, streets, villagers, old queues, queues, cell, direction)
+
+    is_manned = villagers.has(street.cell) & villagers.has(grid.far_end(street))
+    prove street == street_toward(grid, cell - grid.first(), direction)
+    queues.set_capacity(place, direction, streets.capacity(street) * u8(is_manned))
   }
 }
 
 // Returns a street's red end, its black end and its direction. The red cells are the even ones.
 inline fn Brigade.ends(self, street: Street) -> (Place, Place, Direction) {
+  spec layout = @queues.strips
+  claim result.0.byte < layout.length and result.1.byte < layout.length and result.0.colour == red
+  claim result.2 == class_of(street) and layout.crossing(result.0) == red_end_of(@grid, street)
+  claim layout.crossing(result.1) == @queues.partner(red_end_of(@grid, street), result.2)
+
   (near, far, is_odd) = (street.cell, @grid.far_end(street), street.cell & 1)
   red_end = near + (far - near) * is_odd
   (@place(red_end), @place(near + far - red_end), 2 * Int(street.heading) + is_odd)
 }
 
-pub fn Brigade.capacity(self, street: Street) -> Capacity { @streets.capacity(street) }
+pub fn Brigade.capacity(self, street: Street) -> Capacity {
+  claim result == @streets.carries(street)
 
-pub fn Brigade.backlog(self, cell: Int) -> Backlog { @queues.backlog(@place(cell)) }
+  @streets.capacity(street)
+}
 
-// The buckets that crossed in the last tick, which is negative if they went west or north.
+pub fn Brigade.backlog(self, cell: Int) -> Backlog {
+  claim result == @holds(cell)
+
+  @queues.backlog(@place(cell))
+}
+
+// The buckets that crossed in the last round, which is negative if they went west or north. The
+// queues are asked even if the street has fallen, so that a check of this can fail.
 pub fn Brigade.flow(self, street: Street) -> Int {
-  // No street carries more than it can, so nothing crosses one that has fallen.
-  tested claim result.abs() <= @capacity(street)
+  claim result == @carried(street)
 
-  if @capacity(street) == 0 { return 0 }
+  if street.cell < @grid.first() or @grid.far_end(street) >= @grid.end() { return 0 }
   (red_end, black_end, direction) = @ends(street)
   flow = @queues.flow(red_end, black_end, direction)
   if street.cell % 2 == 0 { flow } else { -flow }
 }
 
+// This is `flow` for claims.
+pub spec fn Brigade.carried(self, street: Street) -> Int {
+  opaque
+  if not @grid.first() <= street.cell < @grid.end() or @grid.far_end(street) >= @grid.end() {
+    return 0
+  }
+
+  flow = @queues.flow_of(red_end_of(@grid, street), class_of(street))
+  if street.cell % 2 == 0 { flow } else { -flow }
+}
+
 // This counts the queues, and isn't worked out from the ledger.
 pub fn Brigade.held(self) -> Int {
-  tested claim @ledger.drawn == result + @ledger.thrown + @ledger.lost
+  claim result == @held_in_all()
+  claim @ledger.drawn == result + @ledger.thrown + @ledger.lost
 
+  proof ledger_balances(self)
   @queues.held()
 }
 
+pub spec fn Brigade.held_in_all(self) -> Int {
+  range_list(@grid.first(), @grid.end()).sum(cell => @holds(cell))
+}
+
+pub spec fn Brigade.has_buckets_of(self, other: Brigade) -> Bool {
+  @ledger == other.ledger and @queues.has_backlogs_of(other.queues)
+}
+
 pub fn Brigade.add_villager(edit self, cell: Int) {
+  proved require @grid.first() <= cell < @grid.end()
+  claim @has_buckets_of(old self) and @streets == old @streets and @villagers.holds(cell)
+
   @villagers.add(cell)
-  if @wells.has(cell) { @queues.man_well(@place(cell)) }
-  for near in [cell, cell - @grid.width, cell - 1, cell + 1, cell + @grid.width] {
-    if near % 2 == 0 and @villagers.has(near) { @connect(near, @place(near)) }
+  if @wells.has(cell) { @queues.man_well(@queues.strips.place(cell - @grid.first())) }
+  spec manned = @queues
+  nearby = [cell, cell - @grid.width, cell - 1, cell + 1, cell + @grid.width]
+  for done, near in nearby {
+    invariant @queues.has_layout_of(manned)
+      and @queues.has_backlogs_of(manned)
+      and @queues.has_wells_of(manned)
+    invariant every crossing in 0..@queues.strips.room() {
+      every direction in 0..4 {
+        is_done = is_among(nearby, done, @grid.first() + crossing)
+          and @villagers.holds(@grid.first() + crossing)
+        @queues.capacity_of(crossing, direction)
+          == if is_done {
+            usable_toward(@grid, @streets, @villagers, crossing, direction)
+          } else {
+            manned.capacity_of(crossing, direction)
+          }
+      }
+    }
+
+    if near % 2 == 0 and @villagers.has(near) {
+      connect(
+        @grid,
+        @streets,
+        @villagers,
+        edit @queues,
+        near,
+        @queues.strips.place(near - @grid.first()),
+      )
+    }
+  }
+
+  proof same_backlogs_same_total(@queues, old @queues)
+  prove knows_streets(@grid, @streets, @villagers, @queues) by {
+    only_nearby_streets_open(@grid, @streets, old @villagers, @villagers, cell)
   }
 }
 
 pub fn Brigade.add_well(edit self, cell: Int) {
+  proved require @grid.first() <= cell < @grid.end()
+  claim @has_buckets_of(old self) and @streets == old @streets and @wells.holds(cell)
+
+  place = @place(cell)
   @wells.add(cell)
-  if @villagers.has(cell) { @queues.man_well(@place(cell)) }
+  if @villagers.has(cell) { @queues.man_well(place) }
+  proof same_backlogs_same_total(@queues, old @queues)
 }
 
 // Brings a street down. The villagers at its ends jump clear, and lose their buckets.
 pub fn Brigade.collapse(edit self, street: Street) {
-  claim @capacity(street) == 0
+  spec was_standing = (old @streets).carries(street) > 0
+  claim every other: Street {
+    @streets.carries(other) == if other == street { 0 } else { (old @streets).carries(other) }
+  }
 
-  if not @streets.collapse(street) { return }
+  claim every other: Street {
+    @streets.is_down(other) == ((old @streets).is_down(other) or (was_standing and other == street))
+  }
+
+  claim every cell in 0..@grid.size() {
+    is_struck = was_standing and (cell == street.cell or cell == @grid.far_end(street))
+    @holds(cell) == if is_struck { 0 } else { (old self).holds(cell) }
+  }
+
+  claim @ledger.drawn == old @ledger.drawn and @ledger.thrown == old @ledger.thrown
+  claim @has_people_of(old self)
+
+  if @capacity(street) == 0 { return }
 
   (red_end, black_end, direction) = @ends(street)
+  _ = @streets.collapse(street)
   @queues.set_capacity(red_end, direction, 0)
+  proof same_backlogs_same_total(@queues, old @queues)
   @ledger.lost += Int(@queues.empty(red_end)) + @queues.empty(black_end)
+  prove knows_streets(@grid, @streets, @villagers, @queues) by {
+    only_its_capacity_falls(@grid, old @streets, @streets, @villagers, street)
+  }
 }
 
 // Each villager who has a bucket and a fire beside them throws one, at the hottest.
 pub simd fn Brigade.throw(edit self, fire: Fire) {
+  claim every cell in 0..@grid.size() {
+    @holds(cell) == (old self).holds(cell) - (old self).throws(fire, cell)
+  }
+
   // Every bucket that's counted as thrown lands on a fire.
   claim @ledger.thrown == old @ledger.thrown + @hits().size
   claim every block in @hits() { fire.house(block).heat > 0 }
+  claim @ledger.drawn == old @ledger.drawn and @ledger.lost == old @ledger.lost
+  claim @has_people_of(old self) and @streets == old @streets
 
   @hit_count = 0
   if fire.burning == 0 { return }
@@ -139,6 +287,14 @@ pub simd fn Brigade.throw(edit self, fire: Fire) {
   @ledger.thrown += count
 }
 
+pub spec fn Brigade.throws(self, fire: Fire, cell: Int) -> Int {
+  Int(
+    @holds(cell) > 0
+      and fire.burning > 0
+      and @queues.strips.is_marked(fire.fronts, cell - @grid.first())
+  )
+}
+
 // The block that each bucket landed on in the last tick.
 pub fn Brigade.hits(self) -> [Size] { @targets[..@hit_count] }
 
@@ -148,6 +304,10 @@ pub fn Brigade.hits(self) -> [Size] { @targets[..@hit_count] }
 pub fn Brigade.hand_over_and_draw(edit self, ranks: Ranks) {
   require ranks[0] != ranks[1], ranks[0] != ranks[2], ranks[0] != ranks[3]
   require ranks[1] != ranks[2], ranks[1] != ranks[3], ranks[2] != ranks[3]
+
+  claim never panics except [ledger_is_full]
+  claim @ledger.thrown == old @ledger.thrown and @ledger.lost == old @ledger.lost
+  claim @has_people_of(old self) and @streets == old @streets
 
   // Buckets only move along streets or come from wells, and no villager uses two streets.
   tested claim every cell in @grid.first()..@grid.end() {
@@ -161,5 +321,13 @@ pub fn Brigade.hand_over_and_draw(edit self, ranks: Ranks) {
 
   var order: Order = [0, 0, 0, 0]
   for direction, rank in ranks { order[3 - rank] = direction }
-  @ledger.drawn += @queues.hand_over_and_draw(order)
+  drawn = @queues.hand_over_and_draw(order)
+  @ledger.drawn = @ledger.drawn.checked_add(drawn) else ledger_is_full()
+  prove every crossing in 0..@queues.strips.room() {
+    @queues.backlog_of(crossing) == 0 or is_post(@grid, @villagers, crossing)
+  } by {
+    buckets_stay_with_villagers(old self, order, crossing)
+  }
 }
+
+fn ledger_is_full() -> never { panic("more than 2^63 buckets have been drawn") }

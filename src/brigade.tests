@@ -182,7 +182,7 @@ fn Model.draw(edit self) {
 fn Model.collapse(edit self, index: Int) {
   road = @roads[index]
   if road.capacity == 0 { return }
-  @roads[index] = Road { ..road, capacity: 0, flow: 0 }
+  @roads[index] = Road { ..road, capacity: 0 }
   for spot in [road.from, road.to] {
     edit queue = @queues.get(spot) else continue
     @lost += queue.size

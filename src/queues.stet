@@ -180,7 +180,7 @@ pub inline fn Queues.backlog(self, place: Place) -> Backlog {
 pub inline fn Queues.empty(edit self, place: Place) -> Backlog {
   spec emptied = (old @strips).crossing_at(place.colour, place.byte, place.bit)
   proved require place.byte < @strips.length
-  claim result == (old self).backlog_of(emptied)
+  claim result == (old self).backlog_of(emptied) and @total() == (old self).total() - result
   claim every crossing in 0..@strips.room() {
     @backlog_of(crossing) == if crossing == emptied { 0 } else { (old self).backlog_of(crossing) }
   }
@@ -191,6 +191,7 @@ pub inline fn Queues.empty(edit self, place: Place) -> Backlog {
   @strips.write(edit @planes, backlog_planes(place.colour), place, [false; 4])
   proof write_keeps_the_rest(old self, @planes, backlog_planes(place.colour), 4, place)
   proof has_meaning(self)
+  proof one_backlog_differs(self, old self, emptied)
   backlog
 }
 
@@ -315,6 +316,7 @@ pub fn Queues.hand_over_and_draw(edit self, order: Order) -> Int {
     flow_is_gift(start, self, crossing, direction)
   }
 
+  claim @order == order
   claim @total() == (old self).total() + result and result == start.total_drawn()
   claim @has_layout_of(old self) and @has_wells_of(old self) and @has_capacities_of(old self)
 
@@ -327,8 +329,7 @@ pub fn Queues.hand_over_and_draw(edit self, order: Order) -> Int {
 
   proof round_is_sound(start, @planes)
   proof has_meaning(self)
-  proof has_meaning(start)
-  proof has_meaning(old self)
+  proof order_changes_nothing(old self, order)
   proof round_keeps_buckets(start, self)
   proof same_backlogs_same_total(start, old self)
   drawn

@@ -18,6 +18,7 @@ pub type Village {
   cave_ins: Schedule,
   rng: Rng,
 }
+  claim @brigade.grid == @grid
 
 pub table Refusal | message: Str {
   outside         | "that's outside the village"
@@ -27,12 +28,16 @@ pub table Refusal | message: Str {
 }
 
 pub fn Village.new(take plan: Plan, take rng: Rng) -> Village {
+  proved require plan.streets.grid == plan.grid
+
   nobody = Flags.new(plan.grid.size())
   Village.with_villagers(plan, nobody, rng)
 }
 
 // `villagers` has the cells of their crossings.
 pub fn Village.with_villagers(take plan: Plan, take villagers: Flags, take rng: Rng) -> Village {
+  proved require plan.streets.grid == plan.grid
+
   Plan { grid, streets, fire, springs, sparks, cave_ins } = take plan
   brigade = Brigade.new(grid, streets, villagers)
   var village = Village { grid, springs, brigade, fire, sparks, cave_ins, rng }

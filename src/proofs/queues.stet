@@ -124,3 +124,17 @@ proof fn capacity_is_coded(queues: Queues, crossing: Int, direction: Direction) 
   unfold capacities_fit(queues.strips, queues.half_width, queues.planes)
   unfold queues.capacity_of(crossing, direction)
 }
+
+pub proof fn order_changes_nothing(queues: Queues, order: Order) {
+  spec start = queues.in_order(order)
+
+  require is_order(order)
+
+  claim start.has_layout_of(queues) and start.order == order
+  claim start.has_backlogs_of(queues)
+    and start.has_wells_of(queues)
+    and start.has_capacities_of(queues)
+
+  has_meaning(queues)
+  has_meaning(start)
+}

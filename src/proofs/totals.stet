@@ -162,3 +162,21 @@ pub proof fn same_backlogs_same_total(a: Queues, b: Queues) {
   unfold a.total()
   unfold b.total()
 }
+
+proof fn one_backlog_differs(a: Queues, b: Queues, at: Int) {
+  require a.strips == b.strips, 0 <= at < a.strips.room()
+  require every crossing in 0..a.strips.room() {
+    crossing == at or a.backlog_of(crossing) == b.backlog_of(crossing)
+  }
+
+  claim a.total() - a.backlog_of(at) == b.total() - b.backlog_of(at)
+
+  sum_differs_at(
+    range_list(0, a.strips.room()),
+    at,
+    crossing => a.backlog_of(crossing),
+    crossing => b.backlog_of(crossing),
+  )
+  unfold a.total()
+  unfold b.total()
+}
