@@ -1,16 +1,16 @@
 // The villagers, their buckets and the streets that they pass them along.
-part proofs/brigade
+part rules, proofs/brigade, proofs/rules
 
 import ./fire { Fire }
 import ./flags { Flags }
 import ./grid { Grid, Street }
-import ./handover { Backlog, Capacity }
+import ./handover { Backlog, Capacity, flow_by_rule, queue_size, weight_by_rule }
 import ./queues {
   Direction, Order, Queues, both_ends_agree, is_order, one_street_gives, order_changes_nothing,
   same_backlogs_same_total,
 }
 import ./streets { Streets }
-import ./strips { Place, Strips, colour_of, red }
+import ./strips { Place, Strips, black, colour_of, red }
 
 // Streets are in four classes, by their heading and whether their cell is odd, so the four that
 // meet at a crossing are all in different classes. This has each class's rank, which breaks ties.
@@ -231,20 +231,10 @@ pub fn Brigade.add_well(edit self, cell: Int) {
 pub fn Brigade.collapse(edit self, street: Street) {
   spec was_standing = (old @streets).carries(street) > 0
   claim every other: Street {
-    @streets.carries(other) == if other == street { 0 } else { (old @streets).carries(other) }
-  }
-
-  claim every other: Street {
     @streets.is_down(other) == ((old @streets).is_down(other) or (was_standing and other == street))
   }
 
-  claim every cell in 0..@grid.size() {
-    is_struck = was_standing and (cell == street.cell or cell == @grid.far_end(street))
-    @holds(cell) == if is_struck { 0 } else { (old self).holds(cell) }
-  }
-
-  claim @ledger.drawn == old @ledger.drawn and @ledger.thrown == old @ledger.thrown
-  claim @has_people_of(old self)
+  claim @streets.carries(street) == 0 and @follows_collapses(old self)
 
   if @capacity(street) == 0 { return }
 
@@ -255,6 +245,10 @@ pub fn Brigade.collapse(edit self, street: Street) {
   @ledger.lost += Int(@queues.empty(red_end)) + @queues.empty(black_end)
   prove knows_streets(@grid, @streets, @villagers, @queues) by {
     only_its_capacity_falls(@grid, old @streets, @streets, @villagers, street)
+  }
+
+  prove every cell in 0..@grid.size() {
+    @is_struck(old self, cell) == (cell == street.cell or cell == @grid.far_end(street))
   }
 }
 
@@ -305,19 +299,15 @@ pub fn Brigade.hand_over_and_draw(edit self, ranks: Ranks) {
   require ranks[0] != ranks[1], ranks[0] != ranks[2], ranks[0] != ranks[3]
   require ranks[1] != ranks[2], ranks[1] != ranks[3], ranks[2] != ranks[3]
 
+  proved require every a in 0..4 {
+    every b in 0..a { ranks[a] != ranks[b] }
+  }
+
+  claim @follows_round((old self).backlogs())
+  claim every class in 0..4 { @rank(class) == ranks[class] }
   claim never panics except [ledger_is_full]
   claim @ledger.thrown == old @ledger.thrown and @ledger.lost == old @ledger.lost
   claim @has_people_of(old self) and @streets == old @streets
-
-  // Buckets only move along streets or come from wells, and no villager uses two streets.
-  tested claim every cell in @grid.first()..@grid.end() {
-    [east, west, south, north] = @grid.streets_at(cell)
-    passed = (old self).backlog(cell) - @flow(east) + @flow(west) - @flow(south) + @flow(north)
-    is_drawing = @wells.has(cell) and @villagers.has(cell)
-    0 <= passed <= handover.queue_size
-      and @backlog(cell) == (if is_drawing { min(passed + 2, handover.queue_size) } else { passed })
-      and [east, west, south, north].count(street => @flow(street) != 0) <= 1
-  }
 
   var order: Order = [0, 0, 0, 0]
   for direction, rank in ranks { order[3 - rank] = direction }
@@ -328,6 +318,9 @@ pub fn Brigade.hand_over_and_draw(edit self, ranks: Ranks) {
   } by {
     buckets_stay_with_villagers(old self, order, crossing)
   }
+
+  proof order_changes_nothing(old @queues, order)
+  proof round_is_followed(self, (old @queues).in_order(order), (old self).backlogs())
 }
 
 fn ledger_is_full() -> never { panic("more than 2^63 buckets have been drawn") }
