@@ -254,15 +254,11 @@ pub fn Brigade.collapse(edit self, street: Street) {
 
 // Each villager who has a bucket and a fire beside them throws one, at the hottest.
 pub simd fn Brigade.throw(edit self, fire: Fire) {
-  claim every cell in 0..@grid.size() {
-    @holds(cell) == (old self).holds(cell) - (old self).throws(fire, cell)
-  }
+  claim @follows_throws(old self, fire)
 
   // Every bucket that's counted as thrown lands on a fire.
   claim @ledger.thrown == old @ledger.thrown + @hits().size
   claim every block in @hits() { fire.house(block).heat > 0 }
-  claim @ledger.drawn == old @ledger.drawn and @ledger.lost == old @ledger.lost
-  claim @has_people_of(old self) and @streets == old @streets
 
   @hit_count = 0
   if fire.burning == 0 { return }
@@ -287,6 +283,16 @@ pub spec fn Brigade.throws(self, fire: Fire, cell: Int) -> Int {
       and fire.burning > 0
       and @queues.strips.is_marked(fire.fronts, cell - @grid.first())
   )
+}
+
+pub spec fn Brigade.follows_throws(self, before: Brigade, fire: Fire) -> Bool {
+  @has_people_of(before)
+    and @streets == before.streets
+    and @ledger.drawn == before.ledger.drawn
+    and @ledger.lost == before.ledger.lost
+    and every cell in 0..@grid.size() {
+      @holds(cell) == before.holds(cell) - before.throws(fire, cell)
+    }
 }
 
 // The block that each bucket landed on in the last tick.

@@ -207,3 +207,45 @@ pub spec fn Brigade.follows_collapses(self, before: Brigade) -> Bool {
       @holds(cell) == if @is_struck(before, cell) { 0 } else { before.holds(cell) }
     }
 }
+
+// What a cell had to hand over in a tick, given the brigade and the fire before it. That's what it
+// held, less a throw, or nothing if one of its streets fell.
+pub spec fn Brigade.ready_since(self, before: Brigade, fire: Fire) -> [Int] {
+  opaque
+
+  claim result.size == @grid.size()
+    and every cell in 0..@grid.size() { result[cell] == @kept(before, fire, cell) }
+
+  range_list(0, @grid.size()).map(cell => @kept(before, fire, cell))
+}
+
+spec fn Brigade.kept(self, before: Brigade, fire: Fire, cell: Int) -> Int {
+  if 0 <= cell <= @grid.size() and @is_struck(before, cell) {
+    0
+  } else {
+    before.holds(cell) - before.throws(fire, cell)
+  }
+}
+
+// The ledger gains a thrown bucket for each villager who threw, and a lost one for each that was
+// left at the end of a street that fell. Buckets are lost in no other way.
+pub spec fn Brigade.books_tick(self, before: Brigade, fire: Fire) -> Bool {
+  cells = range_list(@grid.first(), @grid.end())
+  @ledger.thrown - before.ledger.thrown == cells.sum(cell => before.throws(fire, cell))
+    and @ledger.lost - before.ledger.lost == cells.sum(cell => @dropped(before, fire, cell))
+}
+
+spec fn Brigade.dropped(self, before: Brigade, fire: Fire, cell: Int) -> Int {
+  if 0 <= cell <= @grid.size() and @is_struck(before, cell) {
+    before.holds(cell) - before.throws(fire, cell)
+  } else {
+    0
+  }
+}
+
+// All that a villager throws or hands over was theirs before the tick, and goes one street at most.
+pub spec fn Brigade.moves_once(self, before: Brigade, fire: Fire, cell: Int) -> Bool {
+  require 0 <= cell <= @grid.size()
+
+  @handovers_at(cell) <= 1 and before.throws(fire, cell) + max(@sent(cell), 0) <= before.holds(cell)
+}

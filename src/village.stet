@@ -1,6 +1,6 @@
 // The whole simulation, a tick at a time. It uses no ports, so its generator is its only chance.
 import random { Rng }
-import ./brigade { Brigade, Ranks }
+import ./brigade { Brigade, Ranks, collapses_add_up, flows_keep_to_streets, steps_make_a_tick }
 import ./fire { Fire }
 import ./flags { Flags }
 import ./grid { Grid, Spot, Street }
@@ -19,6 +19,8 @@ pub type Village {
   rng: Rng,
 }
   claim @brigade.grid == @grid
+  // A fallen street stays fallen, and one that's standing keeps its capacity.
+  claim every method { @brigade.only_lost_streets(old @brigade) }
 
 pub table Refusal | message: Str {
   outside         | "that's outside the village"
@@ -46,6 +48,8 @@ pub fn Village.with_villagers(take plan: Plan, take villagers: Flags, take rng: 
 }
 
 pub fn Village.place_villager(edit self, spot: Spot) {
+  claim @brigade.has_buckets_of(old @brigade)
+
   if not @grid.has(spot) { fail Refusal.outside }
   cell = @grid.cell(spot)
   if @brigade.villagers.has(cell) { fail Refusal.occupied }
@@ -53,6 +57,8 @@ pub fn Village.place_villager(edit self, spot: Spot) {
 }
 
 pub fn Village.dig_well(edit self, spot: Spot) {
+  claim @brigade.has_buckets_of(old @brigade)
+
   if not @grid.has(spot) { fail Refusal.outside }
   cell = @grid.cell(spot)
   if not @springs.has(cell) { fail Refusal.no_spring }
@@ -66,25 +72,72 @@ pub fn Village.tick(edit self) {
   claim never allocates
   claim never frees
 
+  // The throws and collapses leave each villager what rules.stet says, and a round starts from
+  // that.
+  claim @brigade.follows_round(@brigade.ready_since(old @brigade, old @fire))
+  claim @brigade.books_tick(old @brigade, old @fire) and @brigade.has_people_of(old @brigade)
+
+  // No bucket moves twice.
+  claim every cell in @grid.first()..@grid.end() {
+    @brigade.moves_once(old @brigade, old @fire, cell)
+  }
+
+  // No street carries more than it can. Nothing crosses the village's edge or a fallen street, even
+  // one that fell in this tick.
+  claim every street: Street {
+    @brigade.carried(street).abs() <= @brigade.streets.carries(street)
+  }
+
+  claim every street: Street {
+    @brigade.carried(street) == 0
+      or (@grid.is_inside(street) and not @brigade.streets.is_down(street))
+  }
+
   @ticks += 1
   @brigade.throw(@fire)
+  spec thrown = @brigade
   @fire.burn(@brigade.hits())
 
   // A house that collapses falls across one of its four streets.
   for block in @fire.collapsed() {
+    invariant @brigade.follows_collapses(thrown)
+
+    spec before = @brigade
     @brigade.collapse(@grid.streets_around(block)[@rng.below(4)])
+    proof collapses_add_up(thrown, before, @brigade)
   }
 
+  spec burnt = @brigade
   @run_due_events()
+  spec fallen = @brigade
+  proof collapses_add_up(thrown, burnt, fallen)
+
+  @brigade.hand_over_and_draw(shuffled_ranks(edit @rng))
+  proof steps_make_a_tick(old @brigade, thrown, fallen, @brigade, old @fire)
+  proof flows_keep_to_streets(@brigade, fallen.backlogs())
+}
+
+inline fn shuffled_ranks(edit rng: Rng) -> Ranks {
+  claim every a in 0..4 {
+    every b in 0..a { result[a] != result[b] }
+  }
 
   var ranks: Ranks = [0, 1, 2, 3]
-  @rng.shuffle(edit ranks)
-  @brigade.hand_over_and_draw(ranks)
+  rng.shuffle(edit ranks)
+  ranks
 }
 
 fn Village.run_due_events(edit self) {
+  claim @brigade.follows_collapses(old @brigade)
+
   while @sparks.pop_due(@ticks) is some(block) { @fire.spark(block) }
-  while @cave_ins.pop_due(@ticks) is some(number) { @brigade.collapse(Street.numbered(number)) }
+  while @cave_ins.pop_due(@ticks) is some(number) {
+    invariant @brigade.follows_collapses(old @brigade)
+
+    spec before = @brigade
+    @brigade.collapse(Street.numbered(number))
+    proof collapses_add_up(old @brigade, before, @brigade)
+  }
 }
 
 pub fn Village.has_fallen(self, street: Street) -> Bool { @brigade.streets.has_fallen(street) }

@@ -205,3 +205,38 @@ pub proof fn collapses_add_up(first: Brigade, second: Brigade, third: Brigade) {
   require second.follows_collapses(first), third.follows_collapses(second)
   claim third.follows_collapses(first)
 }
+
+// These are the brigade before a tick, and then after its throws, its collapses and its round.
+pub proof fn steps_make_a_tick(
+  before: Brigade,
+  thrown: Brigade,
+  fallen: Brigade,
+  after: Brigade,
+  fire: Fire,
+) {
+  spec grid = before.grid
+
+  require thrown.follows_throws(before, fire), fallen.follows_collapses(thrown)
+  require after.follows_round(fallen.backlogs()),
+    after.has_people_of(fallen),
+    after.streets == fallen.streets
+  require after.ledger.thrown == fallen.ledger.thrown, after.ledger.lost == fallen.ledger.lost
+
+  claim after.follows_round(after.ready_since(before, fire))
+  claim after.only_lost_streets(before) and after.has_people_of(before)
+  claim after.books_tick(before, fire)
+  claim every cell in grid.first()..grid.end() { after.moves_once(before, fire, cell) } by {
+    unfold after.follows_round(fallen.backlogs())
+    prove after.cell_follows_round(fallen.backlogs(), cell)
+  }
+
+  prove every cell in 0..grid.size() { fallen.holds(cell) == after.kept(before, fire, cell) }
+  prove fallen.backlogs() == after.ready_since(before, fire)
+  ledger_balances(before)
+  ledger_balances(thrown)
+  ledger_balances(fallen)
+  cells = range_list(grid.first(), grid.end())
+  prove thrown.held_in_all() + cells.sum(cell => before.throws(fire, cell)) == before.held_in_all()
+  prove fallen.held_in_all() + cells.sum(cell => after.dropped(before, fire, cell))
+    == thrown.held_in_all()
+}
