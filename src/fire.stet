@@ -123,8 +123,8 @@ fn Fire.ignite(edit self, block: Size, heat: Heat) {
 // Updates what's known about the flames, after a block has caught or gone out.
 fn Fire.note_change(edit self, block: Size) {
   is_alight = @warmth[block] > 0
-  @flames.set(block, is_alight)
-  @burning += if is_alight { 1 } else { -1 }
+  was_alight = @flames.set(block, is_alight)
+  @burning += Int(is_alight) - Int(was_alight)
   for cell in @grid.corners(block) {
     place = @strips.place(cell - @grid.first())
     at = place.colour * @strips.length + place.byte
@@ -184,7 +184,8 @@ fn spread(
   require fuel.size == warmth.size
 
   var spent: Size = 0, caught: Size = changes.size
-  flames.each(block => {
+  var walk = flames.walk()
+  while flames.next(edit walk) is some(block) {
     // This one test stands in for a guard on each index below.
     if block < width or block >= warmth.size - width { panic("a house is inside the village") }
     heat = warmth[block]
@@ -195,12 +196,12 @@ fn spread(
       spent += 1
     }
 
-    if heat < blazing_heat { return }
+    if heat < blazing_heat { continue }
     scorch(block - width, edit warmth, edit changes, edit caught)
     scorch(block - 1, edit warmth, edit changes, edit caught)
     scorch(block + 1, edit warmth, edit changes, edit caught)
     scorch(block + width, edit warmth, edit changes, edit caught)
-  })
+  }
 
   (spent, caught)
 }

@@ -29,6 +29,10 @@ pub inline fn Flags.set(edit self, number: Size, is_member: Bool) {
     @holds(other) == if other == number { is_member } else { (old self).holds(other) }
   }
 
+  claim every index in 0..@words.size {
+    index == number / 64 or @words[index] == (old @words)[index]
+  }
+
   edit word = @words[number >> 6]
   word = with_bit(word, number & 63, is_member)
 }
@@ -61,44 +65,139 @@ pub type SparseFlags {
   // The words of `flags` that aren't 0.
   used_words: Flags,
 }
+  claim every index in 0..@flags.words.size {
+    @used_words.holds(index) == (@flags.words[index] != 0)
+  }
+
+pub spec fn SparseFlags.holds(self, number: Int) -> Bool { @flags.holds(number) }
 
 pub fn SparseFlags.new(size: Size) -> SparseFlags {
+  claim every number: Int { not result.holds(number) }
+
   SparseFlags { flags: Flags.new(size), used_words: Flags.new(size.ceil_div(64)) }
 }
 
-pub inline fn SparseFlags.set(edit self, number: Size, is_member: Bool) {
+// Returns whether it was a member before.
+pub inline fn SparseFlags.set(edit self, number: Size, is_member: Bool) -> Bool {
+  claim result == (old self).holds(number)
+  claim every other: Int {
+    @holds(other) == if other == number { is_member } else { (old self).holds(other) }
+  }
+
+  was_member = @flags.has(number)
   @flags.set(number, is_member)
   @used_words.set(number >> 6, @flags.words[number >> 6] != 0)
+  was_member
 }
 
-// Visits the members from the smallest up.
-pub inline fn SparseFlags.each(self, visit: fn(Size)) {
-  for group, used in @used_words.words {
-    each_set_bit(used, word => {
-      index = 64 * group + word
-      each_set_bit(@flags.words[index], bit => visit(64 * index + bit))
-    })
-  }
+// How far a visit to the members has got. It has the bits that are left of one word of flags, and
+// of the word of `used_words` before `next_group`.
+pub type Walk { next_group: Size = 0, used: u64 = 0, index: Size = 0, bits: u64 = 0 }
+  claim @bits == 0 or not is_ahead(@next_group, @used, @index)
+  claim @next_group > 0 or @used == 0
+
+spec fn is_ahead(next_group: Int, used: u64, index: Int) -> Bool {
+  index / 64 >= next_group or (index / 64 == next_group - 1 and has_bit(used, index % 64))
 }
 
-// Visits the positions of a word's set bits, from the lowest up.
-pub inline fn each_set_bit(word: u64, visit: fn(Lane64)) {
-  var left = word
-  while left != 0 {
-    visit(left.trailing_zeros())
-    left &= left - 1
+pub fn SparseFlags.walk(self) -> Walk {
+  claim every number: Size { @is_left(result, number) == @holds(number) }
+
+  Walk {}
+}
+
+pub spec fn SparseFlags.is_left(self, walk: Walk, number: Size) -> Bool {
+  opaque
+  @is_left_of(walk.next_group, walk.used, walk.index, walk.bits, number)
+}
+
+spec fn SparseFlags.is_left_of(
+  self,
+  next_group: Int,
+  used: u64,
+  index: Int,
+  bits: u64,
+  number: Size,
+) -> Bool {
+  (number / 64 == index and has_bit(bits, number % 64))
+    or (@holds(number) and is_ahead(next_group, used, number / 64))
+}
+
+// Returns each member once, from the smallest up.
+pub inline fn SparseFlags.next(self, edit walk: Walk) -> Size? {
+  claim if result is some(member) { @is_left(old walk, member) }
+  claim every number: Size {
+    @is_left(walk, number) == (@is_left(old walk, number) and result != number)
   }
+
+  claim if result is none {
+    every number: Size { not @is_left(walk, number) }
+  }
+
+  var next_group = walk.next_group, used = walk.used, index = walk.index, bits = walk.bits
+  while bits == 0 and (used != 0 or next_group < @used_words.words.size) {
+    invariant (bits == 0 or not is_ahead(next_group, used, index)) and (next_group > 0 or used == 0)
+    invariant every number: Size {
+      @is_left_of(next_group, used, index, bits, number) == @is_left(old walk, number)
+    }
+
+    if used == 0 {
+      used = @used_words.words[next_group]
+      prove every number: Size {
+        not @holds(number) or number / 64 / 64 != next_group or has_bit(used, number / 64 % 64)
+      } by {
+        member_is_in_a_used_word(self, number)
+      }
+
+      next_group += 1
+    } else {
+      proof lowest_set_bit(used)
+      index = 64 * (next_group - 1) + used.trailing_zeros()
+      bits = @flags.words[index]
+      prove every number: Size {
+        number / 64 != index or @holds(number) == has_bit(bits, number % 64)
+      } by {
+        unfold @flags.holds(number)
+      }
+
+      used &= used - 1
+    }
+  }
+
+  if bits == 0 {
+    prove every number: Size { not @holds(number) or number / 64 / 64 < next_group } by {
+      member_is_in_a_used_word(self, number)
+    }
+
+    walk = Walk { next_group, used, index, bits }
+    return none
+  }
+
+  proof lowest_set_bit(bits)
+  walk = Walk { next_group, used, index, bits: bits & (bits - 1) }
+  64 * index + bits.trailing_zeros()
+}
+
+proof fn member_is_in_a_used_word(set: SparseFlags, number: Size) {
+  spec (index, groups) = (number / 64, set.used_words.words)
+  claim if set.holds(number) {
+    index / 64 < groups.size and has_bit(groups[index / 64], index % 64)
+  }
+
+  unfold set.flags.holds(number)
+  unfold set.used_words.holds(index)
 }
 
 test "sparse flags visit their members in order" (changes: List<(u16, Bool)>, removals: u8) {
   var flags = SparseFlags.new(1 << 16), model = Set<Size>(), visited = List<Size>()
   for (number, is_member) in changes
       + changes.first_items(removals % 4).map(change => (change.0, false)) {
-    flags.set(number, is_member)
+    expect flags.set(number, is_member) == model.has(number)
     if is_member { model.add(number) } else { model.retain(member => member != number) }
   }
 
-  flags.each(number => visited.push(number))
+  var walk = flags.walk()
+  while flags.next(edit walk) is some(number) { visited.push(number) }
   expect visited == model.keys().sorted()
 }
 
