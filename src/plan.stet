@@ -38,9 +38,14 @@ pub data Plan {
   cave_ins: Schedule,
 }
 
+pub spec fn Plan.is_sound(self) -> Bool {
+  @streets.grid == @grid and @fire.grid == @grid and @fire.is_sound()
+}
+
 // Returns a village with no streets, houses or springs.
 pub fn Plan.empty(grid: Grid) -> Plan {
   claim result.grid == grid and result.streets.grid == grid and result.streets.are_standing()
+  claim result.fire.grid == grid and result.fire.is_sound()
 
   Plan {
     grid,
@@ -54,7 +59,7 @@ pub fn Plan.empty(grid: Grid) -> Plan {
 
 // The bad luck is spread over `ticks`, so a long run has fires and cave-ins until near its end.
 pub fn Plan.generate(grid: Grid, ticks: u32, edit rng: Rng) -> Plan {
-  claim result.grid == grid and result.streets.grid == grid
+  claim result.grid == grid and result.is_sound()
 
   var plan = Plan.empty(grid)
   laid = plan.lay_streets(edit rng)
@@ -106,9 +111,16 @@ inline fn Plan.lay(edit self, street: Street, kind: Capacity, edit laid: Flags, 
 
 // Returns the blocks that it built on.
 fn Plan.build_houses(edit self, edit rng: Rng) -> Roll {
+  proved require @fire.is_sound()
+  claim @fire.is_sound()
+
   var built = Flags.new(@grid.size())
   for row in 0..@grid.height - 1 {
+    invariant @fire.is_sound()
+
     for column in 0..@grid.width - 1 {
+      invariant @fire.is_sound()
+
       // The first block always has a house, so even the smallest village has something to save.
       if @fire.houses > 0 and rng.chance(green_chance) { continue }
       block = @grid.cell(Spot { column, row })

@@ -415,3 +415,18 @@ pub spec fn Strips.is_marked(self, marks: [u8], crossing: Int) -> Bool {
   place = @place_of(crossing)
   digit(marks.get(place.colour * @length + place.byte) else 0, place.bit) == 1
 }
+
+pub inline fn Strips.mark(self, edit marks: [u8], crossing: Size, is_set: Bool) {
+  proved require marks.size == 2 * @length
+  claim every other in 0..@room() {
+    @is_marked(marks, other)
+      == if other == crossing { is_set } else { @is_marked(old marks, other) }
+  } by {
+    places_are_distinct(self, @place(crossing).colour, @place(crossing).byte, @place(crossing).bit)
+    unfold @is_marked(marks, other)
+    unfold @is_marked(old marks, other)
+  }
+
+  place = @place(crossing)
+  place.write(edit marks[place.colour * @length + place.byte], is_set)
+}

@@ -18,7 +18,7 @@ pub type Village {
   cave_ins: Schedule,
   rng: Rng,
 }
-  claim @brigade.grid == @grid
+  claim @brigade.grid == @grid and @fire.grid == @grid and @fire.is_sound()
   // A fallen street stays fallen, and one that's standing keeps its capacity.
   claim every method { @brigade.only_lost_streets(old @brigade) }
 
@@ -30,7 +30,7 @@ pub table Refusal | message: Str {
 }
 
 pub fn Village.new(take plan: Plan, take rng: Rng) -> Village {
-  proved require plan.streets.grid == plan.grid
+  proved require plan.is_sound()
 
   nobody = Flags.new(plan.grid.size())
   Village.with_villagers(plan, nobody, rng)
@@ -38,7 +38,7 @@ pub fn Village.new(take plan: Plan, take rng: Rng) -> Village {
 
 // `villagers` has the cells of their crossings.
 pub fn Village.with_villagers(take plan: Plan, take villagers: Flags, take rng: Rng) -> Village {
-  proved require plan.streets.grid == plan.grid
+  proved require plan.is_sound()
 
   Plan { grid, streets, fire, springs, sparks, cave_ins } = take plan
   brigade = Brigade.new(grid, streets, villagers)
@@ -130,7 +130,12 @@ inline fn shuffled_ranks(edit rng: Rng) -> Ranks {
 fn Village.run_due_events(edit self) {
   claim @brigade.follows_collapses(old @brigade)
 
-  while @sparks.pop_due(@ticks) is some(block) { @fire.spark(block) }
+  while @sparks.pop_due(@ticks) is some(block) {
+    invariant @fire.is_sound()
+
+    @fire.spark(block)
+  }
+
   while @cave_ins.pop_due(@ticks) is some(number) {
     invariant @brigade.follows_collapses(old @brigade)
 
