@@ -1,7 +1,7 @@
 // The villagers, their buckets and the streets that they pass them along.
 part rules, proofs/brigade, proofs/rules
 
-import ./fire { Fire }
+import ./fire { Fire, fronts_are_beside_fires }
 import ./flags { Flags }
 import ./grid { Grid, Street }
 import ./handover { Backlog, Capacity, flow_by_rule, queue_size, weight_by_rule }
@@ -254,12 +254,15 @@ pub fn Brigade.collapse(edit self, street: Street) {
 
 // Each villager who has a bucket and a fire beside them throws one, at the hottest.
 pub simd fn Brigade.throw(edit self, fire: Fire) {
+  proved require fire.grid == @grid and fire.is_sound()
   claim @follows_throws(old self, fire)
 
   // Every bucket that's counted as thrown lands on a fire.
   claim @ledger.thrown == old @ledger.thrown + @hits().size
-  claim every block in @hits() { fire.house(block).heat > 0 }
+  claim every block in @hits() { fire.house_at(block).heat > 0 }
+  claim every block in @hits() { (old self).aims_at(fire, block) }
 
+  proof fronts_are_beside_fires(fire)
   @hit_count = 0
   if fire.burning == 0 { return }
 
@@ -267,7 +270,11 @@ pub simd fn Brigade.throw(edit self, fire: Fire) {
   count = @queues.throw(fire.fronts, edit targets)
   first = @grid.first()
   for at in 0..count {
-    invariant every index in 0..at { fire.house(targets[index]).heat > 0 }
+    invariant every index in 0..at {
+      fire.house_at(targets[index]).heat > 0 and (old self).aims_at(fire, targets[index])
+    }
+
+    invariant every index in at..count { (old self).throws(fire, first + targets[index]) == 1 }
 
     targets[at] =
       fire.hottest_beside(first + targets[at]) else panic("a front has a fire beside it")
@@ -278,11 +285,7 @@ pub simd fn Brigade.throw(edit self, fire: Fire) {
 }
 
 pub spec fn Brigade.throws(self, fire: Fire, cell: Int) -> Int {
-  Int(
-    @holds(cell) > 0
-      and fire.burning > 0
-      and @queues.strips.is_marked(fire.fronts, cell - @grid.first())
-  )
+  Int(@holds(cell) > 0 and fire.is_beside(cell))
 }
 
 pub spec fn Brigade.follows_throws(self, before: Brigade, fire: Fire) -> Bool {
@@ -293,6 +296,13 @@ pub spec fn Brigade.follows_throws(self, before: Brigade, fire: Fire) -> Bool {
     and every cell in 0..@grid.size() {
       @holds(cell) == before.holds(cell) - before.throws(fire, cell)
     }
+}
+
+// Whether this is the hottest fire beside someone who throws.
+pub spec fn Brigade.aims_at(self, fire: Fire, block: Int) -> Bool {
+  any cell in @grid.first()..@grid.end() {
+    @throws(fire, cell) == 1 and fire.is_hottest_beside(block, cell)
+  }
 }
 
 // The block that each bucket landed on in the last tick.
