@@ -61,6 +61,19 @@ test "a collapse loses the buckets at both ends, and nothing crosses afterwards"
   expect List.filled_by(3, i => line.backlog(grid.first() + i)) == [8, 4, 4]
 }
 
+test "a fallen street's flow comes from the queues, and stops with the next round" {
+  var (grid, line) = line_of([3])
+  street = Street { cell: grid.first(), heading: :east }
+  for _ in 0..2 { line.hand_over_and_draw([0, 1, 2, 3]) }
+  line.collapse(street)
+  expect line.flow(street) == 1
+
+  for _ in 0..3 {
+    line.hand_over_and_draw([0, 1, 2, 3])
+    expect line.flow(street) == 0 and line.backlog(grid.first() + 1) == 0
+  }
+}
+
 test "a villager throws one bucket, at the hottest fire beside them" {
   var (grid, line) = line_of([1]), fire = Fire.new(grid)
   for _ in 0..2 { line.hand_over_and_draw([0, 1, 2, 3]) }

@@ -266,6 +266,17 @@ pub spec fn Fire.has_burnt(self, before: Fire, hits: [Size]) -> Bool {
   }
 }
 
+// Whether the only change is that sparks have lit some houses.
+pub spec fn Fire.is_sparked_from(self, before: Fire) -> Bool {
+  @grid == before.grid and every block in 0..@grid.size() {
+    house = before.house_at(block)
+    @house_at(block) == house
+      or (house.fuel > 0
+        and house.heat == 0
+        and @house_at(block) == House { fuel: house.fuel, damp: 0, heat: 20 })
+  }
+}
+
 // The rules for one house, with the numbers that NOTES.md gives.
 spec fn burns_exactly(before: House, after: House, blazes: Int, hits: Int) -> Bool {
   heat = min(before.heat + 1, 60) - 3 * hits

@@ -28,7 +28,7 @@ pub type Game {
 
 pub data Refused { reason: Text }
 
-pub fn Game.new(seed: u64) -> Game {
+pub fn Game.new(seed: u64) -> Game uses nothing {
   var rng = random.new(seed)
   grid = Grid { width: move.columns, height: move.rows }
   layout = Plan.generate(grid, turns * ticks_per_turn, edit rng)
@@ -39,7 +39,7 @@ pub fn Game.new(seed: u64) -> Game {
 pub data BadMove { number: Int, word: Text, reason: Text }
 
 // Plays written moves from the start of a game.
-pub fn Game.replay(seed: u64, words: [Text]) -> Game {
+pub fn Game.replay(seed: u64, words: [Text]) -> Game uses nothing {
   var game = Game.new(seed)
   for index, word in words {
     number = index + 1
@@ -59,7 +59,7 @@ pub fn Game.arguments(self) -> Text {
 
 pub fn Game.is_over(self) -> Bool { @turns_played >= turns }
 
-pub fn Game.play(edit self, next: Move) {
+pub fn Game.play(edit self, next: Move) uses nothing {
   // The list of moves is the whole story, so replaying it gives the same game.
   claim if fails { identical(self, old self) }
   claim if succeeds { @moves == old @moves + [next] and @seed == old @seed }

@@ -39,10 +39,16 @@ test "a placement can be taken back until the turn ends" {
   expect game.undone() is some(earlier) and earlier.is_same_as(before)
 }
 
+// A turn more shows whether the generators and the bad luck that's still to come are the same too.
 fn Game.is_same_as(self, other: Game) -> Bool {
-  @village.brigade == other.village.brigade
-    and @village.fire == other.village.fire
-    and @moves == other.moves
+  var mine = copy @village, theirs = copy other.village
+  for _ in 0..=ticks_per_turn {
+    if mine.brigade != theirs.brigade or mine.fire != theirs.fire { return false }
+    mine.tick()
+    theirs.tick()
+  }
+
+  @moves == other.moves
     and (@spare_villagers, @spare_wells) == (other.spare_villagers, other.spare_wells)
 }
 

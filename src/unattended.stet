@@ -10,7 +10,7 @@ import ./village { Village }
 const springs_per_well = 10
 
 // Returns a village with exactly this many villagers, and bad luck to last for `ticks`.
-pub fn populate(seed: u64, villagers: u32, ticks: u32) -> Village {
+pub fn populate(seed: u64, villagers: u32, ticks: u32) -> Village uses nothing {
   var rng = random.new(seed)
   grid = grid_for(villagers)
   layout = Plan.generate(grid, ticks, edit rng)

@@ -68,7 +68,7 @@ pub fn Village.dig_well(edit self, spot: Spot) {
 
 // Buckets are thrown, then handed over, then drawn. In any other order, one that had just arrived
 // could move again in the same tick.
-pub fn Village.tick(edit self) {
+pub fn Village.tick(edit self) uses nothing {
   claim never allocates
   claim never frees
 
@@ -76,6 +76,12 @@ pub fn Village.tick(edit self) {
   // that.
   claim @brigade.follows_round(@brigade.ready_since(old @brigade, old @fire))
   claim @brigade.books_tick(old @brigade, old @fire) and @brigade.has_people_of(old @brigade)
+
+  // The houses burn by the rules, under the buckets that were thrown, and then sparks may light
+  // some.
+  claim any burnt: Fire {
+    burnt.has_burnt(old @fire, @brigade.hits()) and @fire.is_sparked_from(burnt)
+  }
 
   // No bucket moves twice.
   claim every cell in @grid.first()..@grid.end() {
@@ -97,6 +103,7 @@ pub fn Village.tick(edit self) {
   @brigade.throw(@fire)
   spec thrown = @brigade
   @fire.burn(@brigade.hits())
+  spec burnt = @fire
 
   // A house that collapses falls across one of its four streets.
   for block in @fire.collapsed() {
@@ -107,14 +114,15 @@ pub fn Village.tick(edit self) {
     proof collapses_add_up(thrown, before, @brigade)
   }
 
-  spec burnt = @brigade
+  spec struck = @brigade
   @run_due_events()
   spec fallen = @brigade
-  proof collapses_add_up(thrown, burnt, fallen)
+  proof collapses_add_up(thrown, struck, fallen)
 
   @brigade.hand_over_and_draw(shuffled_ranks(edit @rng))
   proof steps_make_a_tick(old @brigade, thrown, fallen, @brigade, old @fire)
   proof flows_keep_to_streets(@brigade, fallen.backlogs())
+  prove burnt.has_burnt(old @fire, @brigade.hits()) and @fire.is_sparked_from(burnt)
 }
 
 inline fn shuffled_ranks(edit rng: Rng) -> Ranks {
@@ -128,10 +136,10 @@ inline fn shuffled_ranks(edit rng: Rng) -> Ranks {
 }
 
 fn Village.run_due_events(edit self) {
-  claim @brigade.follows_collapses(old @brigade)
+  claim @brigade.follows_collapses(old @brigade) and @fire.is_sparked_from(old @fire)
 
   while @sparks.pop_due(@ticks) is some(block) {
-    invariant @fire.is_sound()
+    invariant @fire.is_sound() and @fire.is_sparked_from(old @fire)
 
     @fire.spark(block)
   }

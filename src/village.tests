@@ -110,7 +110,10 @@ fn expect_rules_kept(before: Village, after: Village) {
     for heading in Heading.all {
       street = Street { cell, heading }
       flow = after.brigade.flow(street)
-      expect after.brigade.capacity(street) <= before.brigade.capacity(street)
+      is_down = after.has_fallen(street)
+      expect after.brigade.capacity(street)
+        == if is_down { 0 } else { before.brigade.capacity(street) }
+      expect is_down or not before.has_fallen(street)
       expect flow.abs() <= after.brigade.capacity(street)
       if flow == 0 { continue }
       given[if flow > 0 { cell } else { grid.far_end(street) }] += flow.abs()
@@ -118,10 +121,24 @@ fn expect_rules_kept(before: Village, after: Village) {
     }
   }
 
+  var thrown = 0, lost = 0
   for cell in grid.first()..grid.end() {
+    blocks = [cell - grid.width - 1, cell - grid.width, cell - 1, cell]
+    held = Int(before.brigade.backlog(cell))
+    throws = Int(held > 0 and blocks.any(block => before.fire.house(block).heat > 0))
+    thrown += throws
+    if grid.streets_at(cell)
+        .any(street => after.has_fallen(street) and not before.has_fallen(street)) {
+      lost += held - throws
+      expect given[cell] == 0
+    }
+
     expect after.brigade.backlog(cell) <= if after.brigade.villagers.has(cell) { 8 } else { 0 }
-    expect handovers[cell] <= 1 and given[cell] <= before.brigade.backlog(cell)
+    expect handovers[cell] <= 1 and given[cell] + throws <= held
   }
+
+  expect ledger.thrown == before.brigade.ledger.thrown + thrown
+  expect ledger.lost == before.brigade.ledger.lost + lost
 }
 
 test "every tick of a burning village keeps the rules" (seed: u32) {
