@@ -11,7 +11,7 @@
 1. **No bucket goes missing.** Every bucket drawn is held, was thrown on a fire or was lost in a
    collapse.
 2. **No queue overfills.** Nobody holds more than 8 buckets.
-3. **No bucket crosses a fallen street.**
+3. **No bucket crosses a fallen street,** and a fallen street stays fallen.
 4. **No bucket moves twice in one tick.**
 5. **The heaviest handover in each neighbourhood wins, and water finds any detour that's left.**
 6. **The same seed and moves replay the same game.**
@@ -21,7 +21,7 @@
 - Ties between streets are broken by an order that the seed shuffles anew in each tick. Of equally hot
   fires, a villager picks the north-west one, then north-east, south-west and south-east.
 - A fire starts with a heat of 20 and gains 1 a tick, up to 60. A bucket takes away 3, and one that
-  wasn't needed still counts as thrown.
+  wasn't needed still counts as thrown. A house does no burning in the tick in which it's put out.
 - From a heat of 30, a fire dries out the four houses across the streets from it. Each catches after
   10 to 60 ticks beside one such fire, or after 40 if it has been put out before.
 - A house collapses after 60 to 100 ticks of burning in all, and falls across one of its four sides,

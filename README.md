@@ -43,8 +43,9 @@ move, `vc4` is a villager at column c and row 4, `wc4` is a well, and `.` ends a
 ## How it's made fast
 - A backlog is four bits, and each is kept in a plane with that bit of everyone else's
   (src/strips.stet). The rules for a handover are written as logic gates (src/circuits.stet), which
-  a processor with AVX-512 runs for 512 villagers at once (src/queues.stet). Other processors give
-  the same answers more slowly.
+  a processor with AVX-512 runs for 512 villagers at once (src/gates.stet, src/round.stet). Other
+  processors give the same answers more slowly. src/outcome.stet says what a round does for one
+  villager, and src/proofs/ has the lemmas that tie the two together.
 - A tick visits only the houses that are alight, and their neighbours (src/fire.stet).
 - A village is generated without listing its streets or crossings (src/roll.stet), and takes about
   10 bytes a villager.
@@ -53,25 +54,46 @@ move, `vc4` is a villager at column c and row 4, `wc4` is a well, and `.` ends a
 With AVX-512, 10,000 ticks take about 4 ms for 5,000 villagers, and 0.27 s and 5 MB for 300,000.
 
 ## What's proved
-- The rule for one handover never overfills or overdraws a queue, and moves no more than the
-  street's capacity, so it moves nothing at a capacity of 0.
-- The gates follow the rules, for any backlogs and capacity. They put two streets in the order of
-  their weights, and offer the buckets that the rule for a handover gives. They add those to a queue
-  or take them from it, top it up at a well to no more than 8, and count what was drawn. A throw
-  takes exactly one bucket. That the gates are given the right neighbours and capacities is only
-  tested.
-- A collapse records its street's capacity as 0. That handovers then keep off it is only tested.
-- Every bucket that's counted as thrown is aimed at a burning house.
+These hold for every village, of any size, and are proved of the fast code itself, down to its gates.
+The claims are on `Village.tick` and on the types `Brigade`, `Queues` and `Streets`, and src/rules.stet
+defines their terms.
+
+- **No bucket goes missing.** Buckets drawn always equal those held, thrown or lost, and the number
+  given as held is the sum of the villagers' backlogs. Nobody but a villager holds any, and placing a
+  villager or a well changes no backlog.
+- **No queue holds more than 8.**
+- **No street carries more than its capacity,** so nothing crosses the village's edge or a fallen
+  street, even one that fell earlier in the same tick. A fallen street stays fallen, and a standing
+  one keeps its capacity.
+- **No bucket moves twice in a tick.** A villager is in one handover at most, and throws and gives no
+  more than they held when the tick began. A backlog changes only by a throw, a collapse, the flows
+  that its four streets report, and what a well gives.
+- **The heaviest handovers win.** A street carries the buckets that step 3 says if it beats the others
+  at both of its ends, by weight and then by the tick's tie-break, and otherwise carries none. While
+  any street has a weight above 0, at least one handover is made.
+- **Buckets are lost only at the ends of a street that falls,** and there they all are.
+- **Everyone who has a bucket and a fire beside them throws one,** and nobody else does. As many
+  buckets land as were thrown, and each lands on a fire that's the hottest beside some thrower.
+- **Every house burns, dries, catches, goes out and collapses by the numbers in NOTES.md.** Only a
+  blaze across the street or a spark lights one, and a green or a ruin never burns.
+- A round of handovers never panics, unless the count of buckets drawn would reach 2^63.
 - A tick allocates and frees nothing.
+- Making a game, playing a move and running a tick use no clock, file or other outside source.
 - A move that's refused changes nothing, and one that's accepted is added to the game's moves.
 
+Apart from the round, these are about calls that return. The rest of a tick checks its indexes and
+counts as it runs, and would stop the program if one were out of range. So would a fire that ran out
+of room to note its changes. That this never happens is only tested.
+
 ## What's only tested
-- Across a whole village: buckets drawn equal those held, thrown or lost, no queue holds more than
-  8, no street carries more than it can, and no bucket moves twice in a tick. A bucket is lost only
-  in a collapse.
-- The heaviest handovers win, and fires spread and go out as described. Both are compared with slow,
-  plain versions, and so is every tick of whole villages (src/plain.tests).
-- Water gets around a fallen street, and along lines of any mix of streets.
-- The same seed and moves replay the same game, and known runs of up to 2 million villagers print
-  what they always have.
-- Village generation, the score, the map, the keys, and the speed of the unattended mode.
+Whole villages are compared with a slow, plain version in every tick (src/plain.tests).
+- Which streets fall and which houses are sparked, and when. The proofs allow any of them, or none.
+  That includes a collapsed house taking a street with it, and being counted as a ruin.
+- That each fire gets just the buckets of those who aim at it. The proofs would allow one thrower's
+  bucket to land on another's fire.
+- Water gets around a fallen street, and along lines of any mix of streets. The proofs are about one
+  tick, and don't say that it ever arrives.
+- The same seed and moves replay the same game, also from the printed command, and known runs of up
+  to 2 million villagers print what they always have.
+- Village generation, apart from its streets staying inside the village.
+- The score, the map, the printed totals, the keys, and the speed of the unattended mode.
