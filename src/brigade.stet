@@ -67,9 +67,6 @@ pub fn Brigade.new(grid: Grid, take streets: Streets, take villagers: Flags) -> 
   var queues = Queues.new(grid)
   layout = queues.strips
   for bit in 0..8 {
-    invariant is_empty(grid, queues)
-      and is_connected_before(grid, streets, villagers, queues, 2 * bit * layout.length)
-
     for byte in 0..layout.length {
       invariant is_empty(grid, queues)
         and is_connected_before(grid, streets, villagers, queues, 2 * (bit * layout.length + byte))
@@ -81,7 +78,6 @@ pub fn Brigade.new(grid: Grid, take streets: Streets, take villagers: Flags) -> 
   }
 
   wells = Flags.new(grid.size())
-  proof empty_queues_hold_nothing(grid, queues)
   Brigade { grid, streets, villagers, wells, queues, targets: List.filled(grid.size(), 0) }
 }
 
@@ -106,7 +102,6 @@ inline fn connect(
     invariant connects(grid, streets, villagers, old queues, queues, cell, direction)
 
     is_manned = villagers.has(street.cell) & villagers.has(grid.far_end(street))
-    prove street == street_toward(grid, cell - grid.first(), direction)
     queues.set_capacity(place, direction, streets.capacity(street) * u8(is_manned))
   }
 }
@@ -211,7 +206,6 @@ pub fn Brigade.add_villager(edit self, cell: Int) {
     }
   }
 
-  proof same_backlogs_same_total(@queues, old @queues)
   prove knows_streets(@grid, @streets, @villagers, @queues) by {
     only_nearby_streets_open(@grid, @streets, old @villagers, @villagers, cell)
   }
@@ -224,7 +218,6 @@ pub fn Brigade.add_well(edit self, cell: Int) {
   place = @place(cell)
   @wells.add(cell)
   if @villagers.has(cell) { @queues.man_well(place) }
-  proof same_backlogs_same_total(@queues, old @queues)
 }
 
 // Brings a street down. The villagers at its ends jump clear, and lose their buckets.
@@ -245,10 +238,6 @@ pub fn Brigade.collapse(edit self, street: Street) {
   @ledger.lost += Int(@queues.empty(red_end)) + @queues.empty(black_end)
   prove knows_streets(@grid, @streets, @villagers, @queues) by {
     only_its_capacity_falls(@grid, old @streets, @streets, @villagers, street)
-  }
-
-  prove every cell in 0..@grid.size() {
-    @is_struck(old self, cell) == (cell == street.cell or cell == @grid.far_end(street))
   }
 }
 

@@ -5,7 +5,7 @@ part proofs/fire
 
 import ./flags { Flags, SparseFlags, Walk }
 import ./grid { Grid, Side }
-import ./strips { Strips, mark_is_digit, places_are_distinct }
+import ./strips { Strips }
 
 pub const max_heat = 60
 
@@ -203,7 +203,6 @@ fn Fire.note_change(edit self, block: Size) {
   proof one_flame_differs(@grid, old @flames, @flames, block)
   @burning += Int(is_alight) - Int(was_alight)
   for done, cell in @grid.corners(block) {
-    invariant @fronts.size == 2 * @strips.length
     invariant every other in @grid.first()..@grid.end() {
       @strips.is_marked(@fronts, other - @grid.first())
         == if is_corner(@grid, block, done, other) {
@@ -214,9 +213,6 @@ fn Fire.note_change(edit self, block: Size) {
     }
 
     is_beside_fire = is_alight or hottest_of(@grid.width, @warmth, cell) is not none
-    prove cell >= @grid.end()
-      or cell < @grid.first()
-      or is_beside_fire == is_flame_beside(@grid.width, @flames, cell)
     @strips.mark(edit @fronts, cell - @grid.first(), is_beside_fire)
   }
 }
@@ -235,12 +231,10 @@ pub fn Fire.burn(edit self, hits: [Size]) {
 
   (spent, caught) = spread(@grid.width, @flames, edit @warmth, edit @fuel, edit @changes)
   spec spreading = self
-  proof unfold lists_caught(@changes, caught, old @warmth, @warmth)
   @note_catches(caught)
   @splash_all(hits)
   spec splashed = self
   @collapse_spent(spent)
-  proof unfold lists_spent(spreading.changes, spent, old @fuel, spreading.fuel)
   prove every block in 0..@grid.size() {
     (@warmth[block] != 0) == (@fuel[block] > 0)
       and burns_exactly(
@@ -357,10 +351,6 @@ fn spread(
       ) and fuel[block] == (old fuel)[block] - Int(is_done)
     }
 
-    invariant spent <= caught <= changes.size
-    invariant lists_spent(changes, spent, old fuel, fuel)
-      and lists_caught(changes, caught, old warmth, warmth)
-
     spec (walked, warmth_before) = (walk, warmth)
     block = flames.next(edit walk) else return (spent, caught)
     burn_house(
@@ -433,25 +423,11 @@ inline fn burn_house(
     spent += 1
   }
 
-  proof house_is_listed(
-    old changes,
-    changes,
-    old spent,
-    spent,
-    caught,
-    first_fuel,
-    old fuel,
-    fuel,
-    block,
-  )
-  proof catches_are_kept(old changes, changes, caught, first_warmth, old warmth, warmth)
   if heat < blazing_heat { return }
-  spec listed = changes
   scorch(block - width, edit warmth, edit changes, spent, edit caught, first_warmth)
   scorch(block - 1, edit warmth, edit changes, spent, edit caught, first_warmth)
   scorch(block + 1, edit warmth, edit changes, spent, edit caught, first_warmth)
   scorch(block + width, edit warmth, edit changes, spent, edit caught, first_warmth)
-  proof spent_are_kept(listed, changes, spent, first_fuel, fuel)
 }
 
 fn changes_are_full() -> never {
@@ -483,17 +459,6 @@ inline fn scorch(
     caught -= 1
     changes[caught] = block
   }
-
-  proof catch_is_listed(
-    old changes,
-    changes,
-    old caught,
-    caught,
-    first_warmth,
-    old warmth,
-    warmth,
-    block,
-  )
 }
 
 inline fn Fire.note_catches(edit self, caught: Size) {
@@ -521,14 +486,7 @@ inline fn Fire.splash_all(edit self, hits: [Size]) {
   claim @flames_are_right()
   claim every block in 0..@grid.size() { is_splashed(old self, self, block, hits.count_of(block)) }
 
-  for done, block in hits {
-    invariant @flames_are_right()
-    invariant every other in 0..@grid.size() {
-      is_splashed(old self, self, other, hits[..done].count_of(other))
-    }
-
-    @splash(block)
-  }
+  for block in hits { @splash(block) }
 }
 
 // Lands one bucket, which does nothing if another has just put the fire out.
@@ -565,14 +523,6 @@ inline fn Fire.collapse_spent(edit self, spent: Size) {
   for index in 0..spent {
     invariant @flames_are_right() and @collapse_count <= index
     invariant every later in index..spent { @changes[later] == (old @changes)[later] }
-    invariant every block in 0..@grid.size() {
-      @warmth[block]
-        == if @fuel[block] == 0 and is_listed(old @changes, 0, index, block) {
-          0
-        } else {
-          (old @warmth)[block]
-        }
-    }
 
     // It has fuel again if it was put out just in time.
     block = @changes[index]

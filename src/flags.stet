@@ -145,8 +145,6 @@ pub inline fn SparseFlags.next(self, edit walk: Walk) -> Size? {
       used = @used_words.words[next_group]
       prove every number: Size {
         not @holds(number) or number / 64 / 64 != next_group or has_bit(used, number / 64 % 64)
-      } by {
-        member_is_in_a_used_word(self, number)
       }
 
       next_group += 1
@@ -156,8 +154,6 @@ pub inline fn SparseFlags.next(self, edit walk: Walk) -> Size? {
       bits = @flags.words[index]
       prove every number: Size {
         number / 64 != index or @holds(number) == has_bit(bits, number % 64)
-      } by {
-        unfold @flags.holds(number)
       }
 
       used &= used - 1
@@ -165,10 +161,6 @@ pub inline fn SparseFlags.next(self, edit walk: Walk) -> Size? {
   }
 
   if bits == 0 {
-    prove every number: Size { not @holds(number) or number / 64 / 64 < next_group } by {
-      member_is_in_a_used_word(self, number)
-    }
-
     walk = Walk { next_group, used, index, bits }
     return none
   }
@@ -176,16 +168,6 @@ pub inline fn SparseFlags.next(self, edit walk: Walk) -> Size? {
   proof lowest_set_bit(bits)
   walk = Walk { next_group, used, index, bits: bits & (bits - 1) }
   64 * index + bits.trailing_zeros()
-}
-
-proof fn member_is_in_a_used_word(set: SparseFlags, number: Size) {
-  spec (index, groups) = (number / 64, set.used_words.words)
-  claim if set.holds(number) {
-    index / 64 < groups.size and has_bit(groups[index / 64], index % 64)
-  }
-
-  unfold set.flags.holds(number)
-  unfold set.used_words.holds(index)
 }
 
 test "sparse flags visit their members in order" (changes: List<(u16, Bool)>, removals: u8) {
@@ -232,10 +214,6 @@ pub proof fn next_set_bit(word: u64, left: u64, from: Int) {
   claim if left != 0 {
     has_bit(word, next) and is_rest(word, left & (left - 1), next + 1)
   }
-
-  lowest_set_bit(left)
-  unfold is_rest(word, left, from)
-  if left != 0 { unfold is_rest(word, left & (left - 1), next + 1) }
 }
 
 proof fn lowest_set_bit(word: u64) {

@@ -91,9 +91,6 @@ pub inline fn codes(bids: [Row; 7]) -> [Row; 5] {
     every bit in 0..8 {
       number_in(result, lane, bit) == number_in(bids, lane, bit) % 32
     }
-  } by {
-    unfold number_in(result, lane, bit)
-    unfold number_in(bids, lane, bit)
   }
 
   [bids[0], bids[1], bids[2], bids[3], bids[4]]
@@ -119,8 +116,6 @@ pub inline fn turn_around(offers: [Row; 3]) -> [Row; 3] {
       flow_in(number_in(result, lane, bit)) == -flow_in(number_in(offers, lane, bit))
     }
   } by {
-    unfold number_in(result, lane, bit)
-    unfold number_in(offers, lane, bit)
     prove digit(~offers[2][lane], bit) == 1 - digit(offers[2][lane], bit) by bits
   }
 
@@ -178,8 +173,6 @@ pub inline fn choice(second: Row, later: Row, fourth: Row) -> Choice {
           digit(second[lane], bit)
         }
     }
-  } by {
-    unfold number_in(result, lane, bit)
   }
 
   [second, later, fourth]
@@ -203,8 +196,6 @@ pub inline fn chosen_offer(
         number_in(d, lane, bit),
       )
     }
-  } by {
-    unfold number_in(choices, lane, bit)
   }
 
   [second, later, fourth] = choices
@@ -312,8 +303,6 @@ pub inline fn throw(backlogs: [Row; 4], beside_fire: Row) -> ([Row; 4], Row) {
       digit(result.1[lane], bit) == Int(digit(beside_fire[lane], bit) == 1 and before > 0)
         and number_in(result.0, lane, bit) + digit(result.1[lane], bit) == before
     }
-  } by {
-    throw_in_lane(backlogs, beside_fire, result.0, result.1, lane, bit)
   }
 
   [b0, b1, b2, b3, throws] =

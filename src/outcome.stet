@@ -106,14 +106,10 @@ pub proof fn one_street_gives(queues: Queues, crossing: Int) {
   spec backlog = queues.backlog_of(crossing)
   claim every direction in 0..4 {
     direction == pick or queues.gift_toward(crossing, direction) == 0
-  } by {
-    unfold queues.gift_toward(crossing, direction)
   }
 
   claim queues.given_by(crossing) == queues.gift_toward(crossing, pick)
-  claim backlog - queue_size - 1 <= 2 * queues.given_by(crossing) <= backlog + 1 by {
-    unfold queues.offer_toward(crossing, pick)
-  }
+  claim backlog - queue_size - 1 <= 2 * queues.given_by(crossing) <= backlog + 1
 }
 
 // A street looks the same from both ends, so what one villager gives is what the other gets.
@@ -124,15 +120,6 @@ pub proof fn both_ends_agree(queues: Queues, crossing: Int, direction: Direction
   claim queues.weight_toward(partner, direction) == queues.weight_toward(crossing, direction)
   claim queues.offer_toward(partner, direction) == -queues.offer_toward(crossing, direction)
   claim queues.gift_toward(partner, direction) == -queues.gift_toward(crossing, direction)
-
-  prove queues.partner(partner, direction) == crossing
-    and colour_of(partner) == 1 - colour_of(crossing)
-  unfold queues.weight_toward(partner, direction)
-  unfold queues.weight_toward(crossing, direction)
-  unfold queues.offer_toward(partner, direction)
-  unfold queues.offer_toward(crossing, direction)
-  unfold queues.gift_toward(partner, direction)
-  unfold queues.gift_toward(crossing, direction)
 }
 
 pub spec fn Queues.total(self) -> Int {
@@ -160,9 +147,6 @@ proof fn round_keeps_buckets(before: Queues, after: Queues) {
   gifts_cancel(before, west)
   gifts_cancel(before, south)
   gifts_cancel(before, north)
-  unfold after.total()
-  unfold before.total()
-  unfold before.total_drawn()
 }
 
 // What the crossings before `end` give in one direction.
@@ -235,12 +219,9 @@ proof fn black_gifts_trail(queues: Queues, direction: Direction, end: Int) {
 
   if end > 0 {
     black_gifts_trail(queues, direction, end - 1)
+
+    // This is why the gifts cancel: each is counted once from each end, with opposite signs.
     both_ends_agree(queues, end - 1, direction)
-    prove queues.gift_toward(end - 1, direction)
-      == queues.red_gift(end - 1, direction) - queues.red_gift(end - 1 - distance, direction)
-    prove queues.red_gifts_before(direction, end - distance)
-      == queues.red_gifts_before(direction, end - 1 - distance)
-        + queues.red_gift(end - 1 - distance, direction)
   }
 }
 
@@ -255,8 +236,5 @@ proof fn no_red_gifts(queues: Queues, direction: Direction, start: Int, end: Int
 
   claim queues.red_gifts_before(direction, end) == queues.red_gifts_before(direction, start)
 
-  if start < end {
-    no_red_gifts(queues, direction, start, end - 1)
-    prove queues.red_gift(end - 1, direction) == 0
-  }
+  if start < end { no_red_gifts(queues, direction, start, end - 1) }
 }

@@ -83,11 +83,7 @@ fn Plan.lay_streets(edit self, edit rng: Rng) -> Roll {
   columns = List.filled_by(@grid.width, _ => road_kinds[rng.below(road_kinds.size)])
   var laid = Flags.new(2 * @grid.size())
   for row, across in rows {
-    invariant @streets.grid == @grid and @streets.are_standing()
-
     for column, down in columns {
-      invariant @streets.grid == @grid and @streets.are_standing()
-
       proof spot_of_cell(@grid, Spot { column, row })
       cell = @grid.cell(Spot { column, row })
       if column < @grid.width - 1 {
@@ -116,11 +112,7 @@ fn Plan.build_houses(edit self, edit rng: Rng) -> Roll {
 
   var built = Flags.new(@grid.size())
   for row in 0..@grid.height - 1 {
-    invariant @fire.is_sound()
-
     for column in 0..@grid.width - 1 {
-      invariant @fire.is_sound()
-
       // The first block always has a house, so even the smallest village has something to save.
       if @fire.houses > 0 and rng.chance(green_chance) { continue }
       block = @grid.cell(Spot { column, row })

@@ -4,18 +4,16 @@ part outcome, round, throws, proofs/queues, proofs/round, proofs/throws, proofs/
 
 import masks
 import ./circuits { Bit }
-import ./flags { is_rest, next_set_bit }
+import ./flags { next_set_bit }
 import ./gates {
   Choice, Draws, capacity_in, capacity_number, code_for, draw_for, duel, flow_in, turn_in,
 }
 import ./grid { Grid }
 import ./handover { Backlog, Capacity, flow_by_rule, queue_size, weight_by_rule }
 import ./strips {
-  Colour, Length, Place, Row, Strips, black, mark_is_digit, places_are_distinct,
-  value_outside_is_kept, Lane, bytes_cover_crossings, ones_are_digits, number_in, Area,
-  margin_continues, number_is_kept, rows_match, value_is_number, wrap_writes_only_margins,
-  blank_planes_are_empty, colour_of, value_is_kept, column, load, red, row_size, rows_by,
-  small_stride,
+  Colour, Length, Place, Row, Strips, black, value_outside_is_kept, Lane, bytes_cover_crossings,
+  number_in, Area, margin_continues, rows_match, blank_planes_are_empty, colour_of, value_is_kept,
+  load, red, row_size, small_stride,
 }
 
 // The way that a street leads from its red end. A black villager uses the same names, so its `east`
@@ -190,7 +188,6 @@ pub inline fn Queues.empty(edit self, place: Place) -> Backlog {
   backlog = @backlog(place)
   @strips.write(edit @planes, backlog_planes(place.colour), place, [false; 4])
   proof write_keeps_the_rest(old self, @planes, backlog_planes(place.colour), 4, place)
-  proof has_meaning(self)
   proof one_backlog_differs(self, old self, emptied)
   backlog
 }
@@ -233,7 +230,6 @@ pub fn Queues.man_well(edit self, place: Place) {
 
   @strips.write(edit @planes, well_plane(place.colour), place, [true])
   proof write_keeps_the_rest(old self, @planes, well_plane(place.colour), 1, place)
-  proof has_meaning(self)
 }
 
 // `place` is the street's red end.
@@ -261,7 +257,6 @@ pub inline fn Queues.set_capacity(
 
   @strips.write(edit @planes, capacity_planes(direction), place, circuits.capacity_code(capacity))
   proof write_keeps_the_rest(old self, @planes, capacity_planes(direction), 3, place)
-  proof has_meaning(self)
 }
 
 // What the last round left in the planes about the street from this red crossing.
@@ -331,7 +326,6 @@ pub fn Queues.hand_over_and_draw(edit self, order: Order) -> Int {
   proof has_meaning(self)
   proof order_changes_nothing(old self, order)
   proof round_keeps_buckets(start, self)
-  proof same_backlogs_same_total(start, old self)
   drawn
 }
 

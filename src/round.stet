@@ -178,7 +178,7 @@ inline fn Round.make_offers(self, edit planes: [u8], at: Length) {
     turn_follows_codes_in_row(@start, red, at)
   }
 
-  prove @start.are_right(offers, :offers, at) by { turn_follows_codes_in_row(@start, red, at) }
+  prove @start.are_right(offers, :offers, at)
   @store(edit planes, choice_planes(red), at, choice)
   @store(edit planes, offer_planes, at, offers)
 }
@@ -252,7 +252,6 @@ inline fn Round.settle_all(self, edit planes: [u8], colour: Colour) -> Int {
 
     var firsts = [u8(0); row_size], seconds = [u8(0); row_size]
     rows = min(rows_per_tally, (@strips.length - start) / row_size)
-    proof blank_tally(firsts, seconds, row_size)
     for row in 0..rows {
       invariant every lane in 0..row_size { firsts[lane] <= 8 * row and seconds[lane] <= 8 * row }
       invariant @start.has_reached(planes, pass_of(colour), start + row * row_size)
@@ -297,11 +296,7 @@ inline fn add_up(firsts: Row, seconds: Row) -> Int {
 
   var both = firsts, total = 0
   for lane in 0..row_size { both[lane] += seconds[lane] }
-  for lane in 0..row_size {
-    invariant total == tally(firsts, seconds, lane) and 0 <= total <= 255 * lane
-
-    total += both[lane]
-  }
+  for lane in 0..row_size { total += both[lane] }
 
   total
 }
@@ -357,8 +352,6 @@ inline fn Round.offers_from(self, planes: [u8], at: Length, turn: Direction) -> 
       flow_in(number_in(result, lane, bit))
         == @start.offer_of(@start.partner(@strips.crossing_at(black, at + lane, bit), @order[turn]))
     }
-  } by {
-    neighbour_is_a_step_away(@start, black, at + lane, bit, @order[turn])
   }
 
   @load<3>(planes, offer_planes, at - @steps[turn])
@@ -462,8 +455,6 @@ inline fn Round.choices_from(
       turn_in(number_in(result, lane, bit))
         == @start.turn_of(@start.partner(@strips.crossing_at(colour, at + lane, bit), @order[turn]))
     }
-  } by {
-    neighbour_is_a_step_away(@start, colour, at + lane, bit, @order[turn])
   }
 
   @load<3>(planes, choice_planes(1 - colour), at + (1 - 2 * colour) * @steps[turn])

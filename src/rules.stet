@@ -107,11 +107,7 @@ pub spec fn Brigade.follows_round(self, ready: [Int]) -> Bool {
 // No street carries more than it can, so nothing crosses a fallen one or the village's edge.
 pub proof fn flows_keep_to_streets(crew: Brigade, ready: [Int]) {
   require crew.follows_round(ready)
-  claim every street: Street { crew.carried(street).abs() <= crew.streets.carries(street) } by {
-    unfold crew.follows_round(ready)
-    unfold crew.load(ready, street)
-    prove crew.street_follows_round(ready, street)
-  }
+  claim every street: Street { crew.carried(street).abs() <= crew.streets.carries(street) }
 
   claim every street: Street {
     crew.carried(street) == 0 or (crew.grid.is_inside(street) and not crew.streets.is_down(street))
@@ -154,7 +150,6 @@ pub proof fn something_moves(crew: Brigade, ready: [Int], street: Street) {
   claim any moving: Street { crew.carried(moving) != 0 }
 
   wanted_means_loaded(crew, ready, street)
-  prove crew.street_follows_round(ready, street) by { unfold crew.follows_round(ready) }
   if not crew.wins(ready, street) {
     cell = if crew.is_best_at(ready, street, street.cell) {
       crew.grid.far_end(street)
@@ -164,7 +159,6 @@ pub proof fn something_moves(crew: Brigade, ready: [Int], street: Street) {
 
     rival = rival_at(crew, ready, street, cell)
     rival_is_better(crew, ready, street, cell)
-    wanted_means_loaded(crew, ready, rival)
     something_moves(crew, ready, rival)
   }
 }

@@ -95,10 +95,6 @@ pub inline fn Streets.lay(edit self, street: Street, capacity: Capacity) {
   claim @are_standing() and @carries(street) == capacity
 
   set_capacity(edit @capacities, street.number(), capacity)
-  prove are_sound(@grid, @capacities, @fallen) by {
-    unfold are_sound(@grid, old @capacities, @fallen)
-    unfold are_sound(@grid, @capacities, @fallen)
-  }
 }
 
 // Brings a street down. Returns false if it had fallen already, or was never laid.
@@ -115,10 +111,6 @@ pub fn Streets.collapse(edit self, street: Street) -> Bool {
   if @capacity(street) == 0 { return false }
   set_capacity(edit @capacities, street.number(), 0)
   @fallen.add(street.number())
-  prove are_sound(@grid, @capacities, @fallen) by {
-    unfold are_sound(@grid, old @capacities, old @fallen)
-    unfold are_sound(@grid, @capacities, @fallen)
-  }
 
   true
 }

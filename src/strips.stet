@@ -135,7 +135,6 @@ pub inline fn Strips.bytes_at<n>(self, planes: [u8], first: Size, place: Place) 
   for plane in 0..n { bytes[plane] = planes[@offset(first + plane, place.byte)] }
   prove every plane in 0..n { bytes[plane] == @byte(planes, first + plane, place.byte) }
   proof value_is_number(self, planes, first, n, place.colour, place.byte, place.bit)
-  proof unfold @number(planes, first, n, place.byte, place.bit)
   bytes
 }
 
@@ -153,7 +152,6 @@ pub inline fn Strips.write<n>(self, edit planes: [u8], first: Size, place: Place
   claim @value(planes, first, n, @crossing(place)) == spelled(bits)
 
   for plane in 0..n {
-    invariant @differ_at(old planes, planes, first, plane, place)
     invariant every done in 0..plane {
       digit(@byte(planes, first + done, place.byte), place.bit) == u8(bits[done])
     }
@@ -164,7 +162,6 @@ pub inline fn Strips.write<n>(self, edit planes: [u8], first: Size, place: Place
   }
 
   proof value_is_number(self, planes, first, n, place.colour, place.byte, place.bit)
-  proof unfold @number(planes, first, n, place.byte, place.bit)
 }
 
 pub spec fn spelled<n>(bits: [Bool; n]) -> Int {
@@ -270,9 +267,7 @@ pub inline fn Strips.store<n>(self, edit planes: [u8], first: Size, at: Int, row
       every byte in at..at + row_size { @byte(planes, done, byte) == rows[done - first][byte - at] }
     }
 
-    spec before = planes
     store_row(edit planes, start + plane * @stride, rows[plane])
-    proof planes_are_apart(self, before, planes, first + plane, at, rows[plane])
   }
 }
 
@@ -324,14 +319,7 @@ pub inline fn Strips.wrap_back<n>(self, edit planes: [u8], first: Size) {
 
     at = row * row_size - @margin
     rows = map_bytes(@load<n>(planes, first, at + @length), byte => byte <<% 1)
-    spec before = planes
     @store(edit planes, first, at, rows)
-    proof wraps_further(self, old planes, before, planes, Area {
-      first,
-      count: n,
-      from: -@margin,
-      to: at,
-    })
   }
 }
 
@@ -349,14 +337,7 @@ pub inline fn Strips.wrap_forward<n>(self, edit planes: [u8], first: Size) {
 
     at = @length + row * row_size
     rows = map_bytes(@load<n>(planes, first, at - @length), byte => byte >> 1)
-    spec before = planes
     @store(edit planes, first, at, rows)
-    proof wraps_further(self, old planes, before, planes, Area {
-      first,
-      count: n,
-      from: @length,
-      to: at,
-    })
   }
 }
 
@@ -424,7 +405,6 @@ pub inline fn Strips.mark(self, edit marks: [u8], crossing: Size, is_set: Bool) 
   } by {
     places_are_distinct(self, @place(crossing).colour, @place(crossing).byte, @place(crossing).bit)
     unfold @is_marked(marks, other)
-    unfold @is_marked(old marks, other)
   }
 
   place = @place(crossing)

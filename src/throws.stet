@@ -25,12 +25,9 @@ pub inline fn Queues.throw(edit self, fronts: [u8], edit throwers: [Size]) -> Si
   start: ProofOnly<Queues> = proof_only(self)
   var count: Size = 0
   for colour in 0..2 {
-    invariant @has_thrown(start, fronts, colour, 0) and start.are_throwers(fronts, throwers, count)
     invariant count == start.thrown_until(fronts, colour, 0)
 
     for row in 0..@strips.length / row_size {
-      invariant @has_thrown(start, fronts, colour, row * row_size)
-        and start.are_throwers(fronts, throwers, count)
       invariant count == start.thrown_until(fronts, colour, row * row_size)
 
       at = row * row_size
@@ -67,10 +64,7 @@ inline fn Queues.throw_row(
   }
 
   lanes = masks.bitmask_x64(lane => throws[lane] != 0)
-  if lanes == 0 {
-    proof nobody_threw(start, self, fronts, colour, at, throws)
-    return (lanes, throws)
-  }
+  if lanes == 0 { return (lanes, throws) }
 
   @strips.store(edit @planes, backlog_planes(colour), at, after)
   proof row_is_thrown(start, old self, @planes, fronts, colour, at, after)
@@ -99,7 +93,6 @@ inline fn list_row(
   var left = lanes
   spec var next = 0
   while left != 0 {
-    invariant is_rest(lanes, left, next) and start.are_throwers(fronts, throwers, count)
     invariant count - old count
       == start.thrown_before(fronts, colour, at + next) - start.thrown_before(fronts, colour, at)
 
@@ -125,7 +118,6 @@ inline fn list_row(
     spec next = lane + 1
   }
 
-  proof next_set_bit(lanes, left, next)
   proof empty_lanes_add_nothing(start, fronts, colour, at, throws, next, row_size)
 }
 

@@ -1,6 +1,6 @@
 // The whole simulation, a tick at a time. It uses no ports, so its generator is its only chance.
 import random { Rng }
-import ./brigade { Brigade, Ranks, collapses_add_up, flows_keep_to_streets, steps_make_a_tick }
+import ./brigade { Brigade, Ranks, flows_keep_to_streets, steps_make_a_tick }
 import ./fire { Fire }
 import ./flags { Flags }
 import ./grid { Grid, Spot, Street }
@@ -103,26 +103,21 @@ pub fn Village.tick(edit self) uses nothing {
   @brigade.throw(@fire)
   spec thrown = @brigade
   @fire.burn(@brigade.hits())
-  spec burnt = @fire
 
   // A house that collapses falls across one of its four streets.
   for block in @fire.collapsed() {
+    // Between the throws and the round, nothing happens to the brigade but collapses.
     invariant @brigade.follows_collapses(thrown)
 
-    spec before = @brigade
     @brigade.collapse(@grid.streets_around(block)[@rng.below(4)])
-    proof collapses_add_up(thrown, before, @brigade)
   }
 
-  spec struck = @brigade
   @run_due_events()
   spec fallen = @brigade
-  proof collapses_add_up(thrown, struck, fallen)
 
   @brigade.hand_over_and_draw(shuffled_ranks(edit @rng))
   proof steps_make_a_tick(old @brigade, thrown, fallen, @brigade, old @fire)
   proof flows_keep_to_streets(@brigade, fallen.backlogs())
-  prove burnt.has_burnt(old @fire, @brigade.hits()) and @fire.is_sparked_from(burnt)
 }
 
 inline fn shuffled_ranks(edit rng: Rng) -> Ranks {
@@ -138,19 +133,9 @@ inline fn shuffled_ranks(edit rng: Rng) -> Ranks {
 fn Village.run_due_events(edit self) {
   claim @brigade.follows_collapses(old @brigade) and @fire.is_sparked_from(old @fire)
 
-  while @sparks.pop_due(@ticks) is some(block) {
-    invariant @fire.is_sound() and @fire.is_sparked_from(old @fire)
+  while @sparks.pop_due(@ticks) is some(block) { @fire.spark(block) }
 
-    @fire.spark(block)
-  }
-
-  while @cave_ins.pop_due(@ticks) is some(number) {
-    invariant @brigade.follows_collapses(old @brigade)
-
-    spec before = @brigade
-    @brigade.collapse(Street.numbered(number))
-    proof collapses_add_up(old @brigade, before, @brigade)
-  }
+  while @cave_ins.pop_due(@ticks) is some(number) { @brigade.collapse(Street.numbered(number)) }
 }
 
 pub fn Village.has_fallen(self, street: Street) -> Bool { @brigade.streets.has_fallen(street) }

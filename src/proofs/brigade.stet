@@ -158,24 +158,12 @@ proof fn only_its_capacity_falls(
           usable_toward(grid, before, villagers, crossing, direction)
         }
     }
-  } by {
-    street_has_one_name(grid, street, crossing, direction)
   }
 }
 
 proof fn street_has_one_name(grid: Grid, street: Street, crossing: Crossing, direction: Direction) {
   claim (colour_of(crossing) == red and street_toward(grid, crossing, direction) == street)
     == (crossing == red_end_of(grid, street) and direction == class_of(street))
-
-  cases direction
-}
-
-proof fn empty_queues_hold_nothing(grid: Grid, queues: Queues) {
-  require is_empty(grid, queues)
-  claim queues.total() == 0
-
-  sum_bounds(range_list(0, queues.strips.room()), crossing => queues.backlog_of(crossing), 0, 0)
-  unfold queues.total()
 }
 
 // Every bucket drawn is held at one of the village's crossings, was thrown or was lost.
@@ -184,7 +172,6 @@ pub proof fn ledger_balances(crew: Brigade) {
   claim crew.ledger.drawn == crew.held_in_all() + crew.ledger.thrown + crew.ledger.lost
 
   cells_hold_the_total(crew, crew.queues.strips.room())
-  unfold crew.queues.total()
 }
 
 proof fn cells_hold_the_total(crew: Brigade, end: Int) {
@@ -208,11 +195,6 @@ proof fn buckets_stay_with_villagers(crew: Brigade, order: Order, crossing: Cros
 
   order_changes_nothing(crew.queues, order)
   if not is_post(crew.grid, crew.villagers, crossing) {
-    prove every direction in 0..4 { start.room_toward(crossing, direction) == 0 } by {
-      cases direction
-    }
-
-    unfold start.outcome_of(crossing)
-    unfold start.drawn_by(crossing)
+    prove every direction in 0..4 { start.room_toward(crossing, direction) == 0 }
   }
 }

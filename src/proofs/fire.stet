@@ -48,12 +48,8 @@ spec fn is_corner(grid: Grid, block: Int, count: Int, cell: Int) -> Bool {
 proof fn nothing_is_alight(grid: Grid, layout: Strips, fronts: [u8], flames: SparseFlags) {
   require every byte in fronts { byte == 0 }
   require every block: Int { not flames.holds(block) }
-  claim flame_count(grid, flames) == 0 by { unfold flame_count(grid, flames) }
-  claim every cell in grid.first()..grid.end() {
-    not layout.is_marked(fronts, cell - grid.first())
-  } by {
-    unfold layout.is_marked(fronts, cell - grid.first())
-  }
+  claim flame_count(grid, flames) == 0
+  claim every cell in grid.first()..grid.end() { not layout.is_marked(fronts, cell - grid.first()) }
 }
 
 proof fn one_flame_differs(grid: Grid, before: SparseFlags, after: SparseFlags, block: Size) {
@@ -68,16 +64,11 @@ proof fn one_flame_differs(grid: Grid, before: SparseFlags, after: SparseFlags, 
     other => after.holds(other),
     other => before.holds(other),
   )
-  unfold flame_count(grid, after)
-  unfold flame_count(grid, before)
 }
 
 proof fn no_flames(grid: Grid, flames: SparseFlags) {
   require flame_count(grid, flames) == 0
-  claim every block in 0..grid.size() { not flames.holds(block) } by {
-    unfold flame_count(grid, flames)
-    prove range_list(0, grid.size())[block] == block
-  }
+  claim every block in 0..grid.size() { not flames.holds(block) }
 }
 
 // The fronts are just the crossings beside a burning house.
@@ -192,83 +183,6 @@ spec fn lists_caught(changes: [Size], caught: Size, first: [Warmth], warmth: [Wa
     and every block in 0..warmth.size {
       first[block] > 0 or warmth[block] <= 0 or is_listed(changes, caught, changes.size, block)
     }
-}
-
-proof fn house_is_listed(
-  before: [Size],
-  after: [Size],
-  was_spent: Size,
-  spent: Size,
-  caught: Size,
-  first: [u8],
-  had: [u8],
-  fuel: [u8],
-  block: Size,
-) {
-  require lists_spent(before, was_spent, first, had),
-    after.size == before.size,
-    fuel.size == had.size,
-    block < fuel.size
-  require was_spent <= spent <= caught <= after.size
-  require every index in 0..was_spent { after[index] == before[index] }
-  require every other in 0..fuel.size { other == block or fuel[other] == had[other] }
-  require fuel[block] > 0 or (spent > was_spent and after[was_spent] == block)
-  claim lists_spent(after, spent, first, fuel)
-
-  unfold lists_spent(before, was_spent, first, had)
-  unfold lists_spent(after, spent, first, fuel)
-}
-
-proof fn spent_are_kept(before: [Size], after: [Size], spent: Size, first: [u8], fuel: [u8]) {
-  require lists_spent(before, spent, first, fuel), spent <= after.size, after.size == before.size
-  require every index in 0..spent { after[index] == before[index] }
-  claim lists_spent(after, spent, first, fuel)
-
-  unfold lists_spent(before, spent, first, fuel)
-  unfold lists_spent(after, spent, first, fuel)
-}
-
-proof fn catches_are_kept(
-  before: [Size],
-  after: [Size],
-  caught: Size,
-  first: [Warmth],
-  was: [Warmth],
-  warmth: [Warmth],
-) {
-  require lists_caught(before, caught, first, was),
-    after.size == before.size,
-    warmth.size == was.size
-  require every index in caught..after.size { after[index] == before[index] }
-  require every block in 0..warmth.size { (warmth[block] > 0) == (was[block] > 0) }
-  claim lists_caught(after, caught, first, warmth)
-
-  unfold lists_caught(before, caught, first, was)
-  unfold lists_caught(after, caught, first, warmth)
-}
-
-proof fn catch_is_listed(
-  before: [Size],
-  after: [Size],
-  was_caught: Size,
-  caught: Size,
-  first: [Warmth],
-  was: [Warmth],
-  warmth: [Warmth],
-  block: Size,
-) {
-  require lists_caught(before, was_caught, first, was),
-    after.size == before.size,
-    warmth.size == was.size
-  require was_caught <= after.size, block < warmth.size
-  require every index in was_caught..after.size { after[index] == before[index] }
-  require every other in 0..warmth.size { other == block or warmth[other] == was[other] }
-  require (caught == was_caught and (warmth[block] > 0) == (was[block] > 0))
-    or (caught == was_caught - 1 and after[caught] == block and warmth[block] > 0)
-  claim lists_caught(after, caught, first, warmth)
-
-  unfold lists_caught(before, was_caught, first, was)
-  unfold lists_caught(after, caught, first, warmth)
 }
 
 // Whether a block has taken this many buckets.

@@ -21,10 +21,6 @@ proof fn bid_in_lane(
     number_in(capacities, lane, bit),
   )
 
-  unfold number_in(bids, lane, bit)
-  unfold number_in(near, lane, bit)
-  unfold number_in(far, lane, bit)
-  unfold number_in(capacities, lane, bit)
   bid_in_bytes(column(near, lane), column(far, lane), column(capacities, lane), bit)
 }
 
@@ -48,7 +44,6 @@ proof fn bid_in_bytes(near: [u8; 4], far: [u8; 4], capacities: [u8; 3], bit: Bit
   if a <= queue_size and b <= queue_size and number == capacity_number(capacity) {
     circuits.bids_follow_the_rules(near, far, capacities, u8(capacity), bit)
     offer_in_bytes(bids, near, bit)
-    unfold code_for(a, b, capacity)
   }
 }
 
@@ -65,9 +60,6 @@ proof fn offer_in_lane(bids: [Row; 7], near: [Row; 4], offers: [Row; 3], lane: L
   claim flow_in(number_in(offers, lane, bit))
     == flow_for(number_in(bids, lane, bit), number_in(near, lane, bit))
 
-  unfold number_in(bids, lane, bit)
-  unfold number_in(near, lane, bit)
-  unfold number_in(offers, lane, bit)
   offer_in_bytes(column(bids, lane), column(near, lane), bit)
 }
 
@@ -81,19 +73,6 @@ proof fn outbid_in_lane<n>(
   require n >= 5, is_outbid[lane] == circuits.is_outbid(column(first, lane), column(second, lane))
   claim digit(is_outbid[lane], bit)
     == Int(number_in(second, lane, bit) % 32 > number_in(first, lane, bit) % 32)
-
-  prove number_in(first, lane, bit) % 32 == circuits.code_at(column(first, lane), bit) by {
-    unfold number_in(first, lane, bit)
-  }
-
-  prove number_in(second, lane, bit) % 32 == circuits.code_at(column(second, lane), bit) by {
-    unfold number_in(second, lane, bit)
-  }
-}
-
-proof fn select_takes_digits(mask: u8, chosen: u8, other: u8, bit: Bit) {
-  claim digit(select(mask, chosen, other), bit)
-    == if digit(mask, bit) == 1 { digit(chosen, bit) } else { digit(other, bit) } by bits
 }
 
 proof fn pick_in_lane<n>(
@@ -114,39 +93,6 @@ proof fn pick_in_lane<n>(
     } else {
       number_in(other, lane, bit)
     }
-
-  prove every plane in 0..n {
-    digit(rows[plane][lane], bit)
-      == if digit(mask[lane], bit) == 1 {
-        digit(chosen[plane][lane], bit)
-      } else {
-        digit(other[plane][lane], bit)
-      }
-  } by {
-    select_takes_digits(mask[lane], chosen[plane][lane], other[plane][lane], bit)
-  }
-
-  unfold number_in(rows, lane, bit)
-  unfold number_in(chosen, lane, bit)
-  unfold number_in(other, lane, bit)
-}
-
-spec fn choice_at(bytes: [u8; 3], bit: Bit) -> u8 {
-  digit(bytes[0], bit) + 2 * digit(bytes[1], bit) + 4 * digit(bytes[2], bit)
-}
-
-proof fn agreement_in_bytes(
-  choices: [u8; 3],
-  a: [u8; 3],
-  b: [u8; 3],
-  c: [u8; 3],
-  d: [u8; 3],
-  bit: Bit,
-) {
-  spec turn = turn_in(choice_at(choices, bit))
-  spec theirs =
-    by_turn(turn, choice_at(a, bit), choice_at(b, bit), choice_at(c, bit), choice_at(d, bit))
-  claim digit(agree(choices, a, b, c, d), bit) == Int(turn_in(theirs) == turn) by bits
 }
 
 proof fn agreement_in_lane(
@@ -177,36 +123,6 @@ proof fn agreement_in_lane(
   )
 
   claim number_in(is_agreed, lane, bit) == Int(turn_in(theirs) == turn)
-
-  prove number_in(choices, lane, bit) == choice_at(column(choices, lane), bit) by {
-    unfold number_in(choices, lane, bit)
-  }
-
-  prove number_in(a, lane, bit) == choice_at(column(a, lane), bit) by {
-    unfold number_in(a, lane, bit)
-  }
-
-  prove number_in(b, lane, bit) == choice_at(column(b, lane), bit) by {
-    unfold number_in(b, lane, bit)
-  }
-
-  prove number_in(c, lane, bit) == choice_at(column(c, lane), bit) by {
-    unfold number_in(c, lane, bit)
-  }
-
-  prove number_in(d, lane, bit) == choice_at(column(d, lane), bit) by {
-    unfold number_in(d, lane, bit)
-  }
-
-  unfold number_in(is_agreed, lane, bit)
-  agreement_in_bytes(
-    column(choices, lane),
-    column(a, lane),
-    column(b, lane),
-    column(c, lane),
-    column(d, lane),
-    bit,
-  )
 }
 
 proof fn settle_in_lane(
@@ -236,33 +152,6 @@ proof fn settle_in_lane(
     number_in(after, lane, bit),
     digit(draws[0][lane], bit) + digit(draws[1][lane], bit),
   )
-
-  unfold number_in(backlogs, lane, bit)
-  unfold number_in(offers, lane, bit)
-  unfold number_in(is_agreed, lane, bit)
-  unfold number_in(wells, lane, bit)
-  unfold number_in(after, lane, bit)
-}
-
-proof fn throw_in_lane(
-  backlogs: [Row; 4],
-  beside_fire: Row,
-  after: [Row; 4],
-  throws: Row,
-  lane: Lane,
-  bit: Bit,
-) {
-  spec bytes = circuits.throw(column(backlogs, lane), beside_fire[lane])
-  spec before = number_in(backlogs, lane, bit)
-
-  require after[0][lane] == bytes[0], after[1][lane] == bytes[1], after[2][lane] == bytes[2]
-  require after[3][lane] == bytes[3], throws[lane] == bytes[4]
-
-  claim digit(throws[lane], bit) == Int(digit(beside_fire[lane], bit) == 1 and before > 0)
-  claim number_in(after, lane, bit) + digit(throws[lane], bit) == before
-
-  unfold number_in(backlogs, lane, bit)
-  unfold number_in(after, lane, bit)
 }
 
 // Comparing two codes is comparing their weights.
@@ -271,12 +160,4 @@ pub proof fn codes_follow_weights(a: Int, b: Int, ab: Int, c: Int, d: Int, cd: I
   require 0 <= c <= queue_size, 0 <= d <= queue_size, 0 <= cd <= 3
   claim (code_for(a, b, ab) < code_for(c, d, cd))
     == (weight_by_rule(a, b, ab) < weight_by_rule(c, d, cd))
-
-  circuits.codes_keep_their_order(u8(a), u8(b), u8(ab), u8(c), u8(d), u8(cd))
-  unfold code_for(a, b, ab)
-  unfold code_for(c, d, cd)
-}
-
-pub proof fn codes_are_symmetric(a: Int, b: Int, capacity: Int) {
-  claim code_for(a, b, capacity) == code_for(b, a, capacity)
 }

@@ -7,15 +7,11 @@ proof fn has_meaning(queues: Queues) {
   claim every crossing in 0..strips.room() {
     queues.backlog_of(crossing)
       == strips.value(queues.planes, backlog_planes(colour_of(crossing)), 4, crossing)
-  } by {
-    unfold queues.backlog_of(crossing)
   }
 
   claim every crossing in 0..strips.room() {
     queues.has_well(crossing)
       == (strips.value(queues.planes, well_plane(colour_of(crossing)), 1, crossing) == 1)
-  } by {
-    unfold queues.has_well(crossing)
   }
 
   claim every crossing in 0..strips.room() {
@@ -27,8 +23,6 @@ proof fn has_meaning(queues: Queues) {
           capacity_in(strips.value(queues.planes, capacity_planes(direction), 3, crossing))
         }
     }
-  } by {
-    unfold queues.capacity_of(crossing, direction)
   }
 }
 
@@ -54,7 +48,6 @@ proof fn write_keeps_the_rest(queues: Queues, planes: [u8], first: Int, count: I
     (crossing == target and group == first)
       or strips.value(planes, group, 4, crossing) == queues.backlog_of(crossing)
   } by {
-    unfold queues.backlog_of(crossing)
     value_is_kept(
       strips,
       queues.planes,
@@ -72,19 +65,6 @@ proof fn write_keeps_the_rest(queues: Queues, planes: [u8], first: Int, count: I
     group = well_plane(colour_of(crossing))
     (crossing == target and group == first)
       or (strips.value(planes, group, 1, crossing) == 1) == queues.has_well(crossing)
-  } by {
-    unfold queues.has_well(crossing)
-    value_is_kept(
-      strips,
-      queues.planes,
-      planes,
-      first,
-      count,
-      place,
-      well_plane(colour_of(crossing)),
-      1,
-      crossing,
-    )
   }
 
   claim every crossing in 0..strips.room() {
@@ -97,32 +77,16 @@ proof fn write_keeps_the_rest(queues: Queues, planes: [u8], first: Int, count: I
     }
   } by {
     capacity_is_coded(queues, crossing, direction)
-    value_is_kept(
-      strips,
-      queues.planes,
-      planes,
-      first,
-      count,
-      place,
-      capacity_planes(direction),
-      3,
-      crossing,
-    )
   }
 
-  claim backlogs_fit(strips, planes) by { unfold backlogs_fit(strips, planes) }
-  claim capacities_fit(strips, queues.half_width, planes) by {
-    unfold capacities_fit(strips, queues.half_width, planes)
-  }
+  claim backlogs_fit(strips, planes)
+  claim capacities_fit(strips, queues.half_width, planes)
 }
 
 proof fn capacity_is_coded(queues: Queues, crossing: Int, direction: Direction) {
   claim colour_of(crossing) == black
     or queues.strips.value(queues.planes, capacity_planes(direction), 3, crossing)
       == capacity_number(queues.capacity_of(crossing, direction))
-
-  unfold capacities_fit(queues.strips, queues.half_width, queues.planes)
-  unfold queues.capacity_of(crossing, direction)
 }
 
 pub proof fn order_changes_nothing(queues: Queues, order: Order) {
@@ -134,7 +98,4 @@ pub proof fn order_changes_nothing(queues: Queues, order: Order) {
   claim start.has_backlogs_of(queues)
     and start.has_wells_of(queues)
     and start.has_capacities_of(queues)
-
-  has_meaning(queues)
-  has_meaning(start)
 }

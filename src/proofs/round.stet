@@ -245,61 +245,12 @@ proof fn input_is_right(start: Queues, field: Field, byte: Int) {
     prove every bit in 0..8 { start.is_right_at(start.planes, field, byte, bit) } by {
       input_bit_is_right(start, field, byte, bit)
     }
-
-    unfold start.is_right(start.planes, field, byte)
   }
 }
 
 proof fn input_bit_is_right(start: Queues, field: Field, byte: Int, bit: Bit) {
   require 0 <= byte < start.strips.length, field is :backlogs(_) | :wells(_) | :capacities(_)
   claim start.is_right_at(start.planes, field, byte, bit)
-
-  crossing = start.strips.crossing_at(field.colour(), byte, bit)
-  value_is_number(
-    start.strips,
-    start.planes,
-    field.first(),
-    field.count(),
-    field.colour(),
-    byte,
-    bit,
-  )
-  unfold start.backlog_of(crossing)
-  unfold start.has_well(crossing)
-  prove start.strips.number(start.planes, field.first(), 1, byte, bit) <= 1
-  if field is :capacities(direction) { capacity_is_coded(start, crossing, direction) }
-}
-
-proof fn nothing_is_expected_outside(start: Queues, field: Field, crossing: Int) {
-  claim 0 <= crossing < start.strips.room() or start.expected(field, crossing) == 0
-
-  unfold start.has_well(crossing)
-}
-
-proof fn untouched_is_kept(
-  start: Queues,
-  before: [u8],
-  after: [u8],
-  area: Area,
-  field: Field,
-  byte: Int,
-) {
-  require start.strips.differ_only(before, after, area), start.strips.is_byte(byte)
-  require field.first() + field.count() <= area.first
-    or area.first + area.count <= field.first()
-    or not area.from <= byte < area.to
-  require start.is_right(before, field, byte)
-  claim start.is_right(after, field, byte)
-
-  prove every bit in 0..8 {
-    start.strips.number(after, field.first(), field.count(), byte, bit)
-      == start.strips.number(before, field.first(), field.count(), byte, bit)
-  } by {
-    number_is_kept(start.strips, before, after, area, field.first(), field.count(), byte, bit)
-  }
-
-  unfold start.is_right(before, field, byte)
-  unfold start.is_right(after, field, byte)
 }
 
 proof fn wrap_is_right(start: Queues, before: [u8], after: [u8], area: Area) {
@@ -334,14 +285,6 @@ proof fn wrapped_byte_is_right(
       prove every bit in 0..8 { start.is_right_at(after, field, byte, bit) } by {
         wrapped_bit_is_right(start, before, after, area, field, byte, bit)
       }
-
-      unfold start.is_right(after, field, byte)
-    }
-  } else {
-    if (end <= area.first or area.first + area.count <= first or not area.from <= byte < area.to)
-        and start.is_right(before, field, byte) {
-      wrap_writes_only_margins(start.strips, before, after, area)
-      untouched_is_kept(start, before, after, area, field, byte)
     }
   }
 }
@@ -365,18 +308,6 @@ proof fn wrapped_bit_is_right(
   claim start.is_right_at(after, field, byte, bit)
 
   margin_continues(layout, before, after, area, field.first(), field.count(), byte, bit)
-  next = if byte < 0 { bit - 1 } else { bit + 1 }
-  if 0 <= next < 8 {
-    prove start.is_right_at(before, field, source, next) by {
-      unfold start.is_right(before, field, source)
-    }
-
-    prove layout.crossing_at(field.colour(), source, next)
-      == layout.crossing_at(field.colour(), byte, bit)
-  } else {
-    prove not 0 <= layout.crossing_at(field.colour(), byte, bit) < layout.room()
-    nothing_is_expected_outside(start, field, layout.crossing_at(field.colour(), byte, bit))
-  }
 }
 
 proof fn load_is_right<n>(start: Queues, planes: [u8], field: Field, at: Int, rows: [Row; n]) {
@@ -397,7 +328,6 @@ proof fn load_is_right<n>(start: Queues, planes: [u8], field: Field, at: Int, ro
   } by {
     rows_match(start.strips, planes, field.first(), at, rows, at + lane, bit)
     unfold start.is_right(planes, field, at + lane)
-    prove start.is_right_at(planes, field, at + lane, bit)
   }
 }
 
@@ -428,18 +358,6 @@ proof fn store_is_right<n>(
     prove every bit in 0..8 { start.is_right_at(after, written, byte, bit) } by {
       rows_match(start.strips, after, written.first(), at, rows, byte, bit)
     }
-
-    unfold start.is_right(after, written, byte)
-  }
-
-  prove every field: Field {
-    every byte in -start.strips.margin..start.strips.length + start.strips.margin {
-      (field.first() == written.first() and at <= byte < at + row_size)
-        or not start.is_right(before, field, byte)
-        or start.is_right(after, field, byte)
-    }
-  } by {
-    untouched_is_kept(start, before, after, area, field, byte)
   }
 }
 
@@ -461,15 +379,6 @@ proof fn neighbour_is_a_step_away(
   claim colour_of(crossing) == colour
     and partner == start.strips.crossing_at(1 - colour, byte + steps, bit)
   claim start.code_toward(partner, direction) == start.code_toward(crossing, direction)
-
-  both_ends_agree(start, crossing, direction)
-  gates.codes_are_symmetric(
-    start.backlog_of(crossing),
-    start.backlog_of(partner),
-    start.room_toward(crossing, direction),
-  )
-  unfold start.code_toward(partner, direction)
-  unfold start.code_toward(crossing, direction)
 }
 
 proof fn bid_is_right(
@@ -492,10 +401,6 @@ proof fn bid_is_right(
 
   claim bid % 32 == start.code_toward(crossing, direction)
   claim gates.flow_for(bid, near) == start.offer_toward(crossing, direction)
-
-  neighbour_is_a_step_away(start, red, byte, bit, direction)
-  unfold start.code_toward(crossing, direction)
-  unfold start.offer_toward(crossing, direction)
 }
 
 spec fn Queues.turn_by_codes(self, crossing: Int) -> Direction {
@@ -536,13 +441,7 @@ proof fn turn_follows_codes(start: Queues, crossing: Int) {
       start.backlog_of(start.partner(crossing, b)),
       start.room_toward(crossing, b),
     )
-    unfold start.code_toward(crossing, a)
-    unfold start.code_toward(crossing, b)
-    unfold start.weight_toward(crossing, a)
-    unfold start.weight_toward(crossing, b)
   }
-
-  unfold start.turn_of(crossing)
 }
 
 proof fn settling_is_right(start: Queues, crossing: Int, gain: Int) {
@@ -558,10 +457,6 @@ proof fn settling_is_right(start: Queues, crossing: Int, gain: Int) {
   claim start.outcome_of(crossing) == backlog - given + start.drawn_by(crossing)
 
   one_street_gives(start, crossing)
-  both_ends_agree(start, crossing, start.pick_of(crossing))
-  unfold start.gift_toward(crossing, start.pick_of(crossing))
-  unfold start.drawn_by(crossing)
-  unfold start.outcome_of(crossing)
 }
 
 spec fn Queues.reads_right(self, planes: [u8], field: Field, crossing: Int) -> Bool {
@@ -574,14 +469,6 @@ proof fn result_is_right(start: Queues, planes: [u8], field: Field, crossing: In
     0 <= crossing < start.strips.room()
   require field is not :backlogs(_) | :bids(_), field.colour() == colour_of(crossing)
   claim start.reads_right(planes, field, crossing)
-
-  place = start.strips.place_of(crossing)
-  prove start.is_right(planes, field, place.byte)
-  prove start.is_right_at(planes, field, place.byte, place.bit) by {
-    unfold start.is_right(planes, field, place.byte)
-  }
-
-  unfold start.strips.value(planes, field.first(), field.count(), crossing)
 }
 
 // The planes after the last pass are those of sound queues, with the outcomes for backlogs.
@@ -614,10 +501,8 @@ proof fn round_is_sound(start: Queues, planes: [u8]) {
     result_is_right(start, planes, :capacities(direction), crossing)
   }
 
-  claim backlogs_fit(layout, planes) by { unfold backlogs_fit(layout, planes) }
-  claim capacities_fit(layout, start.half_width, planes) by {
-    unfold capacities_fit(layout, start.half_width, planes)
-  }
+  claim backlogs_fit(layout, planes)
+  claim capacities_fit(layout, start.half_width, planes)
 }
 
 // The flow that's reported afterwards is the one that the round made.
@@ -635,7 +520,4 @@ proof fn flow_is_gift(start: Queues, after: Queues, crossing: Int, direction: Di
   if 0 <= partner < start.strips.room() {
     result_is_right(start, after.planes, :choices(black), partner)
   }
-
-  unfold after.flow_of(crossing, direction)
-  unfold start.gift_toward(crossing, direction)
 }

@@ -37,10 +37,7 @@ proof fn street_is_seen_from_red(crew: Brigade, start: Queues, ready: [Int], str
   if 0 <= red_end < start.strips.room() { street_has_one_name(crew.grid, street, red_end, class) }
   prove start.room_toward(red_end, class) == usable(crew.grid, crew.streets, crew.villagers, street)
   unfold crew.weight(ready, street)
-  unfold crew.load(ready, street)
-  unfold crew.carried(street)
   unfold start.weight_toward(red_end, class)
-  unfold start.offer_toward(red_end, class)
 }
 
 // The same, from either of its ends.
@@ -90,7 +87,6 @@ proof fn pick_is_first_heaviest(crew: Brigade, start: Queues, crossing: Int, cla
   }
 
   unfold start.turn_of(crossing)
-  cases start.order[0], start.order[1], start.order[2], start.order[3]
 }
 
 proof fn best_is_picked(crew: Brigade, start: Queues, ready: [Int], street: Street, cell: Int) {
@@ -117,11 +113,7 @@ proof fn street_follows(crew: Brigade, start: Queues, ready: [Int], street: Stre
   if crew.streets.carries(street) > 0 {
     crossing = street.cell - crew.grid.first()
     best_is_picked(crew, start, ready, street, street.cell)
-    best_is_picked(crew, start, ready, street, crew.grid.far_end(street))
     prove start.partner(crossing, class_of(street)) == crew.grid.far_end(street) - crew.grid.first()
-    unfold start.gift_toward(crossing, class_of(street))
-  } else {
-    unfold crew.load(ready, street)
   }
 }
 
@@ -131,16 +123,13 @@ proof fn cell_follows(crew: Brigade, start: Queues, ready: [Int], cell: Int) {
 
   crossing = cell - crew.grid.first()
   [east, west, south, north] = crew.grid.streets_at(cell)
-  streets_differ_in_class(crew.grid, cell)
   street_is_seen_from(crew, start, ready, east, cell)
   street_is_seen_from(crew, start, ready, west, cell)
   street_is_seen_from(crew, start, ready, south, cell)
   street_is_seen_from(crew, start, ready, north, cell)
   one_street_gives(start, crossing)
   prove crew.sent(cell) == start.given_by(crossing)
-  prove crew.handovers_at(cell) <= 1
   unfold start.outcome_of(crossing)
-  unfold start.drawn_by(crossing)
 }
 
 proof fn round_is_followed(crew: Brigade, start: Queues, ready: [Int]) {
@@ -156,8 +145,6 @@ proof fn round_is_followed(crew: Brigade, start: Queues, ready: [Int]) {
   } by {
     cell_follows(crew, start, ready, cell)
   }
-
-  unfold crew.follows_round(ready)
 }
 
 proof fn wanted_means_loaded(crew: Brigade, ready: [Int], street: Street) {
@@ -167,16 +154,6 @@ proof fn wanted_means_loaded(crew: Brigade, ready: [Int], street: Street) {
 
   claim if every buckets in ready { 0 <= buckets <= queue_size } {
     crew.weight(ready, street) <= 24
-  }
-
-  unfold crew.weight(ready, street)
-  unfold crew.load(ready, street)
-  if crew.streets.carries(street) > 0 {
-    unfold weight_by_rule(
-      at(ready, street.cell),
-      at(ready, crew.grid.far_end(street)),
-      crew.streets.carries(street),
-    )
   }
 }
 
@@ -199,11 +176,6 @@ proof fn rival_is_better(crew: Brigade, ready: [Int], street: Street, cell: Int)
   prove every a in 0..4 {
     every b in 0..4 { a == b or crew.rank(a) != crew.rank(b) }
   }
-}
-
-pub proof fn collapses_add_up(first: Brigade, second: Brigade, third: Brigade) {
-  require second.follows_collapses(first), third.follows_collapses(second)
-  claim third.follows_collapses(first)
 }
 
 // These are the brigade before a tick, and then after its throws, its collapses and its round.

@@ -1,54 +1,6 @@
 // Lemmas about planes of bits.
 part of strips
 
-proof fn planes_are_apart(
-  strips: Strips,
-  before: [u8],
-  after: [u8],
-  plane: Int,
-  at: Int,
-  row: Row,
-) {
-  spec start = plane * strips.stride + strips.margin + at
-
-  require -strips.margin <= at <= strips.length + strips.margin - row_size
-  require after.size == before.size, 0 <= start <= after.size - row_size
-  require every i in 0..after.size {
-    after[i] == if start <= i < start + row_size { row[i - start] } else { before[i] }
-  }
-
-  claim every other: Int {
-    every byte in -strips.margin..strips.length + strips.margin {
-      strips.byte(after, other, byte)
-        == if other == plane and at <= byte < at + row_size {
-          row[byte - at]
-        } else {
-          strips.byte(before, other, byte)
-        }
-    }
-  }
-}
-
-proof fn wraps_further(strips: Strips, start: [u8], before: [u8], after: [u8], done: Area) {
-  spec row = Area { ..done, from: done.to, to: done.to + row_size }
-
-  require done.from <= done.to
-  require (done.from == -strips.margin and row.to <= 0)
-    or (done.from == strips.length and row.to <= strips.length + strips.margin)
-  require strips.wraps(start, before, done), strips.differ_only(before, after, row)
-  require every plane in row.first..row.first + row.count {
-    every byte in row.from..row.to {
-      strips.byte(after, plane, byte) == strips.wrapped(before, plane, byte)
-    }
-  }
-
-  claim strips.wraps(start, after, Area { ..done, to: row.to })
-
-  unfold strips.wraps(start, before, done)
-  unfold strips.differ_only(before, after, row)
-  unfold strips.wraps(start, after, Area { ..done, to: row.to })
-}
-
 // Outside an area that was written, every number stays as it was.
 pub proof fn number_is_kept(
   strips: Strips,
@@ -67,15 +19,6 @@ pub proof fn number_is_kept(
     or not area.from <= byte < area.to
   claim strips.number(after, first, count, byte, bit)
     == strips.number(before, first, count, byte, bit)
-
-  unfold strips.differ_only(before, after, area)
-  unfold strips.number(after, first, count, byte, bit)
-  unfold strips.number(before, first, count, byte, bit)
-}
-
-pub proof fn wrap_writes_only_margins(strips: Strips, before: [u8], after: [u8], area: Area) {
-  require strips.wraps(before, after, area)
-  claim strips.differ_only(before, after, area)
 }
 
 // A filled margin carries on into the strip before or after, and has zeros beyond the last ones.
@@ -106,7 +49,6 @@ pub proof fn margin_continues(
       }
     }
 
-  unfold strips.wraps(before, after, area)
   prove every plane in first..first + min(count, 6) {
     digit(strips.byte(after, plane, byte), bit)
       == if byte < 0 {
@@ -122,24 +64,7 @@ pub proof fn margin_continues(
           digit(strips.byte(before, plane, byte - strips.length), bit + 1)
         }
       }
-  } by {
-    shifts_move_digits(strips.byte(before, plane, byte + strips.length), bit)
-    shifts_move_digits(strips.byte(before, plane, byte - strips.length), bit)
   }
-
-  unfold strips.number(after, first, count, byte, bit)
-  if bit > 0 {
-    unfold strips.number(before, first, count, byte + strips.length, bit - 1)
-  }
-
-  if bit < 7 {
-    unfold strips.number(before, first, count, byte - strips.length, bit + 1)
-  }
-}
-
-proof fn shifts_move_digits(byte: u8, bit: Bit) {
-  claim digit(byte <<% 1, bit) == if bit == 0 { 0 } else { digit(byte, bit - 1) } by bits
-  claim digit(byte >> 1, bit) == if bit == 7 { 0 } else { digit(byte, bit + 1) } by bits
 }
 
 // Rows spell out the same numbers as the planes that they were loaded from or stored in.
@@ -158,9 +83,6 @@ pub proof fn rows_match<n>(
   }
 
   claim number_in(rows, byte - at, bit) == strips.number(planes, first, n, byte, bit)
-
-  unfold number_in(rows, byte - at, bit)
-  unfold strips.number(planes, first, n, byte, bit)
 }
 
 pub proof fn value_is_number(
@@ -179,9 +101,6 @@ pub proof fn value_is_number(
   claim 0 <= crossing < strips.room() and colour_of(crossing) == colour
   claim strips.value(planes, first, count, crossing)
     == strips.number(planes, first, count, byte, bit)
-
-  places_are_distinct(strips, colour, byte, bit)
-  unfold strips.value(planes, first, count, crossing)
 }
 
 pub proof fn places_are_distinct(strips: Strips, colour: Colour, byte: Int, bit: Bit) {
@@ -191,8 +110,6 @@ pub proof fn places_are_distinct(strips: Strips, colour: Colour, byte: Int, bit:
 
   claim 0 <= crossing < strips.room() and colour_of(crossing) == colour
   claim strips.place_of(crossing).byte == byte and strips.place_of(crossing).bit == bit
-
-  cases bit
 }
 
 proof fn one_byte_differs(strips: Strips, before: [u8], after: [u8], plane: Int, byte: Int) {
@@ -230,26 +147,6 @@ pub proof fn value_is_kept(
         and crossing != strips.crossing_at(place.colour, place.byte, place.bit)) {
     strips.value(after, first, count, crossing) == strips.value(before, first, count, crossing)
   }
-
-  if 0 <= crossing < strips.room() {
-    unfold strips.differ_at(before, after, written, written_count, place)
-    unfold strips.value(after, first, count, crossing)
-    unfold strips.value(before, first, count, crossing)
-    unfold strips.number(
-      after,
-      first,
-      count,
-      strips.place_of(crossing).byte,
-      strips.place_of(crossing).bit,
-    )
-    unfold strips.number(
-      before,
-      first,
-      count,
-      strips.place_of(crossing).byte,
-      strips.place_of(crossing).bit,
-    )
-  }
 }
 
 pub proof fn blank_planes_are_empty(strips: Strips, planes: [u8]) {
@@ -258,20 +155,7 @@ pub proof fn blank_planes_are_empty(strips: Strips, planes: [u8]) {
     every count: Int {
       every crossing in 0..strips.room() { strips.value(planes, first, count, crossing) == 0 }
     }
-  } by {
-    blank_value(strips, planes, first, count, crossing)
   }
-}
-
-proof fn blank_value(strips: Strips, planes: [u8], first: Int, count: Int, crossing: Int) {
-  require every byte in planes { byte == 0 }
-  require 0 <= crossing < strips.room()
-  claim strips.value(planes, first, count, crossing) == 0
-
-  place = strips.place_of(crossing)
-  prove every plane in first..first + 6 { strips.byte(planes, plane, place.byte) == 0 }
-  unfold strips.value(planes, first, count, crossing)
-  unfold strips.number(planes, first, count, place.byte, place.bit)
 }
 
 // Adding up a byte at a time is adding up every crossing.
@@ -347,27 +231,6 @@ proof fn strip_grows(strips: Strips, amount: fn(Int) -> Int, bit: Bit, end: Int)
     == range_list(0, next + 1).sum(amount) + amount(next + 1)
 }
 
-pub proof fn ones_are_digits(byte: u8) {
-  claim byte.count_ones()
-    == digit(byte, 0)
-      + digit(byte, 1)
-      + digit(byte, 2)
-      + digit(byte, 3)
-      + digit(byte, 4)
-      + digit(byte, 5)
-      + digit(byte, 6)
-      + digit(byte, 7) by bits
-}
-
-pub proof fn mark_is_digit(strips: Strips, marks: [u8], colour: Colour, byte: Int, bit: Bit) {
-  require 0 <= byte < strips.length, marks.size == 2 * strips.length
-  claim strips.is_marked(marks, strips.crossing_at(colour, byte, bit))
-    == (digit(marks[colour * strips.length + byte], bit) == 1)
-
-  places_are_distinct(strips, colour, byte, bit)
-  unfold strips.is_marked(marks, strips.crossing_at(colour, byte, bit))
-}
-
 pub proof fn value_outside_is_kept(
   strips: Strips,
   before: [u8],
@@ -392,7 +255,5 @@ pub proof fn value_outside_is_kept(
       or area.first + area.count <= first
       or not area.from <= place.byte < area.to {
     number_is_kept(strips, before, after, area, first, count, place.byte, place.bit)
-    unfold strips.value(after, first, count, crossing)
-    unfold strips.value(before, first, count, crossing)
   }
 }

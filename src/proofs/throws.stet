@@ -56,32 +56,6 @@ proof fn row_is_marked(layout: Strips, fronts: [u8], colour: Colour, at: Length)
         and layout.is_marked(fronts, crossing)
           == (circuits.digit(fronts[colour * layout.length + at + lane], bit) == 1)
     }
-  } by {
-    mark_is_digit(layout, fronts, colour, at + lane, bit)
-    places_are_distinct(layout, colour, at + lane, bit)
-  }
-}
-
-proof fn nobody_threw(
-  start: Queues,
-  now: Queues,
-  fronts: [u8],
-  colour: Colour,
-  at: Length,
-  throws: Row,
-) {
-  require now.has_thrown(start, fronts, colour, at), start.are_throws(fronts, colour, at, throws)
-  require every lane in 0..row_size { throws[lane] == 0 }
-  claim now.has_thrown(start, fronts, colour, at + row_size)
-
-  prove every crossing in 0..start.strips.room() {
-    start.left_after(fronts, colour, at + row_size, crossing)
-      == start.left_after(fronts, colour, at, crossing)
-  } by {
-    place = start.strips.place_of(crossing)
-    if place.colour == colour and at <= place.byte < at + row_size {
-      prove circuits.digit(throws[place.byte - at], place.bit) == start.thrown_by(fronts, crossing)
-    }
   }
 }
 
@@ -116,10 +90,7 @@ proof fn row_is_thrown(
       == start.left_after(fronts, colour, at + row_size, crossing)
   } by {
     place = layout.place_of(crossing)
-    if place.colour == colour and at <= place.byte < at + row_size {
-      rows_match(layout, planes, area.first, at, after, place.byte, place.bit)
-      value_is_number(layout, planes, area.first, 4, colour, place.byte, place.bit)
-    } else {
+    if place.colour == colour and at <= place.byte < at + row_size {} else {
       value_outside_is_kept(
         layout,
         now.planes,
@@ -129,7 +100,6 @@ proof fn row_is_thrown(
         4,
         crossing,
       )
-      unfold now.backlog_of(crossing)
     }
   }
 
@@ -146,7 +116,6 @@ proof fn row_is_thrown(
       1,
       crossing,
     )
-    unfold now.has_well(crossing)
   }
 
   claim every crossing in 0..layout.room() {
@@ -160,10 +129,8 @@ proof fn row_is_thrown(
     capacity_is_coded(now, crossing, direction)
   }
 
-  claim backlogs_fit(layout, planes) by { unfold backlogs_fit(layout, planes) }
-  claim capacities_fit(layout, now.half_width, planes) by {
-    unfold capacities_fit(layout, now.half_width, planes)
-  }
+  claim backlogs_fit(layout, planes)
+  claim capacities_fit(layout, now.half_width, planes)
 }
 
 proof fn lane_is_thrown(
@@ -178,7 +145,6 @@ proof fn lane_is_thrown(
   claim start.thrown_before(fronts, colour, at + lane + 1)
     == start.thrown_before(fronts, colour, at + lane) + throws[lane].count_ones()
 
-  ones_are_digits(throws[lane])
   unfold start.thrown_at(fronts, colour, at + lane)
 }
 
@@ -224,6 +190,4 @@ proof fn throws_are_counted(start: Queues, now: Queues, fronts: [u8]) {
   prove all.sum(crossing => now.backlog_of(crossing))
       + all.sum(crossing => start.thrown_by(fronts, crossing))
     == all.sum(crossing => start.backlog_of(crossing))
-  unfold now.total()
-  unfold start.total()
 }

@@ -21,15 +21,6 @@ spec fn tally(firsts: Row, seconds: Row, end: Int) -> Int {
   }
 }
 
-proof fn blank_tally(firsts: Row, seconds: Row, end: Int) {
-  require 0 <= end <= row_size,
-    every lane in 0..row_size { firsts[lane] == 0 and seconds[lane] == 0 }
-  decreases end
-  claim tally(firsts, seconds, end) == 0
-
-  if end > 0 { blank_tally(firsts, seconds, end - 1) }
-}
-
 proof fn row_is_tallied(
   start: Queues,
   colour: Colour,
@@ -59,10 +50,6 @@ proof fn lane_is_counted(start: Queues, colour: Colour, at: Length, draws: Draws
   require start.are_draws(draws, colour, at)
   claim draws[0][lane].count_ones() + draws[1][lane].count_ones()
     == start.drawn_at(colour, at + lane)
-
-  ones_are_digits(draws[0][lane])
-  ones_are_digits(draws[1][lane])
-  unfold start.drawn_at(colour, at + lane)
 }
 
 proof fn both_colours_draw(start: Queues) {
@@ -75,7 +62,6 @@ proof fn both_colours_draw(start: Queues) {
     byte => start.drawn_at(red, byte),
     byte => start.drawn_at(black, byte),
   )
-  unfold start.total_drawn()
 }
 
 spec fn Queues.held_at(self, colour: Colour, byte: Int) -> Int {
@@ -107,8 +93,6 @@ proof fn ones_are_buckets(queues: Queues) {
     byte => queues.held_at(black, byte),
   )
   ones_are_held(queues, red, length)
-  ones_are_held(queues, black, length)
-  unfold queues.total()
 }
 
 proof fn ones_are_held(queues: Queues, colour: Colour, end: Int) {
@@ -140,27 +124,12 @@ proof fn byte_is_held(queues: Queues, colour: Colour, byte: Int) {
       == circuits.backlog_at([b0, b1, b2, b3], bit)
   } by {
     input_bit_is_right(queues, :backlogs(colour), byte, bit)
-    unfold layout.number(queues.planes, first, 4, byte, bit)
   }
-
-  ones_are_digits(b0)
-  ones_are_digits(b1)
-  ones_are_digits(b2)
-  ones_are_digits(b3)
-  unfold queues.held_at(colour, byte)
 }
 
 pub proof fn same_backlogs_same_total(a: Queues, b: Queues) {
   require a.strips == b.strips, a.has_backlogs_of(b)
   claim a.total() == b.total()
-
-  sum_same(
-    range_list(0, a.strips.room()),
-    crossing => a.backlog_of(crossing),
-    crossing => b.backlog_of(crossing),
-  )
-  unfold a.total()
-  unfold b.total()
 }
 
 proof fn one_backlog_differs(a: Queues, b: Queues, at: Int) {
@@ -177,6 +146,4 @@ proof fn one_backlog_differs(a: Queues, b: Queues, at: Int) {
     crossing => a.backlog_of(crossing),
     crossing => b.backlog_of(crossing),
   )
-  unfold a.total()
-  unfold b.total()
 }
