@@ -73,3 +73,9 @@ test "a screen that's too small says so" (columns: u8, rows: u8) {
   expect text.contains("Turn 1") == (columns >= 80 and rows >= 24)
   if 20 <= columns < 80 and rows > 0 { expect text.contains("Enlarge") }
 }
+
+test "space doesn't end a turn while the screen is too small to show it" {
+  var screen = Screen.new((79, 24))
+  expect screen.press(" ").contains("Enlarge")
+  expect screen.state.game.arguments() == "--seed 7"
+}
