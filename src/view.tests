@@ -79,3 +79,20 @@ test "space doesn't end a turn while the screen is too small to show it" {
   expect screen.press(" ").contains("Enlarge")
   expect screen.state.game.arguments() == "--seed 7"
 }
+
+test "keys act just while the village is shown, and q always quits" (
+  steps: List<(Bool, Bool, u8)>,
+) {
+  var screen = Screen.new(), reference = Screen.new()
+  for (is_narrow, is_short, choice) in steps.first_items(12) {
+    key = ["h", "j", "k", "l", "\x1b[A", "v", "w", "u", " "][choice % 9]
+    screen.session.resize((80 - Int(is_narrow), 24 - Int(is_short)))
+    if screen.press("").contains("Turn") { _ = reference.press(key) }
+    _ = screen.press(key)
+    expect screen.state.game.moves == reference.state.game.moves
+    expect screen.state.cursor == reference.state.cursor
+  }
+
+  _ = screen.press("q")
+  expect screen.session.has_quit()
+}
