@@ -33,5 +33,6 @@
   start of a longer one. It sizes the village so that about nine crossings in ten have a villager, and
   digs one spring in ten.
 - Numbers of villagers and ticks go up to 4,294,967,295. A villager takes about 10 bytes of memory.
+- While the terminal is smaller than 80 by 24, the game is paused, and its only key is `q`.
 - A move on the command line that can't be made exits with 1. A bad option, or `play` with no
   terminal, exits with 2.

@@ -54,6 +54,19 @@ const cursor_keys: List<(Key, Char, Int, Int)> = [
 ]
 
 pub fn show(edit state: App) {
+  ui.with_size((columns, rows) => {
+    if columns >= screen_columns and rows >= screen_rows {
+      show_game(edit state)
+    } else {
+      ui.canvas((edit frame) => ask_for_room(edit frame))
+    }
+  })
+
+  if ui.is_pressed(:char('q')) { ui.quit() }
+}
+
+// The game's keys are handled here, so that no move can be made unseen.
+fn show_game(edit state: App) {
   ui.canvas((edit frame) => draw(edit frame, state))
 
   for (arrow, letter, right, down) in cursor_keys {
@@ -64,17 +77,15 @@ pub fn show(edit state: App) {
   if ui.is_pressed(:char('w')) { state.play(:well(state.cursor)) }
   if ui.is_pressed(:char(' ')) { state.play(:end_turn) }
   if ui.is_pressed(:char('u')) { state.undo() }
-  if ui.is_pressed(:char('q')) { ui.quit() }
   if state.playback is not none and ui.every("tick", tick_time) { state.show_next_tick() }
 }
 
-fn draw(edit frame: Frame, state: App) {
-  if frame.columns < screen_columns or frame.rows < screen_rows {
-    frame.put(0, 0, "Enlarge this to {screen_columns} by {screen_rows},", Style {})
-    frame.put(0, 1, "or press q to quit.", Style {})
-    return
-  }
+fn ask_for_room(edit frame: Frame) {
+  frame.put(0, 0, "Enlarge this to {screen_columns} by {screen_rows},", Style {})
+  frame.put(0, 1, "or press q to quit.", Style {})
+}
 
+fn draw(edit frame: Frame, state: App) {
   frame.put(0, 0, status(state), Style { bold: true })
   map.each_labeled_line(state.village(), (number, marks) => {
     put_marks(edit frame, map_top + number, marks)
