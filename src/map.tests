@@ -1,6 +1,7 @@
 import random
 import ./deck { Deck }
 import ./fire { House }
+import ./game { Game }
 import ./grid { Grid }
 import ./plan { Plan }
 import ./schedule { Schedule }
@@ -54,4 +55,23 @@ test "each kind of street, crossing and house has its own mark" {
 
   (column, row) = position(Spot { column: 2, row: 0 })
   expect drawn(village)[row].char_list()[column] == '0'
+}
+
+// The three characters to the south-east of a crossing.
+fn house_on(lines: [Text], spot: Spot) -> Text {
+  (column, line) = position(spot)
+  lines[line + 1].pad_end(80).char_list()[column + 1..column + 4].map(char => "{char}").join("")
+}
+
+test "a house that was put out with little left to burn is marked before it catches again" {
+  moves = """
+    wh7 vh7 . . vg7 . . vg6 vf6 ve6 . vd6 . . vc6 . vd7 . wc8 vc8 wp6 vp6 vo6 . . vd5 . vh6 .
+    vb8 vb7 vb6 .
+    """
+  var played = Game.replay(188, moves.words().map(word => "{word}"))
+  d6 = Spot { column: 3, row: 5 }
+  before = house_on(drawn(played.village), d6)
+  played.play(:end_turn)
+  expect house_on(drawn(played.village), d6) == "..."
+  expect before == "~!~"
 }
