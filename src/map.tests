@@ -75,3 +75,25 @@ test "a house that was put out with little left to burn is marked before it catc
   expect house_on(drawn(played.village), d6) == "..."
   expect before == "~!~"
 }
+
+test "whatever state a house is in, it's marked two turns before it falls" (seed: u32) {
+  var rng = random.new(seed)
+  grid = Grid { width: 5, height: 3 }
+  spots = List.filled_by(8, i => Spot { column: i % 4, row: i / 4 })
+  var layout = Plan.empty(grid)
+  for spot in spots {
+    (fuel, damp) = (u8(rng.between(1, 30)), u8(rng.between(1, 40)))
+    heat = if rng.chance(0.3) { u8(rng.between(1, 60)) } else { 0 }
+    layout.fire.build(grid.cell(spot), House { fuel, damp, heat })
+  }
+
+  sparked: List<Size> = rng.sample(spots, 3).map(spot => grid.cell(spot))
+  layout.sparks = Schedule.new(Deck.of(sparked), 1, 10)
+  var village = Village.new(layout, rng)
+  before = drawn(village)
+  for _ in 0..2 * game.ticks_per_turn { village.tick() }
+  after = drawn(village)
+  for spot in spots {
+    if house_on(after, spot) == "..." { expect house_on(before, spot).contains("!") }
+  }
+}
