@@ -23,8 +23,11 @@ villagers each turn and a well every 8 turns. They stay where they're put.
     │/*\^/~\│...╎      ( )  a spring    [ ]  a well   /~\  scorched by a neighbour
     ·╌╌[8]>╌4╌!╌·      ╌─═  carries 1, 2, 3 a tick    /*\  alight
                        >^   a handover                ***  hot enough to spread
-                       !    falls within two turns    ...  a ruin
+                       !    may fall in two turns     ...  a ruin
                        x    a fallen street
+
+A street with a `!` will fall within two turns. A house with one has at most two turns of burning left
+in it, and keeps the mark if it's put out.
 
 Short lines deliver fastest, a young fire takes the least water, and a loop survives a cave-in.
 
@@ -94,6 +97,6 @@ Whole villages are compared with a slow, plain version in every tick (src/plain.
 - Water gets around a fallen street, and along lines of any mix of streets. The proofs are about one
   tick, and don't say that it ever arrives.
 - The same seed and moves replay the same game, also from the printed command, and known runs of up
-  to 2 million villagers print what they always have.
+  to 2 million villagers end as they always have.
 - Village generation, apart from its streets staying inside the village.
 - The score, the map, the printed totals, the keys, and the speed of the unattended mode.

@@ -21,7 +21,8 @@ pub type Ink =
 
 pub data Mark { text: Text, ink: Ink }
 
-// A street or a house is marked with a ! if it's due to fall within this many ticks.
+// A ! marks a street that's due to fall within this many ticks, and a house that they could burn
+// down, even if it isn't alight yet.
 const warning_ticks = 20
 
 // Returns the character and the line at which a labeled map has a crossing.
@@ -105,17 +106,18 @@ fn street_middle(village: Village, cracked: Set<Street>, street: Street) -> Mark
 
 fn block(village: Village, cell: Int) -> Mark {
   house = village.fire.house(cell)
-  if village.fire.is_ruin(cell) {
-    Mark { text: "...", ink: :rubble }
-  } else if house.fuel == 0 {
-    Mark { text: "   ", ink: :ground }
-  } else if house.heat >= fire.blazing_heat {
-    Mark { text: if house.fuel <= warning_ticks { "*!*" } else { "***" }, ink: :blaze }
+  if village.fire.is_ruin(cell) { return Mark { text: "...", ink: :rubble } }
+  if house.fuel == 0 { return Mark { text: "   ", ink: :ground } }
+
+  (sound, failing, ink) = if house.heat >= fire.blazing_heat {
+    ("***", "*!*", Ink.blaze)
   } else if house.heat > 0 {
-    Mark { text: if house.fuel <= warning_ticks { "/!\\" } else { "/*\\" }, ink: :flame }
+    (`/*\`, `/!\`, Ink.flame)
   } else if village.fire.is_scorched(cell) {
-    Mark { text: "/~\\", ink: :smoke }
+    (`/~\`, "~!~", Ink.smoke)
   } else {
-    Mark { text: "/_\\", ink: :house }
+    (`/_\`, "_!_", Ink.house)
   }
+
+  Mark { text: if house.fuel <= warning_ticks { failing } else { sound }, ink }
 }

@@ -40,7 +40,7 @@ const legend: List<List<(Str, Ink, Str)>> = [
     (`/*\`, :flame, "alight"),
     ("***", :blaze, "spreading"),
     ("...", :rubble, "ruin"),
-    ("!", :cracked, "about to fall"),
+    ("!", :cracked, "may fall soon"),
   ],
 ]
 
