@@ -97,3 +97,11 @@ test "whatever state a house is in, it's marked two turns before it falls" (seed
     if house_on(after, spot) == "..." { expect house_on(before, spot).contains("!") }
   }
 }
+
+test "a house that the rain will save isn't marked" {
+  var played = Game.replay(7, List.filled(game.turns - 1, "."))
+  b4 = Spot { column: 1, row: 3 }
+  before = house_on(drawn(played.village), b4)
+  played.play(:end_turn)
+  expect (before, house_on(drawn(played.village), b4)) == ("***", "***")
+}
