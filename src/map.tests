@@ -105,3 +105,26 @@ test "a house that the rain will save isn't marked" {
   played.play(:end_turn)
   expect (before, house_on(drawn(played.village), b4)) == ("***", "***")
 }
+
+// With no water, nothing that's marked can be saved.
+test "in an idle game, every ! comes true in two turns, and every ruin had one" (seed: u64) {
+  set_time_limit(120s)
+  var played = Game.new(seed), maps = List<List<List<Char>>>()
+  loop {
+    maps.push(drawn(played.village).map(line => line.pad_end(80).char_list()))
+    if played.is_over() { break }
+    played.play(:end_turn)
+  }
+
+  for turn, lines in maps {
+    later = maps[min(turn + 2, game.turns)]
+    for row, line in lines {
+      for column, mark in line {
+        becomes = later[row][column]
+        is_middle_of_ruin = column % 4 == 1 and becomes == '.'
+        if mark == '!' { expect becomes is 'x' | '.' }
+        if is_middle_of_ruin { expect mark is '!' | '.' }
+      }
+    }
+  }
+}
