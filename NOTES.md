@@ -28,7 +28,8 @@
   chosen at random. That street isn't marked beforehand, though the house is.
 - Sparks hit one house in 8, over the first nine tenths of a game, and one street in 5 caves in. The
   seed fixes where and when. Nothing is rebuilt, and no villager or well is ever harmed.
-- A house that's still burning when the rain comes counts as standing.
+- A house that's still burning when the rain comes counts as standing, and the map doesn't warn of a
+  fall that the rain would prevent.
 - An unattended run spreads the same bad luck over however many ticks it has, so a short run isn't the
   start of a longer one. It sizes the village so that about nine crossings in ten have a villager, and
   digs one spring in ten.

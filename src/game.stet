@@ -100,6 +100,8 @@ pub fn Game.undone(self) -> Game? {
   earlier
 }
 
+pub fn ticks_to_rain(village: Village) -> Int { turns * ticks_per_turn - village.ticks }
+
 // The percentage of the houses that stand, rounded down.
 pub fn score(village: Village) -> Int {
   damage = village.damage()

@@ -1,6 +1,7 @@
 // The text map. A crossing is one character, with three between it and the next in its row and one
 // line between rows. Everything can be told apart without colour.
 import ./fire
+import ./game
 import ./grid { Spot, Street }
 import ./move
 import ./village { Village }
@@ -30,8 +31,13 @@ pub fn position(spot: Spot) -> (Int, Int) { (4 * spot.column + 3, 2 * spot.row +
 
 // Calls `show` with each line's number and marks, from the top down.
 pub fn each_line(village: Village, show: fn(Int, [Mark])) {
+  each_line_within(village, warning_ticks, show)
+}
+
+// `horizon` is how many ticks ahead a ! looks.
+fn each_line_within(village: Village, horizon: Int, show: fn(Int, [Mark])) {
   grid = village.grid
-  cracked = village.cave_ins_within(warning_ticks)
+  cracked = village.cave_ins_within(horizon)
   for row in 0..grid.height {
     var crossings = List<Mark>(), blocks: List<Mark> = [Mark { text: " ", ink: :ground }]
     for column in 0..grid.width {
@@ -39,7 +45,7 @@ pub fn each_line(village: Village, show: fn(Int, [Mark])) {
       crossings.extend(crossing_marks(village, cell))
       crossings.push(street_middle(village, cracked, Street { cell, heading: :east }))
       blocks.push(street_middle(village, cracked, Street { cell, heading: :south }))
-      blocks.push(block(village, cell))
+      blocks.push(block(village, cell, horizon))
     }
 
     show(2 * row, crossings)
@@ -47,13 +53,14 @@ pub fn each_line(village: Village, show: fn(Int, [Mark])) {
   }
 }
 
-// Like `each_line`, with a letter above each column and a number beside each row, as in moves.
+// Like `each_line`, for a game. It has a letter above each column and a number beside each row, as
+// in moves, and warns of nothing that the rain would prevent.
 pub fn each_labeled_line(village: Village, show: fn(Int, [Mark])) {
   require village.grid.width <= move.columns, village.grid.height <= move.rows
 
   letters = List.filled_by(village.grid.width, column => "   {move.column_name(column)}")
   show(0, [Mark { text: letters.join(""), ink: :ground }])
-  each_line(village, (number, marks) => {
+  each_line_within(village, min(warning_ticks, game.ticks_to_rain(village)), (number, marks) => {
     label: Text = if number % 2 == 0 { "{number / 2 + 1} " } else { "  " }
     show(number + 1, [Mark { text: label, ink: :ground }] + marks)
   })
@@ -104,7 +111,7 @@ fn street_middle(village: Village, cracked: Set<Street>, street: Street) -> Mark
   }
 }
 
-fn block(village: Village, cell: Int) -> Mark {
+fn block(village: Village, cell: Int, horizon: Int) -> Mark {
   house = village.fire.house(cell)
   if village.fire.is_ruin(cell) { return Mark { text: "...", ink: :rubble } }
   if house.fuel == 0 { return Mark { text: "   ", ink: :ground } }
@@ -119,5 +126,5 @@ fn block(village: Village, cell: Int) -> Mark {
     (`/_\`, "_!_", Ink.house)
   }
 
-  Mark { text: if house.fuel <= warning_ticks { failing } else { sound }, ink }
+  Mark { text: if house.fuel <= horizon { failing } else { sound }, ink }
 }
