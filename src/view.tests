@@ -48,6 +48,7 @@ test "the game ends with its verdict, whatever is pressed afterwards" {
   var screen = Screen.new()
   expect screen.press(" ".repeat(31)).contains("The rain has come too late.")
   expect screen.press("v").contains("The rain has come too late.")
+  expect screen.press("u").contains("The rain has come too late.")
   _ = screen.press("q")
   expect screen.session.has_quit()
 }
