@@ -53,6 +53,19 @@ test "the game ends with its verdict, whatever is pressed afterwards" {
   expect screen.session.has_quit()
 }
 
+test "no key takes a finished game's verdict off the screen" {
+  var screen = Screen.new()
+  _ = screen.press(" ".repeat(game.turns))
+  events = screen.session.active_events()
+  screen.session.send_event(events[each(0..events.size)])
+  for _ in 0..game.ticks_per_turn {
+    _ = screen.press("")
+    screen.session.advance(tick_time)
+  }
+
+  expect screen.press("").contains(screen.state.game.verdict()) or screen.session.has_quit()
+}
+
 test "whatever is pressed, the game is the one that its moves replay" (choices: List<u8>) {
   var screen = Screen.new()
   _ = screen.press(first_moves)
