@@ -11,19 +11,23 @@ pub data App {
   // was.
   playback: Village? = none,
   cursor: Square,
-  message: Text,
+  message: Text = advice,
 }
 
 const advice = "Dig a well at a spring, put a villager on it, and line more up to a fire."
 
 pub fn App.new(take played: Game) -> App {
-  message = if played.is_over() { played.verdict() } else { advice }
-  App { cursor: Spot { column: move.columns / 2, row: move.rows / 2 }, message, game: played }
+  App { cursor: Spot { column: move.columns / 2, row: move.rows / 2 }, game: played }
 }
 
 // The village that's on the screen.
 pub fn App.village(self) -> read Village {
   if @playback is some(earlier) { earlier } else { @game.village }
+}
+
+// The line below the map.
+pub fn App.caption(self) -> Text {
+  if @game.is_over() { @game.verdict() } else { @message }
 }
 
 pub fn App.move_cursor(edit self, right: Int, down: Int) {
@@ -37,7 +41,7 @@ pub fn App.play(edit self, next: Move) {
   @playback = none
   before = copy @game.village
   @game.play(next) catch e {
-    @message = if @game.is_over() { @game.verdict() } else { "Not now: {e.reason}." }
+    @message = "Not now: {e.reason}."
     return
   }
 
@@ -45,7 +49,7 @@ pub fn App.play(edit self, next: Move) {
     :villager(square) => @message = "A villager runs to {move.square_name(square)}."
     :well(square) => @message = "A well is dug at {move.square_name(square)}. It needs a villager."
     :end_turn => {
-      @message = if @game.is_over() { @game.verdict() } else { news(before, @game.village) }
+      @message = news(before, @game.village)
       @playback = before
     }
   }

@@ -94,7 +94,7 @@ fn draw(edit frame: Frame, state: App) {
   draw_cursor(edit frame, state)
 
   frame.put(0, 19, report.buckets(state.village()), Style {})
-  if state.playback is none { frame.put(0, 20, state.message, Style { bold: true }) }
+  if state.playback is none { frame.put(0, 20, state.caption(), Style { bold: true }) }
   for i, entries in legend {
     var marks = List<Mark>()
     for (text, ink, meaning) in entries {
