@@ -77,6 +77,10 @@ pub fn Village.tick(edit self) uses nothing {
   claim @brigade.follows_round(@brigade.ready_since(old @brigade, old @fire))
   claim @brigade.books_tick(old @brigade, old @fire) and @brigade.has_people_of(old @brigade)
 
+  // Every bucket that's thrown lands, and on a fire that a thrower aimed at.
+  claim @brigade.hits().size == @brigade.ledger.thrown - old @brigade.ledger.thrown
+  claim every block in @brigade.hits() { (old @brigade).aims_at(old @fire, block) }
+
   // The houses burn by the rules, under the buckets that were thrown, and then sparks may light
   // some.
   claim any burnt: Fire {
