@@ -5,6 +5,11 @@
   a difference of one weighs 1 on any street. With the plain product, two villagers on a wide street
   pass one odd bucket back and forth for ever and outbid the alley beside them, so some detours
   would never deliver. The spec says that they do, and that was given priority.
+- **May a busy avenue starve an alley?** Here it may, as the spec's weights imply. While fires down an
+  avenue take all that it brings, an alley that branches off it can get nothing until one of them
+  ends. The alternative is a weight that grows while a street waits, which would change every game.
+- **Should a game outlive its terminal?** The moves are only printed on quitting, so closing the window
+  loses them. The alternative is to save them in a file.
 - **Do drawing and throwing count as moving?** They're taken to, which is the stricter reading.
 
 ## Rules that must always hold
@@ -13,7 +18,8 @@
 2. **No queue overfills.** Nobody holds more than 8 buckets.
 3. **No bucket crosses a fallen street,** and a fallen street stays fallen.
 4. **No bucket moves twice in one tick.**
-5. **The heaviest handover in each neighbourhood wins, and water finds any detour that's left.**
+5. **The heaviest handover in each neighbourhood wins, and water finds any detour that's left,** once
+   heavier handovers stop taking it elsewhere.
 6. **The same seed and moves replay the same game.**
 7. **A tick allocates nothing,** and thousands of villagers run ten thousand ticks in seconds.
 
@@ -25,7 +31,8 @@
 - From a heat of 30, a fire dries out the four houses across the streets from it. Each catches after
   10 to 60 ticks beside one such fire, or after 40 if it has been put out before.
 - A house collapses after 60 to 100 ticks of burning in all, and falls across one of its four sides,
-  chosen at random. That street isn't marked beforehand, though the house is.
+  chosen at random. That street isn't marked beforehand, though the house is. If that side has no
+  street standing, none falls.
 - Sparks hit one house in 8, over the first nine tenths of a game, and one street in 5 caves in. The
   seed fixes where and when. Nothing is rebuilt, and no villager or well is ever harmed.
 - A house that's still burning when the rain comes counts as standing, and the map doesn't warn of a

@@ -77,7 +77,7 @@ defines their terms.
 - **Buckets are lost only at the ends of a street that falls,** and there they all are.
 - **Everyone who has a bucket and a fire beside them throws one,** and nobody else does. As many
   buckets land as were thrown, and each lands on a fire that's the hottest beside some thrower.
-- **Every house burns, dries, catches, goes out and collapses by the numbers in NOTES.md.** Only a
+- **Every house burns, dries, catches, goes out and collapses by the rules in NOTES.md.** Only a
   blaze across the street or a spark lights one, and a green or a ruin never burns.
 - A round of handovers never panics, unless the count of buckets drawn would reach 2^63.
 - A tick allocates and frees nothing.
@@ -95,8 +95,11 @@ Whole villages are compared with a slow, plain version in every tick (src/plain.
 - That each fire gets just the buckets of those who aim at it. The proofs would allow one thrower's
   bucket to land on another's fire.
 - Water gets around a fallen street, and along lines of any mix of streets. The proofs are about one
-  tick, and don't say that it ever arrives.
+  tick, and don't say that it ever arrives. An alley can be starved while an avenue beside it is busy
+  (NOTES.md).
+- That the tie-break is shuffled in each tick. The proofs would allow the same one every time.
 - The same seed and moves replay the same game, also from the printed command, and known runs of up
   to 2 million villagers end as they always have.
-- Village generation, apart from its streets staying inside the village.
-- The score, the map, the printed totals, the keys, and the speed of the unattended mode.
+- Village generation, apart from its streets staying inside the village. That includes how long each
+  house takes to catch and to burn down.
+- The score, the map and its warnings, the printed totals, the keys, and the speed of the unattended mode.
