@@ -1,29 +1,28 @@
 # Notes
 
 ## Open questions about the spec
-- **Is a handover's weight always backlog difference times street capacity?** Here it is, except that
-  a difference of one weighs 1 on any street. With the plain product, two villagers on a wide street
-  pass one odd bucket back and forth for ever and outbid the alley beside them, so some detours
-  would never deliver. The spec says that they do, and that was given priority.
-- **May a busy avenue starve an alley?** Here it may, as the spec's weights imply. While fires down an
-  avenue take all that it brings, an alley that branches off it can get nothing until one of them
-  ends. The alternative is a weight that grows while a street waits, which would change every game.
-- **Should a game outlive its terminal?** The moves are only printed on quitting, so closing the window
-  loses them. The alternative is to save them in a file.
-- **Do drawing and throwing count as moving?** They're taken to, which is the stricter reading.
+None.
 
 ## Rules that must always hold
 1. **No bucket goes missing.** Every bucket drawn is held, was thrown on a fire or was lost in a
    collapse.
 2. **No queue overfills.** Nobody holds more than 8 buckets.
 3. **No bucket crosses a fallen street,** and a fallen street stays fallen.
-4. **No bucket moves twice in one tick.**
+4. **No bucket moves twice in one tick.** Drawing and throwing count as moving.
 5. **The heaviest handover in each neighbourhood wins, and water finds any detour that's left,** once
    heavier handovers stop taking it elsewhere.
 6. **The same seed and moves replay the same game.**
 7. **A tick allocates nothing,** and thousands of villagers run ten thousand ticks in seconds.
+8. **A walk makes or loses no villager and no bucket,** and changes nobody else's backlog. A refused
+   one changes nothing.
+9. **Nobody walks more than 6 streets in a turn, and no turn has more than 3 walks.**
+10. **The crossings marked `+` are exactly those where the walk would be accepted.**
 
 ## Other rules that a player would notice
+- A backlog difference of one weighs 1 on any street, and not its product with the capacity.
+- A busy avenue may starve an alley. While fires down the avenue take all that it brings, an alley that
+  branches off it can get nothing.
+- No game is saved to a file. The moves are only printed on quitting, so closing the window loses them.
 - Ties between streets are broken by an order that the seed shuffles anew in each tick. Of equally hot
   fires, a villager picks the north-west one, then north-east, south-west and south-east.
 - A fire starts with a heat of 20 and gains 1 a tick, up to 60. A bucket takes away 3, and one that
@@ -41,6 +40,13 @@
   start of a longer one. It sizes the village so that about nine crossings in ten have a villager, and
   digs one spring in ten.
 - Numbers of villagers and ticks go up to 4,294,967,295. A villager takes about 10 bytes of memory.
+- A walk may use a street that's marked `!`, and may pass or end beside a fire. Digging a well under a
+  villager doesn't stop them from walking in that turn.
+- While a turn is being shown a tick at a time, `m` skips to its end, as `v` and `w` do, and picks from
+  the village as it is then. After the rain, the verdict stays in place of any refusal.
+- The legend takes the place of the bucket totals and the keys until `?` is pressed again. The game can
+  be played with it open, and it doesn't drop a pick.
+- A key that's typed straight after Escape counts, so Alt with a key is Escape and then that key.
 - While the terminal is smaller than 80 by 24, the game is paused, and its only key is `q`.
 - A move on the command line that can't be made exits with 1. A bad option, or `play` with no
   terminal, exits with 2.
