@@ -173,41 +173,62 @@ pub fn Brigade.add_villager(edit self, cell: Int) {
   proved require @grid.first() <= cell < @grid.end()
   claim @has_buckets_of(old self) and @streets == old @streets and @villagers.holds(cell)
 
-  @villagers.add(cell)
-  if @wells.has(cell) { @queues.man_well(@queues.strips.place(cell - @grid.first())) }
-  spec manned = @queues
-  nearby = [cell, cell - @grid.width, cell - 1, cell + 1, cell + @grid.width]
+  set_villager(@grid, @streets, @wells, edit @villagers, edit @queues, cell, true)
+}
+
+// Takes a villager and all their buckets to an empty crossing. The last round's flows are kept.
+pub fn Brigade.move_villager(edit self, from: Int, to: Int) {
+  proved require @grid.first() <= from < @grid.end() and @grid.first() <= to < @grid.end()
+  proved require @villagers.holds(from) and not @villagers.holds(to)
+
+  (old_place, new_place) = (@place(from), @place(to))
+  buckets = @queues.replace(old_place, 0)
+  _ = @queues.replace(new_place, buckets)
+  set_villager(@grid, @streets, @wells, edit @villagers, edit @queues, from, false)
+  set_villager(@grid, @streets, @wells, edit @villagers, edit @queues, to, true)
+}
+
+// Mans a crossing or leaves it empty, and tells the queues what that does to its well and streets.
+fn set_villager(
+  grid: Grid,
+  streets: Streets,
+  wells: Flags,
+  edit villagers: Flags,
+  edit queues: Queues,
+  cell: Int,
+  is_manned: Bool,
+) {
+  villagers.set(cell, is_manned)
+  if wells.has(cell) {
+    queues.set_well(queues.strips.place(cell - grid.first()), is_manned)
+  }
+
+  spec start = queues
+  nearby = [cell, cell - grid.width, cell - 1, cell + 1, cell + grid.width]
   for done, near in nearby {
-    invariant @queues.has_layout_of(manned)
-      and @queues.has_backlogs_of(manned)
-      and @queues.has_wells_of(manned)
-    invariant every crossing in 0..@queues.strips.room() {
+    invariant queues.has_layout_of(start)
+      and queues.has_backlogs_of(start)
+      and queues.has_wells_of(start)
+    invariant every crossing in 0..queues.strips.room() {
       every direction in 0..4 {
-        is_done = is_among(nearby, done, @grid.first() + crossing)
-          and @villagers.holds(@grid.first() + crossing)
-        @queues.capacity_of(crossing, direction)
+        is_done =
+          is_among(nearby, done, grid.first() + crossing) and grid.first() + crossing < grid.end()
+        queues.capacity_of(crossing, direction)
           == if is_done {
-            usable_toward(@grid, @streets, @villagers, crossing, direction)
+            usable_toward(grid, streets, villagers, crossing, direction)
           } else {
-            manned.capacity_of(crossing, direction)
+            start.capacity_of(crossing, direction)
           }
       }
     }
 
-    if near % 2 == 0 and @villagers.has(near) {
-      connect(
-        @grid,
-        @streets,
-        @villagers,
-        edit @queues,
-        near,
-        @queues.strips.place(near - @grid.first()),
-      )
+    if near % 2 == 0 and grid.first() <= near < grid.end() {
+      connect(grid, streets, villagers, edit queues, near, queues.strips.place(near - grid.first()))
     }
   }
 
-  prove knows_streets(@grid, @streets, @villagers, @queues) by {
-    only_nearby_streets_open(@grid, @streets, old @villagers, @villagers, cell)
+  prove knows_streets(grid, streets, villagers, queues) by {
+    only_nearby_streets_change(grid, streets, old villagers, villagers, cell)
   }
 }
 
@@ -217,7 +238,7 @@ pub fn Brigade.add_well(edit self, cell: Int) {
 
   place = @place(cell)
   @wells.add(cell)
-  if @villagers.has(cell) { @queues.man_well(place) }
+  if @villagers.has(cell) { @queues.set_well(place, true) }
 }
 
 // Brings a street down. The villagers at its ends jump clear, and lose their buckets.
@@ -235,7 +256,7 @@ pub fn Brigade.collapse(edit self, street: Street) {
   _ = @streets.collapse(street)
   @queues.set_capacity(red_end, direction, 0)
   proof same_backlogs_same_total(@queues, old @queues)
-  @ledger.lost += Int(@queues.empty(red_end)) + @queues.empty(black_end)
+  @ledger.lost += Int(@queues.replace(red_end, 0)) + @queues.replace(black_end, 0)
   prove knows_streets(@grid, @streets, @villagers, @queues) by {
     only_its_capacity_falls(@grid, old @streets, @streets, @villagers, street)
   }

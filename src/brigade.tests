@@ -87,6 +87,33 @@ test "a villager throws one bucket, at the hottest fire beside them" {
   expect line.ledger == Ledger { drawn: 4, thrown: 4 }
 }
 
+test "a villager takes their buckets along, and leaves the last round's flows" {
+  var (grid, line) = line_of([3])
+  for _ in 0..2 { line.hand_over_and_draw([0, 1, 2, 3]) }
+  line.move_villager(grid.first(), grid.first() + 2)
+  expect List.filled_by(3, i => line.backlog(grid.first() + i)) == [0, 1, 3]
+  expect line.flow(Street { cell: grid.first(), heading: :east }) == 1
+}
+
+test "a well that's left gives nothing until somebody stands on it" {
+  var (grid, line) = line_of([3])
+  line.move_villager(grid.first(), grid.first() + 2)
+  line.hand_over_and_draw([0, 1, 2, 3])
+  expect line.wells.has(grid.first()) and line.ledger.drawn == 0
+
+  line.move_villager(grid.first() + 1, grid.first())
+  line.hand_over_and_draw([0, 1, 2, 3])
+  expect line.ledger.drawn == 2
+}
+
+test "no water passes through a crossing that's been left" {
+  var (grid, line) = line_of([3, 3, 3]), rng = random.new(1)
+  left = grid.first() + each(1, 2)
+  line.move_villager(left, left + grid.width)
+  for _ in 0..50 { line.step(edit rng) }
+  expect [left - 1, left, left + 1].map(cell => line.backlog(cell)) == [8, 0, 0]
+}
+
 test "a long line delivers, but later than a short one" {
   short = ticks_to_cross(List.filled(5, 2)) else panic("the short line is stuck")
   long = ticks_to_cross(List.filled(40, 2)) else panic("the long line is stuck")
@@ -262,6 +289,14 @@ test "it moves the same buckets as the plain version" (seed: u32) {
       model.collapse(index)
     }
 
+    from = Spot { column: rng.below(grid.width), row: rng.below(grid.height) }
+    to = Spot { column: rng.below(grid.width), row: rng.below(grid.height) }
+    if not model.queues.has(to) and model.queues.swap_remove(from) is some(carried) {
+      model.queues[to] = carried
+      fast.move_villager(grid.cell(from), grid.cell(to))
+    }
+
+    expect fast.villagers.count() == model.queues.size
     for spot, queue in model.queues { expect fast.backlog(grid.cell(spot)) == queue.size }
     for road in model.roads { expect fast.flow(road.street(grid)) == road.flow }
     expect fast.ledger == Ledger { drawn: model.drawn, thrown: model.thrown, lost: model.lost }

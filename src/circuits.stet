@@ -23,6 +23,10 @@ pub type Bids = [u8; 7]
 // The first two are how many buckets would cross. The third is set if they'd come to the bidder.
 pub type Offers = [u8; 3]
 
+pub inline fn backlog_code(backlog: Backlog) -> [Bool; 4] {
+  [is_set(backlog, 0), is_set(backlog, 1), is_set(backlog, 2), is_set(backlog, 3)]
+}
+
 pub inline fn capacity_code(capacity: Capacity) -> [Bool; 3] {
   [capacity >= 2, (capacity == 1) | (capacity == 2), capacity >= 1]
 }

@@ -175,20 +175,22 @@ pub inline fn Queues.backlog(self, place: Place) -> Backlog {
 }
 
 // Returns the buckets that were in the queue.
-pub inline fn Queues.empty(edit self, place: Place) -> Backlog {
-  spec emptied = (old @strips).crossing_at(place.colour, place.byte, place.bit)
+pub inline fn Queues.replace(edit self, place: Place, buckets: Backlog) -> Backlog {
+  spec changed = (old @strips).crossing_at(place.colour, place.byte, place.bit)
   proved require place.byte < @strips.length
-  claim result == (old self).backlog_of(emptied) and @total() == (old self).total() - result
+  claim result == (old self).backlog_of(changed)
+    and @total() == (old self).total() - result + buckets
   claim every crossing in 0..@strips.room() {
-    @backlog_of(crossing) == if crossing == emptied { 0 } else { (old self).backlog_of(crossing) }
+    @backlog_of(crossing)
+      == if crossing == changed { buckets } else { (old self).backlog_of(crossing) }
   }
 
   claim @has_layout_of(old self) and @has_wells_of(old self) and @has_capacities_of(old self)
 
   backlog = @backlog(place)
-  @strips.write(edit @planes, backlog_planes(place.colour), place, [false; 4])
+  @strips.write(edit @planes, backlog_planes(place.colour), place, circuits.backlog_code(buckets))
   proof write_keeps_the_rest(old self, @planes, backlog_planes(place.colour), 4, place)
-  proof one_backlog_differs(self, old self, emptied)
+  proof one_backlog_differs(self, old self, changed)
   backlog
 }
 
@@ -220,15 +222,16 @@ fn Queues.ones(self, plane: Size) -> Int {
   count
 }
 
-pub fn Queues.man_well(edit self, place: Place) {
+pub fn Queues.set_well(edit self, place: Place, is_manned: Bool) {
   proved require place.byte < @strips.length
   claim every crossing in 0..@strips.room() {
-    @has_well(crossing) == (crossing == @strips.crossing(place) or (old self).has_well(crossing))
+    @has_well(crossing)
+      == if crossing == @strips.crossing(place) { is_manned } else { (old self).has_well(crossing) }
   }
 
   claim @has_layout_of(old self) and @has_backlogs_of(old self) and @has_capacities_of(old self)
 
-  @strips.write(edit @planes, well_plane(place.colour), place, [true])
+  @strips.write(edit @planes, well_plane(place.colour), place, [is_manned])
   proof write_keeps_the_rest(old self, @planes, well_plane(place.colour), 1, place)
 }
 

@@ -118,7 +118,7 @@ spec fn is_among(cells: [Int; 5], count: Int, cell: Int) -> Bool {
     or (count > 4 and cells[4] == cell)
 }
 
-proof fn only_nearby_streets_open(
+proof fn only_nearby_streets_change(
   grid: Grid,
   streets: Streets,
   before: Flags,
@@ -126,11 +126,11 @@ proof fn only_nearby_streets_open(
   cell: Int,
 ) {
   require streets.grid == grid
-  require every other: Int { after.holds(other) == (other == cell or before.holds(other)) }
+  require every other: Int { other == cell or after.holds(other) == before.holds(other) }
   claim every crossing in 0..1 << 36 {
     every direction in 0..4 {
       near = grid.first() + crossing
-      (((near - cell).abs() <= 1 or (near - cell).abs() == grid.width) and after.holds(near))
+      (((near - cell).abs() <= 1 or (near - cell).abs() == grid.width) and near < grid.end())
         or usable_toward(grid, streets, after, crossing, direction)
           == usable_toward(grid, streets, before, crossing, direction)
     }
