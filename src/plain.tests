@@ -113,6 +113,26 @@ pub fn Model.populate(edit self, villagers: Int) {
   for cell in (wells + others)[..villagers] { @cells[cell].has_villager = true }
 }
 
+// Returns false if the walk is refused.
+pub fn Model.send(edit self, from: Int, to: Int) -> Bool {
+  if not @cells[from].has_villager or @cells[to].has_villager or not @leads(from, to, 6) {
+    return false
+  }
+
+  (@cells[from].has_villager, @cells[to].has_villager) = (false, true)
+  @cells[to].backlog = replace(edit @cells[from].backlog, 0)
+  true
+}
+
+// Tries every way of at most this many streets.
+fn Model.leads(self, from: Int, to: Int, streets: Int) -> Bool {
+  if from == to or streets == 0 { return from == to }
+  @grid.streets_at(from).any(street => {
+    next = if street.cell == from { @grid.far_end(street) } else { street.cell }
+    @cells[street.cell].capacity[Int(street.heading)] > 0 and @leads(next, to, streets - 1)
+  })
+}
+
 pub fn Model.tick(edit self) {
   @ticks += 1
   @burn(@throw())

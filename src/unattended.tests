@@ -56,7 +56,7 @@ test "so does the start of a larger or a longer one" {
 }
 
 // Every spring has a well, so that there's water all over.
-fn compare_each_tick(grid: Grid, seed: u32, ticks: u32) {
+fn compare_each_tick(grid: Grid, seed: u32, ticks: u32, walks_per_tick: Int = 0) {
   var rng = random.new(seed), placing = random.stream(seed, 1)
   var plain = Model.generate(grid, ticks, rng)
   layout = Plan.generate(grid, ticks, edit rng)
@@ -71,6 +71,14 @@ fn compare_each_tick(grid: Grid, seed: u32, ticks: u32) {
   for _ in 0..ticks {
     village.tick()
     plain.tick()
+    for _ in 0..walks_per_tick {
+      from = placing.between(grid.first(), grid.end() - 1)
+      to = placing.between(grid.first(), grid.end() - 1)
+      var is_sent = true
+      village.send_villager(grid.spot(from), grid.spot(to)) catch _ { is_sent = false }
+      expect is_sent == plain.send(from, to)
+    }
+
     expect_same(village, plain)
   }
 }
@@ -85,4 +93,9 @@ test "so is every tick of a very wide or a very tall one" {
   set_time_limit(120s)
   (width, height) = each((3, 400), (127, 9), (129, 9), (301, 3), (1031, 2))
   compare_each_tick(Grid { width, height }, 1, 30)
+}
+
+test "so is every tick of one whose villagers are sent about" (seed: u32) {
+  set_time_limit(120s)
+  compare_each_tick(Grid { width: 9, height: 6 }, seed, 80, walks_per_tick: 5)
 }

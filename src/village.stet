@@ -6,6 +6,10 @@ import ./flags { Flags }
 import ./grid { Grid, Spot, Street }
 import ./plan { Plan }
 import ./schedule { Schedule }
+import ./ways
+
+// The most streets that a villager can be sent along.
+const longest_walk = 6
 
 pub type Village {
   pub readonly grid: Grid,
@@ -27,6 +31,9 @@ pub table Refusal | message: Str {
   occupied        | "a villager is already there"
   no_spring       | "a well can only be dug at a spring"
   already_dug     | "a well is already there"
+  nobody          | "no villager is there to send"
+  no_way          | "no street leads there"
+  too_far         | "that's too far to walk"
 }
 
 pub fn Village.new(take plan: Plan, take rng: Rng) -> Village {
@@ -64,6 +71,27 @@ pub fn Village.dig_well(edit self, spot: Spot) {
   if not @springs.has(cell) { fail Refusal.no_spring }
   if @brigade.wells.has(cell) { fail Refusal.already_dug }
   @brigade.add_well(cell)
+}
+
+pub fn Village.send_villager(edit self, from: Spot, to: Spot) {
+  if not @grid.has(from) or not @grid.has(to) { fail Refusal.outside }
+  if not @has_villager(from) { fail Refusal.nobody }
+  if @arrival_refusal(@distances_from(from), @grid.cell(to)) is some(refusal) { fail refusal }
+  @brigade.move_villager(@grid.cell(from), @grid.cell(to))
+}
+
+pub fn Village.has_villager(self, spot: Spot) -> Bool { @brigade.villagers.has(@grid.cell(spot)) }
+
+// A walk may pass other villagers, so no crossing is closed to it.
+fn Village.distances_from(self, spot: Spot) -> List<Size?> {
+  ways.distances(@brigade.streets, [@grid.cell(spot)], [])
+}
+
+// Why a walk can't end at this cell, if it can't. `distances` are from where it starts.
+fn Village.arrival_refusal(self, distances: [Size?], cell: Int) -> Refusal? {
+  if @brigade.villagers.has(cell) { return :occupied }
+  distance = distances[cell] else return :no_way
+  if distance > longest_walk { :too_far } else { none }
 }
 
 // Buckets are thrown, then handed over, then drawn. In any other order, one that had just arrived

@@ -75,6 +75,33 @@ test "a placement that can't be made is refused" {
   expect village.dig_well(Spot { column: 0, row: 0 }) fails :already_dug
 }
 
+test "a walk that can't be made is refused" {
+  var village = ring_village([])
+  (corner, green) = (Spot { column: 0, row: 0 }, Spot { column: 1, row: 1 })
+  expect village.send_villager(corner, Spot { column: 7, row: 0 }) fails :outside
+  expect village.send_villager(Spot { column: 0, row: -1 }, green) fails :outside
+  expect village.send_villager(green, corner) fails :nobody
+  expect village.send_villager(corner, corner) fails :occupied
+  expect village.send_villager(corner, Spot { column: 6, row: 3 }) fails :occupied
+  expect village.send_villager(corner, green) fails :no_way
+}
+
+test "a walk may pass other villagers, and goes 6 streets at most" {
+  grid = Grid { width: 9, height: 2 }
+  var layout = Plan.empty(grid)
+  for i in 0..8 {
+    layout.streets.lay(Street { cell: grid.first() + i, heading: :east }, u8(1 + i % 3))
+  }
+
+  var village = Village.new(layout, random.new(1))
+  spots = List.filled_by(9, column => Spot { column, row: 0 })
+  for spot in spots[..2] { village.place_villager(spot) }
+
+  expect village.send_villager(spots[0], spots[7]) fails :too_far
+  village.send_villager(spots[0], spots[6])
+  expect spots.filter(spot => village.has_villager(spot)) == [spots[1], spots[6]]
+}
+
 test "a bucket isn't handed over or thrown in the tick in which it arrives" {
   grid = Grid { width: 3, height: 2 }
   var layout = Plan.empty(grid)
