@@ -48,6 +48,9 @@ pub fn App.play(edit self, next: Move) {
   match next {
     :villager(square) => @message = "A villager runs to {move.square_name(square)}."
     :well(square) => @message = "A well is dug at {move.square_name(square)}. It needs a villager."
+    :walk(from, to) => {
+      @message = "The villager at {move.square_name(from)} walks to {move.square_name(to)}."
+    }
     :end_turn => {
       @message = news(before, @game.village)
       @playback = before
@@ -60,7 +63,7 @@ pub fn App.undo(edit self) {
     @game = earlier
     @message = "Taken back."
   } else {
-    @message = "Only this turn's villagers and wells can be taken back."
+    @message = "Only this turn's villagers, wells and walks can be taken back."
   }
 }
 

@@ -1,9 +1,9 @@
 // The game that's played by hand: turns, the player's supplies and the score.
 import random
 import ./grid { Grid }
-import ./move { Move }
+import ./move { Move, Square }
 import ./plan { Plan }
-import ./village { Village }
+import ./village { Refusal, Village }
 
 // The rain comes after this many turns, and ends the game.
 pub const turns = 30
@@ -16,6 +16,7 @@ const first_villagers = 10
 const villagers_per_turn = 2
 const first_wells = 2
 const turns_per_well = 8
+const walks_per_turn = 3
 
 pub type Game {
   pub readonly seed: u64,
@@ -44,7 +45,7 @@ pub fn Game.replay(seed: u64, words: [Text]) -> Game uses nothing {
   for index, word in words {
     number = index + 1
     next = Move.parse(word)
-      else fail BadMove { number, word, reason: "a move is like vc4, wc4 or a period" }
+      else fail BadMove { number, word, reason: "a move is like vc4, wc4, mc4f6 or a period" }
 
     game.play(next) catch e { fail BadMove { number, word, reason: e.reason } }
   }
@@ -59,12 +60,36 @@ pub fn Game.arguments(self) -> Text {
 
 pub fn Game.is_over(self) -> Bool { @turns_played >= turns }
 
+// The moves since the last end of a turn.
+fn this_turn(moves: [Move]) -> [Move] {
+  ending = moves.find_last_where(made => made is :end_turn) else return moves
+  moves[ending + 1..]
+}
+
+pub fn Game.walks_left(self) -> Int {
+  walks_per_turn - this_turn(@moves).count(made => made is :walk(_, _))
+}
+
+// Fails if nobody can be sent from this square, wherever they'd go.
+pub fn Game.check_departure(self, from: Square) {
+  @check_not_over()
+  if @walks_left() == 0 { fail Refused { reason: "no walk is left this turn" } }
+  if not @village.has_villager(from) { fail Refused { reason: Refusal.nobody.message } }
+  if this_turn(@moves).any(made => made.arrives_at(from)) {
+    fail Refused { reason: "that villager has only just arrived" }
+  }
+}
+
+fn Game.check_not_over(self) {
+  if @is_over() { fail Refused { reason: "the game is over" } }
+}
+
 pub fn Game.play(edit self, next: Move) uses nothing {
   // The list of moves is the whole story, so replaying it gives the same game.
   claim if fails { identical(self, old self) }
   claim if succeeds { @moves == old @moves + [next] and @seed == old @seed }
 
-  if @is_over() { fail Refused { reason: "the game is over" } }
+  @check_not_over()
   match next {
     :villager(square) => {
       if @spare_villagers == 0 { fail Refused { reason: "no villager is free this turn" } }
@@ -75,6 +100,10 @@ pub fn Game.play(edit self, next: Move) uses nothing {
       if @spare_wells == 0 { fail Refused { reason: "no well can be dug this turn" } }
       @village.dig_well(square) catch e { fail Refused { reason: e.message } }
       @spare_wells -= 1
+    }
+    :walk(from, to) => {
+      @check_departure(from)
+      @village.send_villager(from, to) catch e { fail Refused { reason: e.message } }
     }
     :end_turn => @end_turn()
   }
@@ -89,7 +118,7 @@ fn Game.end_turn(edit self) {
   if @turns_played % turns_per_well == 0 { @spare_wells += 1 }
 }
 
-// Returns the game without its last placement, or none if nothing has been placed this turn.
+// Returns the game without its last placement or walk, or none if this turn has had neither.
 pub fn Game.undone(self) -> Game? {
   if @moves.last() is none | some(:end_turn) { return none }
   var earlier = Game.new(@seed)

@@ -39,6 +39,52 @@ test "a placement can be taken back until the turn ends" {
   expect game.undone() is some(earlier) and earlier.is_same_as(before)
 }
 
+fn game_after(moves: Str) -> Game { Game.replay(7, moves.words().map(word => "{word}")) }
+
+test "a refused walk gives the first reason that applies, and changes nothing" {
+  three_walks = "va1 vb1 vc1 . mc1f1 mb1e1 ma1d1"
+  (moves, word, reason) = each(
+    (". ".repeat(turns), "ma1a1", "the game is over"),
+    (three_walks, "ma1d1", "no walk is left this turn"),
+    (three_walks, "md1e1", "no walk is left this turn"),
+    ("vb1", "ma1b1", "no villager is there to send"),
+    ("va1 . ma1b1", "ma1c1", "no villager is there to send"),
+    ("va1 vb1", "ma1b1", "that villager has only just arrived"),
+    ("va1 . ma1b1", "mb1a1", "that villager has only just arrived"),
+    ("va1 . ma1b1 va1", "ma1c1", "that villager has only just arrived"),
+    ("va1 .", "ma1a1", "a villager is already there"),
+    ("va1 vs9 .", "ma1s9", "a villager is already there"),
+    ("vk1 vl1 . . . . . . . .", "mk1l1", "a villager is already there"),
+    ("vk1 . . . . . . . .", "mk1s9", "no street leads there"),
+    ("va1 .", "ma1h1", "that's too far to walk"),
+    ("vs3 .", "ms3a4", "that's too far to walk"),
+  )
+  var game = game_after(moves), given = ""
+  game.play(Move.parse(word) else panic("that isn't a move")) catch e { given = e.reason }
+  expect given == reason and game.is_same_as(game_after(moves))
+}
+
+test "each turn has 3 walks, which don't carry over or use up supplies" {
+  var game = game_after("va1 . . ma1g1")
+  expect game.walks_left() == 2 and game.spare_villagers == 13
+  game.play(:end_turn)
+  expect game.walks_left() == 3
+}
+
+test "a villager can walk again in the next turn, or after a well is dug under them" {
+  expect game_after(each("va1 . ma1g1 . mg1a1", "vk7 . wk7 mk7l7")).walks_left() == 2
+}
+
+test "walks and placements are taken back latest first" {
+  var game = game_after("wk7 vk7 . mk7l7 vk7")
+  for moves in ["wk7 vk7 . mk7l7", "wk7 vk7 ."] {
+    game = game.undone() else panic("there's a move to take back")
+    expect game.is_same_as(game_after(moves))
+  }
+
+  expect game.undone() is none
+}
+
 // A turn more shows whether the generators and the bad luck that's still to come are the same too.
 fn Game.is_same_as(self, other: Game) -> Bool {
   var mine = copy @village, theirs = copy other.village

@@ -20,12 +20,14 @@ type Command =
 
 data Play {
   seed: u64?,         // which village (a new one by default)
-  moves: List<Text>,  // the moves of an unfinished game, to carry on from
+  moves: List<Text>,  // the moves of an unfinished game, to carry on from, such as vc4 . mc4f6
 } where moves.is_empty() or seed is not none, "moves need the --seed of their game"
 
 data Replay {
-  seed: u64,          // which village
-  moves: List<Text>,  // vc4 places a villager at c4, wc4 digs a well, and . ends the turn
+  // which village
+  seed: u64,
+  // vc4 places a villager at c4, mc4f6 sends them to f6, wc4 digs a well, and . ends the turn
+  moves: List<Text>,
 }
 
 data Run {

@@ -36,7 +36,7 @@ test "a replay stops at the first move that can't be made" with scenarios {
     }
 
     expect run_command("replay --seed 1 vz1").stderr
-      == "brigade: move 1 (vz1): a move is like vc4, wc4 or a period\n"
+      == "brigade: move 1 (vz1): a move is like vc4, wc4, mc4f6 or a period\n"
     expect run_command("replay --seed 1{" .".repeat(31)}").stderr.contains("the game is over")
     expect run_command("replay va1").exit_code == 2
   })
@@ -80,5 +80,129 @@ test "play needs a terminal, and moves need their seed" with scenarios {
   with_tool(() => {
     expect run_command("play").stderr.starts_with("brigade: can't use the terminal")
     expect run_command("play va1").stderr.contains("moves need the --seed of their game")
+  })
+}
+
+test "the help shows how a walk is written" with scenarios {
+  with_tool(() => {
+    for command in ["play", "replay"] {
+      expect run_command("{command} --help").stdout.contains("mc4f6")
+    }
+  })
+}
+
+test "a villager who's sent to a fire throws there, and leaves a gap in the line" with scenarios {
+  expected = """
+       a   b   c   d   e   f   g   h   i   j   k   l   m   n   o   p   q   r   s
+    1  ·───·───·───·───·───·───·───·───·───·───· x ·───·───·───·───·───·───·──(·)
+        /_\\│/_\\│/_\\║/_\\║/_\\│   │/_\\╎/_\\│/_\\ /_\\ /_\\╎/_\\│/_\\│/_\\╎   │/_\\╎/_\\╎/_\\│
+    2  ·╌╌╌·╌╌╌·╌╌╌·╌╌╌·   ·╌╌╌·   ·╌╌╌·╌╌╌·╌╌╌·╌╌╌·╌╌╌·╌╌╌·╌╌╌·╌╌╌·╌╌╌·╌╌╌·   ·
+       ╎/_\\│/_\\│/_\\║/_\\║   │   │/_\\ /_\\│/_\\╎/_\\╎/_\\╎/_\\│/_\\│/_\\ /_\\│   ╎/_\\╎/_\\│
+    3  ·═══·═══·═!═·══(·)══·═══·═══·══(·)══·═══·═══·═══·═══·═══·═══·═══·═══·═══·
+       ╎   │/_\\│   ║/_\\║/_\\│/_\\│/_\\╎/_\\x/_\\╎/_\\╎/_\\╎   │/_\\│/_\\    │/_\\╎   ╎/_\\│
+    4  ·═══·═══·═══·═══·═══·═══·═══·═══·═══·═══·═══·══(·)══·═══·═══·═══·═══·═══·
+        /_\\│/_\\│/_\\║/_\\║/_\\│/_\\│/_\\╎/_\\│/_\\╎/_\\╎/_\\╎/_\\│   │/_\\x/_\\│/_\\╎/_\\╎/_\\│
+    5  ·═══·═══·═══·═══·═══·═══·═══·═══·═══·═══·═══·═══·═══·═══·═══·═══·═══·═══·
+       ╎/_\\│/_\\│   ║/_\\║/_\\│/_\\x/_\\╎/_\\│/_\\     /*\\╎/_\\│/_\\│   ╎   │/_\\╎/_\\╎/_\\│
+    6  ·═══·═══·═══·═══·═══·═══·═══·═!═·═══·═══·═══0═══·═══·═!═·═══·═══·═══·═══·
+       ╎/_\\│/_\\│/_\\║/_\\║/_\\│/_\\│/_\\ /_\\│/_\\╎    /_\\╎/_\\│/_\\│/_\\ /_\\│/_\\ /_\\╎/_\\!
+    7 (·)╌╌·   ·╌╌╌·╌╌╌·╌╌╌·╌╌╌·╌╌(·)╌╌·╌╌╌·╌╌[8]╌╌·╌╌╌6   ·╌╌╌·╌╌╌·╌╌╌·╌╌╌·╌╌╌·
+       ╎/_\\│   │/_\\║/_\\x/_\\│/_\\│    /_\\│/_\\╎/~\\╎    /_\\│/_\\│/_\\╎/_\\│   ╎/_\\ /_\\│
+    8  ·╌╌╌·╌╌╌·   ·   ·╌╌╌·   ·╌╌╌·╌╌╌·╌╌╌·╌╌╌·   ·╌╌╌·   ·╌╌╌·╌╌╌·╌╌╌·   ·╌╌╌·
+       ╎/_\\│/_\\│/_\\║/_\\║/_\\│/_\\│/_\\ /_\\│/~\\ ***╎/~\\╎   │/_\\│/_\\╎/_\\│/_\\╎/_\\╎/_\\│
+    9  ·───·───·───· x ·───·───·───·───·───·───·───·───·───·───·───·───·───·──(·)
+    Tick 30: 3 villagers, 1 well
+    Houses: 123 of 123 standing, 2 burning
+    Fires put out: 0
+    Streets fallen: 6
+    Buckets: 21 drawn = 14 held + 7 thrown + 0 lost
+    100% of the village stands after turn 3 of 30.
+    """
+  with_tool(() => {
+    expect run_command("replay --seed 7 wk7 vk7 vl7 vm7 . . ml7l6 .")
+      == CommandResult { stdout: "{expected}\n" }
+  })
+}
+
+test "a well that's left gives water again when another villager walks to it" with scenarios {
+  expected = """
+       a   b   c   d   e   f   g   h   i   j   k   l   m   n   o   p   q   r   s
+    1  ·───·───·───·───·───·───·───·───·───·───· x ·───·───·───·───·───·───·──(·)
+        /_\\│/_\\│/_\\║/_\\║/_\\│   │/_\\╎/_\\│/_\\ /_\\ /_\\╎/_\\│/_\\│/_\\╎   │/_\\╎/_\\╎/_\\│
+    2  ·╌╌╌·╌╌╌·╌╌╌·╌╌╌·   ·╌╌╌·   ·╌╌╌·╌╌╌·╌╌╌·╌╌╌·╌╌╌·╌╌╌·╌╌╌·╌╌╌·╌╌╌·╌╌╌·   ·
+       ╎/_\\│/_\\│/_\\║/_\\║   │   │/_\\ /_\\│/_\\╎/_\\╎/_\\╎/_\\│/_\\│/_\\ /_\\│   ╎/_\\╎/_\\│
+    3  ·═══·═══·═!═·══(·)══·═══·═══·══(·)══·═══·═══·═══·═══·═══·═══·═══·═══·═══·
+       ╎   │/_\\│   ║/_\\║/_\\│/_\\│/_\\╎/_\\x/_\\╎/_\\╎/_\\╎   │/*\\│/_\\    │/_\\╎   ╎/_\\│
+    4  ·═══·═══·═══·═══·═══·═══·═══·═══·═══·═══·═══·══(·)══·═══·═══·═══·═══·═══·
+        /_\\│/_\\│/_\\║/_\\║/_\\│/_\\│/_\\╎/_\\│/_\\╎/_\\╎/_\\╎/_\\│   │/_\\x/_\\│/_\\╎/_\\╎/_\\│
+    5  ·═══·═══·═══·═══·═══·═══·═══·═══·═══·═══·═══·═══·═══·═══·═══·═══·═══·═══·
+       ╎/_\\│/_\\│   ║/_\\║/_\\│/_\\x/_\\╎/_\\│/_\\     /*\\╎/_\\│/_\\│   ╎   │/_\\╎/_\\╎/_\\│
+    6  ·═══·═══·═══·═══·═══·═══·═══· x ·═══·═══·═══0═══·═══· x ·═══·═══·═══·═══·
+       ╎/_\\│/_\\│/_\\║/_\\║/_\\│/_\\│/_\\ /_\\│/_\\╎    /_\\╎/_\\│/_\\│/_\\ /_\\│/_\\ /_\\╎/_\\!
+    7 (·)╌╌·   ·╌╌╌·╌╌╌·╌╌╌·╌╌╌·╌╌(·)╌╌·╌╌╌·╌╌[8]>╌5╌╌╌·   ·╌╌╌·╌╌╌·╌╌╌·╌!╌·╌╌╌·
+       ╎/_\\│   │/_\\║/_\\x/_\\│/_\\│    /_\\│/_\\╎/~\\╎    /_\\│/_\\│/_\\╎/_\\│   ╎/_\\ /_\\│
+    8  ·╌╌╌·╌╌╌·   ·   ·╌╌╌·   ·╌╌╌·╌╌╌·╌╌╌·╌╌╌·   ·╌╌╌·   ·╌╌╌·╌╌╌·╌╌╌·   ·╌╌╌·
+       ╎/_\\│/_\\│/_\\║/_\\║/_\\│/_\\│/_\\ /_\\│/~\\ ***╎/~\\╎   │/_\\│/_\\╎/_\\│/_\\╎/_\\╎/_\\│
+    9  ·───·───·───· x ·───·───·───·───·───·───·───·───·───·───·─!─·───·───·──(·)
+    Tick 40: 3 villagers, 1 well
+    Houses: 123 of 123 standing, 3 burning
+    Fires put out: 0
+    Streets fallen: 8
+    Buckets: 31 drawn = 13 held + 18 thrown + 0 lost
+    100% of the village stands after turn 4 of 30.
+    """
+  with_tool(() => {
+    expect run_command("replay --seed 7 wk7 vk7 vl7 vm7 . . mk7l6 . mm7k7 .")
+      == CommandResult { stdout: "{expected}\n" }
+  })
+}
+
+test "a villager loses buckets to a collapse at their new crossing" with scenarios {
+  expected = """
+       a   b   c   d   e   f   g   h   i   j   k   l   m   n   o   p   q   r   s
+    1  ·───·───·───·───·───·───·───·─!─·───·───· x ·───·───·───·─!─·───·───·──(·)
+        /_\\│/_\\│/_\\║/_\\║/_\\│   │/_\\╎/_\\!/_\\ /_\\ /_\\╎/_\\│/_\\│/_\\╎   │/_\\╎/_\\╎/_\\│
+    2  ·╌╌╌·╌╌╌·╌╌╌·╌╌╌·   ·╌╌╌·   ·╌╌╌·╌╌╌·╌╌╌·╌╌╌·╌╌╌·╌╌╌·╌╌╌·╌╌╌·╌╌╌·╌╌╌·   ·
+       ╎/_\\│/_\\│/_\\║/_\\║   │   │/_\\ /_\\│/_\\╎/_\\╎/_\\╎/_\\│/~\\│/_\\ /_\\│   ╎/_\\╎/_\\│
+    3  ·═══·═══0 x ·══[·]══·═══·═══·══(·)══·═══·═══8═══·═══·═══·═══·═══·═══·═══·
+       ╎   │/_\\│   ║/_\\║/_\\│/_\\│/_\\╎/_\\x/_\\╎/_\\╎/_\\╎   │***│/~\\    │/_\\╎   ╎/_\\│
+    4  ·═══·═══·═══·═══·═══·═══·═══·═══·═══·═══·═══·══(·)══·═══·═══·═══·═══·═══·
+        /_\\│/_\\│/_\\║/_\\║/_\\│/_\\│/_\\╎/_\\│/_\\╎/_\\╎/*\\╎/~\\│   │/_\\x/_\\│/_\\╎/_\\╎/_\\│
+    5  ·═══·═══·═══·═══·═══·═══·═══·═══·═══·═══·═══·═══·═══·═══·═══·═══·═══·═══·
+       ╎/_\\│/_\\│   ║/_\\║/_\\│/_\\x/_\\╎/_\\│/_\\     ***╎***│/~\\│   ╎   │/_\\╎/_\\╎/_\\│
+    6  ·═══·═══·═══·═══·═!═·═══·═══· x ·═══·═══·═══·═══·═══· x ·═══·═══·═══·═══·
+       ╎/_\\│/_\\│/_\\║/_\\║/_\\│/_\\│/_\\ /_\\│/_\\╎    ***╎/~\\│/~\\│*** /~\\│/_\\ /_\\╎/_\\x
+    7 (·)╌╌·   ·╌╌╌·╌╌╌·╌╌╌·╌╌╌·╌╌(·)╌╌·╌╌╌·╌╌(·)╌╌·╌╌╌·   ·╌╌╌·╌╌╌·╌╌╌· x ·╌╌╌·
+       ╎/_\\│   │/_\\║/_\\x/_\\│/_\\│    /_\\│/_\\╎/~\\╎    /_\\│/_\\│/~\\╎/_\\│   ╎/_\\ /_\\│
+    8  ·╌╌╌·╌╌╌·   ·   ·╌╌╌·   ·╌╌╌·╌╌╌·╌╌╌·╌╌╌·   ·╌╌╌·   ·╌╌╌·╌╌╌·╌╌╌·   ·╌╌╌·
+       ╎/_\\│/_\\│/_\\║/_\\║/_\\│/_\\│/_\\ /_\\│/~\\ ***╎/~\\╎   │/_\\│/_\\╎/_\\│/_\\╎/_\\╎/_\\│
+    9  ·───·───·───· x ·───·───·───·───·───·───·───·───·───·───· x ·───·───·──(·)
+    Tick 60: 2 villagers, 1 well
+    Houses: 123 of 123 standing, 7 burning
+    Fires put out: 0
+    Streets fallen: 12
+    Buckets: 16 drawn = 8 held + 0 thrown + 8 lost
+    100% of the village stands after turn 6 of 30.
+    """
+  with_tool(() => {
+    expect run_command("replay --seed 7 we3 ve3 vf3 . . mf3l3 me3c3 . . . .")
+      == CommandResult { stdout: "{expected}\n" }
+  })
+}
+
+test "a replay stops at a walk that can't be made" with scenarios {
+  with_tool(() => {
+    for (moves, error) in [
+      (
+        "wk7 vk7 vl7 vm7 . . mm7l6 ml7m7 mk7l7 . ml6l5 ml5l4",
+        "move 12 (ml5l4): that villager has only just arrived",
+      ),
+      ("va1 vb1 vc1 vd1 . . md1j1 mc1d1 mb1c1 ma1b1", "move 10 (ma1b1): no walk is left this turn"),
+      ("vd9 . . md9e9", "move 4 (md9e9): that's too far to walk"),
+      ("vk1 . . . . . . . . mk1l1", "move 10 (mk1l1): no street leads there"),
+    ] {
+      expect run_command("replay --seed 7 {moves}")
+        == CommandResult { exit_code: 1, stderr: "brigade: {error}\n" }
+    }
   })
 }
