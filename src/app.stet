@@ -12,6 +12,7 @@ pub data App {
   playback: Village? = none,
   cursor: Square,
   message: Text = advice,
+  shows_legend: Bool = false,
 }
 
 const advice = "Dig a well at a spring, put a villager on it, and line more up to a fire."

@@ -11,6 +11,8 @@ const tick_time = 90ms
 const screen_columns = 80
 const screen_rows = 24
 const map_top = 1
+const caption_row = 20
+const footer_top = 21
 
 table ink_style(ink: Ink) -> Style {
   :ground  => Style { dim: true }
@@ -42,9 +44,13 @@ const legend: List<List<(Str, Ink, Str)>> = [
     ("...", :rubble, "ruin"),
     ("!", :cracked, "may fall soon"),
   ],
+  [("?", :dry, "back to the keys")],
 ]
 
-const key_help = "arrows or hjkl move   v villager   w well   u undo   space end turn   q quit"
+const key_help: List<Str> = [
+  "arrows or hjkl move   v villager   w well   u undo   space end turn",
+  "? legend   q quit",
+]
 
 const cursor_keys: List<(Key, Char, Int, Int)> = [
   (:left, 'h', -1, 0),
@@ -77,6 +83,7 @@ fn show_game(edit state: App) {
   if ui.is_pressed(:char('w')) { state.play(:well(state.cursor)) }
   if ui.is_pressed(:char(' ')) { state.play(:end_turn) }
   if ui.is_pressed(:char('u')) { state.undo() }
+  if ui.is_pressed(:char('?')) { state.shows_legend = not state.shows_legend }
   if state.playback is not none and ui.every("tick", tick_time) { state.show_next_tick() }
 }
 
@@ -93,18 +100,27 @@ fn draw(edit frame: Frame, state: App) {
 
   draw_cursor(edit frame, state)
 
-  frame.put(0, 19, report.buckets(state.village()), Style {})
-  if state.playback is none { frame.put(0, 20, state.caption(), Style { bold: true }) }
+  if state.playback is none {
+    frame.put(0, caption_row, state.caption(), Style { bold: true })
+  }
+
+  if state.shows_legend {
+    draw_legend(edit frame)
+  } else {
+    frame.put(0, footer_top, report.buckets(state.village()), Style {})
+    for i, line in key_help { frame.put(0, footer_top + 1 + i, line, Style {}) }
+  }
+}
+
+fn draw_legend(edit frame: Frame) {
   for i, entries in legend {
     var marks = List<Mark>()
     for (text, ink, meaning) in entries {
       marks.extend([Mark { text, ink }, Mark { text: " {meaning}  ", ink: :ground }])
     }
 
-    put_marks(edit frame, 21 + i, marks)
+    put_marks(edit frame, footer_top + i, marks)
   }
-
-  frame.put(0, 23, key_help, Style {})
 }
 
 fn status(state: App) -> Text {

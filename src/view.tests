@@ -38,6 +38,15 @@ test "a turn is shown a tick at a time, and ends where the game did" {
   expect screen.state.playback is none and screen.press("").contains("buckets thrown")
 }
 
+test "? swaps the keys for the legend, and the game can be played meanwhile" {
+  var screen = Screen.new()
+  keys = screen.press("")
+  expect keys.contains("? legend") and not keys.contains("may fall soon")
+  expect screen.press("?").contains("! may fall soon")
+  expect screen.press("?") == keys
+  expect screen.press("?v").contains("A villager runs to j5.")
+}
+
 test "the cursor stops at the edges" {
   var screen = Screen.new()
   _ = screen.press("{"hk".repeat(20)}v{"lj".repeat(20)}v")
