@@ -26,7 +26,7 @@ pub fn App.village(self) -> read Village {
   if @playback is some(earlier) { earlier } else { @game.village }
 }
 
-// The line below the map.
+// The message below the map.
 pub fn App.caption(self) -> Text {
   if @game.is_over() { @game.verdict() } else { @message }
 }

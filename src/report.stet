@@ -1,4 +1,5 @@
-// The lines that sum a village up.
+// The lines that sum a village up, or describe one of its crossings.
+import ./move { Square }
 import ./village { Village }
 
 pub fn buckets(village: Village) -> Text {
@@ -26,6 +27,25 @@ pub fn summary(village: Village) -> Text {
     Streets fallen: {village.damage().fallen_streets.with_commas()}
     {buckets(village)}
     """
+}
+
+pub fn crossing(village: Village, square: Square) -> Text {
+  cell = village.grid.cell(square)
+  line = "{move.square_name(square)}: {villager(village, cell)}."
+  block = village.fire.hottest_beside(cell) else return line
+  house = village.fire.house(block)
+  "{line} Fire: heat {house.heat}, {counted(house.fuel, "tick")} left."
+}
+
+fn villager(village: Village, cell: Int) -> Text {
+  if not village.brigade.villagers.has(cell) { return "nobody" }
+  supply: Text = match village.distances_to_wells()[cell] {
+    none => "cut off"
+    some(0) => "at a well"
+    some(streets) => "{counted(streets, "street")} from a well"
+  }
+
+  "{counted(village.brigade.backlog(cell), "bucket")}, {supply}"
 }
 
 pub fn counted(count: Int, noun: Str) -> Text {

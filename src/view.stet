@@ -11,6 +11,7 @@ const tick_time = 90ms
 const screen_columns = 80
 const screen_rows = 24
 const map_top = 1
+const crossing_row = 19
 const caption_row = 20
 const footer_top = 21
 
@@ -100,6 +101,7 @@ fn draw(edit frame: Frame, state: App) {
 
   draw_cursor(edit frame, state)
 
+  frame.put(0, crossing_row, report.crossing(state.village(), state.cursor), Style {})
   if state.playback is none {
     frame.put(0, caption_row, state.caption(), Style { bold: true })
   }

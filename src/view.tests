@@ -38,6 +38,14 @@ test "a turn is shown a tick at a time, and ends where the game did" {
   expect screen.state.playback is none and screen.press("").contains("buckets thrown")
 }
 
+test "a line describes the cursor's crossing in the tick that's shown, even beside the legend" {
+  var screen = Screen.new()
+  expect screen.press(each("", "?")).lines().has("j5: nobody.")
+  expect screen.press("ljjwv ").lines().has("k7: 0 buckets, at a well.")
+  screen.session.advance(tick_time)
+  expect screen.press("").lines().has("k7: 2 buckets, at a well.")
+}
+
 test "? swaps the keys for the legend, and the game can be played meanwhile" {
   var screen = Screen.new()
   keys = screen.press("")

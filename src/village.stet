@@ -94,6 +94,15 @@ fn Village.arrival_refusal(self, distances: [Size?], cell: Int) -> Refusal? {
   if distance > longest_walk { :too_far } else { none }
 }
 
+// Returns the streets in the shortest unbroken line of villagers from each cell to a villager at a
+// well. It's none for a villager who's cut off, and where there's nobody.
+pub fn Village.distances_to_wells(self) -> List<Size?> {
+  cells = List.filled_by(@grid.size(), cell => cell)
+  manned_wells = cells.filter(cell => @brigade.wells.has(cell) and @brigade.villagers.has(cell))
+  unmanned = cells.filter(cell => not @brigade.villagers.has(cell))
+  ways.distances(@brigade.streets, manned_wells, unmanned)
+}
+
 // Buckets are thrown, then handed over, then drawn. In any other order, one that had just arrived
 // could move again in the same tick.
 pub fn Village.tick(edit self) uses nothing {
