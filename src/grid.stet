@@ -35,6 +35,9 @@ pub fn Grid.end(self) -> Int { @first() + @width * @height }
 // The size of a list that has an item for each cell.
 pub fn Grid.size(self) -> Size { @end() + @width + 1 }
 
+// The cells of all the crossings.
+pub fn Grid.cells(self) -> List<Int> { List.filled_by(@width * @height, i => @first() + i) }
+
 pub fn Grid.has(self, spot: Spot) -> Bool { 0 <= spot.column < @width and 0 <= spot.row < @height }
 
 pub fn Grid.cell(self, spot: Spot) -> Int {

@@ -19,6 +19,7 @@ pub type Ink =
   | smoke
   | flame
   | blaze
+  | cut_off
 
 pub data Mark { text: Text, ink: Ink }
 

@@ -27,6 +27,7 @@ table ink_style(ink: Ink) -> Style {
   :smoke   => Style { color: :yellow }
   :flame   => Style { color: :black, background: :yellow }
   :blaze   => Style { color: :numbered(226), background: :red, bold: true }
+  :cut_off => Style { color: :numbered(208), bold: true, underline: true }
 }
 
 const legend: List<List<(Str, Ink, Str)>> = [
@@ -45,7 +46,7 @@ const legend: List<List<(Str, Ink, Str)>> = [
     ("...", :rubble, "ruin"),
     ("!", :cracked, "may fall soon"),
   ],
-  [("?", :dry, "back to the keys")],
+  [("0-8", :cut_off, "cut off from wells"), ("?", :dry, "back to the keys")],
 ]
 
 const key_help: List<Str> = [
@@ -99,7 +100,7 @@ fn draw(edit frame: Frame, state: App) {
     put_marks(edit frame, map_top + number, marks)
   })
 
-  draw_cursor(edit frame, state)
+  draw_crossings(edit frame, state)
 
   frame.put(0, crossing_row, report.crossing(state.village(), state.cursor), Style {})
   if state.playback is none {
@@ -137,10 +138,25 @@ fn put_marks(edit frame: Frame, row: Int, marks: [Mark]) {
   frame.put_row(0, row, marks.map(mark => tui.Run { text: mark.text, style: ink_style(mark.ink) }))
 }
 
-// The terminal's own cursor is put there too, for a screen that can't show the highlight.
-fn draw_cursor(edit frame: Frame, state: App) {
-  (column, line) = map.position(state.cursor)
-  mark = map.crossing(state.village(), state.village().grid.cell(state.cursor))
-  frame.put(column, map_top + line, mark.text, Style { reverse: true, bold: true })
-  frame.cursor = (column, map_top + line)
+// Draws the crossings again, with what the screen adds to the printed map.
+fn draw_crossings(edit frame: Frame, state: App) {
+  village = state.village()
+  cut_off = village.cut_off()
+  for cell in village.grid.cells() {
+    spot = village.grid.spot(cell)
+    mark = map.crossing(village, cell)
+    style = if cut_off.has(cell) {
+      Style { ..ink_style(:cut_off), reverse: spot == state.cursor }
+    } else if spot == state.cursor {
+      Style { reverse: true, bold: true }
+    } else {
+      ink_style(mark.ink)
+    }
+
+    (column, line) = map.position(spot)
+    frame.put(column, map_top + line, mark.text, style)
+
+    // The terminal's own cursor is put there too, for a screen that can't show the highlight.
+    if spot == state.cursor { frame.cursor = (column, map_top + line) }
+  }
 }

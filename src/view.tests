@@ -1,4 +1,6 @@
 import ./game { Game }
+import ./grid { Spot }
+import ./move { Square }
 
 type Screen { session: ui.Session, state: App }
 
@@ -6,11 +8,42 @@ fn Screen.new(size: (Int, Int) = (80, 24)) -> Screen {
   Screen { session: ui.Session.new(size), state: App.new(Game.new(7)) }
 }
 
+fn Screen.after(moves: Str) -> Screen {
+  Screen { ..Screen.new(), state: App.new(Game.replay(7, moves.words().map(word => "{word}"))) }
+}
+
 // Returns what's on the screen after these keys.
 fn Screen.press(edit self, keys: Str) -> Text {
-  edit state = @state
   @session.send_keys(keys)
-  @session.render((edit provider) => with ui.View = edit provider { show(edit state) }).text()
+  @frame().text()
+}
+
+fn Screen.frame(edit self) -> Frame {
+  edit state = @state
+  @session.render((edit provider) => with ui.View = edit provider { show(edit state) })
+}
+
+// Returns the names of the crossings whose character and style pass a test, from the top down.
+fn Screen.crossings(edit self, is_wanted: fn(Char, Style) -> Bool) -> List<Text> {
+  lines = @frame()
+    .runs()
+    .map(runs => runs.flat_map(run => run.text.char_list().map(char => (char, run.style))))
+  all_squares()
+    .filter(square => {
+      (column, line) = map.position(square)
+      (char, style) = lines[map_top + line][column]
+      is_wanted(char, style)
+    })
+    .map(square => move.square_name(square))
+}
+
+fn Screen.underlined(edit self) -> List<Text> { @crossings((_, style) => style.underline) }
+
+fn all_squares() -> List<Square> {
+  List.filled_by(move.columns * move.rows, i => Square(Spot {
+    column: i % move.columns,
+    row: i / move.columns,
+  }))
 }
 
 // The cursor starts at j5, and this village has a spring at k7 and a fire beside l6.
@@ -44,6 +77,28 @@ test "a line describes the cursor's crossing in the tick that's shown, even besi
   expect screen.press("ljjwv ").lines().has("k7: 0 buckets, at a well.")
   screen.session.advance(tick_time)
   expect screen.press("").lines().has("k7: 2 buckets, at a well.")
+}
+
+test "villagers who are cut off are underlined in their own colour, even under the cursor" {
+  var screen = Screen.after("wk7 vk7 vl7 vn7 vj5")
+  colour = ink_style(:cut_off).color
+  expect screen.underlined() == ["j5", "n7"]
+  expect screen.crossings((_, style) => style.color == colour) == ["j5", "n7"]
+  expect screen.crossings((_, style) => style.reverse) == ["j5"]
+  expect Ink.all.count(ink => ink_style(ink).color == colour) == 1
+}
+
+test "a villager is underlined once their street is seen to fall, and not before" {
+  var screen = Screen.after("we3 ve3 vd3 vc3 . . . .")
+  _ = screen.press(" ")
+  expect screen.underlined() == []
+  for _ in 0..game.ticks_per_turn {
+    screen.session.advance(tick_time)
+    has_fallen = screen.press("").lines()[map_top + 5].contains("x")
+    expect screen.underlined().has("c3") == has_fallen
+  }
+
+  expect screen.underlined() == ["c3"]
 }
 
 test "? swaps the keys for the legend, and the game can be played meanwhile" {

@@ -97,10 +97,16 @@ fn Village.arrival_refusal(self, distances: [Size?], cell: Int) -> Refusal? {
 // Returns the streets in the shortest unbroken line of villagers from each cell to a villager at a
 // well. It's none for a villager who's cut off, and where there's nobody.
 pub fn Village.distances_to_wells(self) -> List<Size?> {
-  cells = List.filled_by(@grid.size(), cell => cell)
+  cells = @grid.cells()
   manned_wells = cells.filter(cell => @brigade.wells.has(cell) and @brigade.villagers.has(cell))
   unmanned = cells.filter(cell => not @brigade.villagers.has(cell))
   ways.distances(@brigade.streets, manned_wells, unmanned)
+}
+
+// Returns the cells of the villagers who are cut off.
+pub fn Village.cut_off(self) -> List<Int> {
+  distances = @distances_to_wells()
+  @grid.cells().filter(cell => @brigade.villagers.has(cell) and distances[cell] is none)
 }
 
 // Buckets are thrown, then handed over, then drawn. In any other order, one that had just arrived
