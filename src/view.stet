@@ -126,12 +126,13 @@ fn draw_legend(edit frame: Frame) {
   }
 }
 
+// At its longest, this is as wide as the screen.
 fn status(state: App) -> Text {
   played = state.game
   turn = min(state.village().ticks / game.ticks_per_turn + 1, game.turns)
   spare = "{report.counted(played.spare_villagers, "villager")}, {report.counted(played.spare_wells, "well")}"
-  score = game.score(state.village())
-  "Turn {turn} of {game.turns}   To place: {spare}   Standing: {score}% (keep {game.winning_percent}%)"
+  standing = "{game.score(state.village())}% (keep {game.winning_percent}%)"
+  "Turn {turn}/{game.turns}  To place: {spare}  Walks: {played.walks_left()}  Standing: {standing}"
 }
 
 fn put_marks(edit frame: Frame, row: Int, marks: [Mark]) {

@@ -101,6 +101,17 @@ test "a villager is underlined once their street is seen to fall, and not before
   expect screen.underlined() == ["c3"]
 }
 
+test "the top line shows the walks left" {
+  expect status(Screen.after("va1 . ma1b1").state)
+    == "Turn 2/30  To place: 11 villagers, 2 wells  Walks: 2  Standing: 100% (keep 75%)"
+}
+
+test "the top line has room for the most supplies, even if every house stood" {
+  line = status(Screen.after(". ".repeat(game.turns)).state)
+  (start, _) = line.cut_text("Standing: ")
+  expect "{start}Standing: 100% (keep 75%)".size <= 80
+}
+
 test "? swaps the keys for the legend, and the game can be played meanwhile" {
   var screen = Screen.new()
   keys = screen.press("")
