@@ -11,6 +11,8 @@ pub data App {
   // was.
   playback: Village? = none,
   cursor: Square,
+  // The villager who's waiting to be sent.
+  picked: Square? = none,
   message: Text = advice,
   shows_legend: Bool = false,
 }
@@ -37,12 +39,45 @@ pub fn App.move_cursor(edit self, right: Int, down: Int) {
   }
 }
 
-// A move that's made during a playback cuts it short.
+// The cells that the picked villager could be sent to.
+pub fn App.destinations(self) -> List<Int> {
+  if @picked is some(from) { @game.village.destinations(from) } else { [] }
+}
+
+pub fn App.pick_or_send(edit self) {
+  match @picked {
+    none => @pick()
+    some(from) if from == @cursor => @drop_pick()
+    some(from) => @play(:walk(from, @cursor))
+  }
+}
+
+// This cuts a playback short, so that the village on the screen is the one that they'd walk in.
+fn App.pick(edit self) {
+  @playback = none
+  @game.check_departure(@cursor) catch e {
+    @message = not_now(e)
+    return
+  }
+
+  @picked = @cursor
+  @message = "Move to a + and press m to send the villager at {move.square_name(@cursor)}."
+}
+
+pub fn App.drop_pick(edit self) {
+  if @picked.take() is some(square) {
+    @message = "The villager stays at {move.square_name(square)}."
+  }
+}
+
+// A move that's made during a playback cuts it short. Only a refused walk keeps the pick.
 pub fn App.play(edit self, next: Move) {
   @playback = none
+  picked = @picked.take()
   before = copy @game.village
   @game.play(next) catch e {
-    @message = "Not now: {e.reason}."
+    @message = not_now(e)
+    if next is :walk(_, _) { @picked = picked }
     return
   }
 
@@ -59,7 +94,10 @@ pub fn App.play(edit self, next: Move) {
   }
 }
 
+fn not_now(refused: game.Refused) -> Text { "Not now: {refused.reason}." }
+
 pub fn App.undo(edit self) {
+  @picked = none
   if @game.undone() is some(earlier) {
     @game = earlier
     @message = "Taken back."

@@ -49,7 +49,8 @@ fn play(options: Play) {
   seed = options.seed else u64(Random.below(1_000_000))
   var state = App.new(Game.replay(seed, options.moves))
   (_, received) = terminal.full_screen(2s, screen => with ScreenIo = screen.io() {
-    keyboard_only = ui.Options { uses_mouse: false }
+    // Without Alt, a key that quickly follows Escape is read as itself.
+    keyboard_only = ui.Options { uses_mouse: false, uses_alt: false }
     ui.run(edit state, keyboard_only, (edit draft, edit provider) => with ui.View = edit provider {
       view.show(edit draft)
     })

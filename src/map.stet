@@ -20,6 +20,8 @@ pub type Ink =
   | flame
   | blaze
   | cut_off
+  | picked
+  | in_reach
 
 pub data Mark { text: Text, ink: Ink }
 

@@ -16,18 +16,20 @@ const caption_row = 20
 const footer_top = 21
 
 table ink_style(ink: Ink) -> Style {
-  :ground  => Style { dim: true }
-  :street  => Style { color: :numbered(243) }
-  :cracked => Style { color: :magenta, bold: true }
-  :rubble  => Style { color: :numbered(131) }
-  :dry     => Style { bold: true }
-  :water   => Style { color: :cyan, bold: true }
-  :spring  => Style { color: :numbered(33), bold: true }
-  :house   => Style { color: :green }
-  :smoke   => Style { color: :yellow }
-  :flame   => Style { color: :black, background: :yellow }
-  :blaze   => Style { color: :numbered(226), background: :red, bold: true }
-  :cut_off => Style { color: :numbered(208), bold: true, underline: true }
+  :ground   => Style { dim: true }
+  :street   => Style { color: :numbered(243) }
+  :cracked  => Style { color: :magenta, bold: true }
+  :rubble   => Style { color: :numbered(131) }
+  :dry      => Style { bold: true }
+  :water    => Style { color: :cyan, bold: true }
+  :spring   => Style { color: :numbered(33), bold: true }
+  :house    => Style { color: :green }
+  :smoke    => Style { color: :yellow }
+  :flame    => Style { color: :black, background: :yellow }
+  :blaze    => Style { color: :numbered(226), background: :red, bold: true }
+  :cut_off  => Style { color: :numbered(208), bold: true, underline: true }
+  :picked   => Style { color: :numbered(118), bold: true, reverse: true }
+  :in_reach => Style { color: :numbered(118), bold: true }
 }
 
 const legend: List<List<(Str, Ink, Str)>> = [
@@ -46,12 +48,17 @@ const legend: List<List<(Str, Ink, Str)>> = [
     ("...", :rubble, "ruin"),
     ("!", :cracked, "may fall soon"),
   ],
-  [("0-8", :cut_off, "cut off from wells"), ("?", :dry, "back to the keys")],
+  [
+    ("0-8", :cut_off, "cut off from wells"),
+    ("0-8", :picked, "picked"),
+    ("+", :in_reach, "can walk here"),
+    ("?", :dry, "back to the keys"),
+  ],
 ]
 
 const key_help: List<Str> = [
   "arrows or hjkl move   v villager   w well   u undo   space end turn",
-  "? legend   q quit",
+  "m pick a villager, then send them   Esc drop the pick   ? legend   q quit",
 ]
 
 const cursor_keys: List<(Key, Char, Int, Int)> = [
@@ -83,6 +90,8 @@ fn show_game(edit state: App) {
 
   if ui.is_pressed(:char('v')) { state.play(:villager(state.cursor)) }
   if ui.is_pressed(:char('w')) { state.play(:well(state.cursor)) }
+  if ui.is_pressed(:char('m')) { state.pick_or_send() }
+  if ui.is_pressed(:escape) { state.drop_pick() }
   if ui.is_pressed(:char(' ')) { state.play(:end_turn) }
   if ui.is_pressed(:char('u')) { state.undo() }
   if ui.is_pressed(:char('?')) { state.shows_legend = not state.shows_legend }
@@ -142,14 +151,17 @@ fn put_marks(edit frame: Frame, row: Int, marks: [Mark]) {
 // Draws the crossings again, with what the screen adds to the printed map.
 fn draw_crossings(edit frame: Frame, state: App) {
   village = state.village()
-  cut_off = village.cut_off()
+  (cut_off, destinations) = (village.cut_off(), state.destinations())
   for cell in village.grid.cells() {
     spot = village.grid.spot(cell)
-    mark = map.crossing(village, cell)
-    style = if cut_off.has(cell) {
-      Style { ..ink_style(:cut_off), reverse: spot == state.cursor }
+    var mark = map.crossing(village, cell)
+    if destinations.has(cell) { mark = Mark { text: "+", ink: :in_reach } }
+    if cut_off.has(cell) { mark.ink = :cut_off }
+
+    style = if state.picked is some(picked) and spot == picked {
+      Style { ..ink_style(:picked), underline: mark.ink is :cut_off }
     } else if spot == state.cursor {
-      Style { reverse: true, bold: true }
+      cursor_style(mark.ink)
     } else {
       ink_style(mark.ink)
     }
@@ -159,5 +171,13 @@ fn draw_crossings(edit frame: Frame, state: App) {
 
     // The terminal's own cursor is put there too, for a screen that can't show the highlight.
     if spot == state.cursor { frame.cursor = (column, map_top + line) }
+  }
+}
+
+fn cursor_style(ink: Ink) -> Style {
+  if ink is :cut_off {
+    Style { ..ink_style(ink), reverse: true }
+  } else {
+    Style { reverse: true, bold: true }
   }
 }

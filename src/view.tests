@@ -1,3 +1,4 @@
+import random
 import ./game { Game }
 import ./grid { Spot }
 import ./move { Square }
@@ -14,7 +15,7 @@ fn Screen.after(moves: Str) -> Screen {
 
 // Returns what's on the screen after these keys.
 fn Screen.press(edit self, keys: Str) -> Text {
-  @session.send_keys(keys)
+  @session.send_keys(keys, uses_alt: false)
   @frame().text()
 }
 
@@ -38,6 +39,19 @@ fn Screen.crossings(edit self, is_wanted: fn(Char, Style) -> Bool) -> List<Text>
 }
 
 fn Screen.underlined(edit self) -> List<Text> { @crossings((_, style) => style.underline) }
+
+fn Screen.marked(edit self) -> List<Text> { @crossings((char, _) => char == '+') }
+
+// Moves the cursor to a crossing such as c4, and returns the line that describes it.
+fn Screen.go_to(edit self, name: Str) -> Text {
+  right = Int(name[0]) - 'a' - @state.cursor.column
+  down = Int(name[1]) - '1' - @state.cursor.row
+  across = (if right > 0 { "l" } else { "h" }).repeat(right.abs())
+  along = (if down > 0 { "j" } else { "k" }).repeat(down.abs())
+  @press(across + along).lines()[crossing_row]
+}
+
+const escape = "\x1b"
 
 fn all_squares() -> List<Square> {
   List.filled_by(move.columns * move.rows, i => Square(Spot {
@@ -180,16 +194,119 @@ test "space doesn't end a turn while the screen is too small to show it" {
 test "keys act just while the village is shown, and q always quits" (
   steps: List<(Bool, Bool, u8)>,
 ) {
-  var screen = Screen.new(), reference = Screen.new()
+  var screen = Screen.after("vj5 ."), reference = Screen.after("vj5 .")
   for (is_narrow, is_short, choice) in steps.first_items(12) {
-    key = ["h", "j", "k", "l", "\x1b[A", "v", "w", "u", " "][choice % 9]
+    key = ["h", "j", "k", "l", "\x1b[A", "v", "w", "u", " ", "m", "?", escape][choice % 12]
     screen.session.resize((80 - Int(is_narrow), 24 - Int(is_short)))
     if screen.press("").contains("Turn") { _ = reference.press(key) }
     _ = screen.press(key)
     expect screen.state.game.moves == reference.state.game.moves
     expect screen.state.cursor == reference.state.cursor
+    expect screen.state.picked == reference.state.picked
+    expect screen.state.shows_legend == reference.state.shows_legend
   }
 
   _ = screen.press("q")
   expect screen.session.has_quit()
+}
+
+test "a villager is picked, dropped, sent and taken back" {
+  var screen = Screen.after("wk7 vk7 vl7 vm7 . .")
+  expect screen.press("").lines().has("j5: nobody.")
+  expect screen.go_to("m7") == "m7: 6 buckets, 2 streets from a well."
+  _ = screen.press("m")
+  marked = screen.marked()
+  expect ["l6", "m1", "l1", "l7", "k7"].map(name => marked.has(name))
+    == [true, true, false, false, false]
+  _ = screen.press(escape)
+  expect screen.marked() == []
+
+  expect screen.go_to("l7") == "l7: 7 buckets, 1 street from a well."
+  _ = screen.press("m")
+  expect screen.go_to("l6") == "l6: nobody. Fire: heat 40, 71 ticks left."
+  expect screen.marked().has("l6") and screen.crossings((_, style) => style.reverse) == ["l6", "l7"]
+  sent = screen.press("m")
+  expect sent.lines().has("l6: 7 buckets, cut off. Fire: heat 40, 71 ticks left.")
+  expect sent.contains("Walks: 2") and screen.marked() == [] and screen.underlined() == ["l6", "m7"]
+
+  expect screen.press("u").contains("Walks: 3") and screen.underlined() == []
+  expect screen.go_to("l7") == "l7: 7 buckets, 1 street from a well."
+  _ = screen.press("mkm")
+  expect screen.state.game.arguments().ends_with(". . ml7l6")
+}
+
+test "m says why nobody can be picked" {
+  (moves, message) = each(
+    ("vj5 {". ".repeat(game.turns)}", "The rain has come"),
+    ("vj5 va1 vb1 vc1 . mc1f1 mb1e1 ma1d1", "no walk is left this turn"),
+    (".", "no villager is there to send"),
+    ("vj5", "that villager has only just arrived"),
+  )
+  var screen = Screen.after(moves)
+  expect screen.press("m").contains(message) and screen.state.picked is none
+}
+
+test "a refused walk keeps the pick, and a picked villager stays underlined" {
+  var screen = Screen.after("vj5 vk5 .")
+  _ = screen.press("m")
+  marked = screen.marked()
+  expect screen.press("lm").contains("a villager is already there")
+  expect screen.press("llllllm").contains("that's too far to walk")
+  expect screen.marked() == marked and screen.underlined() == ["j5", "k5"]
+  expect screen.press("hm").contains("The villager at j5 walks to p5.")
+}
+
+test "other keys drop the pick, and then act as usual" {
+  (keys, moves) = each(
+    ("m", "vj5 . va1"),
+    ("v", "vj5 . va1"),
+    ("w", "vj5 . va1"),
+    ("lv", "vj5 . va1 vk5"),
+    ("ljjw", "vj5 . va1 wk7"),
+    ("u", "vj5 ."),
+    ("umu", "vj5 ."),
+    (" ", "vj5 . va1 ."),
+  )
+  var screen = Screen.after("vj5 . va1")
+  _ = screen.press("m")
+  expect screen.marked() != []
+  _ = screen.press(keys)
+  expect screen.marked() == []
+  expect screen.state.picked is none and screen.state.game.arguments() == "--seed 7 {moves}"
+}
+
+test "a pick skips to the end of the turn that's being shown" {
+  var screen = Screen.new()
+  expect screen.press("v m").contains("Turn 2/30") and screen.state.playback is none
+}
+
+test "the crossings marked + are those where the walk would be accepted" (seed: u32, turns: u8) {
+  set_time_limit(120s)
+  var played = Game.new(seed), rng = random.new(seed)
+  squares = rng.sample(all_squares(), 10)
+  for square in squares { played.play(:villager(square)) }
+  for _ in 0..=turns % 29 { played.play(:end_turn) }
+
+  var screen = Screen { ..Screen.new(), state: App.new(played) }, accepted = List<Text>()
+  _ = screen.go_to(move.square_name(squares[0]))
+  _ = screen.press("m")
+  for to in all_squares() {
+    var trial = copy played
+    trial.play(:walk(squares[0], to)) catch _ { continue }
+    accepted.push(move.square_name(to))
+  }
+
+  expect screen.marked() == accepted
+}
+
+test "the keys and the legend cover walks, and none of their lines is cut" {
+  var screen = Screen.new()
+  (keys, marks) = (screen.press(""), screen.press("?"))
+  expect key_help.all(line => keys.lines().has(line))
+    and keys.contains("m pick")
+    and keys.contains("Esc")
+  expect ["+ can walk here", "picked", "cut off"].all(entry => marks.contains(entry))
+  for entries in legend {
+    for (text, _, meaning) in entries { expect marks.contains("{text} {meaning}") }
+  }
 }

@@ -80,6 +80,12 @@ pub fn Village.send_villager(edit self, from: Spot, to: Spot) {
   @brigade.move_villager(@grid.cell(from), @grid.cell(to))
 }
 
+// Returns the cells that a villager at this spot could be sent to.
+pub fn Village.destinations(self, from: Spot) -> List<Int> {
+  distances = @distances_from(from)
+  @grid.cells().filter(cell => @arrival_refusal(distances, cell) is none)
+}
+
 pub fn Village.has_villager(self, spot: Spot) -> Bool { @brigade.villagers.has(@grid.cell(spot)) }
 
 // A walk may pass other villagers, so no crossing is closed to it.

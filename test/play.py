@@ -41,3 +41,9 @@ assert command[0] == "replay" and command.count(".") == 30, command
 
 replayed = subprocess.run([PROGRAM, *command], check=True, capture_output=True, text=True).stdout
 assert verdict.endswith(replayed.splitlines()[-1]), (verdict, replayed)
+
+# A key that comes straight after Escape isn't lost, and walks are in the printed command.
+start = "play --seed 7 wk7 vk7 vl7 vm7 . .".split()
+for left in [b"h", b"\x1b[D"]:
+    _, command = play(start, b"llljjm\x1b" + left + b"mkmujmkmq")
+    assert command == start + ["ml7l6"], command
