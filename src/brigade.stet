@@ -180,12 +180,15 @@ pub fn Brigade.add_villager(edit self, cell: Int) {
 pub fn Brigade.move_villager(edit self, from: Int, to: Int) {
   proved require @grid.first() <= from < @grid.end() and @grid.first() <= to < @grid.end()
   proved require @villagers.holds(from) and not @villagers.holds(to)
+  claim @follows_walk(old self, from, to)
 
   (old_place, new_place) = (@place(from), @place(to))
   buckets = @queues.replace(old_place, 0)
   _ = @queues.replace(new_place, buckets)
+  spec moved = @queues
   set_villager(@grid, @streets, @wells, edit @villagers, edit @queues, from, false)
   set_villager(@grid, @streets, @wells, edit @villagers, edit @queues, to, true)
+  proof same_backlogs_same_total(@queues, moved)
 }
 
 // Mans a crossing or leaves it empty, and tells the queues what that does to its well and streets.
@@ -198,6 +201,18 @@ fn set_villager(
   cell: Int,
   is_manned: Bool,
 ) {
+  proved require streets.grid == grid
+    and is_laid_out(grid, queues)
+    and grid.first() <= cell < grid.end()
+  proved require knows_streets(grid, streets, villagers, queues)
+    and knows_wells(grid, wells, villagers, queues)
+  claim knows_streets(grid, streets, villagers, queues)
+    and knows_wells(grid, wells, villagers, queues)
+  claim queues.has_layout_of(old queues) and queues.has_backlogs_of(old queues)
+  claim every other: Int {
+    villagers.holds(other) == if other == cell { is_manned } else { (old villagers).holds(other) }
+  }
+
   villagers.set(cell, is_manned)
   if wells.has(cell) {
     queues.set_well(queues.strips.place(cell - grid.first()), is_manned)

@@ -1,5 +1,6 @@
-// The rules for a round of handovers and for collapses, in terms of a village's cells and streets.
-// A round's rules are asked of the brigade after it, and `ready` has each cell's buckets before it.
+// The rules for a round of handovers, for collapses and for walks, in terms of a village's cells
+// and streets. A round's rules are asked of the brigade after it, and `ready` has each cell's
+// buckets before it.
 part of brigade
 
 pub spec fn Brigade.backlogs(self) -> [Int] {
@@ -242,4 +243,25 @@ pub spec fn Brigade.moves_once(self, before: Brigade, fire: Fire, cell: Int) -> 
   require 0 <= cell <= @grid.size()
 
   @handovers_at(cell) <= 1 and before.throws(fire, cell) + max(@sent(cell), 0) <= before.holds(cell)
+}
+
+// Whether all that has happened since `before` is that one villager went to an empty crossing, with
+// all their buckets.
+pub spec fn Brigade.follows_walk(self, before: Brigade, from: Int, to: Int) -> Bool {
+  @grid == before.grid
+    and @streets == before.streets
+    and @wells == before.wells
+    and @ledger == before.ledger
+    and before.villagers.holds(from)
+    and not before.villagers.holds(to)
+    and @villagers.holds(to)
+    and not @villagers.holds(from)
+    and @holds(to) == before.holds(from)
+    and @holds(from) == 0
+    and every other: Int {
+      other == from
+        or other == to
+        or (@villagers.holds(other) == before.villagers.holds(other)
+          and @holds(other) == before.holds(other))
+    }
 }
