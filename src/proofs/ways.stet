@@ -1,0 +1,102 @@
+// Why sweeping the village until nothing new is found gives the shortest distances.
+part of ways
+
+// Whether `found` has all the distances up to `limit`, and no others.
+spec fn is_found_to(
+  streets: Streets,
+  starts: [Int],
+  closed: [Int],
+  found: [Size?],
+  limit: Int,
+) -> Bool {
+  found.size == streets.grid.size()
+    and (every cell in 0..found.size { found[cell] is none or is_at_most(found, cell, limit) })
+    and every cell: Int {
+      every length in 0..=limit {
+        is_at_most(found, cell, length) == is_within(streets, starts, closed, cell, length)
+      }
+    }
+}
+
+// Whether a cell has no distance yet, and can be entered from one whose distance is `length`.
+spec fn is_next(streets: Streets, closed: [Int], found: [Size?], length: Int, cell: Int) -> Bool {
+  grid = streets.grid
+  0 <= cell < found.size
+    and grid.first() <= cell < grid.end()
+    and found[cell] is none
+    and not closed.has(cell)
+    and ((streets.carries(Street { cell, heading: :east }) > 0 and is_at(found, cell + 1, length))
+      or (streets.carries(Street { cell: cell - 1, heading: :east }) > 0
+        and is_at(found, cell - 1, length))
+      or (streets.carries(Street { cell, heading: :south }) > 0
+        and is_at(found, cell + grid.width, length))
+      or (streets.carries(Street { cell: cell - grid.width, heading: :south }) > 0
+        and is_at(found, cell - grid.width, length)))
+}
+
+// Whether the cells before `end` that were next have their distance, and nothing else has changed.
+spec fn is_extended(
+  streets: Streets,
+  closed: [Int],
+  before: [Size?],
+  after: [Size?],
+  length: Int,
+  end: Int,
+) -> Bool {
+  after.size == before.size and every cell in 0..after.size {
+    if cell < end and is_next(streets, closed, before, length, cell) {
+      is_at(after, cell, length + 1)
+    } else {
+      after[cell] == before[cell]
+    }
+  }
+}
+
+spec fn is_at(found: [Size?], cell: Int, length: Int) -> Bool {
+  0 <= cell < found.size and found[cell] is some(distance) and distance == length
+}
+
+// What's within one street more is what has been found, and what's next.
+proof fn one_street_further(
+  streets: Streets,
+  starts: [Int],
+  closed: [Int],
+  found: [Size?],
+  limit: Size,
+  cell: Int,
+) {
+  require is_found_to(streets, starts, closed, found, limit)
+  claim is_within(streets, starts, closed, cell, limit + 1)
+    == (is_at_most(found, cell, limit) or is_next(streets, closed, found, limit, cell))
+
+  prove is_at_most(found, cell, limit) == is_within(streets, starts, closed, cell, limit)
+}
+
+// If one more street reaches nothing new, no number of them does.
+proof fn nothing_is_further(
+  streets: Streets,
+  starts: [Int],
+  closed: [Int],
+  limit: Size,
+  length: Int,
+) {
+  require length >= limit
+  require every cell: Int {
+    is_within(streets, starts, closed, cell, limit + 1)
+      == is_within(streets, starts, closed, cell, limit)
+  }
+
+  decreases length
+  claim every cell: Int {
+    is_within(streets, starts, closed, cell, length)
+      == is_within(streets, starts, closed, cell, limit)
+  }
+
+  if length > limit {
+    nothing_is_further(streets, starts, closed, limit, length - 1)
+    prove every cell: Int {
+      is_within(streets, starts, closed, cell, length)
+        == is_within(streets, starts, closed, cell, limit + 1)
+    }
+  }
+}
