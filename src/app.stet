@@ -41,6 +41,13 @@ pub fn App.move_cursor(edit self, right: Int, down: Int) {
 
 // The cells that the picked villager could be sent to.
 pub fn App.destinations(self) -> List<Int> {
+  spec grid = @game.village.grid
+  claim if @picked is some(from) and @game.allows_departure(from) {
+    every to: Square {
+      (grid.has(to) and result.has(grid.cell(to))) == @game.allows_walk(from, to)
+    }
+  }
+
   if @picked is some(from) { @game.village.destinations(from) } else { [] }
 }
 

@@ -26,6 +26,24 @@ pub type Game {
   pub readonly spare_villagers: Size = first_villagers,
   pub readonly spare_wells: Size = first_wells,
 }
+  // No turn has more than 3 walks.
+  claim walk_count(this_turn(@moves)) <= 3
+  // Nobody walks on from where they were placed or sent, so nobody walks twice in a turn.
+  claim arrivals_stay(this_turn(@moves))
+
+spec fn walk_count(moves: [Move]) -> Int { moves.count(made => made is :walk(_, _)) }
+
+spec fn has_arrived(made: Move, square: Square) -> Bool {
+  (made is :villager(placed) and placed == square) or (made is :walk(_, to) and to == square)
+}
+
+spec fn arrivals_stay(moves: [Move]) -> Bool {
+  every later in 0..moves.size {
+    every earlier in 0..later {
+      if moves[later] is :walk(from, _) { not has_arrived(moves[earlier], from) }
+    }
+  }
+}
 
 pub data Refused { reason: Text }
 
@@ -62,6 +80,10 @@ pub fn Game.is_over(self) -> Bool { @turns_played >= turns }
 
 // The moves since the last end of a turn.
 fn this_turn(moves: [Move]) -> [Move] {
+  claim result.size <= moves.size and result == moves[moves.size - result.size..]
+  claim not result.has(:end_turn)
+  claim result.size == moves.size or moves[moves.size - result.size - 1] is :end_turn
+
   ending = moves.find_last_where(made => made is :end_turn) else return moves
   moves[ending + 1..]
 }
@@ -70,8 +92,22 @@ pub fn Game.walks_left(self) -> Int {
   walks_per_turn - this_turn(@moves).count(made => made is :walk(_, _))
 }
 
+pub spec fn Game.allows_walk(self, from: Square, to: Square) -> Bool {
+  @allows_departure(from) and @village.allows_walk(from, to)
+}
+
+pub spec fn Game.allows_departure(self, from: Square) -> Bool {
+  @turns_played < 30
+    and walk_count(this_turn(@moves)) < 3
+    and @village.grid.has(from)
+    and @village.brigade.villagers.holds(@village.grid.cell(from))
+    and every made in this_turn(@moves) { not has_arrived(made, from) }
+}
+
 // Fails if nobody can be sent from this square, wherever they'd go.
 pub fn Game.check_departure(self, from: Square) {
+  claim succeeds == @allows_departure(from)
+
   @check_not_over()
   if @walks_left() == 0 { fail Refused { reason: "no walk is left this turn" } }
   if not @village.has_villager(from) { fail Refused { reason: Refusal.nobody.message } }
@@ -88,6 +124,12 @@ pub fn Game.play(edit self, next: Move) uses nothing {
   // The list of moves is the whole story, so replaying it gives the same game.
   claim if fails { identical(self, old self) }
   claim if succeeds { @moves == old @moves + [next] and @seed == old @seed }
+
+  claim if next is :walk(from, to) { succeeds == (old self).allows_walk(from, to) }
+  claim if succeeds and next is :walk(from, to) {
+    grid = @village.grid
+    @village.brigade.follows_walk(old @village.brigade, grid.cell(from), grid.cell(to))
+  }
 
   @check_not_over()
   match next {

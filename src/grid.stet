@@ -36,7 +36,12 @@ pub fn Grid.end(self) -> Int { @first() + @width * @height }
 pub fn Grid.size(self) -> Size { @end() + @width + 1 }
 
 // The cells of all the crossings.
-pub fn Grid.cells(self) -> List<Int> { List.filled_by(@width * @height, i => @first() + i) }
+pub fn Grid.cells(self) -> List<Int> {
+  claim result == range_list(@first(), @end())
+  claim every cell: Int { result.has(cell) == (@first() <= cell < @end()) }
+
+  List.filled_by(@width * @height, i => @first() + i)
+}
 
 pub fn Grid.has(self, spot: Spot) -> Bool { 0 <= spot.column < @width and 0 <= spot.row < @height }
 

@@ -74,15 +74,42 @@ pub fn Village.dig_well(edit self, spot: Spot) {
 }
 
 pub fn Village.send_villager(edit self, from: Spot, to: Spot) {
+  claim succeeds == (old self).allows_walk(from, to)
+  claim if fails { identical(self, old self) }
+  claim if succeeds {
+    @brigade.follows_walk(old @brigade, @grid.cell(from), @grid.cell(to))
+  }
+
   if not @grid.has(from) or not @grid.has(to) { fail Refusal.outside }
   if not @has_villager(from) { fail Refusal.nobody }
   if @arrival_refusal(@distances_from(from), @grid.cell(to)) is some(refusal) { fail refusal }
   @brigade.move_villager(@grid.cell(from), @grid.cell(to))
 }
 
+pub spec fn Village.allows_walk(self, from: Spot, to: Spot) -> Bool {
+  @grid.has(from)
+    and @grid.has(to)
+    and @brigade.villagers.holds(@grid.cell(from))
+    and @is_in_reach(@grid.cell(from), @grid.cell(to))
+}
+
+pub spec fn Village.is_in_reach(self, from: Int, to: Int) -> Bool {
+  not @brigade.villagers.holds(to) and ways.is_within(@brigade.streets, [from], [], to, 6)
+}
+
 // Returns the cells that a villager at this spot could be sent to.
 pub fn Village.destinations(self, from: Spot) -> List<Int> {
+  claim every cell: Int {
+    result.has(cell)
+      == (@grid.first() <= cell < @grid.end() and @is_in_reach(@grid.cell(from), cell))
+  }
+
   distances = @distances_from(from)
+  prove every cell in @grid.first()..@grid.end() {
+    @is_in_reach(@grid.cell(from), cell)
+      == (not @brigade.villagers.holds(cell) and ways.is_at_most(distances, cell, 6))
+  }
+
   @grid.cells().filter(cell => @arrival_refusal(distances, cell) is none)
 }
 
@@ -95,6 +122,9 @@ fn Village.distances_from(self, spot: Spot) -> List<Size?> {
 
 // Why a walk can't end at this cell, if it can't. `distances` are from where it starts.
 fn Village.arrival_refusal(self, distances: [Size?], cell: Int) -> Refusal? {
+  claim (result is none)
+    == (not @brigade.villagers.holds(cell) and ways.is_at_most(distances, cell, 6))
+
   if @brigade.villagers.has(cell) { return :occupied }
   distance = distances[cell] else return :no_way
   if distance > longest_walk { :too_far } else { none }
