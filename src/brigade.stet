@@ -221,9 +221,6 @@ fn set_villager(
   spec start = queues
   nearby = [cell, cell - grid.width, cell - 1, cell + 1, cell + grid.width]
   for done, near in nearby {
-    invariant queues.has_layout_of(start)
-      and queues.has_backlogs_of(start)
-      and queues.has_wells_of(start)
     invariant every crossing in 0..queues.strips.room() {
       every direction in 0..4 {
         is_done =

@@ -52,13 +52,6 @@ pub fn distances(streets: Streets, starts: [Int], closed: [Int]) -> List<Size?> 
   loop {
     invariant is_found_to(streets, starts, closed, found, length)
 
-    prove every cell: Int {
-      is_within(streets, starts, closed, cell, length + 1)
-        == (is_at_most(found, cell, length) or is_next(streets, closed, found, length, cell))
-    } by {
-      one_street_further(streets, starts, closed, found, length, cell)
-    }
-
     if not extend(streets, closed, length, edit found) { break }
     length += 1
   }

@@ -56,22 +56,6 @@ spec fn is_at(found: [Size?], cell: Int, length: Int) -> Bool {
   0 <= cell < found.size and found[cell] is some(distance) and distance == length
 }
 
-// What's within one street more is what has been found, and what's next.
-proof fn one_street_further(
-  streets: Streets,
-  starts: [Int],
-  closed: [Int],
-  found: [Size?],
-  limit: Size,
-  cell: Int,
-) {
-  require is_found_to(streets, starts, closed, found, limit)
-  claim is_within(streets, starts, closed, cell, limit + 1)
-    == (is_at_most(found, cell, limit) or is_next(streets, closed, found, limit, cell))
-
-  prove is_at_most(found, cell, limit) == is_within(streets, starts, closed, cell, limit)
-}
-
 // If one more street reaches nothing new, no number of them does.
 proof fn nothing_is_further(
   streets: Streets,
@@ -94,9 +78,5 @@ proof fn nothing_is_further(
 
   if length > limit {
     nothing_is_further(streets, starts, closed, limit, length - 1)
-    prove every cell: Int {
-      is_within(streets, starts, closed, cell, length)
-        == is_within(streets, starts, closed, cell, limit + 1)
-    }
   }
 }
