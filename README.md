@@ -16,23 +16,34 @@ Keep 75% of the houses standing until the rain comes, after 30 turns of 10 ticks
 
 Move with the arrows or `hjkl`. Dig a well at a spring with `w`, put a villager on it with `v`, and
 line more up along the streets to a corner of a burning house. Space ends the turn, `u` takes back
-one of this turn's placements and `q` quits. You start with 10 villagers and 2 wells, and get 2
-villagers each turn and a well every 8 turns. They stay where they're put.
+this turn's latest placement or walk, `?` shows the legend and `q` quits. You start with 10 villagers
+and 2 wells, and get 2 villagers each turn and a well every 8 turns.
+
+You can also send 3 villagers a turn, with their buckets, along up to 6 standing streets each. `m`
+picks the one under the cursor and marks where they could go with `+`, and `m` on a `+` sends them.
+Escape drops the pick. Someone who was placed or sent this turn can't walk until the next.
 
     ·═══1═══0 x ·      0-8  a villager's buckets      /_\  a house
     │/*\^/~\│...╎      ( )  a spring    [ ]  a well   /~\  scorched by a neighbour
     ·╌╌[8]>╌4╌!╌·      ╌─═  carries 1, 2, 3 a tick    /*\  alight
                        >^   a handover                ***  hot enough to spread
                        !    may fall in two turns     ...  a ruin
-                       x    a fallen street
+                       x    a fallen street            +   can walk here
 
 A street with a `!` will fall within two turns. A house with one has at most two turns of burning left
 in it, and keeps the mark if it's put out.
 
+A villager who's underlined in orange is cut off: no unbroken line of villagers joins them to one at a
+well. The line below the map describes the cursor's crossing, and the fire that a villager there would
+throw at:
+
+    l6: 6 buckets, 2 streets from a well. Fire: heat 40, 71 ticks left.
+
 Short lines deliver fastest, a young fire takes the least water, and a loop survives a cave-in.
 
 When you quit, the game prints its seed and moves as a command, which carries on or replays it. In a
-move, `vc4` is a villager at column c and row 4, `wc4` is a well, and `.` ends a turn.
+move, `vc4` is a villager at column c and row 4, `wc4` is a well, `mc4f6` sends the villager at c4 to
+f6, and `.` ends a turn.
 
 ## What happens in a tick
 1. Each villager with a bucket throws one at the hottest fire beside them.
@@ -58,8 +69,8 @@ With AVX-512, 10,000 ticks take about 4 ms for 5,000 villagers, and 0.27 s and 5
 
 ## What's proved
 These hold for every village, of any size, and are proved of the fast code itself, down to its gates.
-The claims are on `Village.tick` and on the types `Brigade`, `Queues` and `Streets`, and src/rules.stet
-defines their terms.
+The claims are on `Village.tick`, `Game.play` and `App.destinations`, and on the types `Game`, `Brigade`,
+`Queues` and `Streets`. src/rules.stet and src/ways.stet define their terms.
 
 - **No bucket goes missing.** Buckets drawn always equal those held, thrown or lost, and the number
   given as held is the sum of the villagers' backlogs. Nobody but a villager holds any, and placing a
@@ -79,6 +90,12 @@ defines their terms.
   buckets land as were thrown, and each lands on a fire that's the hottest beside some thrower.
 - **Every house burns, dries, catches, goes out and collapses by the rules in NOTES.md.** Only a
   blaze across the street or a spark lights one, and a green or a ruin never burns.
+- **A walk moves one villager and all their buckets.** Everyone else keeps their place and their
+  backlog, and the wells, the streets and the bucket totals stay as they were.
+- **A walk is accepted exactly when the rules allow it,** so it needs a way of at most 6 standing
+  streets. No turn has more than 3, and none starts where someone was placed or sent in that turn.
+- **The crossings that are listed for a villager who may walk are exactly those where the walk would be
+  accepted.** Drawing that list as `+` is only tested.
 - A round of handovers never panics, unless the count of buckets drawn would reach 2^63.
 - A tick allocates and frees nothing.
 - Making a game, playing a move and running a tick use no clock, file or other outside source.
@@ -97,6 +114,10 @@ Whole villages are compared with a slow, plain version in every tick (src/plain.
 - Water gets around a fallen street, and along lines of any mix of streets. The proofs are about one
   tick, and don't say that it ever arrives. An alley can be starved while an avenue beside it is busy
   (NOTES.md).
+- Which reason a refused walk gives, and that a walk leaves the fires and the last tick's arrows alone.
+- That a pick is dropped before its villager could lose the right to walk.
+- Who is cut off, and the cursor's line. The search that they use is proved to find the shortest ways,
+  but not that it's given the right wells and villagers.
 - That the tie-break is shuffled in each tick. The proofs would allow the same one every time.
 - The same seed and moves replay the same game, also from the printed command, and known runs of up
   to 2 million villagers end as they always have.
