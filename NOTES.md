@@ -1,13 +1,17 @@
 # Notes
 
 ## Open questions about the spec
-None.
+- **May a villager who holds buckets climb a fallen street?** For now, no. The ticket "Let walkers climb
+  over rubble" doesn't mention buckets, but a walker takes theirs along, and SPEC.md says that no bucket
+  crosses a fallen street (rule 3). Leaving them behind would break rules 1 and 8. So only a villager
+  with no buckets climbs, and one who's walled in with some, as at a well, still can't be sent out. To
+  allow that, one of those rules has to change.
 
 ## Rules that must always hold
 1. **No bucket goes missing.** Every bucket drawn is held, was thrown on a fire or was lost in a
    collapse.
 2. **No queue overfills.** Nobody holds more than 8 buckets.
-3. **No bucket crosses a fallen street,** and a fallen street stays fallen.
+3. **No bucket crosses a fallen street,** even in a walker's hands, and a fallen street stays fallen.
 4. **No bucket moves twice in one tick.** Drawing and throwing count as moving.
 5. **The heaviest handover in each neighbourhood wins, and water finds any detour that's left,** once
    heavier handovers stop taking it elsewhere.
@@ -15,7 +19,8 @@ None.
 7. **A tick allocates nothing,** and thousands of villagers run ten thousand ticks in seconds.
 8. **A walk makes or loses no villager and no bucket,** and changes nobody else's backlog. A refused
    one changes nothing.
-9. **Nobody walks more than 6 streets in a turn, and no turn has more than 3 walks.**
+9. **No walk counts more than 6, with each climb over a fallen street counted as 3.** Nobody walks
+   twice in a turn, and no turn has more than 3 walks.
 10. **The crossings marked `+` are exactly those where the walk would be accepted.**
 
 ## Other rules that a player would notice
@@ -40,8 +45,10 @@ None.
   start of a longer one. It sizes the village so that about nine crossings in ten have a villager, and
   digs one spring in ten.
 - Numbers of villagers and ticks go up to 4,294,967,295. A villager takes about 10 bytes of memory.
-- A walk may use a street that's marked `!`, and may pass or end beside a fire. Digging a well under a
-  villager doesn't stop them from walking in that turn.
+- A walk may use a street that's marked `!`, which counts as 1, and may pass or end beside a fire.
+  Digging a well under a villager doesn't stop them from walking in that turn.
+- `no street leads there` means that the villager has no way of any length, and `that's too far to walk`
+  that each of their ways counts more than 6. For one who holds buckets, a fallen street is no way.
 - While a turn is being shown a tick at a time, `m` skips to its end, as `v` and `w` do, and picks from
   the village as it is then. After the rain, the verdict stays in place of any refusal.
 - The legend takes the place of the bucket totals and the keys until `?` is pressed again. The game can
