@@ -94,7 +94,7 @@ pub spec fn Village.allows_walk(self, from: Spot, to: Spot) -> Bool {
 }
 
 pub spec fn Village.is_in_reach(self, from: Int, to: Int) -> Bool {
-  not @brigade.villagers.holds(to) and ways.is_within(@brigade.streets, [from], [], to, 6)
+  not @brigade.villagers.holds(to) and ways.is_within(@brigade.streets, :blocks, [from], [], to, 6)
 }
 
 // Returns the cells that a villager at this spot could be sent to.
@@ -117,7 +117,7 @@ pub fn Village.has_villager(self, spot: Spot) -> Bool { @brigade.villagers.has(@
 
 // A walk may pass other villagers, so no crossing is closed to it.
 fn Village.distances_from(self, spot: Spot) -> List<Size?> {
-  ways.distances(@brigade.streets, [@grid.cell(spot)], [])
+  ways.distances(@brigade.streets, :blocks, [@grid.cell(spot)], [])
 }
 
 // Why a walk can't end at this cell, if it can't. `distances` are from where it starts.
@@ -136,7 +136,7 @@ pub fn Village.distances_to_wells(self) -> List<Size?> {
   cells = @grid.cells()
   manned_wells = cells.filter(cell => @brigade.wells.has(cell) and @brigade.villagers.has(cell))
   unmanned = cells.filter(cell => not @brigade.villagers.has(cell))
-  ways.distances(@brigade.streets, manned_wells, unmanned)
+  ways.distances(@brigade.streets, :blocks, manned_wells, unmanned)
 }
 
 // Returns the cells of the villagers who are cut off.

@@ -4,6 +4,7 @@ part of ways
 // Whether `found` has all the distances up to `limit`, and no others.
 spec fn is_found_to(
   streets: Streets,
+  rubble: Rubble,
   starts: [Int],
   closed: [Int],
   found: [Size?],
@@ -13,30 +14,56 @@ spec fn is_found_to(
     and (every cell in 0..found.size { found[cell] is none or is_at_most(found, cell, limit) })
     and every cell: Int {
       every length in 0..=limit {
-        is_at_most(found, cell, length) == is_within(streets, starts, closed, cell, length)
+        is_at_most(found, cell, length) == is_within(streets, rubble, starts, closed, cell, length)
       }
     }
 }
 
-// Whether a cell has no distance yet, and can be entered from one whose distance is `length`.
-spec fn is_next(streets: Streets, closed: [Int], found: [Size?], length: Int, cell: Int) -> Bool {
+// Whether a cell has no distance yet, and has a way that counts one more than `length`.
+spec fn is_next(
+  streets: Streets,
+  rubble: Rubble,
+  closed: [Int],
+  found: [Size?],
+  length: Int,
+  cell: Int,
+) -> Bool {
   grid = streets.grid
+  (west, north) = (cell - 1, cell - grid.width)
   0 <= cell < found.size
     and grid.first() <= cell < grid.end()
     and found[cell] is none
     and not closed.has(cell)
-    and ((streets.carries(Street { cell, heading: :east }) > 0 and is_at(found, cell + 1, length))
-      or (streets.carries(Street { cell: cell - 1, heading: :east }) > 0
-        and is_at(found, cell - 1, length))
-      or (streets.carries(Street { cell, heading: :south }) > 0
-        and is_at(found, cell + grid.width, length))
-      or (streets.carries(Street { cell: cell - grid.width, heading: :south }) > 0
-        and is_at(found, cell - grid.width, length)))
+    and (comes_by(streets, rubble, found, length, Street { cell, heading: :east }, cell + 1)
+      or comes_by(streets, rubble, found, length, Street { cell: west, heading: :east }, west)
+      or comes_by(
+        streets,
+        rubble,
+        found,
+        length,
+        Street { cell, heading: :south },
+        cell + grid.width,
+      )
+      or comes_by(streets, rubble, found, length, Street { cell: north, heading: :south }, north))
+}
+
+// Whether the way to `from`, and then this street, count one more than `length`.
+spec fn comes_by(
+  streets: Streets,
+  rubble: Rubble,
+  found: [Size?],
+  length: Int,
+  street: Street,
+  from: Int,
+) -> Bool {
+  count = counts(streets, rubble, street)
+  count > 0 and is_at(found, from, length + 1 - count)
 }
 
 // Whether the cells before `end` that were next have their distance, and nothing else has changed.
 spec fn is_extended(
   streets: Streets,
+  rubble: Rubble,
   closed: [Int],
   before: [Size?],
   after: [Size?],
@@ -44,7 +71,7 @@ spec fn is_extended(
   end: Int,
 ) -> Bool {
   after.size == before.size and every cell in 0..after.size {
-    if cell < end and is_next(streets, closed, before, length, cell) {
+    if cell < end and is_next(streets, rubble, closed, before, length, cell) {
       is_at(after, cell, length + 1)
     } else {
       after[cell] == before[cell]
@@ -59,6 +86,7 @@ spec fn is_at(found: [Size?], cell: Int, length: Int) -> Bool {
 // If one more street reaches nothing new, no number of them does.
 proof fn nothing_is_further(
   streets: Streets,
+  rubble: Rubble,
   starts: [Int],
   closed: [Int],
   limit: Size,
@@ -66,17 +94,17 @@ proof fn nothing_is_further(
 ) {
   require length >= limit
   require every cell: Int {
-    is_within(streets, starts, closed, cell, limit + 1)
-      == is_within(streets, starts, closed, cell, limit)
+    is_within(streets, rubble, starts, closed, cell, limit + 1)
+      == is_within(streets, rubble, starts, closed, cell, limit)
   }
 
   decreases length
   claim every cell: Int {
-    is_within(streets, starts, closed, cell, length)
-      == is_within(streets, starts, closed, cell, limit)
+    is_within(streets, rubble, starts, closed, cell, length)
+      == is_within(streets, rubble, starts, closed, cell, limit)
   }
 
   if length > limit {
-    nothing_is_further(streets, starts, closed, limit, length - 1)
+    nothing_is_further(streets, rubble, starts, closed, limit, length - 1)
   }
 }
