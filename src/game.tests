@@ -55,7 +55,9 @@ test "a refused walk gives the first reason that applies, and changes nothing" {
     ("va1 .", "ma1a1", "a villager is already there"),
     ("va1 vs9 .", "ma1s9", "a villager is already there"),
     ("vk1 vl1 . . . . . . . .", "mk1l1", "a villager is already there"),
-    ("vk1 . . . . . . . .", "mk1s9", "no street leads there"),
+    ("vk1 . . . . . . . .", "mk1s9", "that's too far to walk"),
+    // This one holds buckets, and so can't climb.
+    ("wi3 vi3 . . . . . . . .", "mi3i1", "no street leads there"),
     ("va1 .", "ma1h1", "that's too far to walk"),
     ("vs3 .", "ms3a4", "that's too far to walk"),
   )
@@ -83,6 +85,13 @@ test "walks and placements are taken back latest first" {
   }
 
   expect game.undone() is none
+}
+
+test "a climb is one of the turn's walks, and can be taken back" {
+  before = "vk1 . . . . . . . ."
+  game = game_after("{before} mk1l1")
+  expect game.walks_left() == 2
+  expect game.undone() is some(earlier) and earlier.is_same_as(game_after(before))
 }
 
 // A turn more shows whether the generators and the bad luck that's still to come are the same too.

@@ -198,11 +198,186 @@ test "a replay stops at a walk that can't be made" with scenarios {
         "move 12 (ml5l4): that villager has only just arrived",
       ),
       ("va1 vb1 vc1 vd1 . . md1j1 mc1d1 mb1c1 ma1b1", "move 10 (ma1b1): no walk is left this turn"),
-      ("vd9 . . md9e9", "move 4 (md9e9): that's too far to walk"),
-      ("vk1 . . . . . . . . mk1l1", "move 10 (mk1l1): no street leads there"),
+      ("vf1 . . . . . . . . mf1k1", "move 10 (mf1k1): that's too far to walk"),
+      ("vk8 . . . . . . . . . . . . . . mk8l8", "move 16 (mk8l8): that's too far to walk"),
+      (
+        "vi1 vk1 vd9 va1 . . . . . . . . mi1h1 mk1l1 md9e9 ma1b1",
+        "move 16 (ma1b1): no walk is left this turn",
+      ),
     ] {
       expect run_command("replay --seed 7 {moves}")
         == CommandResult { exit_code: 1, stderr: "brigade: {error}\n" }
     }
+  })
+}
+
+test "there's nothing to climb where no street was built" with scenarios {
+  with_tool(() => {
+    expect run_command("replay --seed 1 vh7 . mh7h8")
+      == CommandResult { exit_code: 1, stderr: "brigade: move 3 (mh7h8): no street leads there\n" }
+  })
+}
+
+test "a villager climbs a fallen street when it's too far to go around" with scenarios {
+  expected = """
+       a   b   c   d   e   f   g   h   i   j   k   l   m   n   o   p   q   r   s
+    1  ·───·───·───·───·───·───·───·───·───·───·─!─·───·───·───·───·───·───·──(·)
+        /_\\│/_\\│/_\\║/_\\║/_\\│   │/_\\╎/_\\│/_\\ /_\\ /_\\╎/_\\│/_\\│/_\\╎   │/_\\╎/_\\╎/_\\│
+    2  ·╌╌╌·╌╌╌·╌╌╌·╌╌╌·   ·╌╌╌·   ·╌╌╌·╌╌╌·╌╌╌·╌╌╌·╌╌╌·╌╌╌·╌╌╌·╌╌╌·╌╌╌·╌╌╌·   ·
+       ╎/_\\│/_\\│/_\\║/_\\║   │   │/_\\ /_\\│/_\\╎/_\\╎/_\\╎/_\\│/_\\│/_\\ /_\\│   ╎/_\\╎/_\\│
+    3  ·═══·═══·═══·══(·)══·═══·═══·══(·)══·═══·═══·═══·═══·═══·═══·═══·═══·═══·
+       ╎   │/_\\│   ║/_\\║/_\\│/_\\│/_\\╎/_\\x/_\\╎/_\\╎/_\\╎   │/_\\│/_\\    │/_\\╎   ╎/_\\│
+    4  ·═══·═══·═══·═══·═══·═══·═══·═══·═══·═══·═══·══(·)══·═══·═══·═══·═══·═══·
+        /_\\│/_\\│/_\\║/_\\║/_\\│/_\\│/_\\╎/_\\│/_\\╎/_\\╎/~\\╎/_\\│   │/_\\!/_\\│/_\\╎/_\\╎/_\\│
+    5  ·═══·═══·═══·═══·═══·═══·═══·═══·═══·═══·═══·═══·═══·═══·═══·═══·═══·═══·
+       ╎/_\\│/_\\│   ║/_\\║/_\\│/_\\x/_\\╎/_\\│/_\\     ***╎/~\\│/_\\│   ╎   │/_\\╎/_\\╎/_\\│
+    6  ·═══·═══·═══·═══·═══·═══·═══·═!═·═══·═══·═══·═══·═══·═!═·═══·═══·═══·═══·
+       ╎/_\\│/_\\│/_\\║/_\\║/_\\│/_\\│/_\\ /_\\│/_\\╎    /~\\╎/_\\│/_\\│/_\\ /_\\│/_\\ /_\\╎/_\\│
+    7 (·)╌╌·   ·╌╌╌·╌╌╌·╌╌╌·╌╌╌·╌╌(·)╌╌·╌╌╌·╌╌(·)╌╌·╌╌╌·   ·╌╌╌·╌╌╌·╌╌╌·╌╌╌·╌╌╌·
+       ╎/_\\│   │/_\\║/_\\x/_\\│/_\\│    /_\\│/_\\╎/_\\╎    /_\\│/_\\│/_\\╎/_\\│   ╎/_\\ /_\\│
+    8  ·╌╌╌·╌╌╌·   ·   ·╌╌╌·   ·╌╌╌·╌╌╌·╌╌╌·╌╌╌·   ·╌╌╌·   ·╌╌╌·╌╌╌·╌╌╌·   ·╌╌╌·
+       ╎/_\\│/_\\│/_\\║/_\\║/_\\│/_\\│/_\\ /_\\│/_\\ /*\\╎/_\\╎   │/_\\│/_\\╎/_\\│/_\\╎/_\\╎/_\\│
+    9  ·───·───·───· x 0───·───·───·───·───·───·───·───·───·───·───·───·───·──(·)
+    Tick 20: 1 villager, 0 wells
+    Houses: 123 of 123 standing, 2 burning
+    Fires put out: 0
+    Streets fallen: 4
+    Buckets: 0 drawn = 0 held + 0 thrown + 0 lost
+    100% of the village stands after turn 2 of 30.
+    """
+  with_tool(() => {
+    expect run_command("replay --seed 7 vd9 . . md9e9") == CommandResult { stdout: "{expected}\n" }
+  })
+}
+
+test "a villager who's walled in climbs out" with scenarios {
+  expected = """
+       a   b   c   d   e   f   g   h   i   j   k   l   m   n   o   p   q   r   s
+    1  ·───·───·───·───·───·───·───· x ·───·───· x 0───·───·───· x ·───·───·──(·)
+        /_\\│/_\\│/_\\║/_\\║/_\\│   │/_\\╎/_\\x/_\\ /_\\ /_\\╎/_\\│/_\\│/_\\╎   │/_\\╎/~\\╎/_\\│
+    2  ·╌╌╌·╌╌╌·╌╌╌·╌╌╌·   ·╌╌╌·   ·╌╌╌·╌╌╌·╌╌╌·╌╌╌·╌╌╌·╌╌╌·╌╌╌·╌!╌·╌╌╌·╌╌╌·   ·
+       ╎/_\\│/_\\│/_\\║/_\\║   │   │/_\\ /_\\│/_\\╎/_\\╎/_\\╎/_\\│/~\\│/_\\ /_\\│   ╎***╎/~\\│
+    3  ·═══·═══· x ·══(·)══·═══·═══·══(·)══·═══·═══·═══·═══·═══·═══·═══·═══·═══·
+       ╎   │/_\\│   ║/_\\║/_\\│/_\\│/_\\╎/_\\x/_\\╎/_\\╎/~\\╎   │***│/~\\    │/_\\╎   ╎/_\\│
+    4  ·═══·═══·═══·═══·═══·═══·═══·═══·═══·═══·═══·══(·)══·═══·═══·═══·═══·═══·
+        /_\\│/_\\│/_\\║/_\\║/_\\│/_\\!/_\\╎/_\\│/_\\╎/~\\╎***╎/*\\│   │/_\\x/_\\│/_\\╎/_\\╎/_\\│
+    5  ·═══·═══·═══·═══·═══·═══·═══·═══·═══·═══·═══·═══·═══·═══·═══·═══·═══·═══·
+       ╎/_\\│/_\\│   ║/_\\║/_\\│/_\\x/_\\╎/_\\│/_\\     *!*╎***│/*\\│   ╎   │/_\\╎/_\\╎/_\\│
+    6  ·═══·═══·═══·═══· x ·═══·═══· x ·═══·═══·═══·═══·═══· x ·═══·═══·═══·═══·
+       ╎/_\\│/_\\│/_\\║/_\\║/_\\│/_\\!/_\\ /_\\│/_\\╎    ***╎/*\\│/*\\│*** /~\\│/_\\ /_\\╎/_\\x
+    7 (·)╌╌·   ·╌╌╌·╌╌╌·╌╌╌·╌╌╌·╌╌(·)╌╌·╌╌╌·╌╌(·)╌╌·╌╌╌·   ·╌╌╌·╌╌╌·╌╌╌· x ·╌╌╌·
+       ╎/_\\│   │/_\\║/_\\x/_\\│/_\\│    /_\\│/~\\╎***╎    /_\\│/_\\│/~\\╎/_\\│   ╎/_\\ /_\\│
+    8  ·╌╌╌·╌╌╌·   ·   ·╌╌╌·   ·╌╌╌·╌╌╌·╌╌╌·╌╌╌·   ·╌╌╌·   ·╌╌╌·╌╌╌·╌╌╌·   ·╌╌╌·
+       ╎/_\\│/_\\│/_\\║/_\\║/_\\│/_\\│/_\\ /_\\│/~\\ ***╎***╎   │/_\\│/_\\╎/_\\│/_\\╎/_\\╎/_\\│
+    9  ·───·───·───· x ·───·───·───·───·───·───·───·───·───·───· x ·───·───·──(·)
+    Tick 80: 1 villager, 0 wells
+    Houses: 123 of 123 standing, 14 burning
+    Fires put out: 0
+    Streets fallen: 16
+    Buckets: 0 drawn = 0 held + 0 thrown + 0 lost
+    100% of the village stands after turn 8 of 30.
+    """
+  with_tool(() => {
+    expect run_command("replay --seed 7 vk1 . . . . . . . . mk1l1")
+      == CommandResult { stdout: "{expected}\n" }
+  })
+}
+
+test "a climb and three standing streets are a full walk" with scenarios {
+  expected = """
+       a   b   c   d   e   f   g   h   i   j   k   l   m   n   o   p   q   r   s
+    1  ·───·───·───·───·───·───·───· x ·───·───0 x ·───·───·───· x ·───·───·──(·)
+        /_\\│/_\\│/_\\║/_\\║/_\\│   │/_\\╎/_\\x/_\\ /_\\ /_\\╎/_\\│/_\\│/_\\╎   │/_\\╎/~\\╎/_\\│
+    2  ·╌╌╌·╌╌╌·╌╌╌·╌╌╌·   ·╌╌╌·   ·╌╌╌·╌╌╌·╌╌╌·╌╌╌·╌╌╌·╌╌╌·╌╌╌·╌!╌·╌╌╌·╌╌╌·   ·
+       ╎/_\\│/_\\│/_\\║/_\\║   │   │/_\\ /_\\│/_\\╎/_\\╎/_\\╎/_\\│/~\\│/_\\ /_\\│   ╎***╎/~\\│
+    3  ·═══·═══· x ·══(·)══·═══·═══·══(·)══·═══·═══·═══·═══·═══·═══·═══·═══·═══·
+       ╎   │/_\\│   ║/_\\║/_\\│/_\\│/_\\╎/_\\x/_\\╎/_\\╎/~\\╎   │***│/~\\    │/_\\╎   ╎/_\\│
+    4  ·═══·═══·═══·═══·═══·═══·═══·═══·═══·═══·═══·══(·)══·═══·═══·═══·═══·═══·
+        /_\\│/_\\│/_\\║/_\\║/_\\│/_\\!/_\\╎/_\\│/_\\╎/~\\╎***╎/*\\│   │/_\\x/_\\│/_\\╎/_\\╎/_\\│
+    5  ·═══·═══·═══·═══·═══·═══·═══·═══·═══·═══·═══·═══·═══·═══·═══·═══·═══·═══·
+       ╎/_\\│/_\\│   ║/_\\║/_\\│/_\\x/_\\╎/_\\│/_\\     *!*╎***│/*\\│   ╎   │/_\\╎/_\\╎/_\\│
+    6  ·═══·═══·═══·═══· x ·═══·═══· x ·═══·═══·═══·═══·═══· x ·═══·═══·═══·═══·
+       ╎/_\\│/_\\│/_\\║/_\\║/_\\│/_\\!/_\\ /_\\│/_\\╎    ***╎/*\\│/*\\│*** /~\\│/_\\ /_\\╎/_\\x
+    7 (·)╌╌·   ·╌╌╌·╌╌╌·╌╌╌·╌╌╌·╌╌(·)╌╌·╌╌╌·╌╌(·)╌╌·╌╌╌·   ·╌╌╌·╌╌╌·╌╌╌· x ·╌╌╌·
+       ╎/_\\│   │/_\\║/_\\x/_\\│/_\\│    /_\\│/~\\╎***╎    /_\\│/_\\│/~\\╎/_\\│   ╎/_\\ /_\\│
+    8  ·╌╌╌·╌╌╌·   ·   ·╌╌╌·   ·╌╌╌·╌╌╌·╌╌╌·╌╌╌·   ·╌╌╌·   ·╌╌╌·╌╌╌·╌╌╌·   ·╌╌╌·
+       ╎/_\\│/_\\│/_\\║/_\\║/_\\│/_\\│/_\\ /_\\│/~\\ ***╎***╎   │/_\\│/_\\╎/_\\│/_\\╎/_\\╎/_\\│
+    9  ·───·───·───· x ·───·───·───·───·───·───·───·───·───·───· x ·───·───·──(·)
+    Tick 80: 1 villager, 0 wells
+    Houses: 123 of 123 standing, 14 burning
+    Fires put out: 0
+    Streets fallen: 16
+    Buckets: 0 drawn = 0 held + 0 thrown + 0 lost
+    100% of the village stands after turn 8 of 30.
+    """
+  with_tool(() => {
+    expect run_command("replay --seed 7 vg1 . . . . . . . . mg1k1")
+      == CommandResult { stdout: "{expected}\n" }
+  })
+}
+
+test "so are two climbs" with scenarios {
+  expected = """
+       a   b   c   d   e   f   g   h   i   j   k   l   m   n   o   p   q   r   s
+    1  ·───·───·───·───·───·───·───· x ·───·───· x ·───·───·───· x ·───·───·──(·)
+        /_\\│/_\\│/_\\║/_\\║/_\\│   │/~\\╎***x/~\\ /_\\ /_\\╎/*\\x***│***╎   x/~\\╎***╎/~\\│
+    2  ·╌╌╌·╌╌╌·╌╌╌·╌╌╌·   ·╌╌╌·   ·╌╌╌·╌╌╌·╌╌╌·╌╌╌·╌╌╌·╌╌╌·╌╌╌· x ·╌╌╌·╌╌╌·   ·
+       ╎/_\\│/_\\│/_\\║/_\\║   │   │/_\\ /*\\│/_\\╎/_\\╎/~\\╎***│...│*** /~\\│   ╎*!*╎***│
+    3  ·═══·═══· x ·══(·)══·═══·═══·══(·)══·═══·═══·═══· x ·═══·═══·═══·═══·═══·
+       ╎   │/_\\│   ║/_\\║/*\\│***x/~\\╎/_\\x/_\\╎/*\\╎***╎   x...│***    │/_\\╎   ╎/~\\│
+    4  ·═══·═══·═══·═══·═══·═══·═══·═══·═!═·═══·═══·══(·)══· x ·═══·═══·═══·═══·
+        /_\\│/_\\│/_\\║/~\\║***│...x***╎/~\\│/~\\╎***╎*!*╎*!*x   │***x/~\\│/_\\╎/_\\╎/_\\│
+    5  ·═══·═══·═══·═══·═══·═══·═══·═══·═══·═══·═══·═══· x ·═══·═══·═══·═!═·═══·
+       x/_\\│/_\\│   ║/_\\║/~\\│***x/~\\╎/_\\│/_\\     ...x...│...!   ╎   │/~\\╎/_\\╎/_\\│
+    6  ·═══·═══·═══·═══· x ·═══·═══· x ·═══·═══· x · x 0═══· x ·═══·═══·═══·═══·
+       ╎/_\\│/_\\│/_\\║/_\\║/_\\│/~\\x/_\\ /_\\│/*\\╎    ...╎...│...x... ***│*** /~\\╎/_\\x
+    7 (·)╌╌·   ·╌╌╌·╌╌╌·╌╌╌·╌╌╌· x(·)╌╌·╌╌╌·╌╌(·)╌╌· x ·   ·╌╌╌·╌╌╌·╌╌╌· x ·╌╌╌·
+       ╎/_\\│   │/_\\║/_\\x/_\\│/_\\│    /~\\│***╎...╎    ***x***│*!*╎***│   ╎/_\\ /~\\│
+    8  ·╌╌╌·╌╌╌·   ·   ·╌╌╌·   ·╌╌╌·╌╌╌·╌╌╌· x ·   ·╌╌╌·   ·╌╌╌·╌╌╌·╌╌╌·   ·╌╌╌·
+       ╎/_\\│/_\\│/_\\║/_\\║/_\\│/_\\│/~\\ ***│*** ...x...x   │/*\\│***╎/~\\│/_\\╎/~\\╎***│
+    9  ·───·───·───· x ·───·───·───·───·───·───·───·───·───·───· x ·───·───· x(·)
+    Tick 150: 1 villager, 0 wells
+    Houses: 110 of 123 standing, 35 burning
+    Fires put out: 0
+    Streets fallen: 39
+    Buckets: 0 drawn = 0 held + 0 thrown + 0 lost
+    89% of the village stands after turn 15 of 30.
+    """
+  with_tool(() => {
+    expect run_command("replay --seed 7 vk6 . . . . . . . . . . . . . . . mk6m6")
+      == CommandResult { stdout: "{expected}\n" }
+  })
+}
+
+test "a villager who climbs to a well draws from it" with scenarios {
+  expected = """
+       a   b   c   d   e   f   g   h   i   j   k   l   m   n   o   p   q   r   s
+    1  ·───·───·───·───·───·───·───· x ·───·───· x ·───·───·───· x ·───·───·──(·)
+        /_\\│/_\\│/_\\║/_\\║/_\\│   │/_\\╎/_\\x/_\\ /_\\ /_\\╎/_\\│/_\\│/_\\╎   │/_\\╎/~\\╎/_\\│
+    2  ·╌╌╌·╌╌╌·╌╌╌·╌╌╌·   ·╌╌╌·   ·╌╌╌·╌╌╌·╌╌╌·╌╌╌·╌╌╌·╌╌╌·╌╌╌·╌!╌·╌╌╌·╌╌╌·   ·
+       ╎/_\\│/_\\│/_\\║/_\\║   │   │/_\\ /_\\│/_\\╎/_\\╎/_\\╎/_\\│/*\\│/_\\ /_\\│   ╎***╎/~\\│
+    3  ·═══·═══· x ·══(·)══·═══·═══·══[8]══8═══·═══·═══·═══·═══·═══·═══·═══·═══·
+       ╎   │/_\\│   ║/_\\║/_\\│/_\\│/_\\╎/_\\x/_\\╎/_\\╎/~\\╎   │***│/~\\    │/_\\╎   ╎/_\\│
+    4  ·═══·═══·═══·═══·═══·═══·═══·═══0═══·═══·═══·══(·)══·═══·═══·═══·═══·═══·
+        /_\\│/_\\│/_\\║/_\\║/_\\│/*\\x/_\\╎/_\\│/_\\╎/~\\╎***╎***!   │/_\\x/_\\│/_\\╎/_\\╎/_\\│
+    5  ·═══·═══·═══·═══·═══·═══·═══·═══·═══·═══·═══·═══·═══·═══·═══·═══·═══·═══·
+       ╎/_\\│/_\\│   ║/_\\║/_\\│/_\\x/_\\╎/_\\│/_\\     *!*╎***│***│   ╎   │/_\\╎/_\\╎/_\\│
+    6  ·═══·═══·═══·═══· x ·═══·═══· x ·═══·═══·═══·═══·═══· x ·═══·═══·═══·═══·
+       ╎/_\\│/_\\│/_\\║/_\\║/_\\│/_\\x/_\\ /_\\│/_\\╎    ***╎***│***│*** /~\\│/_\\ /_\\╎/_\\x
+    7 (·)╌╌·   ·╌╌╌·╌╌╌·╌╌╌·╌╌╌·╌╌(·)╌╌·╌╌╌·╌╌(·)╌╌·╌╌╌·   ·╌╌╌·╌╌╌·╌╌╌· x ·╌╌╌·
+       ╎/_\\│   │/_\\║/_\\x/_\\│/_\\│    /_\\│/~\\╎***╎    /~\\│/~\\│/~\\╎/_\\│   ╎/_\\ /_\\│
+    8  ·╌╌╌·╌╌╌·   ·   ·╌╌╌·   ·╌╌╌·╌╌╌·╌╌╌·╌!╌·   ·╌╌╌·   ·╌╌╌·╌╌╌·╌╌╌·   ·╌╌╌·
+       ╎/_\\│/_\\│/_\\║/_\\║/_\\│/_\\│/_\\ /_\\│/*\\ *!*╎***╎   │/_\\│/_\\╎/_\\│/_\\╎/_\\╎/_\\│
+    9  ·───·───·───· x ·───·───·───·───·───·───·───·───·───·───· x ·───·───·──(·)
+    Tick 90: 3 villagers, 1 well
+    Houses: 123 of 123 standing, 17 burning
+    Fires put out: 0
+    Streets fallen: 18
+    Buckets: 16 drawn = 16 held + 0 thrown + 0 lost
+    100% of the village stands after turn 9 of 30.
+    """
+  with_tool(() => {
+    expect run_command("replay --seed 7 wi3 vk1 vj3 vi4 . . . . . . . . mk1i3 .")
+      == CommandResult { stdout: "{expected}\n" }
   })
 }

@@ -115,21 +115,25 @@ pub fn Model.populate(edit self, villagers: Int) {
 
 // Returns false if the walk is refused.
 pub fn Model.send(edit self, from: Int, to: Int) -> Bool {
-  if not @cells[from].has_villager or @cells[to].has_villager or not @leads(from, to, 6) {
-    return false
-  }
+  if not @cells[from].has_villager or @cells[to].has_villager { return false }
+  if not @leads(from, to, 6, has_buckets: @cells[from].backlog > 0) { return false }
 
   (@cells[from].has_villager, @cells[to].has_villager) = (false, true)
   @cells[to].backlog = replace(edit @cells[from].backlog, 0)
   true
 }
 
-// Tries every way of at most this many streets.
-fn Model.leads(self, from: Int, to: Int, streets: Int) -> Bool {
-  if from == to or streets == 0 { return from == to }
+// Tries every way that counts at most `left`. No bucket crosses a fallen street.
+fn Model.leads(self, from: Int, to: Int, left: Int, has_buckets: Bool) -> Bool {
+  if from == to or left <= 0 { return from == to and left >= 0 }
   @grid.streets_at(from).any(street => {
     next = if street.cell == from { @grid.far_end(street) } else { street.cell }
-    @cells[street.cell].capacity[Int(street.heading)] > 0 and @leads(next, to, streets - 1)
+    if @cells[street.cell].has_fallen[Int(street.heading)] {
+      not has_buckets and @leads(next, to, left - 3, has_buckets)
+    } else {
+      @cells[street.cell].capacity[Int(street.heading)] > 0
+        and @leads(next, to, left - 1, has_buckets)
+    }
   })
 }
 

@@ -280,6 +280,21 @@ test "a pick skips to the end of the turn that's being shown" {
   expect screen.press("v m").contains("Turn 2/30") and screen.state.playback is none
 }
 
+test "the + marks go over rubble for a villager with no buckets" {
+  var screen = Screen.after("vk1 . . . . . . . .")
+  _ = screen.go_to("k1")
+  _ = screen.press("m")
+  expect screen.marked().join(" ") == "g1 h1 i1 j1 l1 m1 n1 o1 h2 i2 j2 k2 l2 m2 n2 i3 k3 l3 m3 l4"
+}
+
+test "they stop at rubble for a villager who holds some" {
+  (moves, can_climb) = each(("vi3", true), ("wi3 vi3", false))
+  var screen = Screen.after("{moves} . . . . . . . .")
+  _ = screen.go_to("i3")
+  _ = screen.press("m")
+  expect screen.marked().has("i2") and screen.marked().has("i1") == can_climb
+}
+
 test "the crossings marked + are those where the walk would be accepted" (seed: u32, turns: u8) {
   set_time_limit(120s)
   var played = Game.new(seed), rng = random.new(seed)

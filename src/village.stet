@@ -6,9 +6,9 @@ import ./flags { Flags }
 import ./grid { Grid, Spot, Street }
 import ./plan { Plan }
 import ./schedule { Schedule }
-import ./ways
+import ./ways { Rubble }
 
-// The most streets that a villager can be sent along.
+// The most that a walk's way can count.
 const longest_walk = 6
 
 pub type Village {
@@ -94,7 +94,8 @@ pub spec fn Village.allows_walk(self, from: Spot, to: Spot) -> Bool {
 }
 
 pub spec fn Village.is_in_reach(self, from: Int, to: Int) -> Bool {
-  not @brigade.villagers.holds(to) and ways.is_within(@brigade.streets, :blocks, [from], [], to, 6)
+  rubble: Rubble = if @brigade.holds(from) == 0 { :is_climbed } else { :blocks }
+  not @brigade.villagers.holds(to) and ways.is_within(@brigade.streets, rubble, [from], [], to, 6)
 }
 
 // Returns the cells that a villager at this spot could be sent to.
@@ -115,9 +116,12 @@ pub fn Village.destinations(self, from: Spot) -> List<Int> {
 
 pub fn Village.has_villager(self, spot: Spot) -> Bool { @brigade.villagers.has(@grid.cell(spot)) }
 
-// A walk may pass other villagers, so no crossing is closed to it.
+// A walk may pass other villagers, so no crossing is closed to it. Only the empty-handed climb,
+// since a walker takes their buckets along, and no bucket crosses a fallen street.
 fn Village.distances_from(self, spot: Spot) -> List<Size?> {
-  ways.distances(@brigade.streets, :blocks, [@grid.cell(spot)], [])
+  cell = @grid.cell(spot)
+  rubble: Rubble = if @brigade.backlog(cell) == 0 { :is_climbed } else { :blocks }
+  ways.distances(@brigade.streets, rubble, [cell], [])
 }
 
 // Why a walk can't end at this cell, if it can't. `distances` are from where it starts.

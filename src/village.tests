@@ -9,21 +9,27 @@ const house_spot = Spot { column: 5, row: 0 }
 const short_cut = Street { cell: ring.first() + 2, heading: :east }
 const long_way = Street { cell: ring.first() + ring.width, heading: :south }
 
-fn ring_village(falls: [Street], tick: u32 = 1) -> Village {
+fn ring_plan(falls: [Street], tick: u32) -> Plan {
   cave_ins = Schedule.new(Deck.of(falls.map(street => street.number())), tick, 0)
-  var layout = Plan { ..Plan.empty(ring), cave_ins }, spots = List<Spot>()
+  var layout = Plan { ..Plan.empty(ring), cave_ins }
   for cell in ring.first()..ring.end() {
     spot = ring.spot(cell)
     (is_on_row, is_on_column) = (spot.row is 0 | 3, spot.column is 0 | 6)
     if is_on_row and spot.column < 6 { layout.streets.lay(Street { cell, heading: :east }, 2) }
     if is_on_column and spot.row < 3 { layout.streets.lay(Street { cell, heading: :south }, 2) }
-    if is_on_row or is_on_column { spots.push(spot) }
   }
 
   layout.springs.add(ring.first())
   layout.fire.build(ring.cell(house_spot), House { fuel: 250, damp: 1, heat: 60 })
-  var village = Village.new(layout, random.new(1))
-  for spot in spots { village.place_villager(spot) }
+  layout
+}
+
+fn ring_village(falls: [Street], tick: u32 = 1) -> Village {
+  var village = Village.new(ring_plan(falls, tick), random.new(1))
+  for spot in ring.cells().map(cell => ring.spot(cell)) {
+    if spot.row is 0 | 3 or spot.column is 0 | 6 { village.place_villager(spot) }
+  }
+
   village.dig_well(Spot { column: 0, row: 0 })
   village
 }
@@ -100,6 +106,30 @@ test "a walk may pass other villagers, and goes 6 streets at most" {
   expect village.send_villager(spots[0], spots[7]) fails :too_far
   village.send_villager(spots[0], spots[6])
   expect spots.filter(spot => village.has_villager(spot)) == [spots[1], spots[6]]
+}
+
+// The ring with just one villager, who has stood at the well for `ticks`.
+fn lone_villager(fallen: [Street], ticks: Int) -> Village {
+  var village = Village.new(ring_plan(fallen, tick: 0), random.new(1))
+  village.place_villager(Spot { column: 0, row: 0 })
+  village.dig_well(Spot { column: 0, row: 0 })
+  for _ in 0..ticks { village.tick() }
+  village
+}
+
+test "a villager with buckets doesn't climb, but may go as far as the rubble" {
+  (well, near, beyond) =
+    (Spot { column: 0, row: 0 }, Spot { column: 2, row: 0 }, Spot { column: 3, row: 0 })
+  var empty_handed = lone_villager([short_cut, long_way], ticks: 0)
+  empty_handed.send_villager(well, beyond)
+
+  var with_detour = lone_villager([short_cut], ticks: 1)
+  expect with_detour.send_villager(well, beyond) fails :too_far
+
+  var walled_in = lone_villager([short_cut, long_way], ticks: 1)
+  expect walled_in.send_villager(well, beyond) fails :no_way
+  walled_in.send_villager(well, near)
+  expect walled_in.brigade.backlog(ring.cell(near)) == 2
 }
 
 test "a bucket isn't handed over or thrown in the tick in which it arrives" {
