@@ -120,7 +120,7 @@ fn extend(
 }
 
 // Whether a way that counts one more than `length` comes to this crossing from one that's found.
-fn is_next_to(streets: Streets, rubble: Rubble, found: [Size?], length: Size, cell: Int) -> Bool {
+inline fn is_next_to(streets: Streets, rubble: Rubble, found: [Size?], length: Size, cell: Int) -> Bool {
   streets.grid.streets_at(cell).any(street => {
     other_end = street.cell + streets.grid.far_end(street) - cell
     distance = found[other_end] else return false
