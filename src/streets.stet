@@ -9,14 +9,17 @@ pub type Streets {
   capacities: List<u8>,
   fallen: Flags,
 }
-  // No street leaves the village, and one that has fallen carries nothing.
+  // No street leaves the village, standing or fallen, and one that has fallen carries nothing.
   claim are_sound(@grid, @capacities, @fallen)
 
 spec fn are_sound(grid: Grid, capacities: [u8], fallen: Flags) -> Bool {
   opaque
   every street: Street {
-    capacity_in(capacities, number_of(street)) == 0
-      or (grid.is_inside(street) and not fallen.holds(number_of(street)))
+    if fallen.holds(number_of(street)) {
+      grid.is_inside(street) and capacity_in(capacities, number_of(street)) == 0
+    } else {
+      grid.is_inside(street) or capacity_in(capacities, number_of(street)) == 0
+    }
   }
 }
 
@@ -39,7 +42,11 @@ pub spec fn Streets.carries(self, street: Street) -> Int {
   capacity_in(@capacities, number_of(street))
 }
 
-pub spec fn Streets.is_down(self, street: Street) -> Bool { @fallen.holds(number_of(street)) }
+pub spec fn Streets.is_down(self, street: Street) -> Bool {
+  claim if result { @grid.is_inside(street) } by { unfold are_sound(@grid, @capacities, @fallen) }
+
+  @fallen.holds(number_of(street))
+}
 
 pub spec fn Streets.are_standing(self) -> Bool {
   every street: Street { not @is_down(street) }

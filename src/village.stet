@@ -80,10 +80,27 @@ pub fn Village.send_villager(edit self, from: Spot, to: Spot) {
     @brigade.follows_walk(old @brigade, @grid.cell(from), @grid.cell(to))
   }
 
+  // No bucket is carried over a fallen street.
+  claim if succeeds and @brigade.holds(@grid.cell(to)) > 0 { @has_clear_way(from, to) }
+
+  // Whatever they hold, a villager can go to an empty crossing along 6 standing streets.
+  claim if @has_clear_way(from, to)
+      and (old @brigade).villagers.holds(@grid.cell(from))
+      and not (old @brigade).villagers.holds(@grid.cell(to)) {
+    succeeds
+  }
+
   if not @grid.has(from) or not @grid.has(to) { fail Refusal.outside }
   if not @has_villager(from) { fail Refusal.nobody }
+  proof ways.climbing_loses_no_way(@brigade.streets, [@grid.cell(from)], [], 6)
   if @arrival_refusal(@distances_from(from), @grid.cell(to)) is some(refusal) { fail refusal }
   @brigade.move_villager(@grid.cell(from), @grid.cell(to))
+}
+
+spec fn Village.has_clear_way(self, from: Spot, to: Spot) -> Bool {
+  @grid.has(from)
+    and @grid.has(to)
+    and ways.is_within(@brigade.streets, :blocks, [@grid.cell(from)], [], @grid.cell(to), 6)
 }
 
 pub spec fn Village.allows_walk(self, from: Spot, to: Spot) -> Bool {

@@ -49,10 +49,10 @@ pub spec fn is_at_most(found: [Size?], cell: Int, length: Int) -> Bool {
   0 <= cell < found.size and found[cell] is some(distance) and distance <= length
 }
 
-// Returns each cell's distance in streets from the nearest of `starts`, by a way that enters none
-// of `closed`. It's none if there's no such way.
+// Returns each cell's distance from the nearest of `starts`, by a way that enters none of
+// `closed`. It's none if there's no such way.
 //
-// Each street further takes another sweep of the village, which suits one that's played by hand.
+// Each unit of distance takes another sweep of the village, which suits one that's played by hand.
 pub fn distances(streets: Streets, rubble: Rubble, starts: [Int], closed: [Int]) -> List<Size?> {
   claim result.size == streets.grid.size()
   claim every cell: Int {
@@ -68,6 +68,10 @@ pub fn distances(streets: Streets, rubble: Rubble, starts: [Int], closed: [Int])
   // A sweep may find nothing while a climb is still under way.
   while length < furthest + climb_length {
     invariant is_found_to(streets, rubble, starts, closed, found, length)
+    invariant furthest <= length <= furthest + 3
+    invariant every cell in 0..found.size {
+      found[cell] is none or is_at_most(found, cell, furthest)
+    }
 
     if extend(streets, rubble, closed, length, edit found) { furthest = length + 1 }
     length += 1
@@ -120,7 +124,13 @@ fn extend(
 }
 
 // Whether a way that counts one more than `length` comes to this crossing from one that's found.
-inline fn is_next_to(streets: Streets, rubble: Rubble, found: [Size?], length: Size, cell: Int) -> Bool {
+inline fn is_next_to(
+  streets: Streets,
+  rubble: Rubble,
+  found: [Size?],
+  length: Size,
+  cell: Int,
+) -> Bool {
   streets.grid.streets_at(cell).any(street => {
     other_end = street.cell + streets.grid.far_end(street) - cell
     distance = found[other_end] else return false

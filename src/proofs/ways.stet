@@ -83,7 +83,8 @@ spec fn is_at(found: [Size?], cell: Int, length: Int) -> Bool {
   0 <= cell < found.size and found[cell] is some(distance) and distance == length
 }
 
-// If one more street reaches nothing new, no number of them does.
+// If the last 3 sweeps up to `limit` reached nothing new, no later one does, as no street counts
+// more.
 proof fn nothing_is_further(
   streets: Streets,
   rubble: Rubble,
@@ -92,10 +93,12 @@ proof fn nothing_is_further(
   limit: Size,
   length: Int,
 ) {
-  require length >= limit
+  require limit >= 3 and length >= limit - 3
   require every cell: Int {
-    is_within(streets, rubble, starts, closed, cell, limit + 1)
-      == is_within(streets, rubble, starts, closed, cell, limit)
+    every shorter in limit - 3..limit {
+      is_within(streets, rubble, starts, closed, cell, shorter)
+        == is_within(streets, rubble, starts, closed, cell, limit)
+    }
   }
 
   decreases length
@@ -106,5 +109,18 @@ proof fn nothing_is_further(
 
   if length > limit {
     nothing_is_further(streets, rubble, starts, closed, limit, length - 1)
+    nothing_is_further(streets, rubble, starts, closed, limit, length - 3)
   }
+}
+
+// A way along standing streets is just as short for someone who could climb.
+pub proof fn climbing_loses_no_way(streets: Streets, starts: [Int], closed: [Int], length: Int) {
+  decreases max(length, 0)
+  claim every cell: Int {
+    if is_within(streets, :blocks, starts, closed, cell, length) {
+      is_within(streets, :is_climbed, starts, closed, cell, length)
+    }
+  }
+
+  if length > 0 { climbing_loses_no_way(streets, starts, closed, length - 1) }
 }
