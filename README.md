@@ -19,9 +19,14 @@ line more up along the streets to a corner of a burning house. Space ends the tu
 this turn's latest placement or walk, `?` shows the legend and `q` quits. You start with 10 villagers
 and 2 wells, and get 2 villagers each turn and a well every 8 turns.
 
-You can also send 3 villagers a turn, with their buckets, along up to 6 standing streets each. `m`
+You can also send 3 villagers a turn, with their buckets, along up to 6 streets each. `m`
 picks the one under the cursor and marks where they could go with `+`, and `m` on a `+` sends them.
 Escape drops the pick. Someone who was placed or sent this turn can't walk until the next.
+
+A villager who holds no buckets can climb over a fallen street, `x`. A climb counts as 3 of the walk's 6
+streets, so one climb and three standing streets is a full walk, and so are two climbs. No bucket
+crosses a fallen street, so a villager who holds any has to go around. Where no street was ever built,
+there's no way through.
 
     ·═══1═══0 x ·      0-8  a villager's buckets      /_\  a house
     │/*\^/~\│...╎      ( )  a spring    [ ]  a well   /~\  scorched by a neighbour
@@ -69,8 +74,8 @@ With AVX-512, 10,000 ticks take about 4 ms for 5,000 villagers, and 0.27 s and 5
 
 ## What's proved
 These hold for every village, of any size, and are proved of the fast code itself, down to its gates.
-The claims are on `Village.tick`, `Game.play` and `App.destinations`, and on the types `Game`, `Brigade`,
-`Queues` and `Streets`. src/rules.stet and src/ways.stet define their terms.
+The claims are on `Village.tick`, `Village.send_villager`, `Game.play` and `App.destinations`, and on the
+types `Game`, `Brigade`, `Queues` and `Streets`. src/rules.stet and src/ways.stet define their terms.
 
 - **No bucket goes missing.** Buckets drawn always equal those held, thrown or lost, and the number
   given as held is the sum of the villagers' backlogs. Nobody but a villager holds any, and placing a
@@ -92,8 +97,11 @@ The claims are on `Village.tick`, `Game.play` and `App.destinations`, and on the
   blaze across the street or a spark lights one, and a green or a ruin never burns.
 - **A walk moves one villager and all their buckets.** Everyone else keeps their place and their
   backlog, and the wells, the streets and the bucket totals stay as they were.
-- **A walk is accepted exactly when the rules allow it,** so it needs a way of at most 6 standing
-  streets. No turn has more than 3, and none starts where someone was placed or sent in that turn.
+- **A walk is accepted exactly when the rules allow it,** so it needs a way that counts at most 6, with
+  each climb as 3. No turn has more than 3 walks, and none starts where someone was placed or sent in
+  that turn.
+- **No walk carries a bucket over a fallen street.** A villager who arrives with any had a way of at
+  most 6 standing streets, and such a way is enough for anyone, whatever they hold.
 - **The crossings that are listed for a villager who may walk are exactly those where the walk would be
   accepted.** Drawing that list as `+` is only tested.
 - A round of handovers never panics, unless the count of buckets drawn would reach 2^63.
