@@ -81,54 +81,56 @@ types `Game`, `Brigade`, `Queues` and `Streets`. src/rules.stet and src/ways.ste
   given as held is the sum of the villagers' backlogs. Nobody but a villager holds any, and placing a
   villager or a well changes no backlog.
 - **No queue holds more than 8.**
-- **No street carries more than its capacity,** so nothing crosses the village's edge or a fallen
-  street, even one that fell earlier in the same tick. A fallen street stays fallen, and a standing
-  one keeps its capacity.
+- **No street carries more than its capacity,** so no bucket is handed over the village's edge or a
+  fallen street, even one that fell earlier in the same tick. A fallen street stays fallen, and a
+  standing one keeps its capacity.
 - **No bucket moves twice in a tick.** A villager is in one handover at most, and throws and gives no
   more than they held when the tick began. A backlog changes only by a throw, a collapse, the flows
   that its four streets report, and what a well gives.
-- **The heaviest handovers win.** A street carries the buckets that step 3 says if it beats the others
-  at both of its ends, by weight and then by the tick's tie-break, and otherwise carries none. While
+- **The heaviest handovers win.** A street that beats the others at both of its ends, by weight and
+  then by the tick's tie-break, carries what step 3 above says. Any other street carries nothing. While
   any street has a weight above 0, at least one handover is made.
-- **Buckets are lost only at the ends of a street that falls,** and there they all are.
+- **Buckets are lost only when a street falls.** The villagers at its ends lose all of theirs.
 - **Everyone who has a bucket and a fire beside them throws one,** and nobody else does. As many
   buckets land as were thrown, and each lands on a fire that's the hottest beside some thrower.
-- **Every house burns, dries, catches, goes out and collapses by the rules in NOTES.md.** Only a
-  blaze across the street or a spark lights one, and a green or a ruin never burns.
+- **Fires grow, spread, go out and burn houses down at the rates in NOTES.md.** A green or a ruin never
+  burns. Only a blaze across the street or a spark lights a house, but the proofs would let a spark
+  hit any house in any tick.
 - **A walk moves one villager and all their buckets.** Everyone else keeps their place and their
   backlog, and the wells, the streets and the bucket totals stay as they were.
-- **A walk is accepted exactly when the rules allow it,** so it needs a way that counts at most 6, with
-  each climb as 3. No turn has more than 3 walks, and none starts where someone was placed or sent in
-  that turn.
-- **No walk carries a bucket over a fallen street.** A villager who arrives with any had a way of at
-  most 6 standing streets, and such a way is enough for anyone, whatever they hold.
-- **The crossings that are listed for a villager who may walk are exactly those where the walk would be
-  accepted.** Drawing that list as `+` is only tested.
+- **A walk is accepted exactly when the rules allow it.** It needs a way to an empty crossing that
+  counts at most 6, with each climb as 3. A turn has at most 3 walks, nobody walks in the turn in which
+  they were placed or sent, and nobody walks after the rain.
+- **No walk carries a bucket over a fallen street.** A villager who holds any can't climb, but can
+  still walk 6 standing streets.
+- **The crossings chosen for a `+` are exactly those where the walk would be accepted,** as long as the
+  picked villager may still walk this turn. That the game drops the pick before they can't, and that it
+  draws the marks in the right places, are only tested.
 - A round of handovers never panics, unless the count of buckets drawn would reach 2^63.
 - A tick allocates and frees nothing.
 - Making a game, playing a move and running a tick use no clock, file or other outside source.
 - A move that's refused changes nothing, and one that's accepted is added to the game's moves.
 
-Apart from the round, these are about calls that return. The rest of a tick checks its indexes and
-counts as it runs, and would stop the program if one were out of range. So would a fire that ran out
-of room to note its changes. That this never happens is only tested.
+Only the round of handovers is proved not to crash. The rest of the program checks its indexes and
+counts as it runs, and would stop if one were out of range. That this never happens is only tested.
 
 ## What's only tested
 Whole villages are compared with a slow, plain version in every tick (src/plain.tests).
 - Which streets fall and which houses are sparked, and when. The proofs allow any of them, or none.
-  That includes a collapsed house taking a street with it, and being counted as a ruin.
+- That a collapsed house takes a street with it, and is counted as a ruin.
 - That each fire gets just the buckets of those who aim at it. The proofs would allow one thrower's
   bucket to land on another's fire.
 - Water gets around a fallen street, and along lines of any mix of streets. The proofs are about one
-  tick, and don't say that it ever arrives. An alley can be starved while an avenue beside it is busy
-  (NOTES.md).
+  tick, and don't say that it ever arrives. An alley can be starved while a wider street beside it is
+  busy (NOTES.md).
 - Which reason a refused walk gives, and that a walk leaves the fires and the last tick's arrows alone.
-- That a pick is dropped before its villager could lose the right to walk.
-- Who is cut off, and the cursor's line. The search that they use is proved to find the shortest ways,
-  but not that it's given the right wells and villagers.
+- Undo, the supply of villagers and wells, where they may be placed, and that a turn is 10 ticks.
+- Who is cut off, and the distance to a well on the cursor's line. The search for the shortest way is
+  proved. That it starts from the right wells, and avoids empty crossings and rubble, is only tested.
 - That the tie-break is shuffled in each tick. The proofs would allow the same one every time.
 - The same seed and moves replay the same game, also from the printed command, and known runs of up
   to 2 million villagers end as they always have.
 - Village generation, apart from its streets staying inside the village. That includes how long each
   house takes to catch and to burn down.
-- The score, the map and its warnings, the printed totals, the keys, and the speed of the unattended mode.
+- The score, the map and its warnings, the printed totals, the keys, reading written moves, and the
+  speed of the unattended mode.
