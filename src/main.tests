@@ -1,5 +1,5 @@
 // These tests run the real main on a simulated machine.
-import server/scenarios { CommandResult, run_command }
+import server/scenarios { CommandResult, HostProcess, read_file, run_command }
 
 fn with_tool(scene: fn()) { scenarios.run(main, autostart: false, scene) }
 
@@ -379,5 +379,27 @@ test "a villager who climbs to a well draws from it" with scenarios {
   with_tool(() => {
     expect run_command("replay --seed 7 wi3 vk1 vj3 vi4 . . . . . . . . mk1i3 .")
       == CommandResult { stdout: "{expected}\n" }
+  })
+}
+
+// Starts a game on a terminal, and returns once it has taken the keys.
+fn start_game(arguments: Str, keys: Str = "") -> HostProcess {
+  process = scenarios.start_command("play {arguments}", has_terminal: true)
+  scenarios.wait_for(1s, () => process.terminal_output().contains("Turn"))
+  process.type_text(keys)
+  scenarios.wait(200ms)
+  process
+}
+
+fn hang_up(process: HostProcess) {
+  process.signal(:hup)
+  expect process.wait_for_exit(5s) == 129
+}
+
+test "closing the window keeps the game" with scenarios {
+  with_tool(() => {
+    hang_up(start_game("--seed 7", "ljjwvlvkv "))
+    expect read_file("brigade-games.txt")
+      == "To carry on: brigade play --seed 7 wk7 vk7 vl7 vl6 .\n"
   })
 }
