@@ -22,12 +22,17 @@
 9. **No walk counts more than 6, with each climb over a fallen street counted as 3.** Nobody walks
    twice in a turn, and no turn has more than 3 walks.
 10. **The crossings marked `+` are exactly those where the walk would be accepted.**
+11. **The line that's saved from a closed window replays exactly the game that was being played,** and
+    saving it never harms what's already in the file.
 
 ## Other rules that a player would notice
 - A backlog difference of one weighs 1 on any street, and not its product with the capacity.
 - A busy avenue may starve an alley. While fires down the avenue take all that it brings, an alley that
   branches off it can get nothing.
-- No game is saved to a file. The moves are only printed on quitting, so closing the window loses them.
+- A game is saved if it gets SIGHUP, or if its terminal has gone when it ends, whatever other signal
+  comes too. A turn that's still being shown is saved as played, and a game whose moves were all taken
+  back has none to save. If the file's last line has no newline, it gets one first.
+- A save that fails says nothing. It gives up if another program keeps the file locked for 3 seconds.
 - Ties between streets are broken by an order that the seed shuffles anew in each tick. Of equally hot
   fires, a villager picks the north-west one, then north-east, south-west and south-east.
 - A fire starts with a heat of 20 and gains 1 a tick, up to 60. A bucket takes away 3, and one that

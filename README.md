@@ -50,6 +50,10 @@ When you quit, the game prints its seed and moves as a command, which carries on
 move, `vc4` is a villager at column c and row 4, `wc4` is a well, `mc4f6` sends the villager at c4 to
 f6, and `.` ends a turn.
 
+If the window closes or the terminal hangs up, look for that command on the last line of
+`brigade-games.txt`, in the folder where you started the game. Earlier games stay above it. A game with
+no moves isn't saved, and nor is one that you quit.
+
 ## What happens in a tick
 1. Each villager with a bucket throws one at the hottest fire beside them.
 2. Fires grow and spread, and houses and streets collapse. The villagers at the ends of a street that
@@ -110,6 +114,7 @@ types `Game`, `Brigade`, `Queues` and `Streets`. src/rules.stet and src/ways.ste
 - A tick allocates and frees nothing.
 - Making a game, playing a move and running a tick use no clock, file or other outside source.
 - A move that's refused changes nothing, and one that's accepted is added to the game's moves.
+- The program's only use of files is the library's call that adds lines to the end of one.
 
 Only the round of handovers is proved not to crash. The rest of the program checks its indexes and
 counts as it runs, and would stop if one were out of range. That this never happens is only tested.
@@ -130,6 +135,8 @@ Whole villages are compared with a slow, plain version in every tick (src/plain.
 - That the tie-break is shuffled in each tick. The proofs would allow the same one every time.
 - The same seed and moves replay the same game, also from the printed command, and known runs of up
   to 2 million villagers end as they always have.
+- That a hang-up, and no other ending, saves the line that quitting prints, and that the file keeps what
+  it held, through a failing disk, a power cut and other games saving at the same time.
 - Village generation, apart from its streets staying inside the village. That includes how long each
   house takes to catch and to burn down.
 - The score, the map and its warnings, the printed totals, the keys, reading written moves, and the

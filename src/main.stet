@@ -2,8 +2,10 @@
 import cli
 import io
 import screen_io { ScreenIo }
+import sockets
 import system
 import terminal
+import unix { SignalKind }
 import extra/term_ui as ui
 import ./app { App }
 import ./game { Game }
@@ -11,6 +13,9 @@ import ./map
 import ./report
 import ./unattended
 import ./view
+
+// No file is touched, except to add to its end.
+claim never uses files except [io.append_lines]
 
 // Fight a village's fires with a bucket brigade that nobody directs.
 type Command =
@@ -44,11 +49,15 @@ Run is cli.Cli
 
 data NoScreen { reason: LogLine }
 
-fn play(options: Play) {
-  // A short seed is easier to pass on.
-  seed = options.seed else u64(Random.below(1_000_000))
-  var state = App.new(Game.replay(seed, options.moves))
-  (_, received) = terminal.full_screen(2s, screen => with ScreenIo = screen.io() {
+// How long the game has to end after a signal, before it's killed.
+const grace = 2s
+
+// How long a save waits for others that are writing to the same file.
+const longest_wait = 3s
+
+// Returns the signal that ended the game, if one did.
+fn show_until_ended(edit state: App) -> SignalKind? {
+  (_, received) = terminal.full_screen(grace, screen => with ScreenIo = screen.io() {
     // Without Alt, a key that quickly follows Escape is read as itself.
     keyboard_only = ui.Options { uses_mouse: false, uses_alt: false }
     ui.run(edit state, keyboard_only, (edit draft, edit provider) => with ui.View = edit provider {
@@ -58,17 +67,40 @@ fn play(options: Play) {
     fail NoScreen { reason: "{e}" }
   }
 
+  received
+}
+
+fn play(options: Play) {
+  // A short seed is easier to pass on.
+  seed = options.seed else u64(Random.below(1_000_000))
+  var state = App.new(Game.replay(seed, options.moves))
+
+  // `received` is only the strongest signal, and a shell that's hung up on sends a suspended game
+  // SIGTERM too. If SIGHUP is ignored, the only sign of a hang-up is that the terminal has gone.
+  (received, hang_up) = sockets.until_signal([:hup], grace, () => show_until_ended(edit state))
+  if hang_up is some(:hup) or not Terminal.is_terminal(:input) { save(state.game) }
+
   // This takes effect when main returns, so the moves are still printed.
   if received is some(signal) { Signals.exit_with_signal(signal) }
 
   Console.print(state.game.verdict())
-  next = if state.game.is_over() {
+  Console.print(parting_line(state.game))
+}
+
+fn parting_line(played: Game) -> Text {
+  next = if played.is_over() {
     "To see it again: brigade replay"
   } else {
     "To carry on: brigade play"
   }
 
-  Console.print("{next} {state.game.arguments()}")
+  "{next} {played.arguments()}"
+}
+
+// A failure isn't reported, since there's no terminal left to show it.
+fn save(played: Game) {
+  if played.moves.is_empty() { return }
+  io.append_lines("brigade-games.txt", "{parting_line(played)}\n", wait: longest_wait) catch _ {}
 }
 
 fn print_game(played: Game) {
