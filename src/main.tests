@@ -384,6 +384,90 @@ test "a villager who climbs to a well draws from it" with scenarios {
   })
 }
 
+test "a walk that only its buckets stop is refused for them, and no other is" with scenarios {
+  rubble = "buckets can't be carried over rubble"
+  (walled_in, at_i3) = ("71 . . . . . . ws9 vs9 .", "7 wi3 vi3 . . . . . . . .")
+  with_tool(() => {
+    for (moves, error) in [
+      ("{walled_in} ms9s8", "move 10 (ms9s8): {rubble}"),
+      ("1 . . . . . wp7 vp7 . mp7p8", "move 9 (mp7p8): {rubble}"),
+      ("{at_i3} mi3k1", "move 11 (mi3k1): {rubble}"),
+      ("{walled_in} ms9s5", "move 10 (ms9s5): no street leads there"),
+      ("{at_i3} mi3d1", "move 11 (mi3d1): that's too far to walk"),
+      ("{walled_in} vs8 ms9s8", "move 11 (ms9s8): a villager is already there"),
+    ] {
+      expect run_command("replay --seed {moves}")
+        == CommandResult { exit_code: 1, stderr: "brigade: {error}\n" }
+    }
+  })
+}
+
+test "the same villager climbs out with no buckets" with scenarios {
+  expected = """
+       a   b   c   d   e   f   g   h   i   j   k   l   m   n   o   p   q   r   s
+    1  ·───·───·───· x ·───· x ·───·───·───·───·───· x ·───·───·───·───·───·───·
+       ╎/_\\ /_\\│   ╎/~\\╎/*\\╎/_\\ /_\\╎/_\\ /_\\║/_\\│/_\\│/_\\╎/_\\║/_\\ /_\\╎/_\\│/_\\│/_\\╎
+    2  ·╌╌╌·   ·╌╌╌·╌╌╌·╌╌╌·╌╌╌·   ·╌╌╌·   ·╌╌╌·   ·   ·╌╌╌·╌╌╌·╌╌╌·   ·╌╌╌·╌╌╌·
+       ╎/_\\╎/_\\│/~\\ ***╎***╎   ╎   ╎/_\\    ║/_\\│/_\\│/_\\ /_\\║   ╎/_\\╎/_\\│/_\\│/_\\╎
+    3  ·───·──(·)──·───·───·───·───·───·──(·)──·───·──(·)──·───·───·───·───·──(·)
+       ╎/_\\ /_\\│   ╎/~\\ /~\\x/_\\╎    /_\\ /_\\║/_\\│/~\\│/_\\╎/_\\║/_\\ /_\\╎/_\\│   │   ╎
+    4  ·═══·═══·═══·═══·═══·═══·═══·═══·═══· x ·═!═·═══·═══·═══·═══·═══·═══·═══·
+       ╎/_\\╎/_\\│/_\\╎/_\\ /_\\ /_\\╎/_\\╎/_\\ /_\\║   │***│/~\\╎/_\\║/_\\╎/_\\ /_\\x/_\\│/_\\╎
+    5  ·   ·╌╌╌·╌╌╌·╌╌╌·   ·╌╌╌·╌╌╌·   ·╌╌╌·╌╌╌·╌╌╌·╌╌╌·╌╌╌·╌╌╌·╌╌╌·╌╌╌·╌╌╌·╌╌╌·
+       ╎/_\\╎/_\\│/_\\╎/_\\ /_\\ /_\\╎/_\\╎/_\\╎   ║*!*│***x/~\\ /_\\!/_\\╎/_\\╎/_\\│   !/_\\╎
+    6  ·╌╌╌·   ·╌╌╌·╌╌╌·   ·   ·╌╌╌·  (·)╌╌·╌╌╌·╌╌╌·╌╌╌·   ·╌╌╌·   ·╌╌╌·╌╌╌·   ·
+           ╎/_\\│   ╎/_\\╎/*\\╎/_\\╎/_\\    ╎/_\\║   │***│/~\\ /_\\║/_\\╎/_\\x/_\\│/_\\│/*\\
+    7  ·───·───·───·───·───·───·───·───·───· x ·───·───·──(·)──·───·───·───· x ·
+        /_\\╎/_\\│/_\\╎   ╎*** /~\\ /_\\ /_\\╎/_\\║/_\\│/~\\│/_\\╎   ║/_\\╎/_\\ /_\\│   │/_\\╎
+    8  ·───·───·──(·)──·───·───·───·───·───·───·───·───·───·───·───·───·───·───0
+       x/_\\╎   │    *** *** /*\\╎/_\\╎/_\\╎/_\\║/_\\│/_\\│/_\\╎/_\\║/_\\╎/_\\╎/_\\│/_\\│   x
+    9  · x ·╌╌╌·╌╌╌·   ·╌╌╌·╌╌╌·   ·   ·╌╌╌·╌╌╌·╌╌╌·╌╌╌·╌╌╌·╌╌╌·╌╌╌·╌╌╌·   ·  (·)
+    Tick 70: 1 villager, 0 wells
+    Houses: 122 of 122 standing, 13 burning
+    Fires put out: 0
+    Streets fallen: 13
+    Buckets: 0 drawn = 0 held + 0 thrown + 0 lost
+    100% of the village stands after turn 7 of 30.
+    """
+  with_tool(() => {
+    expect run_command("replay --seed 71 . . . . . . vs9 . ms9s8")
+      == CommandResult { stdout: "{expected}\n" }
+  })
+}
+
+test "a villager with buckets can still go around the rubble" with scenarios {
+  expected = """
+       a   b   c   d   e   f   g   h   i   j   k   l   m   n   o   p   q   r   s
+    1  ·───·───·───·───·───·───·───·───·───·───·───·───·───·───·───·───·───·───·
+       │/~\\║/_\\║/_\\║/_\\│/_\\│/_\\║/_\\╎/~\\│***╎/~\\ /_\\│   │/_\\│/_\\╎/*\\│***╎/~\\╎   ║
+    2  ·───·───·───·───·───·───·───·───·───·───·───·───·──(·)──·───·───·───·───·
+       │***║/~\\║/_\\║/_\\│/_\\│/_\\║/_\\╎/_\\│/~\\ /_\\    │/_\\│/*\\│/_\\╎   │***╎/~\\╎/_\\║
+    3  ·───·───·───·───·──(·)──·───·─!─·───· x ·───·───·───·───·───·───· x ·───·
+       │/~\\║/_\\║/_\\║/_\\│/_\\│/_\\║/_\\ /_\\│/_\\ /_\\╎/_\\│   │***│/*\\╎/_\\│/*\\╎/_\\╎/_\\║
+    4  ·╌╌(·)╌╌·╌╌╌·╌╌╌·   ·╌╌╌·╌╌╌·╌╌╌·   ·╌╌╌·╌╌╌·╌╌╌·╌╌╌·╌╌╌·╌╌╌·╌╌╌·╌╌╌·╌╌╌·
+       │/_\\║/_\\║/_\\║/_\\│   │/_\\║   ╎/_\\│/_\\ /_\\╎   │/~\\│***│/~\\╎/_\\│/_\\╎/_\\╎/_\\║
+    5  ·───·───·───· x ·───·───·───·───·───·───·───·───·───·───·──(·)x ·───·───·
+       │/_\\║/_\\║/_\\║/_\\│/_\\│/_\\║/_\\ /_\\│/_\\╎/_\\╎/_\\│/_\\│   │/_\\╎/_\\│/_\\ /_\\╎/_\\║
+    6  ·╌╌╌· x ·╌╌╌·╌!(·)╌╌·╌╌╌·   ·╌╌╌·╌╌╌·╌╌╌·╌╌╌·╌╌(·)╌╌·╌╌╌·╌╌╌·╌╌╌· x ·╌╌╌·
+       │/_\\║/_\\║/_\\║/_\\│/_\\│/_\\║/_\\╎/_\\│/_\\╎/_\\╎/_\\│/_\\│/_\\│/_\\╎/_\\│/_\\x   ╎/_\\║
+    7  ·   ·   ·╌╌╌· x ·╌╌╌·╌╌╌·  (·)╌╌·   ·   ·╌╌╌· x ·╌╌╌·╌╌╌· x[·]  ·╌╌╌·╌╌╌·
+       │/_\\║/_\\║/_\\║   │/_\\│   ║/_\\ /_\\│/_\\╎/_\\╎/_\\│/_\\│/_\\│/_\\╎/_\\x/_\\ /_\\╎   ║
+    8  ·╌╌╌·   ·╌╌╌·   ·╌╌╌·   ·   ·   ·╌╌╌·╌╌╌·   ·╌╌╌·╌╌╌·╌╌╌·   ·╌╌╌·╌╌╌·╌╌╌·
+       │/_\\!/_\\║/_\\║/_\\│/_\\│/_\\║/_\\    │/_\\╎/_\\ /_\\│/_\\│/_\\│/_\\╎/_\\│/_\\╎/_\\╎/_\\║
+    9  ·═══·═══·═══·═══·═══· x ·═══·═══·═══·═══·═══·═══·═!═·═══·═══6═══·═══·═══·
+    Tick 60: 1 villager, 1 well
+    Houses: 130 of 130 standing, 10 burning
+    Fires put out: 0
+    Streets fallen: 12
+    Buckets: 14 drawn = 6 held + 0 thrown + 8 lost
+    100% of the village stands after turn 6 of 30.
+    """
+  with_tool(() => {
+    expect run_command("replay --seed 1 . . . . . wp7 vp7 . mp7p9")
+      == CommandResult { stdout: "{expected}\n" }
+  })
+}
+
 // Starts a game on a terminal, and returns once it has taken the keys.
 fn start_game(arguments: Str, keys: Str = "") -> HostProcess {
   process = scenarios.start_command("play {arguments}", has_terminal: true)

@@ -295,6 +295,15 @@ test "they stop at rubble for a villager who holds some" {
   expect screen.marked().has("i2") and screen.marked().has("i1") == can_climb
 }
 
+test "a walk that only its buckets stop says so, and keeps the pick and its marks" {
+  var screen = Screen.after("wi3 vi3 . . . . . . . .")
+  _ = screen.go_to("i3")
+  _ = screen.press("m")
+  marked = screen.marked()
+  expect screen.press("kkm").lines().has("Not now: buckets can't be carried over rubble.")
+  expect screen.marked() == marked
+}
+
 test "the crossings marked + are those where the walk would be accepted" (seed: u32, turns: u8) {
   set_time_limit(120s)
   var played = Game.new(seed), rng = random.new(seed)
