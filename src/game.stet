@@ -126,6 +126,11 @@ pub fn Game.play(edit self, next: Move) uses nothing {
   claim if succeeds { @moves == old @moves + [next] and @seed == old @seed }
 
   claim if next is :walk(from, to) { succeeds == (old self).allows_walk(from, to) }
+  claim if next is :walk(from, to) {
+    (fails Refused { reason: "buckets can't be carried over rubble" })
+      == ((old self).allows_departure(from) and (old @village).only_buckets_stop(from, to))
+  }
+
   claim if succeeds and next is :walk(from, to) {
     grid = @village.grid
     @village.brigade.follows_walk(old @village.brigade, grid.cell(from), grid.cell(to))

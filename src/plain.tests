@@ -123,6 +123,13 @@ pub fn Model.send(edit self, from: Int, to: Int) -> Bool {
   true
 }
 
+// Whether a walk is refused, and would be accepted if the villager held no buckets.
+pub fn Model.is_stopped_by_buckets(self, from: Int, to: Int) -> Bool {
+  var laden = copy self, emptied = copy self
+  emptied.cells[from].backlog = 0
+  not laden.send(from, to) and emptied.send(from, to)
+}
+
 // Tries every way that counts at most `left`. No bucket crosses a fallen street.
 fn Model.leads(self, from: Int, to: Int, left: Int, has_buckets: Bool) -> Bool {
   if from == to or left <= 0 { return from == to and left >= 0 }

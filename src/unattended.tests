@@ -74,9 +74,10 @@ fn compare_each_tick(grid: Grid, seed: u32, ticks: u32, walks_per_tick: Int = 0)
     for _ in 0..walks_per_tick {
       from = placing.between(grid.first(), grid.end() - 1)
       to = placing.between(grid.first(), grid.end() - 1)
-      var is_sent = true
-      village.send_villager(grid.spot(from), grid.spot(to)) catch _ { is_sent = false }
-      expect is_sent == plain.send(from, to)
+      var refusal: village.Refusal? = none
+      village.send_villager(grid.spot(from), grid.spot(to)) catch e { refusal = e }
+      expect (refusal is some(:has_buckets)) == plain.is_stopped_by_buckets(from, to)
+      expect (refusal is none) == plain.send(from, to)
     }
 
     expect_same(village, plain)

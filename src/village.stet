@@ -34,6 +34,7 @@ pub table Refusal | message: Str {
   nobody          | "no villager is there to send"
   no_way          | "no street leads there"
   too_far         | "that's too far to walk"
+  has_buckets     | "buckets can't be carried over rubble"
 }
 
 pub fn Village.new(take plan: Plan, take rng: Rng) -> Village {
@@ -75,6 +76,7 @@ pub fn Village.dig_well(edit self, spot: Spot) {
 
 pub fn Village.send_villager(edit self, from: Spot, to: Spot) {
   claim succeeds == (old self).allows_walk(from, to)
+  claim (fails Refusal.has_buckets) == (old self).only_buckets_stop(from, to)
   claim if fails { identical(self, old self) }
   claim if succeeds {
     @brigade.follows_walk(old @brigade, @grid.cell(from), @grid.cell(to))
@@ -108,6 +110,16 @@ pub spec fn Village.allows_walk(self, from: Spot, to: Spot) -> Bool {
     and @grid.has(to)
     and @brigade.villagers.holds(@grid.cell(from))
     and @is_in_reach(@grid.cell(from), @grid.cell(to))
+}
+
+// Whether a walk isn't allowed, and would be if the villager held no buckets.
+pub spec fn Village.only_buckets_stop(self, from: Spot, to: Spot) -> Bool {
+  not @allows_walk(from, to)
+    and @grid.has(from)
+    and @grid.has(to)
+    and @brigade.villagers.holds(@grid.cell(from))
+    and not @brigade.villagers.holds(@grid.cell(to))
+    and ways.is_within(@brigade.streets, :is_climbed, [@grid.cell(from)], [], @grid.cell(to), 6)
 }
 
 pub spec fn Village.is_in_reach(self, from: Int, to: Int) -> Bool {
