@@ -1,17 +1,14 @@
 # Notes
 
 ## Open questions about the spec
-- **May a villager who holds buckets climb a fallen street?** For now, no. The ticket "Let walkers climb
-  over rubble" doesn't mention buckets, but a walker takes theirs along, and SPEC.md says that no bucket
-  crosses a fallen street (rule 3). Leaving them behind would break rules 1 and 8. So only a villager
-  with no buckets climbs, and one who's walled in with some, as at a well, still can't be sent out. To
-  allow that, one of those rules has to change.
+None.
 
 ## Rules that must always hold
 1. **No bucket goes missing.** Every bucket drawn is held, was thrown on a fire or was lost in a
    collapse.
 2. **No queue overfills.** Nobody holds more than 8 buckets.
 3. **No bucket crosses a fallen street,** even in a walker's hands, and a fallen street stays fallen.
+   Only a villager with no buckets climbs.
 4. **No bucket moves twice in one tick.** Drawing and throwing count as moving.
 5. **The heaviest handover in each neighbourhood wins, and water finds any detour that's left,** once
    heavier handovers stop taking it elsewhere.
@@ -24,6 +21,7 @@
 10. **The crossings marked `+` are exactly those where the walk would be accepted.**
 11. **The line that's saved from a closed window replays exactly the game that was being played,** and
     saving it never harms what's already in the file.
+12. **A walk is refused for its buckets exactly when they alone stop it.**
 
 ## Other rules that a player would notice
 - A backlog difference of one weighs 1 on any street, and not its product with the capacity.
@@ -54,6 +52,7 @@
   Digging a well under a villager doesn't stop them from walking in that turn.
 - `no street leads there` means that the villager has no way of any length, and `that's too far to walk`
   that each of their ways counts more than 6. For one who holds buckets, a fallen street is no way.
+  Either gives way to `buckets can't be carried over rubble` if the walk would be accepted without them.
 - While a turn is being shown a tick at a time, `m` skips to its end, as `v` and `w` do, and picks from
   the village as it is then. After the rain, the verdict stays in place of any refusal.
 - The legend takes the place of the bucket totals and the keys until `?` is pressed again. The game can

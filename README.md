@@ -25,8 +25,9 @@ Escape drops the pick. Someone who was placed or sent this turn can't walk until
 
 A villager who holds no buckets can climb over a fallen street, `x`. A climb counts as 3 of the walk's 6
 streets, so one climb and three standing streets is a full walk, and so are two climbs. No bucket
-crosses a fallen street, so a villager who holds any has to go around. Where no street was ever built,
-there's no way through.
+crosses a fallen street, so a villager who holds any has to go around. If only their buckets stop a
+walk, the game says `buckets can't be carried over rubble`. Where no street was ever built, there's no
+way through.
 
     ·═══1═══0 x ·      0-8  a villager's buckets      /_\  a house
     │/*\^/~\│...╎      ( )  a spring    [ ]  a well   /~\  scorched by a neighbour
@@ -107,6 +108,8 @@ types `Game`, `Brigade`, `Queues` and `Streets`. src/rules.stet and src/ways.ste
   they were placed or sent, and nobody walks after the rain.
 - **No walk carries a bucket over a fallen street.** A villager who holds any can't climb, but can
   still walk 6 standing streets.
+- **A walk is refused for its buckets exactly when they alone stop it,** which is when it isn't
+  allowed, and would be if that villager held none.
 - **The crossings chosen for a `+` are exactly those where the walk would be accepted,** as long as the
   picked villager may still walk this turn. That the game drops the pick before they can't, and that it
   draws the marks in the right places, are only tested.
@@ -128,7 +131,8 @@ Whole villages are compared with a slow, plain version in every tick (src/plain.
 - Water gets around a fallen street, and along lines of any mix of streets. The proofs are about one
   tick, and don't say that it ever arrives. An alley can be starved while a wider street beside it is
   busy (NOTES.md).
-- Which reason a refused walk gives, and that a walk leaves the fires and the last tick's arrows alone.
+- Which of the other reasons a refused walk gives, that a reason reaches the screen or the command line,
+  and that a walk leaves the fires and the last tick's arrows alone.
 - Undo, the supply of villagers and wells, where they may be placed, and that a turn is 10 ticks.
 - Who is cut off, and the distance to a well on the cursor's line. The search for the shortest way is
   proved. That it starts from the right wells, and avoids empty crossings and rubble, is only tested.

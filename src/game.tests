@@ -57,7 +57,7 @@ test "a refused walk gives the first reason that applies, and changes nothing" {
     ("vk1 vl1 . . . . . . . .", "mk1l1", "a villager is already there"),
     ("vk1 . . . . . . . .", "mk1s9", "that's too far to walk"),
     // This one holds buckets, and so can't climb.
-    ("wi3 vi3 . . . . . . . .", "mi3i1", "no street leads there"),
+    ("wi3 vi3 . . . . . . . .", "mi3i1", "buckets can't be carried over rubble"),
     ("va1 .", "ma1h1", "that's too far to walk"),
     ("vs3 .", "ms3a4", "that's too far to walk"),
   )

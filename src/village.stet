@@ -95,7 +95,12 @@ pub fn Village.send_villager(edit self, from: Spot, to: Spot) {
   if not @grid.has(from) or not @grid.has(to) { fail Refusal.outside }
   if not @has_villager(from) { fail Refusal.nobody }
   proof ways.climbing_loses_no_way(@brigade.streets, [@grid.cell(from)], [], 6)
-  if @arrival_refusal(@distances_from(from), @grid.cell(to)) is some(refusal) { fail refusal }
+  if @arrival_refusal(@distances_from(from), @grid.cell(to)) is some(refusal) {
+    empty_handed = ways.distances(@brigade.streets, :is_climbed, [@grid.cell(from)], [])
+    if @arrival_refusal(empty_handed, @grid.cell(to)) is none { fail Refusal.has_buckets }
+    fail refusal
+  }
+
   @brigade.move_villager(@grid.cell(from), @grid.cell(to))
 }
 

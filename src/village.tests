@@ -120,14 +120,17 @@ fn lone_villager(fallen: [Street], ticks: Int) -> Village {
 test "a villager with buckets doesn't climb, but may go as far as the rubble" {
   (well, near, beyond) =
     (Spot { column: 0, row: 0 }, Spot { column: 2, row: 0 }, Spot { column: 3, row: 0 })
+  out_of_reach = Spot { column: 5, row: 0 }  // With the climb, this counts 7.
   var empty_handed = lone_villager([short_cut, long_way], ticks: 0)
   empty_handed.send_villager(well, beyond)
 
   var with_detour = lone_villager([short_cut], ticks: 1)
-  expect with_detour.send_villager(well, beyond) fails :too_far
+  expect with_detour.send_villager(well, beyond) fails :has_buckets
+  expect with_detour.send_villager(well, out_of_reach) fails :too_far
 
   var walled_in = lone_villager([short_cut, long_way], ticks: 1)
-  expect walled_in.send_villager(well, beyond) fails :no_way
+  expect walled_in.send_villager(well, beyond) fails :has_buckets
+  expect walled_in.send_villager(well, out_of_reach) fails :no_way
   walled_in.send_villager(well, near)
   expect walled_in.brigade.backlog(ring.cell(near)) == 2
 }
