@@ -334,3 +334,13 @@ test "the keys and the legend cover walks, and none of their lines is cut" {
     for (text, _, meaning) in entries { expect marks.contains("{text} {meaning}") }
   }
 }
+
+const house_warning = "a falling house can take a street"
+
+test "the legend warns of the unmarked street that a marked house falls across" {
+  moves = "{". ".repeat(10)}wn2 vn2 vn3".words().map(word => "{word}")
+  var screen = Screen { ..Screen.new(), state: App.new(Game.replay(3, moves)) }
+  expect screen.underlined() == [] and screen.press("?").contains(house_warning)
+  screen.state.game.play(:end_turn)
+  expect screen.underlined() == ["n3"]
+}
