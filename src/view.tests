@@ -344,3 +344,35 @@ test "the legend warns of the unmarked street that a marked house falls across" 
   screen.state.game.play(:end_turn)
   expect screen.underlined() == ["n3"]
 }
+
+test "no street falls without a warning that the screen explains" (seed: u64, turns: u8) {
+  set_time_limit(120s)
+  played = Game.replay(seed, List.filled(turns % game.turns, "."))
+  var screen = Screen { ..Screen.new(), state: App.new(played) }
+  is_explained = screen.press("?").contains(house_warning)
+  before = screen.press("").lines().map(line => line.pad_end(80).char_list())
+  screen.state.game.play(:end_turn)
+  after = screen.press("").lines().map(line => line.pad_end(80).char_list())
+
+  for row in map_top + 1..crossing_row {
+    for column, mark in before[row] {
+      if after[row][column] != 'x' or mark is 'x' | '!' { continue }
+      houses = if (row - map_top) % 2 == 1 {
+        [before[row - 1][column], before[row + 1][column]]
+      } else {
+        [before[row][column - 2], before[row][column + 2]]
+      }
+
+      expect houses.has('!') and is_explained
+    }
+  }
+}
+
+test "the legend has an entry for each ink, and for a handover's arrow" {
+  for ink in Ink.all.filter(used => used is not :ground) {
+    expect legend.any(entries => entries.any(entry => entry.1 == ink))
+  }
+
+  var screen = Screen.new()
+  expect screen.press("?").contains("> handover")
+}
