@@ -38,8 +38,7 @@ None.
 - From a heat of 30, a fire dries out the four houses across the streets from it. Each catches after
   10 to 60 ticks beside one such fire, or after 40 if it has been put out before.
 - A house collapses after 60 to 100 ticks of burning in all, and falls across one of its four sides,
-  chosen at random. That street isn't marked beforehand, though the house is. If that side has no
-  street standing, none falls.
+  chosen at random. If that side has no street standing, none falls.
 - Sparks hit one house in 8, over the first nine tenths of a game, and one street in 5 caves in. The
   seed fixes where and when. Nothing is rebuilt, and no villager or well is ever harmed.
 - A house that's still burning when the rain comes counts as standing, and the map doesn't warn of a

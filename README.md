@@ -37,7 +37,8 @@ way through.
                        x    a fallen street            +   can walk here
 
 A street with a `!` will fall within two turns. A house with one has at most two turns of burning left
-in it, and keeps the mark if it's put out.
+in it, and keeps the mark if it's put out. A falling house can take a street with it. Any of its four
+sides may go, and that street gets no `!` of its own, so a line beside a marked house is at risk.
 
 A villager who's underlined in orange is cut off: no unbroken line of villagers joins them to one at a
 well. The line below the map describes the cursor's crossing, and the fire that a villager there would

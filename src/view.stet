@@ -36,9 +36,10 @@ const legend: List<List<(Str, Ink, Str)>> = [
   [
     ("( )", :spring, "spring"),
     ("[ ]", :spring, "well"),
-    ("0-8", :water, "villager's buckets"),
-    ("╌─═", :street, "carries 1, 2, 3"),
-    ("x", :rubble, "fallen"),
+    ("0-8", :water, "buckets held"),
+    ("0-8", :cut_off, "cut off"),
+    ("0-8", :picked, "picked"),
+    ("+", :in_reach, "can walk here"),
   ],
   [
     (`/_\`, :house, "house"),
@@ -46,13 +47,13 @@ const legend: List<List<(Str, Ink, Str)>> = [
     (`/*\`, :flame, "alight"),
     ("***", :blaze, "spreading"),
     ("...", :rubble, "ruin"),
-    ("!", :cracked, "may fall soon"),
+    ("╌─═", :street, "carries 1-3"),
   ],
   [
-    ("0-8", :cut_off, "cut off from wells"),
-    ("0-8", :picked, "picked"),
-    ("+", :in_reach, "can walk here"),
-    ("?", :dry, "back to the keys"),
+    (">", :water, "handover"),
+    ("x", :rubble, "fallen"),
+    ("!", :cracked, "may fall soon; a falling house can take a street"),
+    ("?", :dry, "keys"),
   ],
 ]
 
