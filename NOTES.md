@@ -25,8 +25,9 @@ None.
 
 ## Other rules that a player would notice
 - A backlog difference of one weighs 1 on any street, and not its product with the capacity.
-- A busy avenue may starve an alley. While fires down the avenue take all that it brings, an alley that
-  branches off it can get nothing.
+- A narrow street can go dry while any wider one beside it is busy: an alley (which carries 1) beside a
+  lane (2) or an avenue (3), or a lane beside an avenue. That can last as long as fires take all that
+  the wider one brings. The dry villager isn't underlined, since they aren't cut off.
 - A game is saved if it gets SIGHUP, or if its terminal has gone when it ends, whatever other signal
   comes too. A turn that's still being shown is saved as played, and a game whose moves were all taken
   back has none to save. If the file's last line has no newline, it gets one first.

@@ -48,6 +48,16 @@ throw at:
 
 Short lines deliver fastest, a young fire takes the least water, and a loop survives a cave-in.
 
+A narrow street can go dry while any wider one beside it is busy, because a villager makes one handover
+a tick, and a wider street weighs more. To get water there, give the dry villager a second line from
+the well, which avoids the busy crossing. Or walk someone out of the busy line beyond the fork, which
+brings more, but cuts off everyone past the gap. In this game, e7 gets nothing for 14 turns:
+
+    brigade play --seed 649 . . wd8 vc5 vd5 vd6 vd7 vd8 ve7
+
+With one more villager at e8, e7 has water at the end of each of them. Or wait a turn and send d6 to
+e8, and e7 fills up.
+
 When you quit, the game prints its seed and moves as a command, which carries on or replays it. In a
 move, `vc4` is a villager at column c and row 4, `wc4` is a well, `mc4f6` sends the villager at c4 to
 f6, and `.` ends a turn.
@@ -130,8 +140,8 @@ Whole villages are compared with a slow, plain version in every tick (src/plain.
 - That each fire gets just the buckets of those who aim at it. The proofs would allow one thrower's
   bucket to land on another's fire.
 - Water gets around a fallen street, and along lines of any mix of streets. The proofs are about one
-  tick, and don't say that it ever arrives. An alley can be starved while a wider street beside it is
-  busy (NOTES.md).
+  tick, and don't say that it ever arrives. A narrow street can go dry while any wider one beside it is
+  busy. The advice for that in "How to play" is tested in the game that it shows.
 - Which of the other reasons a refused walk gives, that a reason reaches the screen or the command line,
   and that a walk leaves the fires and the last tick's arrows alone.
 - Undo, the supply of villagers and wells, where they may be placed, and that a turn is 10 ticks.

@@ -182,3 +182,21 @@ test "an idle player loses, and a simple one does far better but wins only some 
 
   expect 0 < wins < 4
 }
+
+// What e7 holds after each of some turns. It's on an alley that leaves a busy lane at d7.
+fn held_on_alley(more_moves: Str, turn_count: Int) -> List<Int> {
+  moves = ". . wd8 vc5 vd5 vd6 vd7 vd8 ve7 {more_moves}"
+  var game = Game.replay(649, moves.words().map(word => "{word}")), held = List<Int>()
+  for _ in 0..turn_count {
+    game.play(:end_turn)
+    held.push(game.village.brigade.backlog(game.village.grid.cell(Spot { column: 4, row: 6 })))
+  }
+
+  held
+}
+
+test "README's advice brings water to a villager whom a busy lane has left dry" {
+  expect held_on_alley("", 14) == List.filled(14, 0)
+  expect held_on_alley("ve8", 14).all(held => held > 0)
+  expect held_on_alley(". md6e8", 13).all(held => held >= 3)
+}

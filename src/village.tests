@@ -219,3 +219,26 @@ test "every tick of a burning village keeps the rules" (seed: u32) {
     expect_rules_kept(before, village)
   }
 }
+
+// A line runs from a well to two fires, and a branch leaves it at the first crossing.
+test "a branch goes dry beside a busy line that's wider, and not beside any other" {
+  (line, branch) = (u8(each(1..4)), u8(each(1..4)))
+  grid = Grid { width: 5, height: 2 }
+  (well, fork) = (grid.first(), grid.first() + 1)
+  var layout = Plan.empty(grid)
+  for cell in well..well + 3 { layout.streets.lay(Street { cell, heading: :east }, line) }
+  layout.streets.lay(Street { cell: fork, heading: :south }, branch)
+  layout.springs.add(well)
+  for block in [fork + 1, fork + 2] {
+    layout.fire.build(block, House { fuel: 99, damp: 0, heat: 60 })
+  }
+
+  var village = Village.new(layout, random.new(1))
+  village.dig_well(grid.spot(well))
+  for cell in [well, fork, fork + 1, fork + 2, fork + grid.width] {
+    village.place_villager(grid.spot(cell))
+  }
+
+  for _ in 0..30 { village.tick() }
+  expect (village.brigade.backlog(fork + grid.width) == 0) == (branch < line)
+}
