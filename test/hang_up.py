@@ -79,8 +79,9 @@ window.expect(0, LINE)
 # A shell that's hung up on sends its suspended jobs SIGTERM too, before or after the terminal goes.
 window = Window()
 window.suspend()
+window.send(signal.SIGTERM)
 window.close()
-window.send(signal.SIGTERM, signal.SIGCONT)
+window.send(signal.SIGCONT)
 window.expect(-signal.SIGTERM, LINE)
 
 window = Window()
