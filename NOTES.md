@@ -32,6 +32,7 @@ None.
   comes too. A turn that's still being shown is saved as played, and a game whose moves were all taken
   back has none to save. If the file's last line has no newline, it gets one first.
 - A save that fails says nothing. It gives up if another program keeps the file locked for 3 seconds.
+  Nothing is saved if, after SIGHUP, the terminal stays open but takes no output for 2 seconds.
 - Ties between streets are broken by an order that the seed shuffles anew in each tick. Of equally hot
   fires, a villager picks the north-west one, then north-east, south-west and south-east.
 - A fire starts with a heat of 20 and gains 1 a tick, up to 60. A bucket takes away 3, and one that

@@ -92,6 +92,7 @@ With AVX-512, 10,000 ticks take about 4 ms for 5,000 villagers, and 0.27 s and 5
 These hold for every village, of any size, and are proved of the fast code itself, down to its gates.
 The claims are on `Village.tick`, `Village.send_villager`, `Game.play` and `App.destinations`, and on the
 types `Game`, `Brigade`, `Queues` and `Streets`. src/rules.stet and src/ways.stet define their terms.
+The one about files is at the top of src/main.stet.
 
 - **No bucket goes missing.** Buckets drawn always equal those held, thrown or lost, and the number
   given as held is the sum of the villagers' backlogs. Nobody but a villager holds any, and placing a
