@@ -49,9 +49,11 @@ throw at:
 Short lines deliver fastest, a young fire takes the least water, and a loop survives a cave-in.
 
 A narrow street can go dry while any wider one beside it is busy, because a villager makes one handover
-a tick, and a wider street weighs more. To get water there, give the dry villager a second line from
-the well, which avoids the busy crossing. Or walk someone out of the busy line beyond the fork, which
-brings more, but cuts off everyone past the gap. In this game, e7 gets nothing for 14 turns:
+a tick, and a wider street weighs more. That can last as long as fires take all that the wider one
+brings, and the dry villager isn't underlined, since they aren't cut off. To get water there, give them
+a second line from the well, which avoids the busy crossing. Or walk someone out of the busy line beyond
+the fork, which brings more, but cuts off everyone past the gap. In this game, e7 gets nothing for 14
+turns:
 
     brigade play --seed 649 . . wd8 vc5 vd5 vd6 vd7 vd8 ve7
 
