@@ -2,6 +2,7 @@
 import ./game { Game }
 import ./grid { Spot }
 import ./move { Move, Square }
+import ./refusal { Refusal }
 import ./report { counted }
 import ./village { Village }
 
@@ -101,7 +102,7 @@ pub fn App.play(edit self, next: Move) {
   }
 }
 
-fn not_now(refused: game.Refused) -> Text { "Not now: {refused.reason}." }
+fn not_now(refusal: Refusal) -> Text { "Not now: {refusal.message}." }
 
 pub fn App.undo(edit self) {
   @picked = none

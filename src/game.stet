@@ -3,7 +3,8 @@ import random
 import ./grid { Grid }
 import ./move { Move, Square }
 import ./plan { Plan }
-import ./village { Refusal, Village }
+import ./refusal { Refusal }
+import ./village { Village }
 
 // The rain comes after this many turns, and ends the game.
 pub const turns = 30
@@ -45,8 +46,6 @@ spec fn arrivals_stay(moves: [Move]) -> Bool {
   }
 }
 
-pub data Refused { reason: Text }
-
 pub fn Game.new(seed: u64) -> Game uses nothing {
   var rng = random.new(seed)
   grid = Grid { width: move.columns, height: move.rows }
@@ -55,17 +54,15 @@ pub fn Game.new(seed: u64) -> Game uses nothing {
 }
 
 // `number` counts from 1.
-pub data BadMove { number: Int, word: Text, reason: Text }
+pub data BadMove { number: Int, word: Text, reason: Refusal }
 
 // Plays written moves from the start of a game.
 pub fn Game.replay(seed: u64, words: [Text]) -> Game uses nothing {
   var game = Game.new(seed)
   for index, word in words {
     number = index + 1
-    next = Move.parse(word)
-      else fail BadMove { number, word, reason: "a move is like vc4, wc4, mc4f6 or a period" }
-
-    game.play(next) catch e { fail BadMove { number, word, reason: e.reason } }
+    next = Move.parse(word) else fail BadMove { number, word, reason: :unreadable }
+    game.play(next) catch reason { fail BadMove { number, word, reason } }
   }
 
   game
@@ -109,15 +106,13 @@ pub fn Game.check_departure(self, from: Square) {
   claim succeeds == @allows_departure(from)
 
   @check_not_over()
-  if @walks_left() == 0 { fail Refused { reason: "no walk is left this turn" } }
-  if not @village.has_villager(from) { fail Refused { reason: Refusal.nobody.message } }
-  if this_turn(@moves).any(made => made.arrives_at(from)) {
-    fail Refused { reason: "that villager has only just arrived" }
-  }
+  if @walks_left() == 0 { fail Refusal.no_walk_left }
+  if not @village.has_villager(from) { fail Refusal.nobody }
+  if this_turn(@moves).any(made => made.arrives_at(from)) { fail Refusal.just_arrived }
 }
 
 fn Game.check_not_over(self) {
-  if @is_over() { fail Refused { reason: "the game is over" } }
+  if @is_over() { fail Refusal.game_over }
 }
 
 pub fn Game.play(edit self, next: Move) uses nothing {
@@ -127,7 +122,7 @@ pub fn Game.play(edit self, next: Move) uses nothing {
 
   claim if next is :walk(from, to) { succeeds == (old self).allows_walk(from, to) }
   claim if next is :walk(from, to) {
-    (fails Refused { reason: "buckets can't be carried over rubble" })
+    (fails Refusal.has_buckets)
       == ((old self).allows_departure(from) and (old @village).only_buckets_stop(from, to))
   }
 
@@ -139,18 +134,18 @@ pub fn Game.play(edit self, next: Move) uses nothing {
   @check_not_over()
   match next {
     :villager(square) => {
-      if @spare_villagers == 0 { fail Refused { reason: "no villager is free this turn" } }
-      @village.place_villager(square) catch e { fail Refused { reason: e.message } }
+      if @spare_villagers == 0 { fail Refusal.no_villager_left }
+      @village.place_villager(square)
       @spare_villagers -= 1
     }
     :well(square) => {
-      if @spare_wells == 0 { fail Refused { reason: "no well can be dug this turn" } }
-      @village.dig_well(square) catch e { fail Refused { reason: e.message } }
+      if @spare_wells == 0 { fail Refusal.no_well_left }
+      @village.dig_well(square)
       @spare_wells -= 1
     }
     :walk(from, to) => {
       @check_departure(from)
-      @village.send_villager(from, to) catch e { fail Refused { reason: e.message } }
+      @village.send_villager(from, to)
     }
     :end_turn => @end_turn()
   }

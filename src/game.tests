@@ -14,8 +14,8 @@ test "supplies run out, and more come with later turns" {
   var game = Game.new(1)
   for column in 0..10 { game.play(:villager(Spot { column, row: 0 })) }
   for spring in game.springs()[..2] { game.play(:well(spring)) }
-  expect game.play(:villager(Spot { column: 0, row: 1 })) fails Refused { .. }
-  expect game.play(:well(game.springs()[2])) fails Refused { .. }
+  expect game.play(:villager(Spot { column: 0, row: 1 })) fails :no_villager_left
+  expect game.play(:well(game.springs()[2])) fails :no_well_left
 
   for _ in 0..8 { game.play(:end_turn) }
   expect game.spare_villagers == 8 * villagers_per_turn and game.spare_wells == 1
@@ -25,7 +25,7 @@ test "nothing can be played after the rain" {
   var game = Game.new(1)
   for _ in 0..30 { game.play(:end_turn) }
   expect game.is_over() and game.village.ticks == 300
-  expect game.play(:end_turn) fails Refused { reason: "the game is over" }
+  expect game.play(:end_turn) fails :game_over
 }
 
 test "a placement can be taken back until the turn ends" {
@@ -62,7 +62,7 @@ test "a refused walk gives the first reason that applies, and changes nothing" {
     ("vs3 .", "ms3a4", "that's too far to walk"),
   )
   var game = game_after(moves), given = ""
-  game.play(Move.parse(word) else panic("that isn't a move")) catch e { given = e.reason }
+  game.play(Move.parse(word) else panic("that isn't a move")) catch e { given = e.message }
   expect given == reason and game.is_same_as(game_after(moves))
 }
 

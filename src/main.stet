@@ -132,7 +132,7 @@ fn main() -> u8 {
   run(command) catch e {
     return match e {
       game.BadMove(bad) => {
-        reason = system.unquoted_line(bad.reason)
+        reason = system.unquoted_line(bad.reason.message)
         io.report(1, "brigade: move {bad.number} ({bad.word}): {reason}")
       }
       NoScreen(problem) => io.report(2, "brigade: can't use the terminal: {problem.reason}")

@@ -1,5 +1,6 @@
 import ./grid { Heading, Street }
 import ./plain { Model, ModelCell }
+import ./refusal { Refusal }
 
 fn plain_cell(village: Village, cell: Int) -> ModelCell {
   (crew, house) = (village.brigade, village.fire.house(cell))
@@ -74,7 +75,7 @@ fn compare_each_tick(grid: Grid, seed: u32, ticks: u32, walks_per_tick: Int = 0)
     for _ in 0..walks_per_tick {
       from = placing.between(grid.first(), grid.end() - 1)
       to = placing.between(grid.first(), grid.end() - 1)
-      var refusal: village.Refusal? = none
+      var refusal: Refusal? = none
       village.send_villager(grid.spot(from), grid.spot(to)) catch e { refusal = e }
       expect (refusal is some(:has_buckets)) == plain.is_stopped_by_buckets(from, to)
       expect (refusal is none) == plain.send(from, to)

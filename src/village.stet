@@ -5,6 +5,7 @@ import ./fire { Fire }
 import ./flags { Flags }
 import ./grid { Grid, Spot, Street }
 import ./plan { Plan }
+import ./refusal { Refusal }
 import ./schedule { Schedule }
 import ./ways { Rubble }
 
@@ -25,17 +26,6 @@ pub type Village {
   claim @brigade.grid == @grid and @fire.grid == @grid and @fire.is_sound()
   // A fallen street stays fallen, and one that's standing keeps its capacity.
   claim every method { @brigade.only_lost_streets(old @brigade) }
-
-pub table Refusal | message: Str {
-  outside         | "that's outside the village"
-  occupied        | "a villager is already there"
-  no_spring       | "a well can only be dug at a spring"
-  already_dug     | "a well is already there"
-  nobody          | "no villager is there to send"
-  no_way          | "no street leads there"
-  too_far         | "that's too far to walk"
-  has_buckets     | "buckets can't be carried over rubble"
-}
 
 pub fn Village.new(take plan: Plan, take rng: Rng) -> Village {
   proved require plan.is_sound()
