@@ -1,4 +1,6 @@
 // The whole simulation, a tick at a time. It uses no ports, so its generator is its only chance.
+part walks
+
 import random { Rng }
 import ./brigade { Brigade, Ranks, flows_keep_to_streets, steps_make_a_tick }
 import ./fire { Fire }
@@ -8,9 +10,6 @@ import ./plan { Plan }
 import ./refusal { Refusal }
 import ./schedule { Schedule }
 import ./ways { Rubble }
-
-// The most that a walk's way can count.
-const longest_walk = 6
 
 pub type Village {
   pub readonly grid: Grid,
@@ -64,99 +63,7 @@ pub fn Village.dig_well(edit self, spot: Spot) {
   @brigade.add_well(cell)
 }
 
-pub fn Village.send_villager(edit self, from: Spot, to: Spot) {
-  claim succeeds == (old self).allows_walk(from, to)
-  claim (fails Refusal.has_buckets) == (old self).only_buckets_stop(from, to)
-  claim if fails { identical(self, old self) }
-  claim if succeeds {
-    @brigade.follows_walk(old @brigade, @grid.cell(from), @grid.cell(to))
-  }
-
-  // No bucket is carried over a fallen street.
-  claim if succeeds and @brigade.holds(@grid.cell(to)) > 0 { @has_clear_way(from, to) }
-
-  // Whatever they hold, a villager can go to an empty crossing along 6 standing streets.
-  claim if @has_clear_way(from, to)
-      and (old @brigade).villagers.holds(@grid.cell(from))
-      and not (old @brigade).villagers.holds(@grid.cell(to)) {
-    succeeds
-  }
-
-  if not @grid.has(from) or not @grid.has(to) { fail Refusal.outside }
-  if not @has_villager(from) { fail Refusal.nobody }
-  proof ways.climbing_loses_no_way(@brigade.streets, [@grid.cell(from)], [], 6)
-  if @arrival_refusal(@distances_from(from), @grid.cell(to)) is some(refusal) {
-    empty_handed = ways.distances(@brigade.streets, :is_climbed, [@grid.cell(from)], [])
-    if @arrival_refusal(empty_handed, @grid.cell(to)) is none { fail Refusal.has_buckets }
-    fail refusal
-  }
-
-  @brigade.move_villager(@grid.cell(from), @grid.cell(to))
-}
-
-spec fn Village.has_clear_way(self, from: Spot, to: Spot) -> Bool {
-  @grid.has(from)
-    and @grid.has(to)
-    and ways.is_within(@brigade.streets, :blocks, [@grid.cell(from)], [], @grid.cell(to), 6)
-}
-
-pub spec fn Village.allows_walk(self, from: Spot, to: Spot) -> Bool {
-  @grid.has(from)
-    and @grid.has(to)
-    and @brigade.villagers.holds(@grid.cell(from))
-    and @is_in_reach(@grid.cell(from), @grid.cell(to))
-}
-
-// Whether a walk isn't allowed, and would be if the villager held no buckets.
-pub spec fn Village.only_buckets_stop(self, from: Spot, to: Spot) -> Bool {
-  not @allows_walk(from, to)
-    and @grid.has(from)
-    and @grid.has(to)
-    and @brigade.villagers.holds(@grid.cell(from))
-    and not @brigade.villagers.holds(@grid.cell(to))
-    and ways.is_within(@brigade.streets, :is_climbed, [@grid.cell(from)], [], @grid.cell(to), 6)
-}
-
-pub spec fn Village.is_in_reach(self, from: Int, to: Int) -> Bool {
-  rubble: Rubble = if @brigade.holds(from) == 0 { :is_climbed } else { :blocks }
-  not @brigade.villagers.holds(to) and ways.is_within(@brigade.streets, rubble, [from], [], to, 6)
-}
-
-// Returns the cells that a villager at this spot could be sent to.
-pub fn Village.destinations(self, from: Spot) -> List<Int> {
-  claim every cell: Int {
-    result.has(cell)
-      == (@grid.first() <= cell < @grid.end() and @is_in_reach(@grid.cell(from), cell))
-  }
-
-  distances = @distances_from(from)
-  prove every cell in @grid.first()..@grid.end() {
-    @is_in_reach(@grid.cell(from), cell)
-      == (not @brigade.villagers.holds(cell) and ways.is_at_most(distances, cell, 6))
-  }
-
-  @grid.cells().filter(cell => @arrival_refusal(distances, cell) is none)
-}
-
 pub fn Village.has_villager(self, spot: Spot) -> Bool { @brigade.villagers.has(@grid.cell(spot)) }
-
-// A walk may pass other villagers, so no crossing is closed to it. Only the empty-handed climb,
-// since a walker takes their buckets along, and no bucket crosses a fallen street.
-fn Village.distances_from(self, spot: Spot) -> List<Size?> {
-  cell = @grid.cell(spot)
-  rubble: Rubble = if @brigade.backlog(cell) == 0 { :is_climbed } else { :blocks }
-  ways.distances(@brigade.streets, rubble, [cell], [])
-}
-
-// Why a walk can't end at this cell, if it can't. `distances` are from where it starts.
-fn Village.arrival_refusal(self, distances: [Size?], cell: Int) -> Refusal? {
-  claim (result is none)
-    == (not @brigade.villagers.holds(cell) and ways.is_at_most(distances, cell, 6))
-
-  if @brigade.villagers.has(cell) { return :occupied }
-  distance = distances[cell] else return :no_way
-  if distance > longest_walk { :too_far } else { none }
-}
 
 // Returns the streets in the shortest unbroken line of villagers from each cell to a villager at a
 // well. It's none for a villager who's cut off, and where there's nobody.
