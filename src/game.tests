@@ -1,4 +1,5 @@
 import ./grid { Heading, Spot, Street }
+import ./helpers { game_after, square_named }
 import ./move { Square }
 
 fn Game.square(self, cell: Int) -> Square { Square(@village.grid.spot(cell)) }
@@ -38,8 +39,6 @@ test "a placement can be taken back until the turn ends" {
   game.play(:villager(Spot { column: 3, row: 3 }))
   expect game.undone() is some(earlier) and earlier.is_same_as(before)
 }
-
-fn game_after(moves: Str) -> Game { Game.replay(7, moves.words().map(word => "{word}")) }
 
 test "a refused walk gives the first reason that applies, and changes nothing" {
   three_walks = "va1 vb1 vc1 . mc1f1 mb1e1 ma1d1"
@@ -186,10 +185,10 @@ test "an idle player loses, and a simple one does far better but wins only some 
 // What e7 holds after each of some turns. It's on an alley that leaves a busy lane at d7.
 fn held_on_alley(more_moves: Str, turn_count: Int) -> List<Int> {
   moves = ". . wd8 vc5 vd5 vd6 vd7 vd8 ve7 {more_moves}"
-  var game = Game.replay(649, moves.words().map(word => "{word}")), held = List<Int>()
+  var game = game_after(moves, seed: 649), held = List<Int>()
   for _ in 0..turn_count {
     game.play(:end_turn)
-    held.push(game.village.brigade.backlog(game.village.grid.cell(Spot { column: 4, row: 6 })))
+    held.push(game.village.brigade.backlog(game.village.grid.cell(square_named("e7"))))
   }
 
   held

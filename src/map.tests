@@ -3,6 +3,7 @@ import ./deck { Deck }
 import ./fire { House }
 import ./game { Game }
 import ./grid { Grid }
+import ./helpers { game_after, square_named }
 import ./plan { Plan }
 import ./schedule { Schedule }
 
@@ -68,8 +69,8 @@ test "a house that was put out with little left to burn is marked before it catc
     wh7 vh7 . . vg7 . . vg6 vf6 ve6 . vd6 . . vc6 . vd7 . wc8 vc8 wp6 vp6 vo6 . . vd5 . vh6 .
     vb8 vb7 vb6 .
     """
-  var played = Game.replay(188, moves.words().map(word => "{word}"))
-  d6 = Spot { column: 3, row: 5 }
+  var played = game_after(moves, seed: 188)
+  d6 = square_named("d6")
   before = house_on(drawn(played.village), d6)
   played.play(:end_turn)
   expect house_on(drawn(played.village), d6) == "..."
@@ -99,8 +100,8 @@ test "whatever state a house is in, it's marked two turns before it falls" (seed
 }
 
 test "a house that the rain will save isn't marked" {
-  var played = Game.replay(7, List.filled(game.turns - 1, "."))
-  b4 = Spot { column: 1, row: 3 }
+  var played = game_after(". ".repeat(game.turns - 1))
+  b4 = square_named("b4")
   before = house_on(drawn(played.village), b4)
   played.play(:end_turn)
   expect (before, house_on(drawn(played.village), b4)) == ("***", "***")

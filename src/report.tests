@@ -1,13 +1,10 @@
 import random
 import ./fire { House }
-import ./game { Game }
 import ./grid { Grid, Spot }
+import ./helpers { game_after, square_named }
 import ./plan { Plan }
 
-// `name` is like c4.
-fn line_for(village: Village, name: Str) -> Text {
-  crossing(village, Square(Spot { column: Int(name[0]) - 'a', row: Int(name[1]) - '1' }))
-}
+fn line_for(village: Village, name: Str) -> Text { crossing(village, square_named(name)) }
 
 test "a crossing's line gives the shortest unbroken line of villagers to a manned well" {
   (moves, expected) = each(
@@ -23,8 +20,7 @@ test "a crossing's line gives the shortest unbroken line of villagers to a manne
     // The street from c3 to d3 has fallen by then.
     ("we3 ve3 vd3 vc3 . . . . . .", "c3: 0 buckets, cut off."),
   )
-  played = Game.replay(7, moves.words().map(word => "{word}"))
-  expect line_for(played.village, expected[..2]) == expected
+  expect line_for(game_after(moves).village, expected[..2]) == expected
 }
 
 test "it gives the hottest fire beside the crossing, or the first of two that are as hot" {

@@ -1,17 +1,18 @@
 import random
 import ./game { Game }
 import ./grid { Spot }
+import ./helpers { game_after, square_named }
 import ./move { Square }
 
 type Screen { session: ui.Session, state: App }
 
-fn Screen.new(size: (Int, Int) = (80, 24)) -> Screen {
-  Screen { session: ui.Session.new(size), state: App.new(Game.new(7)) }
+fn Screen.of(take played: Game, size: (Int, Int) = (80, 24)) -> Screen {
+  Screen { session: ui.Session.new(size), state: App.new(played) }
 }
 
-fn Screen.after(moves: Str) -> Screen {
-  Screen { ..Screen.new(), state: App.new(Game.replay(7, moves.words().map(word => "{word}"))) }
-}
+fn Screen.new(size: (Int, Int) = (80, 24)) -> Screen { Screen.of(Game.new(7), size) }
+
+fn Screen.after(moves: Str, seed: u64 = 7) -> Screen { Screen.of(game_after(moves, seed)) }
 
 // Returns what's on the screen after these keys.
 fn Screen.press(edit self, keys: Str) -> Text {
@@ -44,8 +45,8 @@ fn Screen.marked(edit self) -> List<Text> { @crossings((char, _) => char == '+')
 
 // Moves the cursor to a crossing such as c4, and returns the line that describes it.
 fn Screen.go_to(edit self, name: Str) -> Text {
-  right = Int(name[0]) - 'a' - @state.cursor.column
-  down = Int(name[1]) - '1' - @state.cursor.row
+  square = square_named(name)
+  (right, down) = (square.column - @state.cursor.column, square.row - @state.cursor.row)
   across = (if right > 0 { "l" } else { "h" }).repeat(right.abs())
   along = (if down > 0 { "j" } else { "k" }).repeat(down.abs())
   @press(across + along).lines()[crossing_row]
@@ -311,7 +312,7 @@ test "the crossings marked + are those where the walk would be accepted" (seed: 
   for square in squares { played.play(:villager(square)) }
   for _ in 0..=turns % 29 { played.play(:end_turn) }
 
-  var screen = Screen { ..Screen.new(), state: App.new(played) }, accepted = List<Text>()
+  var screen = Screen.of(played), accepted = List<Text>()
   _ = screen.go_to(move.square_name(squares[0]))
   _ = screen.press("m")
   for to in all_squares() {
@@ -338,8 +339,7 @@ test "the keys and the legend cover walks, and none of their lines is cut" {
 const house_warning = "a falling house can take a street"
 
 test "the legend warns of the unmarked street that a marked house falls across" {
-  moves = "{". ".repeat(10)}wn2 vn2 vn3".words().map(word => "{word}")
-  var screen = Screen { ..Screen.new(), state: App.new(Game.replay(3, moves)) }
+  var screen = Screen.after("{". ".repeat(10)}wn2 vn2 vn3", seed: 3)
   expect screen.underlined() == [] and screen.press("?").contains(house_warning)
   screen.state.game.play(:end_turn)
   expect screen.underlined() == ["n3"]
@@ -347,8 +347,7 @@ test "the legend warns of the unmarked street that a marked house falls across" 
 
 test "no street falls without a warning that the screen explains" (seed: u64, turns: u8) {
   set_time_limit(120s)
-  played = Game.replay(seed, List.filled(turns % game.turns, "."))
-  var screen = Screen { ..Screen.new(), state: App.new(played) }
+  var screen = Screen.after(". ".repeat(turns % game.turns), seed)
   is_explained = screen.press("?").contains(house_warning)
   before = screen.press("").lines().map(line => line.pad_end(80).char_list())
   screen.state.game.play(:end_turn)

@@ -3,19 +3,17 @@
 import fcntl
 import os
 import pathlib
-import pty
-import select
 import signal
-import struct
 import subprocess
 import tempfile
 import termios
 
-PROGRAM = os.environ["PROGRAM"]
+from window import Window
+
 LINE = "To carry on: brigade play --seed 7 wk7 vk7 vl7 vl6 .\n"
 
 
-class Window:
+class Game(Window):
     """A game in a terminal and a folder of its own, which has made the moves in LINE."""
 
     def __init__(self, on_hang_up=signal.SIG_DFL, is_controlling=True):
@@ -25,32 +23,17 @@ class Window:
                 fcntl.ioctl(0, termios.TIOCSCTTY, 0)
 
         self.file = pathlib.Path(tempfile.mkdtemp(dir="."), "brigade-games.txt")
-        self.ours, theirs = pty.openpty()
-        fcntl.ioctl(theirs, termios.TIOCSWINSZ, struct.pack("4H", 24, 80, 0, 0))
-        self.process = subprocess.Popen(
-            [PROGRAM, "play", "--seed", "7"],
+        super().__init__(
+            ["play", "--seed", "7"],
             cwd=self.file.parent,
-            stdin=theirs,
-            stdout=theirs,
-            stderr=theirs,
+            stderr=subprocess.STDOUT,
             start_new_session=True,
             preexec_fn=prepare,
         )
-        os.close(theirs)
 
         # The legend is opened last, so every move has been made once it shows.
-        self.read_until(b"quit")
-        os.write(self.ours, b"ljjwvlvkv ?")
+        self.press(b"ljjwvlvkv ?")
         self.read_until(b"alight")
-
-    def read_until(self, text):
-        output = b""
-        while text not in output:
-            assert select.select([self.ours], [], [], 30)[0], output
-            output += os.read(self.ours, 4096)
-
-    def close(self):
-        os.close(self.ours)
 
     def suspend(self):
         self.process.send_signal(signal.SIGSTOP)
@@ -68,37 +51,37 @@ class Window:
 
 # Only a controlling terminal sends SIGHUP.
 for is_controlling in [True, False]:
-    window = Window(is_controlling=is_controlling)
-    window.close()
-    window.expect(-signal.SIGHUP, LINE)
+    game = Game(is_controlling=is_controlling)
+    game.close()
+    game.expect(-signal.SIGHUP, LINE)
 
-window = Window(on_hang_up=signal.SIG_IGN)
-window.close()
-window.expect(0, LINE)
+game = Game(on_hang_up=signal.SIG_IGN)
+game.close()
+game.expect(0, LINE)
 
 # A shell that's hung up on sends its suspended jobs SIGTERM too, before or after the terminal goes.
-window = Window()
-window.suspend()
-window.send(signal.SIGTERM)
-window.close()
-window.send(signal.SIGCONT)
-window.expect(-signal.SIGTERM, LINE)
+game = Game()
+game.suspend()
+game.send(signal.SIGTERM)
+game.close()
+game.send(signal.SIGCONT)
+game.expect(-signal.SIGTERM, LINE)
 
-window = Window()
-window.suspend()
-window.send(signal.SIGHUP, signal.SIGTERM, signal.SIGCONT)
-window.read_until(b"To carry on")
-window.expect(-signal.SIGTERM, LINE)
+game = Game()
+game.suspend()
+game.send(signal.SIGHUP, signal.SIGTERM, signal.SIGCONT)
+game.read_until(b"To carry on")
+game.expect(-signal.SIGTERM, LINE)
 
 # Nothing that's in the file's place crashes the game or holds it up.
 for block in [os.mkdir, os.mkfifo]:
-    window = Window()
-    block(window.file)
-    window.close()
-    window.expect(-signal.SIGHUP, None)
+    game = Game()
+    block(game.file)
+    game.close()
+    game.expect(-signal.SIGHUP, None)
 
-window = Window()
-with open(window.file, "w") as locked:
+game = Game()
+with open(game.file, "w") as locked:
     fcntl.flock(locked, fcntl.LOCK_EX)
-    window.close()
-    window.expect(-signal.SIGHUP, "")
+    game.close()
+    game.expect(-signal.SIGHUP, "")

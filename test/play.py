@@ -1,34 +1,17 @@
 #!/usr/bin/env python3
 """Plays the built program, $PROGRAM, on a pseudo-terminal, in two sittings, and replays the game."""
-import fcntl
-import os
-import pty
-import struct
 import subprocess
-import termios
 
-PROGRAM = os.environ["PROGRAM"]
+from window import PROGRAM, Window
 
 
 def play(arguments, keys):
     """Returns the verdict and the command that the program prints once the keys have ended it."""
-    ours, theirs = pty.openpty()
-    fcntl.ioctl(theirs, termios.TIOCSWINSZ, struct.pack("4H", 24, 80, 0, 0))
-    process = subprocess.Popen([PROGRAM, *arguments], stdin=theirs, stdout=theirs)
-    os.close(theirs)
-
-    output = b""
-    while b"quit" not in output:
-        output += os.read(ours, 4096)
-    os.write(ours, keys)
-    try:
-        while chunk := os.read(ours, 4096):
-            output += chunk
-    except OSError:
-        pass  # The program has closed the terminal.
-
-    assert process.wait() == 0
-    verdict, hint = output.decode().splitlines()[-2:]
+    window = Window(arguments)
+    window.press(keys)
+    window.read_to_end()
+    assert window.process.wait() == 0, window.output
+    verdict, hint = window.output.decode().splitlines()[-2:]
     return verdict, hint.split(": brigade ")[1].split()
 
 
