@@ -2,8 +2,30 @@
 import sim
 import unix
 import server/scenarios { CommandResult, HostProcess, read_file, run_command, write_file }
+import ./helpers { square_named }
 
 fn with_tool(scene: fn()) { scenarios.run(main, autostart: false, scene) }
+
+// Whole outputs, by their files' names. If one has to change, then games that players have written
+// down no longer replay as they were played.
+const expected_outputs: [(Str, Str)] = embed "expected/"
+
+// Returns what a command prints, which has to be exactly what's in a file in expected/.
+fn run_matching(file: Str, command: Str) -> Text {
+  (_, expected) =
+    expected_outputs.first_where(((name, _)) => name == file) else panic("no such file")
+  with_tool(() => {
+    expect run_command(command) == CommandResult { stdout: expected }
+  })
+
+  expected
+}
+
+// A villager's buckets, or · for an empty crossing.
+fn shown_at(output: Str, name: Str) -> Char {
+  (column, line) = map.position(square_named(name))
+  output.lines()[line].char_list()[column]
+}
 
 test "an unattended run depends only on its options" with scenarios {
   with_tool(() => {
@@ -30,54 +52,6 @@ test "a number that's out of range is refused" with scenarios {
   })
 }
 
-test "a replay stops at the first move that can't be made" with scenarios {
-  with_tool(() => {
-    expect run_command("replay --seed 1 va1 . va1") == CommandResult {
-      exit_code: 1,
-      stderr: "brigade: move 3 (va1): a villager is already there\n",
-    }
-
-    expect run_command("replay --seed 1 vz1").stderr
-      == "brigade: move 1 (vz1): a move is like vc4, wc4, mc4f6 or a period\n"
-    expect run_command("replay --seed 1{" .".repeat(31)}").stderr.contains("the game is over")
-    expect run_command("replay va1").exit_code == 2
-  })
-}
-
-// If this changes, games that players have written down no longer replay as they were played.
-test "a known game replays exactly" with scenarios {
-  expected = """
-       a   b   c   d   e   f   g   h   i   j   k   l   m   n   o   p   q   r   s
-    1  ·───·───·───·───·───·───·───·───·───·───· x ·───·───·───·───·───·───·──(·)
-        /_\\│/_\\│/_\\║/_\\║/_\\│   │/_\\╎/_\\│/_\\ /_\\ /_\\╎/_\\│/_\\│/_\\╎   │/_\\╎/_\\╎/_\\│
-    2  ·╌╌╌·╌╌╌·╌╌╌·╌╌╌·   ·╌╌╌·   ·╌╌╌·╌╌╌·╌╌╌·╌╌╌·╌╌╌·╌╌╌·╌╌╌·╌╌╌·╌╌╌·╌╌╌·   ·
-       ╎/_\\│/_\\│/_\\║/_\\║   │   │/_\\ /_\\│/_\\╎/_\\╎/_\\╎/_\\│/_\\│/_\\ /_\\│   ╎/_\\╎/_\\│
-    3  ·═══·═══·═!═·══(·)══·═══·═══·══(·)══·═══·═══·═══·═══·═══·═══·═══·═══·═══·
-       ╎   │/_\\│   ║/_\\║/_\\│/_\\│/_\\╎/_\\x/_\\╎/_\\╎/_\\╎   │/*\\│/_\\    │/_\\╎   ╎/_\\│
-    4  ·═══·═══·═══·═══·═══·═══·═══·═══·═══·═══·═══·══(·)══·═══·═══·═══·═══·═══·
-        /_\\│/_\\│/_\\║/_\\║/_\\│/_\\│/_\\╎/_\\│/_\\╎/_\\╎/_\\╎/_\\│   │/_\\x/_\\│/_\\╎/_\\╎/_\\│
-    5  ·═══·═══·═══·═══·═══·═══·═══·═══·═══·═══·═══·═══·═══·═══·═══·═══·═══·═══·
-       ╎/_\\│/_\\│   ║/_\\║/_\\│/_\\x/_\\╎/_\\│/_\\     /*\\╎/_\\│/_\\│   ╎   │/_\\╎/_\\╎/_\\│
-    6  ·═══·═══·═══·═══·═══·═══·═══· x ·═══·═══·═══0═══·═══· x ·═══·═══·═══·═══·
-       ╎/_\\│/_\\│/_\\║/_\\║/_\\│/_\\│/_\\ /_\\│/_\\╎    /_\\╎/_\\│/_\\│/_\\ /_\\│/_\\ /_\\╎/_\\!
-    7 (·)╌╌·   ·╌╌╌·╌╌╌·╌╌╌·╌╌╌·╌╌(·)╌╌·╌╌╌·╌╌[8]>╌5╌╌╌·   ·╌╌╌·╌╌╌·╌╌╌·╌!╌·╌╌╌·
-       ╎/_\\│   │/_\\║/_\\x/_\\│/_\\│    /_\\│/_\\╎/~\\╎    /_\\│/_\\│/_\\╎/_\\│   ╎/_\\ /_\\│
-    8  ·╌╌╌·╌╌╌·   ·   ·╌╌╌·   ·╌╌╌·╌╌╌·╌╌╌·╌╌╌·   ·╌╌╌·   ·╌╌╌·╌╌╌·╌╌╌·   ·╌╌╌·
-       ╎/_\\│/_\\│/_\\║/_\\║/_\\│/_\\│/_\\ /_\\│/~\\ ***╎/~\\╎   │/_\\│/_\\╎/_\\│/_\\╎/_\\╎/_\\│
-    9  ·───·───·───· x ·───·───·───·───·───·───·───·───·───·───·─!─·───·───·──(·)
-    Tick 40: 3 villagers, 1 well
-    Houses: 123 of 123 standing, 3 burning
-    Fires put out: 0
-    Streets fallen: 8
-    Buckets: 30 drawn = 13 held + 17 thrown + 0 lost
-    100% of the village stands after turn 4 of 30.
-    """
-  with_tool(() => {
-    expect run_command("replay --seed 7 wk7 vk7 vl7 vl6 . . . .")
-      == CommandResult { stdout: "{expected}\n" }
-  })
-}
-
 test "play needs a terminal, and moves need their seed" with scenarios {
   with_tool(() => {
     expect run_command("play").stderr.starts_with("brigade: can't use the terminal")
@@ -93,102 +67,79 @@ test "the help shows how a walk is written" with scenarios {
   })
 }
 
+test "a known game replays exactly" with scenarios {
+  output = run_matching("known_game.txt", "replay --seed 7 wk7 vk7 vl7 vl6 . . . .")
+  expect shown_at(output, "k7") == '8'
+    and shown_at(output, "l7") == '5'
+    and shown_at(output, "l6") == '0'
+}
+
 test "a villager who's sent to a fire throws there, and leaves a gap in the line" with scenarios {
-  expected = """
-       a   b   c   d   e   f   g   h   i   j   k   l   m   n   o   p   q   r   s
-    1  ·───·───·───·───·───·───·───·───·───·───· x ·───·───·───·───·───·───·──(·)
-        /_\\│/_\\│/_\\║/_\\║/_\\│   │/_\\╎/_\\│/_\\ /_\\ /_\\╎/_\\│/_\\│/_\\╎   │/_\\╎/_\\╎/_\\│
-    2  ·╌╌╌·╌╌╌·╌╌╌·╌╌╌·   ·╌╌╌·   ·╌╌╌·╌╌╌·╌╌╌·╌╌╌·╌╌╌·╌╌╌·╌╌╌·╌╌╌·╌╌╌·╌╌╌·   ·
-       ╎/_\\│/_\\│/_\\║/_\\║   │   │/_\\ /_\\│/_\\╎/_\\╎/_\\╎/_\\│/_\\│/_\\ /_\\│   ╎/_\\╎/_\\│
-    3  ·═══·═══·═!═·══(·)══·═══·═══·══(·)══·═══·═══·═══·═══·═══·═══·═══·═══·═══·
-       ╎   │/_\\│   ║/_\\║/_\\│/_\\│/_\\╎/_\\x/_\\╎/_\\╎/_\\╎   │/_\\│/_\\    │/_\\╎   ╎/_\\│
-    4  ·═══·═══·═══·═══·═══·═══·═══·═══·═══·═══·═══·══(·)══·═══·═══·═══·═══·═══·
-        /_\\│/_\\│/_\\║/_\\║/_\\│/_\\│/_\\╎/_\\│/_\\╎/_\\╎/_\\╎/_\\│   │/_\\x/_\\│/_\\╎/_\\╎/_\\│
-    5  ·═══·═══·═══·═══·═══·═══·═══·═══·═══·═══·═══·═══·═══·═══·═══·═══·═══·═══·
-       ╎/_\\│/_\\│   ║/_\\║/_\\│/_\\x/_\\╎/_\\│/_\\     /*\\╎/_\\│/_\\│   ╎   │/_\\╎/_\\╎/_\\│
-    6  ·═══·═══·═══·═══·═══·═══·═══·═!═·═══·═══·═══0═══·═══·═!═·═══·═══·═══·═══·
-       ╎/_\\│/_\\│/_\\║/_\\║/_\\│/_\\│/_\\ /_\\│/_\\╎    /_\\╎/_\\│/_\\│/_\\ /_\\│/_\\ /_\\╎/_\\!
-    7 (·)╌╌·   ·╌╌╌·╌╌╌·╌╌╌·╌╌╌·╌╌(·)╌╌·╌╌╌·╌╌[8]╌╌·╌╌╌6   ·╌╌╌·╌╌╌·╌╌╌·╌╌╌·╌╌╌·
-       ╎/_\\│   │/_\\║/_\\x/_\\│/_\\│    /_\\│/_\\╎/~\\╎    /_\\│/_\\│/_\\╎/_\\│   ╎/_\\ /_\\│
-    8  ·╌╌╌·╌╌╌·   ·   ·╌╌╌·   ·╌╌╌·╌╌╌·╌╌╌·╌╌╌·   ·╌╌╌·   ·╌╌╌·╌╌╌·╌╌╌·   ·╌╌╌·
-       ╎/_\\│/_\\│/_\\║/_\\║/_\\│/_\\│/_\\ /_\\│/~\\ ***╎/~\\╎   │/_\\│/_\\╎/_\\│/_\\╎/_\\╎/_\\│
-    9  ·───·───·───· x ·───·───·───·───·───·───·───·───·───·───·───·───·───·──(·)
-    Tick 30: 3 villagers, 1 well
-    Houses: 123 of 123 standing, 2 burning
-    Fires put out: 0
-    Streets fallen: 6
-    Buckets: 21 drawn = 14 held + 7 thrown + 0 lost
-    100% of the village stands after turn 3 of 30.
-    """
-  with_tool(() => {
-    expect run_command("replay --seed 7 wk7 vk7 vl7 vm7 . . ml7l6 .")
-      == CommandResult { stdout: "{expected}\n" }
-  })
+  output = run_matching("walk_to_fire.txt", "replay --seed 7 wk7 vk7 vl7 vm7 . . ml7l6 .")
+  expect shown_at(output, "l7") == '·'
+    and shown_at(output, "l6") == '0'
+    and shown_at(output, "m7") == '6'
 }
 
 test "a well that's left gives water again when another villager walks to it" with scenarios {
-  expected = """
-       a   b   c   d   e   f   g   h   i   j   k   l   m   n   o   p   q   r   s
-    1  ·───·───·───·───·───·───·───·───·───·───· x ·───·───·───·───·───·───·──(·)
-        /_\\│/_\\│/_\\║/_\\║/_\\│   │/_\\╎/_\\│/_\\ /_\\ /_\\╎/_\\│/_\\│/_\\╎   │/_\\╎/_\\╎/_\\│
-    2  ·╌╌╌·╌╌╌·╌╌╌·╌╌╌·   ·╌╌╌·   ·╌╌╌·╌╌╌·╌╌╌·╌╌╌·╌╌╌·╌╌╌·╌╌╌·╌╌╌·╌╌╌·╌╌╌·   ·
-       ╎/_\\│/_\\│/_\\║/_\\║   │   │/_\\ /_\\│/_\\╎/_\\╎/_\\╎/_\\│/_\\│/_\\ /_\\│   ╎/_\\╎/_\\│
-    3  ·═══·═══·═!═·══(·)══·═══·═══·══(·)══·═══·═══·═══·═══·═══·═══·═══·═══·═══·
-       ╎   │/_\\│   ║/_\\║/_\\│/_\\│/_\\╎/_\\x/_\\╎/_\\╎/_\\╎   │/*\\│/_\\    │/_\\╎   ╎/_\\│
-    4  ·═══·═══·═══·═══·═══·═══·═══·═══·═══·═══·═══·══(·)══·═══·═══·═══·═══·═══·
-        /_\\│/_\\│/_\\║/_\\║/_\\│/_\\│/_\\╎/_\\│/_\\╎/_\\╎/_\\╎/_\\│   │/_\\x/_\\│/_\\╎/_\\╎/_\\│
-    5  ·═══·═══·═══·═══·═══·═══·═══·═══·═══·═══·═══·═══·═══·═══·═══·═══·═══·═══·
-       ╎/_\\│/_\\│   ║/_\\║/_\\│/_\\x/_\\╎/_\\│/_\\     /*\\╎/_\\│/_\\│   ╎   │/_\\╎/_\\╎/_\\│
-    6  ·═══·═══·═══·═══·═══·═══·═══· x ·═══·═══·═══0═══·═══· x ·═══·═══·═══·═══·
-       ╎/_\\│/_\\│/_\\║/_\\║/_\\│/_\\│/_\\ /_\\│/_\\╎    /_\\╎/_\\│/_\\│/_\\ /_\\│/_\\ /_\\╎/_\\!
-    7 (·)╌╌·   ·╌╌╌·╌╌╌·╌╌╌·╌╌╌·╌╌(·)╌╌·╌╌╌·╌╌[8]>╌5╌╌╌·   ·╌╌╌·╌╌╌·╌╌╌·╌!╌·╌╌╌·
-       ╎/_\\│   │/_\\║/_\\x/_\\│/_\\│    /_\\│/_\\╎/~\\╎    /_\\│/_\\│/_\\╎/_\\│   ╎/_\\ /_\\│
-    8  ·╌╌╌·╌╌╌·   ·   ·╌╌╌·   ·╌╌╌·╌╌╌·╌╌╌·╌╌╌·   ·╌╌╌·   ·╌╌╌·╌╌╌·╌╌╌·   ·╌╌╌·
-       ╎/_\\│/_\\│/_\\║/_\\║/_\\│/_\\│/_\\ /_\\│/~\\ ***╎/~\\╎   │/_\\│/_\\╎/_\\│/_\\╎/_\\╎/_\\│
-    9  ·───·───·───· x ·───·───·───·───·───·───·───·───·───·───·─!─·───·───·──(·)
-    Tick 40: 3 villagers, 1 well
-    Houses: 123 of 123 standing, 3 burning
-    Fires put out: 0
-    Streets fallen: 8
-    Buckets: 31 drawn = 13 held + 18 thrown + 0 lost
-    100% of the village stands after turn 4 of 30.
-    """
-  with_tool(() => {
-    expect run_command("replay --seed 7 wk7 vk7 vl7 vm7 . . mk7l6 . mm7k7 .")
-      == CommandResult { stdout: "{expected}\n" }
-  })
+  output =
+    run_matching("walk_to_left_well.txt", "replay --seed 7 wk7 vk7 vl7 vm7 . . mk7l6 . mm7k7 .")
+  expect shown_at(output, "m7") == '·' and shown_at(output, "k7") == '8'
 }
 
 test "a villager loses buckets to a collapse at their new crossing" with scenarios {
-  expected = """
-       a   b   c   d   e   f   g   h   i   j   k   l   m   n   o   p   q   r   s
-    1  ·───·───·───·───·───·───·───·─!─·───·───· x ·───·───·───·─!─·───·───·──(·)
-        /_\\│/_\\│/_\\║/_\\║/_\\│   │/_\\╎/_\\!/_\\ /_\\ /_\\╎/_\\│/_\\│/_\\╎   │/_\\╎/_\\╎/_\\│
-    2  ·╌╌╌·╌╌╌·╌╌╌·╌╌╌·   ·╌╌╌·   ·╌╌╌·╌╌╌·╌╌╌·╌╌╌·╌╌╌·╌╌╌·╌╌╌·╌╌╌·╌╌╌·╌╌╌·   ·
-       ╎/_\\│/_\\│/_\\║/_\\║   │   │/_\\ /_\\│/_\\╎/_\\╎/_\\╎/_\\│/~\\│/_\\ /_\\│   ╎/_\\╎/_\\│
-    3  ·═══·═══0 x ·══[·]══·═══·═══·══(·)══·═══·═══8═══·═══·═══·═══·═══·═══·═══·
-       ╎   │/_\\│   ║/_\\║/_\\│/_\\│/_\\╎/_\\x/_\\╎/_\\╎/_\\╎   │***│/~\\    │/_\\╎   ╎/_\\│
-    4  ·═══·═══·═══·═══·═══·═══·═══·═══·═══·═══·═══·══(·)══·═══·═══·═══·═══·═══·
-        /_\\│/_\\│/_\\║/_\\║/_\\│/_\\│/_\\╎/_\\│/_\\╎/_\\╎/*\\╎/~\\│   │/_\\x/_\\│/_\\╎/_\\╎/_\\│
-    5  ·═══·═══·═══·═══·═══·═══·═══·═══·═══·═══·═══·═══·═══·═══·═══·═══·═══·═══·
-       ╎/_\\│/_\\│   ║/_\\║/_\\│/_\\x/_\\╎/_\\│/_\\     ***╎***│/~\\│   ╎   │/_\\╎/_\\╎/_\\│
-    6  ·═══·═══·═══·═══·═!═·═══·═══· x ·═══·═══·═══·═══·═══· x ·═══·═══·═══·═══·
-       ╎/_\\│/_\\│/_\\║/_\\║/_\\│/_\\│/_\\ /_\\│/_\\╎    ***╎/~\\│/~\\│*** /~\\│/_\\ /_\\╎/_\\x
-    7 (·)╌╌·   ·╌╌╌·╌╌╌·╌╌╌·╌╌╌·╌╌(·)╌╌·╌╌╌·╌╌(·)╌╌·╌╌╌·   ·╌╌╌·╌╌╌·╌╌╌· x ·╌╌╌·
-       ╎/_\\│   │/_\\║/_\\x/_\\│/_\\│    /_\\│/_\\╎/~\\╎    /_\\│/_\\│/~\\╎/_\\│   ╎/_\\ /_\\│
-    8  ·╌╌╌·╌╌╌·   ·   ·╌╌╌·   ·╌╌╌·╌╌╌·╌╌╌·╌╌╌·   ·╌╌╌·   ·╌╌╌·╌╌╌·╌╌╌·   ·╌╌╌·
-       ╎/_\\│/_\\│/_\\║/_\\║/_\\│/_\\│/_\\ /_\\│/~\\ ***╎/~\\╎   │/_\\│/_\\╎/_\\│/_\\╎/_\\╎/_\\│
-    9  ·───·───·───· x ·───·───·───·───·───·───·───·───·───·───· x ·───·───·──(·)
-    Tick 60: 2 villagers, 1 well
-    Houses: 123 of 123 standing, 7 burning
-    Fires put out: 0
-    Streets fallen: 12
-    Buckets: 16 drawn = 8 held + 0 thrown + 8 lost
-    100% of the village stands after turn 6 of 30.
-    """
+  output =
+    run_matching("collapse_after_walk.txt", "replay --seed 7 we3 ve3 vf3 . . mf3l3 me3c3 . . . .")
+  expect shown_at(output, "c3") == '0' and shown_at(output, "l3") == '8'
+}
+
+test "a villager climbs a fallen street when it's too far to go around" with scenarios {
+  output = run_matching("climb.txt", "replay --seed 7 vd9 . . md9e9")
+  expect shown_at(output, "d9") == '·' and shown_at(output, "e9") == '0'
+}
+
+test "a villager who's walled in climbs out" with scenarios {
+  output = run_matching("climb_out.txt", "replay --seed 7 vk1 . . . . . . . . mk1l1")
+  expect shown_at(output, "k1") == '·' and shown_at(output, "l1") == '0'
+}
+
+test "a climb and three standing streets are a full walk" with scenarios {
+  output = run_matching("climb_and_three_streets.txt", "replay --seed 7 vg1 . . . . . . . . mg1k1")
+  expect shown_at(output, "g1") == '·' and shown_at(output, "k1") == '0'
+}
+
+test "two climbs are a full walk" with scenarios {
+  output = run_matching("two_climbs.txt", "replay --seed 7 vk6 . . . . . . . . . . . . . . . mk6m6")
+  expect shown_at(output, "k6") == '·' and shown_at(output, "m6") == '0'
+}
+
+test "a villager who climbs to a well draws from it" with scenarios {
+  output =
+    run_matching("climb_to_well.txt", "replay --seed 7 wi3 vk1 vj3 vi4 . . . . . . . . mk1i3 .")
+  expect shown_at(output, "k1") == '·' and shown_at(output, "i3") == '8'
+}
+
+test "a villager who's walled in at a spring climbs out if no well is dug" with scenarios {
+  output = run_matching("climb_out_of_corner.txt", "replay --seed 71 . . . . . . vs9 . ms9s8")
+  expect shown_at(output, "s9") == '·' and shown_at(output, "s8") == '0'
+}
+
+test "a villager with buckets can still go around the rubble" with scenarios {
+  output = run_matching("walk_around_rubble.txt", "replay --seed 1 . . . . . wp7 vp7 . mp7p9")
+  expect shown_at(output, "p7") == '·' and shown_at(output, "p9") == '6'
+}
+
+test "a replay stops at the first move that can't be made" with scenarios {
   with_tool(() => {
-    expect run_command("replay --seed 7 we3 ve3 vf3 . . mf3l3 me3c3 . . . .")
-      == CommandResult { stdout: "{expected}\n" }
+    expect run_command("replay --seed 1 va1 . va1") == CommandResult {
+      exit_code: 1,
+      stderr: "brigade: move 3 (va1): a villager is already there\n",
+    }
+
+    expect run_command("replay --seed 1 vz1").stderr
+      == "brigade: move 1 (vz1): a move is like vc4, wc4, mc4f6 or a period\n"
+    expect run_command("replay --seed 1{" .".repeat(31)}").stderr.contains("the game is over")
+    expect run_command("replay va1").exit_code == 2
   })
 }
 
@@ -220,170 +171,6 @@ test "there's nothing to climb where no street was built" with scenarios {
   })
 }
 
-test "a villager climbs a fallen street when it's too far to go around" with scenarios {
-  expected = """
-       a   b   c   d   e   f   g   h   i   j   k   l   m   n   o   p   q   r   s
-    1  ·───·───·───·───·───·───·───·───·───·───·─!─·───·───·───·───·───·───·──(·)
-        /_\\│/_\\│/_\\║/_\\║/_\\│   │/_\\╎/_\\│/_\\ /_\\ /_\\╎/_\\│/_\\│/_\\╎   │/_\\╎/_\\╎/_\\│
-    2  ·╌╌╌·╌╌╌·╌╌╌·╌╌╌·   ·╌╌╌·   ·╌╌╌·╌╌╌·╌╌╌·╌╌╌·╌╌╌·╌╌╌·╌╌╌·╌╌╌·╌╌╌·╌╌╌·   ·
-       ╎/_\\│/_\\│/_\\║/_\\║   │   │/_\\ /_\\│/_\\╎/_\\╎/_\\╎/_\\│/_\\│/_\\ /_\\│   ╎/_\\╎/_\\│
-    3  ·═══·═══·═══·══(·)══·═══·═══·══(·)══·═══·═══·═══·═══·═══·═══·═══·═══·═══·
-       ╎   │/_\\│   ║/_\\║/_\\│/_\\│/_\\╎/_\\x/_\\╎/_\\╎/_\\╎   │/_\\│/_\\    │/_\\╎   ╎/_\\│
-    4  ·═══·═══·═══·═══·═══·═══·═══·═══·═══·═══·═══·══(·)══·═══·═══·═══·═══·═══·
-        /_\\│/_\\│/_\\║/_\\║/_\\│/_\\│/_\\╎/_\\│/_\\╎/_\\╎/~\\╎/_\\│   │/_\\!/_\\│/_\\╎/_\\╎/_\\│
-    5  ·═══·═══·═══·═══·═══·═══·═══·═══·═══·═══·═══·═══·═══·═══·═══·═══·═══·═══·
-       ╎/_\\│/_\\│   ║/_\\║/_\\│/_\\x/_\\╎/_\\│/_\\     ***╎/~\\│/_\\│   ╎   │/_\\╎/_\\╎/_\\│
-    6  ·═══·═══·═══·═══·═══·═══·═══·═!═·═══·═══·═══·═══·═══·═!═·═══·═══·═══·═══·
-       ╎/_\\│/_\\│/_\\║/_\\║/_\\│/_\\│/_\\ /_\\│/_\\╎    /~\\╎/_\\│/_\\│/_\\ /_\\│/_\\ /_\\╎/_\\│
-    7 (·)╌╌·   ·╌╌╌·╌╌╌·╌╌╌·╌╌╌·╌╌(·)╌╌·╌╌╌·╌╌(·)╌╌·╌╌╌·   ·╌╌╌·╌╌╌·╌╌╌·╌╌╌·╌╌╌·
-       ╎/_\\│   │/_\\║/_\\x/_\\│/_\\│    /_\\│/_\\╎/_\\╎    /_\\│/_\\│/_\\╎/_\\│   ╎/_\\ /_\\│
-    8  ·╌╌╌·╌╌╌·   ·   ·╌╌╌·   ·╌╌╌·╌╌╌·╌╌╌·╌╌╌·   ·╌╌╌·   ·╌╌╌·╌╌╌·╌╌╌·   ·╌╌╌·
-       ╎/_\\│/_\\│/_\\║/_\\║/_\\│/_\\│/_\\ /_\\│/_\\ /*\\╎/_\\╎   │/_\\│/_\\╎/_\\│/_\\╎/_\\╎/_\\│
-    9  ·───·───·───· x 0───·───·───·───·───·───·───·───·───·───·───·───·───·──(·)
-    Tick 20: 1 villager, 0 wells
-    Houses: 123 of 123 standing, 2 burning
-    Fires put out: 0
-    Streets fallen: 4
-    Buckets: 0 drawn = 0 held + 0 thrown + 0 lost
-    100% of the village stands after turn 2 of 30.
-    """
-  with_tool(() => {
-    expect run_command("replay --seed 7 vd9 . . md9e9") == CommandResult { stdout: "{expected}\n" }
-  })
-}
-
-test "a villager who's walled in climbs out" with scenarios {
-  expected = """
-       a   b   c   d   e   f   g   h   i   j   k   l   m   n   o   p   q   r   s
-    1  ·───·───·───·───·───·───·───· x ·───·───· x 0───·───·───· x ·───·───·──(·)
-        /_\\│/_\\│/_\\║/_\\║/_\\│   │/_\\╎/_\\x/_\\ /_\\ /_\\╎/_\\│/_\\│/_\\╎   │/_\\╎/~\\╎/_\\│
-    2  ·╌╌╌·╌╌╌·╌╌╌·╌╌╌·   ·╌╌╌·   ·╌╌╌·╌╌╌·╌╌╌·╌╌╌·╌╌╌·╌╌╌·╌╌╌·╌!╌·╌╌╌·╌╌╌·   ·
-       ╎/_\\│/_\\│/_\\║/_\\║   │   │/_\\ /_\\│/_\\╎/_\\╎/_\\╎/_\\│/~\\│/_\\ /_\\│   ╎***╎/~\\│
-    3  ·═══·═══· x ·══(·)══·═══·═══·══(·)══·═══·═══·═══·═══·═══·═══·═══·═══·═══·
-       ╎   │/_\\│   ║/_\\║/_\\│/_\\│/_\\╎/_\\x/_\\╎/_\\╎/~\\╎   │***│/~\\    │/_\\╎   ╎/_\\│
-    4  ·═══·═══·═══·═══·═══·═══·═══·═══·═══·═══·═══·══(·)══·═══·═══·═══·═══·═══·
-        /_\\│/_\\│/_\\║/_\\║/_\\│/_\\!/_\\╎/_\\│/_\\╎/~\\╎***╎/*\\│   │/_\\x/_\\│/_\\╎/_\\╎/_\\│
-    5  ·═══·═══·═══·═══·═══·═══·═══·═══·═══·═══·═══·═══·═══·═══·═══·═══·═══·═══·
-       ╎/_\\│/_\\│   ║/_\\║/_\\│/_\\x/_\\╎/_\\│/_\\     *!*╎***│/*\\│   ╎   │/_\\╎/_\\╎/_\\│
-    6  ·═══·═══·═══·═══· x ·═══·═══· x ·═══·═══·═══·═══·═══· x ·═══·═══·═══·═══·
-       ╎/_\\│/_\\│/_\\║/_\\║/_\\│/_\\!/_\\ /_\\│/_\\╎    ***╎/*\\│/*\\│*** /~\\│/_\\ /_\\╎/_\\x
-    7 (·)╌╌·   ·╌╌╌·╌╌╌·╌╌╌·╌╌╌·╌╌(·)╌╌·╌╌╌·╌╌(·)╌╌·╌╌╌·   ·╌╌╌·╌╌╌·╌╌╌· x ·╌╌╌·
-       ╎/_\\│   │/_\\║/_\\x/_\\│/_\\│    /_\\│/~\\╎***╎    /_\\│/_\\│/~\\╎/_\\│   ╎/_\\ /_\\│
-    8  ·╌╌╌·╌╌╌·   ·   ·╌╌╌·   ·╌╌╌·╌╌╌·╌╌╌·╌╌╌·   ·╌╌╌·   ·╌╌╌·╌╌╌·╌╌╌·   ·╌╌╌·
-       ╎/_\\│/_\\│/_\\║/_\\║/_\\│/_\\│/_\\ /_\\│/~\\ ***╎***╎   │/_\\│/_\\╎/_\\│/_\\╎/_\\╎/_\\│
-    9  ·───·───·───· x ·───·───·───·───·───·───·───·───·───·───· x ·───·───·──(·)
-    Tick 80: 1 villager, 0 wells
-    Houses: 123 of 123 standing, 14 burning
-    Fires put out: 0
-    Streets fallen: 16
-    Buckets: 0 drawn = 0 held + 0 thrown + 0 lost
-    100% of the village stands after turn 8 of 30.
-    """
-  with_tool(() => {
-    expect run_command("replay --seed 7 vk1 . . . . . . . . mk1l1")
-      == CommandResult { stdout: "{expected}\n" }
-  })
-}
-
-test "a climb and three standing streets are a full walk" with scenarios {
-  expected = """
-       a   b   c   d   e   f   g   h   i   j   k   l   m   n   o   p   q   r   s
-    1  ·───·───·───·───·───·───·───· x ·───·───0 x ·───·───·───· x ·───·───·──(·)
-        /_\\│/_\\│/_\\║/_\\║/_\\│   │/_\\╎/_\\x/_\\ /_\\ /_\\╎/_\\│/_\\│/_\\╎   │/_\\╎/~\\╎/_\\│
-    2  ·╌╌╌·╌╌╌·╌╌╌·╌╌╌·   ·╌╌╌·   ·╌╌╌·╌╌╌·╌╌╌·╌╌╌·╌╌╌·╌╌╌·╌╌╌·╌!╌·╌╌╌·╌╌╌·   ·
-       ╎/_\\│/_\\│/_\\║/_\\║   │   │/_\\ /_\\│/_\\╎/_\\╎/_\\╎/_\\│/~\\│/_\\ /_\\│   ╎***╎/~\\│
-    3  ·═══·═══· x ·══(·)══·═══·═══·══(·)══·═══·═══·═══·═══·═══·═══·═══·═══·═══·
-       ╎   │/_\\│   ║/_\\║/_\\│/_\\│/_\\╎/_\\x/_\\╎/_\\╎/~\\╎   │***│/~\\    │/_\\╎   ╎/_\\│
-    4  ·═══·═══·═══·═══·═══·═══·═══·═══·═══·═══·═══·══(·)══·═══·═══·═══·═══·═══·
-        /_\\│/_\\│/_\\║/_\\║/_\\│/_\\!/_\\╎/_\\│/_\\╎/~\\╎***╎/*\\│   │/_\\x/_\\│/_\\╎/_\\╎/_\\│
-    5  ·═══·═══·═══·═══·═══·═══·═══·═══·═══·═══·═══·═══·═══·═══·═══·═══·═══·═══·
-       ╎/_\\│/_\\│   ║/_\\║/_\\│/_\\x/_\\╎/_\\│/_\\     *!*╎***│/*\\│   ╎   │/_\\╎/_\\╎/_\\│
-    6  ·═══·═══·═══·═══· x ·═══·═══· x ·═══·═══·═══·═══·═══· x ·═══·═══·═══·═══·
-       ╎/_\\│/_\\│/_\\║/_\\║/_\\│/_\\!/_\\ /_\\│/_\\╎    ***╎/*\\│/*\\│*** /~\\│/_\\ /_\\╎/_\\x
-    7 (·)╌╌·   ·╌╌╌·╌╌╌·╌╌╌·╌╌╌·╌╌(·)╌╌·╌╌╌·╌╌(·)╌╌·╌╌╌·   ·╌╌╌·╌╌╌·╌╌╌· x ·╌╌╌·
-       ╎/_\\│   │/_\\║/_\\x/_\\│/_\\│    /_\\│/~\\╎***╎    /_\\│/_\\│/~\\╎/_\\│   ╎/_\\ /_\\│
-    8  ·╌╌╌·╌╌╌·   ·   ·╌╌╌·   ·╌╌╌·╌╌╌·╌╌╌·╌╌╌·   ·╌╌╌·   ·╌╌╌·╌╌╌·╌╌╌·   ·╌╌╌·
-       ╎/_\\│/_\\│/_\\║/_\\║/_\\│/_\\│/_\\ /_\\│/~\\ ***╎***╎   │/_\\│/_\\╎/_\\│/_\\╎/_\\╎/_\\│
-    9  ·───·───·───· x ·───·───·───·───·───·───·───·───·───·───· x ·───·───·──(·)
-    Tick 80: 1 villager, 0 wells
-    Houses: 123 of 123 standing, 14 burning
-    Fires put out: 0
-    Streets fallen: 16
-    Buckets: 0 drawn = 0 held + 0 thrown + 0 lost
-    100% of the village stands after turn 8 of 30.
-    """
-  with_tool(() => {
-    expect run_command("replay --seed 7 vg1 . . . . . . . . mg1k1")
-      == CommandResult { stdout: "{expected}\n" }
-  })
-}
-
-test "so are two climbs" with scenarios {
-  expected = """
-       a   b   c   d   e   f   g   h   i   j   k   l   m   n   o   p   q   r   s
-    1  ·───·───·───·───·───·───·───· x ·───·───· x ·───·───·───· x ·───·───·──(·)
-        /_\\│/_\\│/_\\║/_\\║/_\\│   │/~\\╎***x/~\\ /_\\ /_\\╎/*\\x***│***╎   x/~\\╎***╎/~\\│
-    2  ·╌╌╌·╌╌╌·╌╌╌·╌╌╌·   ·╌╌╌·   ·╌╌╌·╌╌╌·╌╌╌·╌╌╌·╌╌╌·╌╌╌·╌╌╌· x ·╌╌╌·╌╌╌·   ·
-       ╎/_\\│/_\\│/_\\║/_\\║   │   │/_\\ /*\\│/_\\╎/_\\╎/~\\╎***│...│*** /~\\│   ╎*!*╎***│
-    3  ·═══·═══· x ·══(·)══·═══·═══·══(·)══·═══·═══·═══· x ·═══·═══·═══·═══·═══·
-       ╎   │/_\\│   ║/_\\║/*\\│***x/~\\╎/_\\x/_\\╎/*\\╎***╎   x...│***    │/_\\╎   ╎/~\\│
-    4  ·═══·═══·═══·═══·═══·═══·═══·═══·═!═·═══·═══·══(·)══· x ·═══·═══·═══·═══·
-        /_\\│/_\\│/_\\║/~\\║***│...x***╎/~\\│/~\\╎***╎*!*╎*!*x   │***x/~\\│/_\\╎/_\\╎/_\\│
-    5  ·═══·═══·═══·═══·═══·═══·═══·═══·═══·═══·═══·═══· x ·═══·═══·═══·═!═·═══·
-       x/_\\│/_\\│   ║/_\\║/~\\│***x/~\\╎/_\\│/_\\     ...x...│...!   ╎   │/~\\╎/_\\╎/_\\│
-    6  ·═══·═══·═══·═══· x ·═══·═══· x ·═══·═══· x · x 0═══· x ·═══·═══·═══·═══·
-       ╎/_\\│/_\\│/_\\║/_\\║/_\\│/~\\x/_\\ /_\\│/*\\╎    ...╎...│...x... ***│*** /~\\╎/_\\x
-    7 (·)╌╌·   ·╌╌╌·╌╌╌·╌╌╌·╌╌╌· x(·)╌╌·╌╌╌·╌╌(·)╌╌· x ·   ·╌╌╌·╌╌╌·╌╌╌· x ·╌╌╌·
-       ╎/_\\│   │/_\\║/_\\x/_\\│/_\\│    /~\\│***╎...╎    ***x***│*!*╎***│   ╎/_\\ /~\\│
-    8  ·╌╌╌·╌╌╌·   ·   ·╌╌╌·   ·╌╌╌·╌╌╌·╌╌╌· x ·   ·╌╌╌·   ·╌╌╌·╌╌╌·╌╌╌·   ·╌╌╌·
-       ╎/_\\│/_\\│/_\\║/_\\║/_\\│/_\\│/~\\ ***│*** ...x...x   │/*\\│***╎/~\\│/_\\╎/~\\╎***│
-    9  ·───·───·───· x ·───·───·───·───·───·───·───·───·───·───· x ·───·───· x(·)
-    Tick 150: 1 villager, 0 wells
-    Houses: 110 of 123 standing, 35 burning
-    Fires put out: 0
-    Streets fallen: 39
-    Buckets: 0 drawn = 0 held + 0 thrown + 0 lost
-    89% of the village stands after turn 15 of 30.
-    """
-  with_tool(() => {
-    expect run_command("replay --seed 7 vk6 . . . . . . . . . . . . . . . mk6m6")
-      == CommandResult { stdout: "{expected}\n" }
-  })
-}
-
-test "a villager who climbs to a well draws from it" with scenarios {
-  expected = """
-       a   b   c   d   e   f   g   h   i   j   k   l   m   n   o   p   q   r   s
-    1  ·───·───·───·───·───·───·───· x ·───·───· x ·───·───·───· x ·───·───·──(·)
-        /_\\│/_\\│/_\\║/_\\║/_\\│   │/_\\╎/_\\x/_\\ /_\\ /_\\╎/_\\│/_\\│/_\\╎   │/_\\╎/~\\╎/_\\│
-    2  ·╌╌╌·╌╌╌·╌╌╌·╌╌╌·   ·╌╌╌·   ·╌╌╌·╌╌╌·╌╌╌·╌╌╌·╌╌╌·╌╌╌·╌╌╌·╌!╌·╌╌╌·╌╌╌·   ·
-       ╎/_\\│/_\\│/_\\║/_\\║   │   │/_\\ /_\\│/_\\╎/_\\╎/_\\╎/_\\│/*\\│/_\\ /_\\│   ╎***╎/~\\│
-    3  ·═══·═══· x ·══(·)══·═══·═══·══[8]══8═══·═══·═══·═══·═══·═══·═══·═══·═══·
-       ╎   │/_\\│   ║/_\\║/_\\│/_\\│/_\\╎/_\\x/_\\╎/_\\╎/~\\╎   │***│/~\\    │/_\\╎   ╎/_\\│
-    4  ·═══·═══·═══·═══·═══·═══·═══·═══0═══·═══·═══·══(·)══·═══·═══·═══·═══·═══·
-        /_\\│/_\\│/_\\║/_\\║/_\\│/*\\x/_\\╎/_\\│/_\\╎/~\\╎***╎***!   │/_\\x/_\\│/_\\╎/_\\╎/_\\│
-    5  ·═══·═══·═══·═══·═══·═══·═══·═══·═══·═══·═══·═══·═══·═══·═══·═══·═══·═══·
-       ╎/_\\│/_\\│   ║/_\\║/_\\│/_\\x/_\\╎/_\\│/_\\     *!*╎***│***│   ╎   │/_\\╎/_\\╎/_\\│
-    6  ·═══·═══·═══·═══· x ·═══·═══· x ·═══·═══·═══·═══·═══· x ·═══·═══·═══·═══·
-       ╎/_\\│/_\\│/_\\║/_\\║/_\\│/_\\x/_\\ /_\\│/_\\╎    ***╎***│***│*** /~\\│/_\\ /_\\╎/_\\x
-    7 (·)╌╌·   ·╌╌╌·╌╌╌·╌╌╌·╌╌╌·╌╌(·)╌╌·╌╌╌·╌╌(·)╌╌·╌╌╌·   ·╌╌╌·╌╌╌·╌╌╌· x ·╌╌╌·
-       ╎/_\\│   │/_\\║/_\\x/_\\│/_\\│    /_\\│/~\\╎***╎    /~\\│/~\\│/~\\╎/_\\│   ╎/_\\ /_\\│
-    8  ·╌╌╌·╌╌╌·   ·   ·╌╌╌·   ·╌╌╌·╌╌╌·╌╌╌·╌!╌·   ·╌╌╌·   ·╌╌╌·╌╌╌·╌╌╌·   ·╌╌╌·
-       ╎/_\\│/_\\│/_\\║/_\\║/_\\│/_\\│/_\\ /_\\│/*\\ *!*╎***╎   │/_\\│/_\\╎/_\\│/_\\╎/_\\╎/_\\│
-    9  ·───·───·───· x ·───·───·───·───·───·───·───·───·───·───· x ·───·───·──(·)
-    Tick 90: 3 villagers, 1 well
-    Houses: 123 of 123 standing, 17 burning
-    Fires put out: 0
-    Streets fallen: 18
-    Buckets: 16 drawn = 16 held + 0 thrown + 0 lost
-    100% of the village stands after turn 9 of 30.
-    """
-  with_tool(() => {
-    expect run_command("replay --seed 7 wi3 vk1 vj3 vi4 . . . . . . . . mk1i3 .")
-      == CommandResult { stdout: "{expected}\n" }
-  })
-}
-
 test "a walk that only its buckets stop is refused for them, and no other is" with scenarios {
   rubble = "buckets can't be carried over rubble"
   (walled_in, at_i3) = ("71 . . . . . . ws9 vs9 .", "7 wi3 vi3 . . . . . . . .")
@@ -399,72 +186,6 @@ test "a walk that only its buckets stop is refused for them, and no other is" wi
       expect run_command("replay --seed {moves}")
         == CommandResult { exit_code: 1, stderr: "brigade: {error}\n" }
     }
-  })
-}
-
-test "the same villager climbs out with no buckets" with scenarios {
-  expected = """
-       a   b   c   d   e   f   g   h   i   j   k   l   m   n   o   p   q   r   s
-    1  ·───·───·───· x ·───· x ·───·───·───·───·───· x ·───·───·───·───·───·───·
-       ╎/_\\ /_\\│   ╎/~\\╎/*\\╎/_\\ /_\\╎/_\\ /_\\║/_\\│/_\\│/_\\╎/_\\║/_\\ /_\\╎/_\\│/_\\│/_\\╎
-    2  ·╌╌╌·   ·╌╌╌·╌╌╌·╌╌╌·╌╌╌·   ·╌╌╌·   ·╌╌╌·   ·   ·╌╌╌·╌╌╌·╌╌╌·   ·╌╌╌·╌╌╌·
-       ╎/_\\╎/_\\│/~\\ ***╎***╎   ╎   ╎/_\\    ║/_\\│/_\\│/_\\ /_\\║   ╎/_\\╎/_\\│/_\\│/_\\╎
-    3  ·───·──(·)──·───·───·───·───·───·──(·)──·───·──(·)──·───·───·───·───·──(·)
-       ╎/_\\ /_\\│   ╎/~\\ /~\\x/_\\╎    /_\\ /_\\║/_\\│/~\\│/_\\╎/_\\║/_\\ /_\\╎/_\\│   │   ╎
-    4  ·═══·═══·═══·═══·═══·═══·═══·═══·═══· x ·═!═·═══·═══·═══·═══·═══·═══·═══·
-       ╎/_\\╎/_\\│/_\\╎/_\\ /_\\ /_\\╎/_\\╎/_\\ /_\\║   │***│/~\\╎/_\\║/_\\╎/_\\ /_\\x/_\\│/_\\╎
-    5  ·   ·╌╌╌·╌╌╌·╌╌╌·   ·╌╌╌·╌╌╌·   ·╌╌╌·╌╌╌·╌╌╌·╌╌╌·╌╌╌·╌╌╌·╌╌╌·╌╌╌·╌╌╌·╌╌╌·
-       ╎/_\\╎/_\\│/_\\╎/_\\ /_\\ /_\\╎/_\\╎/_\\╎   ║*!*│***x/~\\ /_\\!/_\\╎/_\\╎/_\\│   !/_\\╎
-    6  ·╌╌╌·   ·╌╌╌·╌╌╌·   ·   ·╌╌╌·  (·)╌╌·╌╌╌·╌╌╌·╌╌╌·   ·╌╌╌·   ·╌╌╌·╌╌╌·   ·
-           ╎/_\\│   ╎/_\\╎/*\\╎/_\\╎/_\\    ╎/_\\║   │***│/~\\ /_\\║/_\\╎/_\\x/_\\│/_\\│/*\\
-    7  ·───·───·───·───·───·───·───·───·───· x ·───·───·──(·)──·───·───·───· x ·
-        /_\\╎/_\\│/_\\╎   ╎*** /~\\ /_\\ /_\\╎/_\\║/_\\│/~\\│/_\\╎   ║/_\\╎/_\\ /_\\│   │/_\\╎
-    8  ·───·───·──(·)──·───·───·───·───·───·───·───·───·───·───·───·───·───·───0
-       x/_\\╎   │    *** *** /*\\╎/_\\╎/_\\╎/_\\║/_\\│/_\\│/_\\╎/_\\║/_\\╎/_\\╎/_\\│/_\\│   x
-    9  · x ·╌╌╌·╌╌╌·   ·╌╌╌·╌╌╌·   ·   ·╌╌╌·╌╌╌·╌╌╌·╌╌╌·╌╌╌·╌╌╌·╌╌╌·╌╌╌·   ·  (·)
-    Tick 70: 1 villager, 0 wells
-    Houses: 122 of 122 standing, 13 burning
-    Fires put out: 0
-    Streets fallen: 13
-    Buckets: 0 drawn = 0 held + 0 thrown + 0 lost
-    100% of the village stands after turn 7 of 30.
-    """
-  with_tool(() => {
-    expect run_command("replay --seed 71 . . . . . . vs9 . ms9s8")
-      == CommandResult { stdout: "{expected}\n" }
-  })
-}
-
-test "a villager with buckets can still go around the rubble" with scenarios {
-  expected = """
-       a   b   c   d   e   f   g   h   i   j   k   l   m   n   o   p   q   r   s
-    1  ·───·───·───·───·───·───·───·───·───·───·───·───·───·───·───·───·───·───·
-       │/~\\║/_\\║/_\\║/_\\│/_\\│/_\\║/_\\╎/~\\│***╎/~\\ /_\\│   │/_\\│/_\\╎/*\\│***╎/~\\╎   ║
-    2  ·───·───·───·───·───·───·───·───·───·───·───·───·──(·)──·───·───·───·───·
-       │***║/~\\║/_\\║/_\\│/_\\│/_\\║/_\\╎/_\\│/~\\ /_\\    │/_\\│/*\\│/_\\╎   │***╎/~\\╎/_\\║
-    3  ·───·───·───·───·──(·)──·───·─!─·───· x ·───·───·───·───·───·───· x ·───·
-       │/~\\║/_\\║/_\\║/_\\│/_\\│/_\\║/_\\ /_\\│/_\\ /_\\╎/_\\│   │***│/*\\╎/_\\│/*\\╎/_\\╎/_\\║
-    4  ·╌╌(·)╌╌·╌╌╌·╌╌╌·   ·╌╌╌·╌╌╌·╌╌╌·   ·╌╌╌·╌╌╌·╌╌╌·╌╌╌·╌╌╌·╌╌╌·╌╌╌·╌╌╌·╌╌╌·
-       │/_\\║/_\\║/_\\║/_\\│   │/_\\║   ╎/_\\│/_\\ /_\\╎   │/~\\│***│/~\\╎/_\\│/_\\╎/_\\╎/_\\║
-    5  ·───·───·───· x ·───·───·───·───·───·───·───·───·───·───·──(·)x ·───·───·
-       │/_\\║/_\\║/_\\║/_\\│/_\\│/_\\║/_\\ /_\\│/_\\╎/_\\╎/_\\│/_\\│   │/_\\╎/_\\│/_\\ /_\\╎/_\\║
-    6  ·╌╌╌· x ·╌╌╌·╌!(·)╌╌·╌╌╌·   ·╌╌╌·╌╌╌·╌╌╌·╌╌╌·╌╌(·)╌╌·╌╌╌·╌╌╌·╌╌╌· x ·╌╌╌·
-       │/_\\║/_\\║/_\\║/_\\│/_\\│/_\\║/_\\╎/_\\│/_\\╎/_\\╎/_\\│/_\\│/_\\│/_\\╎/_\\│/_\\x   ╎/_\\║
-    7  ·   ·   ·╌╌╌· x ·╌╌╌·╌╌╌·  (·)╌╌·   ·   ·╌╌╌· x ·╌╌╌·╌╌╌· x[·]  ·╌╌╌·╌╌╌·
-       │/_\\║/_\\║/_\\║   │/_\\│   ║/_\\ /_\\│/_\\╎/_\\╎/_\\│/_\\│/_\\│/_\\╎/_\\x/_\\ /_\\╎   ║
-    8  ·╌╌╌·   ·╌╌╌·   ·╌╌╌·   ·   ·   ·╌╌╌·╌╌╌·   ·╌╌╌·╌╌╌·╌╌╌·   ·╌╌╌·╌╌╌·╌╌╌·
-       │/_\\!/_\\║/_\\║/_\\│/_\\│/_\\║/_\\    │/_\\╎/_\\ /_\\│/_\\│/_\\│/_\\╎/_\\│/_\\╎/_\\╎/_\\║
-    9  ·═══·═══·═══·═══·═══· x ·═══·═══·═══·═══·═══·═══·═!═·═══·═══6═══·═══·═══·
-    Tick 60: 1 villager, 1 well
-    Houses: 130 of 130 standing, 10 burning
-    Fires put out: 0
-    Streets fallen: 12
-    Buckets: 14 drawn = 6 held + 0 thrown + 8 lost
-    100% of the village stands after turn 6 of 30.
-    """
-  with_tool(() => {
-    expect run_command("replay --seed 1 . . . . . wp7 vp7 . mp7p9")
-      == CommandResult { stdout: "{expected}\n" }
   })
 }
 
