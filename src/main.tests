@@ -36,6 +36,16 @@ test "an unattended run depends only on its options" with scenarios {
   })
 }
 
+test "a run with --map draws the village without labels, above its totals" with scenarios {
+  output = run_matching("small_run.txt", "run --seed 3 --villagers 40 --ticks 120 --map")
+  expect output.starts_with(" 2─>─3")
+}
+
+test "a run's large totals have commas" with scenarios {
+  output = run_matching("large_run.txt", "run --seed 2 --villagers 16000 --ticks 300")
+  expect output.starts_with("Tick 300: 16,000 villagers")
+}
+
 test "a run can have no villagers or no ticks" with scenarios {
   with_tool(() => {
     expect run_command("run --villagers 0 --ticks 200").stdout.contains("Buckets: 0 drawn")
@@ -72,6 +82,22 @@ test "a known game replays exactly" with scenarios {
   expect shown_at(output, "k7") == '8'
     and shown_at(output, "l7") == '5'
     and shown_at(output, "l6") == '0'
+}
+
+test "a game that keeps just 75% of the houses is won" with scenarios {
+  moves = """
+    wj5 vj5 vi5 vh5 vh4 vh3 vh2 . . wn7 vn7 vn8 . . . . vh6 vh7 vh8 . vg2 . . vj4 vk4 vi2 . vg8 .
+    vi7 . vj3 vj2 vf2 . vn6 vn5 vi8 . vg4 vg3 vf3 . ws9 vs9 vr9 vr8 . vg6 vj7 vj8 . vf8 . vf6 wc6
+    vc6 . ve2 . vf7 . vk5 vk6 . vo7 vd6 vd7 ve3 vd2 . vm7 vl7 . vr7 vr6 vs6 vs5 . ve6 vf4 . . vd5
+    ve5 vg5 vd4 vd1 vc1 . vd3 . ve4 vf5 .
+    """
+  output = run_matching("won_game.txt", "replay --seed 26 {moves.replace("\n", " ")}")
+  expect output.ends_with("75% of the village stands, and you have saved it!\n")
+}
+
+test "a game with no move but the ends of its turns is lost" with scenarios {
+  output = run_matching("lost_game.txt", "replay --seed 7{" .".repeat(30)}")
+  expect output.ends_with("25% of the village stands, and it needed 75%.\n")
 }
 
 test "a villager who's sent to a fire throws there, and leaves a gap in the line" with scenarios {
@@ -143,6 +169,22 @@ test "a replay stops at the first move that can't be made" with scenarios {
   })
 }
 
+test "a replay stops at a placement after the rain, or with none left to place" with scenarios {
+  with_tool(() => {
+    for (moves, error) in [
+      ("{". ".repeat(30)}va1", "move 31 (va1): the game is over"),
+      (
+        "va1 vb1 vc1 vd1 ve1 vf1 vg1 vh1 vi1 vj1 va1",
+        "move 11 (va1): no villager is free this turn",
+      ),
+      ("wk7 we3 wa1", "move 3 (wa1): no well can be dug this turn"),
+    ] {
+      expect run_command("replay --seed 7 {moves}")
+        == CommandResult { exit_code: 1, stderr: "brigade: {error}\n" }
+    }
+  })
+}
+
 test "a replay stops at a walk that can't be made" with scenarios {
   with_tool(() => {
     for (moves, error) in [
@@ -151,6 +193,7 @@ test "a replay stops at a walk that can't be made" with scenarios {
         "move 12 (ml5l4): that villager has only just arrived",
       ),
       ("va1 vb1 vc1 vd1 . . md1j1 mc1d1 mb1c1 ma1b1", "move 10 (ma1b1): no walk is left this turn"),
+      ("va1 . ma1b1 ma1c1", "move 4 (ma1c1): no villager is there to send"),
       ("vf1 . . . . . . . . mf1k1", "move 10 (mf1k1): that's too far to walk"),
       ("vk8 . . . . . . . . . . . . . . mk8l8", "move 16 (mk8l8): that's too far to walk"),
       (
