@@ -255,7 +255,7 @@ fn brigade_like(model: Model, grid: Grid) -> Brigade {
   fast
 }
 
-test "it moves the same buckets as the plain version" (seed: u32) {
+test "a brigade moves the same buckets as the plain version" (seed: u32) {
   var rng = random.new(seed)
   grid = Grid { width: 3 + 2 * rng.below(3), height: 2 + rng.below(4) }
   var model = random_model(grid, edit rng)

@@ -53,7 +53,7 @@ test "a card that just needs another byte gets it" {
   }
 }
 
-test "it keeps cards of every width that a village can need" (numbers: List<u32>, shift: u8) {
+test "a deck keeps cards of every width that a village can need" (numbers: List<u32>, shift: u8) {
   cards: List<Size> = numbers.map(number => (Int(number) << 8) >> (shift % 40))
   expect Deck.of(cards).list() == cards
 }

@@ -84,7 +84,7 @@ fn plain_tick(houses: Map<Spot, PlainHouse>, hits: Map<Spot, Int>) -> Map<Spot, 
   next
 }
 
-test "it burns the same houses as the plain version" (seed: u32) {
+test "a fire burns the same houses as the plain version" (seed: u32) {
   var rng = random.new(seed)
   grid = Grid { width: 3 + 2 * rng.below(3), height: 2 + rng.below(4) }
   var fire = Fire.new(grid), model = Map<Spot, PlainHouse>()

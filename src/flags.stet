@@ -183,7 +183,7 @@ test "sparse flags visit their members in order" (changes: List<(u16, Bool)>, re
   expect visited == model.keys().sorted()
 }
 
-test "it agrees with a list of Bools" (start: u8, end: u8, changes: List<(u8, Bool)>) {
+test "flags agree with a list of Bools" (start: u8, end: u8, changes: List<(u8, Bool)>) {
   var flags = Flags.new(256), model = [false; 256]
   flags.add_range(start, end)
   for number in start..end { model[number] = true }

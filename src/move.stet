@@ -61,7 +61,7 @@ test "every move reads back as itself" {
   }
 }
 
-test "anything else isn't a move" {
+test "a word with a bad letter, square or length isn't a move" {
   expect Move.parse(each("", "v", "vc", "va0", "vt1", "vc10", "xc4", "VC4", "..", "vé")) is none
 }
 

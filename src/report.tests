@@ -23,7 +23,7 @@ test "a crossing's line gives the shortest unbroken line of villagers to a manne
   expect line_for(game_after(moves).village, expected[..2]) == expected
 }
 
-test "it gives the hottest fire beside the crossing, or the first of two that are as hot" {
+test "a crossing's line gives the hottest fire beside it, or the first of two that are as hot" {
   grid = Grid { width: 5, height: 2 }
   var layout = Plan.empty(grid)
   for i, (fuel, heat) in [(1, 20), (90, 35), (70, 35)] {

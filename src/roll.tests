@@ -20,7 +20,7 @@ test "members and positions lead to each other" (seed: u64) {
   }
 }
 
-test "it samples as the library does" (seed: u64, part: u16) {
+test "a roll samples as the library does" (seed: u64, part: u16) {
   var rng = random.new(seed)
   (roll, list) = any_set(edit rng)
   for count in [0, part % (list.size + 1), list.size] {
@@ -30,7 +30,7 @@ test "it samples as the library does" (seed: u64, part: u16) {
   }
 }
 
-test "it keeps the members that the library would shuffle to the front" (seed: u64, part: u16) {
+test "a roll keeps the members that the library would shuffle to the front" (seed: u64, part: u16) {
   var rng = random.new(seed)
   (roll, list) = any_set(edit rng)
   for count in [0, min(list.size, 1), part % (list.size + 1), list.size] {

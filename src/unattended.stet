@@ -50,7 +50,10 @@ test "there's room for any number of villagers" (villagers: u32) {
 
 expect grid_for(u32.max_value()).width == 69_081
 
-test "it has the villagers that were asked for, and the wells are manned" (seed: u64, count: u8) {
+test "a run has the villagers that were asked for, and its wells are manned" (
+  seed: u64,
+  count: u8,
+) {
   crew = populate(seed, count, 100).brigade
   expect crew.villagers.count() == count
   expect crew.wells.count() > 0

@@ -1,37 +1,5 @@
-import ./grid { Heading, Street }
-import ./plain { Model, ModelCell }
-import ./refusal { Refusal }
-
-fn plain_cell(village: Village, cell: Int) -> ModelCell {
-  (crew, house) = (village.brigade, village.fire.house(cell))
-  var plain = ModelCell {
-    has_spring: village.springs.has(cell),
-    has_well: crew.wells.has(cell),
-    has_villager: crew.villagers.has(cell),
-    backlog: crew.backlog(cell),
-    was_built: house.fuel > 0 or village.fire.is_ruin(cell),
-    fuel: house.fuel,
-    damp: house.damp,
-    heat: house.heat,
-  }
-
-  for heading in Heading.all {
-    street = Street { cell, heading }
-    plain.has_fallen[Int(heading)] = village.has_fallen(street)
-    plain.capacity[Int(heading)] = crew.capacity(street)
-    plain.flow[Int(heading)] = crew.flow(street)
-  }
-
-  plain
-}
-
-fn expect_same(village: Village, plain: Model) {
-  grid = village.grid
-  for cell in grid.first()..grid.end() { expect plain_cell(village, cell) == plain.cells[cell] }
-  ledger = village.brigade.ledger
-  expect (ledger.drawn, ledger.thrown, ledger.lost) == (plain.drawn, plain.thrown, plain.lost)
-  expect village.fire.doused == plain.doused
-}
+import ./comparison { expect_same }
+import ./plain { Model }
 
 // `ticks` is how long the bad luck is spread over.
 fn compare_unattended(seed: u64, villagers: u32, ticks: u32, ticks_to_run: Int) {
@@ -51,53 +19,7 @@ test "an unattended run ends as the plain version's does" (seed: u64, villagers:
   compare_unattended(seed, villagers, ticks, ticks)
 }
 
-test "so does the start of a larger or a longer one" {
+test "a large or a long unattended run starts as the plain version's does" {
   set_time_limit(120s)
   compare_unattended(1, 2030, each(0, 10_000, u32.max_value()), 20)
-}
-
-// Every spring has a well, so that there's water all over.
-fn compare_each_tick(grid: Grid, seed: u32, ticks: u32, walks_per_tick: Int = 0) {
-  var rng = random.new(seed), placing = random.stream(seed, 1)
-  var plain = Model.generate(grid, ticks, rng)
-  layout = Plan.generate(grid, ticks, edit rng)
-  var village = Village.new(layout, rng)
-  for cell in grid.first()..grid.end() {
-    edit site = plain.cells[cell]
-    (site.has_villager, site.has_well) = (placing.chance(0.9), site.has_spring)
-    if site.has_villager { village.place_villager(grid.spot(cell)) }
-    if site.has_well { village.dig_well(grid.spot(cell)) }
-  }
-
-  for _ in 0..ticks {
-    village.tick()
-    plain.tick()
-    for _ in 0..walks_per_tick {
-      from = placing.between(grid.first(), grid.end() - 1)
-      to = placing.between(grid.first(), grid.end() - 1)
-      var refusal: Refusal? = none
-      village.send_villager(grid.spot(from), grid.spot(to)) catch e { refusal = e }
-      expect (refusal is some(:has_buckets)) == plain.is_stopped_by_buckets(from, to)
-      expect (refusal is none) == plain.send(from, to)
-    }
-
-    expect_same(village, plain)
-  }
-}
-
-test "every tick of a village of any shape is the plain version's" (seed: u32) {
-  set_time_limit(120s)
-  var rng = random.new(seed)
-  compare_each_tick(Grid { width: 3 + 2 * rng.below(8), height: 2 + rng.below(12) }, seed, 120)
-}
-
-test "so is every tick of a very wide or a very tall one" {
-  set_time_limit(120s)
-  (width, height) = each((3, 400), (127, 9), (129, 9), (301, 3), (1031, 2))
-  compare_each_tick(Grid { width, height }, 1, 30)
-}
-
-test "so is every tick of one whose villagers are sent about" (seed: u32) {
-  set_time_limit(120s)
-  compare_each_tick(Grid { width: 9, height: 6 }, seed, 80, walks_per_tick: 5)
 }

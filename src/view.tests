@@ -127,15 +127,6 @@ test "the top line has room for the most supplies, even if every house stood" {
   expect "{start}Standing: 100% (keep 75%)".size <= 80
 }
 
-test "? swaps the keys for the legend, and the game can be played meanwhile" {
-  var screen = Screen.new()
-  keys = screen.press("")
-  expect keys.contains("? legend") and not keys.contains("may fall soon")
-  expect screen.press("?").contains("! may fall soon")
-  expect screen.press("?") == keys
-  expect screen.press("?v").contains("A villager runs to j5.")
-}
-
 test "the cursor stops at the edges" {
   var screen = Screen.new()
   _ = screen.press("{"hk".repeat(20)}v{"lj".repeat(20)}v")
@@ -257,7 +248,7 @@ test "a refused walk keeps the pick, and a picked villager stays underlined" {
   expect screen.press("hm").contains("The villager at j5 walks to p5.")
 }
 
-test "other keys drop the pick, and then act as usual" {
+test "m on the picked villager drops the pick, and so do v, w, u and space, which then act" {
   (keys, moves) = each(
     ("m", "vj5 . va1"),
     ("v", "vj5 . va1"),
@@ -288,7 +279,7 @@ test "the + marks go over rubble for a villager with no buckets" {
   expect screen.marked().join(" ") == "g1 h1 i1 j1 l1 m1 n1 o1 h2 i2 j2 k2 l2 m2 n2 i3 k3 l3 m3 l4"
 }
 
-test "they stop at rubble for a villager who holds some" {
+test "the + marks stop at rubble for a villager who holds buckets" {
   (moves, can_climb) = each(("vi3", true), ("wi3 vi3", false))
   var screen = Screen.after("{moves} . . . . . . . .")
   _ = screen.go_to("i3")
@@ -322,6 +313,17 @@ test "the crossings marked + are those where the walk would be accepted" (seed: 
   }
 
   expect screen.marked() == accepted
+}
+
+// The rest of these tests are about the legend.
+
+test "? swaps the keys for the legend, and the game can be played meanwhile" {
+  var screen = Screen.new()
+  keys = screen.press("")
+  expect keys.contains("? legend") and not keys.contains("may fall soon")
+  expect screen.press("?").contains("! may fall soon")
+  expect screen.press("?") == keys
+  expect screen.press("?v").contains("A villager runs to j5.")
 }
 
 test "the keys and the legend cover walks, and none of their lines is cut" {

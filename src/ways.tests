@@ -58,7 +58,7 @@ fn plain_distances(links: [(Int, Int, Int)], starts: [Int], closed: [Int]) -> Ma
   best
 }
 
-test "it finds the same distances as the plain version" (seed: u32, rubble: Rubble) {
+test "the search finds the same distances as the plain version" (seed: u32, rubble: Rubble) {
   var rng = random.new(seed)
   grid = Grid { width: 3 + 2 * rng.below(4), height: 2 + rng.below(6) }
   var streets = Streets.new(grid), links = List<(Int, Int, Int)>()
