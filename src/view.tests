@@ -25,11 +25,21 @@ fn Screen.frame(edit self) -> Frame {
   @session.render((edit provider) => with ui.View = edit provider { show(edit state) })
 }
 
-// Returns the names of the crossings whose character and style pass a test, from the top down.
-fn Screen.crossings(edit self, is_wanted: fn(Char, Style) -> Bool) -> List<Text> {
-  lines = @frame()
+// Returns each line's characters, with their styles.
+fn Screen.characters(edit self) -> List<List<(Char, Style)>> {
+  @frame()
     .runs()
     .map(runs => runs.flat_map(run => run.text.char_list().map(char => (char, run.style))))
+}
+
+fn Screen.style_at(edit self, name: Str) -> Style {
+  (column, line) = map.position(square_named(name))
+  @characters()[map_top + line][column].1
+}
+
+// Returns the names of the crossings whose character and style pass a test, from the top down.
+fn Screen.crossings(edit self, is_wanted: fn(Char, Style) -> Bool) -> List<Text> {
+  lines = @characters()
   all_squares()
     .filter(square => {
       (column, line) = map.position(square)
@@ -101,6 +111,29 @@ test "villagers who are cut off are underlined in their own colour, even under t
   expect screen.crossings((_, style) => style.color == colour) == ["j5", "n7"]
   expect screen.crossings((_, style) => style.reverse) == ["j5"]
   expect Ink.all.count(ink => ink_style(ink).color == colour) == 1
+}
+
+test "a crossing's style shows the pick first, then who's cut off, and then the cursor" {
+  (green, orange) = (Style { color: :numbered(118), bold: true }, tui.Color.numbered(208))
+  cursor = Style { bold: true, reverse: true }
+
+  // k7 is at a well, j5 and k5 are cut off, and j4 is empty.
+  (start, keys, name, expected) = each(
+    ("a1", "", "k7", Style { color: :cyan, bold: true }),
+    ("k7", "", "k7", cursor),
+    ("k7", "m", "k7", Style { ..green, reverse: true }),
+    ("a1", "", "j5", Style { color: orange, bold: true, underline: true }),
+    ("j5", "", "j5", Style { ..cursor, color: orange, underline: true }),
+    ("j5", "m", "j5", Style { ..green, reverse: true, underline: true }),
+    ("j5", "ml", "j5", Style { ..green, reverse: true, underline: true }),
+    ("j5", "", "j4", Style { color: :numbered(243) }),
+    ("j5", "m", "j4", green),
+    ("j5", "mk", "j4", cursor),
+  )
+  var screen = Screen.after("wk7 vk7 vj5 vk5 .")
+  _ = screen.go_to(start)
+  _ = screen.press(keys)
+  expect screen.style_at(name) == expected
 }
 
 test "a villager is underlined once their street is seen to fall, and not before" {
