@@ -19,11 +19,13 @@ pub type Ink =
   | smoke
   | flame
   | blaze
-  | cut_off
-  | picked
-  | in_reach
 
-pub data Mark { text: Text, ink: Ink }
+pub data Mark {
+  text: Text,
+  ink: Ink,
+  // The cell of the crossing that this shows, if it shows one.
+  crossing: Size? = none,
+}
 
 // A ! marks a street that's due to fall within this many ticks, and a house that they could burn
 // down, even if it isn't alight yet.
@@ -69,7 +71,11 @@ pub fn each_labeled_line(village: Village, show: fn(Int, [Mark])) {
   })
 }
 
-pub fn plain_text(marks: [Mark]) -> Text { marks.map(mark => mark.text).join("").trim_end() }
+pub fn plain_text(marks: [Mark]) -> Text {
+  var line = ""
+  for mark in marks { line.add(mark.text) }
+  line.trim_end()
+}
 
 // A crossing, and the character on each side of it.
 fn crossing_marks(village: Village, cell: Int) -> [Mark; 3] {
@@ -85,10 +91,13 @@ fn crossing_marks(village: Village, cell: Int) -> [Mark; 3] {
   [left, crossing(village, cell), right]
 }
 
-pub fn crossing(village: Village, cell: Int) -> Mark {
-  if not village.brigade.villagers.has(cell) { return Mark { text: "·", ink: :street } }
+fn crossing(village: Village, cell: Int) -> Mark {
+  if not village.brigade.villagers.has(cell) {
+    return Mark { text: "·", ink: :street, crossing: cell }
+  }
+
   backlog = village.brigade.backlog(cell)
-  Mark { text: "{backlog}", ink: if backlog > 0 { :water } else { :dry } }
+  Mark { text: "{backlog}", ink: if backlog > 0 { :water } else { :dry }, crossing: cell }
 }
 
 fn paving(village: Village, street: Street) -> Mark {

@@ -1,9 +1,9 @@
 // The screen and its keys.
 import extra/term_ui as ui
-import extra/tui { Frame, Key, Style }
+import extra/tui { Frame, Key, Run, Style }
 import ./app { App }
 import ./game
-import ./map { Ink, Mark }
+import ./map { Ink }
 import ./report
 
 const tick_time = 90ms
@@ -16,44 +16,56 @@ const caption_row = 20
 const footer_top = 21
 
 table ink_style(ink: Ink) -> Style {
-  :ground   => Style { dim: true }
-  :street   => Style { color: :numbered(243) }
-  :cracked  => Style { color: :magenta, bold: true }
-  :rubble   => Style { color: :numbered(131) }
-  :dry      => Style { bold: true }
-  :water    => Style { color: :cyan, bold: true }
-  :spring   => Style { color: :numbered(33), bold: true }
-  :house    => Style { color: :green }
-  :smoke    => Style { color: :yellow }
-  :flame    => Style { color: :black, background: :yellow }
-  :blaze    => Style { color: :numbered(226), background: :red, bold: true }
-  :cut_off  => Style { color: :numbered(208), bold: true, underline: true }
-  :picked   => Style { color: :numbered(118), bold: true, reverse: true }
-  :in_reach => Style { color: :numbered(118), bold: true }
+  :ground  => Style { dim: true }
+  :street  => Style { color: :numbered(243) }
+  :cracked => Style { color: :magenta, bold: true }
+  :rubble  => Style { color: :numbered(131) }
+  :dry     => Style { bold: true }
+  :water   => Style { color: :cyan, bold: true }
+  :spring  => Style { color: :numbered(33), bold: true }
+  :house   => Style { color: :green }
+  :smoke   => Style { color: :yellow }
+  :flame   => Style { color: :black, background: :yellow }
+  :blaze   => Style { color: :numbered(226), background: :red, bold: true }
 }
 
-const legend: List<List<(Str, Ink, Str)>> = [
+// What the screen shows that the printed map doesn't.
+const cut_off_style = Style { color: :numbered(208), bold: true, underline: true }
+const picked_style = Style { color: :numbered(118), bold: true, reverse: true }
+const in_reach_style = Style { color: :numbered(118), bold: true }
+const cursor_style = Style { bold: true, reverse: true }
+const key_style = Style { bold: true }
+
+// A villager who's cut off stays underlined, whatever else marks them.
+table crossing_style(is_picked: Bool, is_cut_off: Bool, has_cursor: Bool, usual: Style) -> Style {
+  true | _    | _    | _ => Style { ..picked_style, underline: is_cut_off }
+  _    | true | _    | _ => Style { ..cut_off_style, reverse: has_cursor }
+  _    | _    | true | _ => cursor_style
+  _    | _    | _    | _ => usual
+}
+
+const legend: List<List<(Str, Style, Str)>> = [
   [
-    ("( )", :spring, "spring"),
-    ("[ ]", :spring, "well"),
-    ("0-8", :water, "buckets held"),
-    ("0-8", :cut_off, "cut off"),
-    ("0-8", :picked, "picked"),
-    ("+", :in_reach, "can walk here"),
+    ("( )", ink_style(:spring), "spring"),
+    ("[ ]", ink_style(:spring), "well"),
+    ("0-8", ink_style(:water), "buckets held"),
+    ("0-8", cut_off_style, "cut off"),
+    ("0-8", picked_style, "picked"),
+    ("+", in_reach_style, "can walk here"),
   ],
   [
-    (`/_\`, :house, "house"),
-    (`/~\`, :smoke, "scorching"),
-    (`/*\`, :flame, "alight"),
-    ("***", :blaze, "spreading"),
-    ("...", :rubble, "ruin"),
-    ("╌─═", :street, "carries 1-3"),
+    (`/_\`, ink_style(:house), "house"),
+    (`/~\`, ink_style(:smoke), "scorching"),
+    (`/*\`, ink_style(:flame), "alight"),
+    ("***", ink_style(:blaze), "spreading"),
+    ("...", ink_style(:rubble), "ruin"),
+    ("╌─═", ink_style(:street), "carries 1-3"),
   ],
   [
-    (">", :water, "handover"),
-    ("x", :rubble, "fallen"),
-    ("!", :cracked, "may fall soon; a falling house can take a street"),
-    ("?", :dry, "keys"),
+    (">", ink_style(:water), "handover"),
+    ("x", ink_style(:rubble), "fallen"),
+    ("!", ink_style(:cracked), "may fall soon; a falling house can take a street"),
+    ("?", key_style, "keys"),
   ],
 ]
 
@@ -106,12 +118,7 @@ fn ask_for_room(edit frame: Frame) {
 
 fn draw(edit frame: Frame, state: App) {
   frame.put(0, 0, status(state), Style { bold: true })
-  map.each_labeled_line(state.village(), (number, marks) => {
-    put_marks(edit frame, map_top + number, marks)
-  })
-
-  draw_crossings(edit frame, state)
-
+  draw_map(edit frame, state)
   frame.put(0, crossing_row, report.crossing(state.village(), state.cursor), Style {})
   if state.playback is none {
     frame.put(0, caption_row, state.caption(), Style { bold: true })
@@ -125,14 +132,37 @@ fn draw(edit frame: Frame, state: App) {
   }
 }
 
+fn draw_map(edit frame: Frame, state: App) {
+  village = state.village()
+  (cut_off, destinations) = (village.cut_off(), state.destinations())
+  picked = state.picked.map(square => village.grid.cell(square))
+  cursor = village.grid.cell(state.cursor)
+
+  map.each_labeled_line(village, (number, marks) => {
+    runs = marks.map(mark => {
+      var run = Run { text: mark.text, style: ink_style(mark.ink) }
+      cell = mark.crossing else return run
+      if destinations.has(cell) { run = Run { text: "+", style: in_reach_style } }
+      run.style = crossing_style(picked == cell, cut_off.has(cell), cursor == cell, run.style)
+      run
+    })
+
+    frame.put_row(0, map_top + number, runs)
+  })
+
+  // The terminal's own cursor is put there too, for a screen that can't show the highlight.
+  (column, line) = map.position(state.cursor)
+  frame.cursor = (column, map_top + line)
+}
+
 fn draw_legend(edit frame: Frame) {
   for i, entries in legend {
-    var marks = List<Mark>()
-    for (text, ink, meaning) in entries {
-      marks.extend([Mark { text, ink }, Mark { text: " {meaning}  ", ink: :ground }])
+    var runs = List<Run>()
+    for (text, style, meaning) in entries {
+      runs.extend([Run { text, style }, Run { text: " {meaning}  ", style: ink_style(:ground) }])
     }
 
-    put_marks(edit frame, footer_top + i, marks)
+    frame.put_row(0, footer_top + i, runs)
   }
 }
 
@@ -143,42 +173,4 @@ fn status(state: App) -> Text {
   spare = "{report.counted(played.spare_villagers, "villager")}, {report.counted(played.spare_wells, "well")}"
   standing = "{game.score(state.village())}% (keep {game.winning_percent}%)"
   "Turn {turn}/{game.turns}  To place: {spare}  Walks: {played.walks_left()}  Standing: {standing}"
-}
-
-fn put_marks(edit frame: Frame, row: Int, marks: [Mark]) {
-  frame.put_row(0, row, marks.map(mark => tui.Run { text: mark.text, style: ink_style(mark.ink) }))
-}
-
-// Draws the crossings again, with what the screen adds to the printed map.
-fn draw_crossings(edit frame: Frame, state: App) {
-  village = state.village()
-  (cut_off, destinations) = (village.cut_off(), state.destinations())
-  for cell in village.grid.cells() {
-    spot = village.grid.spot(cell)
-    var mark = map.crossing(village, cell)
-    if destinations.has(cell) { mark = Mark { text: "+", ink: :in_reach } }
-    if cut_off.has(cell) { mark.ink = :cut_off }
-
-    style = if state.picked is some(picked) and spot == picked {
-      Style { ..ink_style(:picked), underline: mark.ink is :cut_off }
-    } else if spot == state.cursor {
-      cursor_style(mark.ink)
-    } else {
-      ink_style(mark.ink)
-    }
-
-    (column, line) = map.position(spot)
-    frame.put(column, map_top + line, mark.text, style)
-
-    // The terminal's own cursor is put there too, for a screen that can't show the highlight.
-    if spot == state.cursor { frame.cursor = (column, map_top + line) }
-  }
-}
-
-fn cursor_style(ink: Ink) -> Style {
-  if ink is :cut_off {
-    Style { ..ink_style(ink), reverse: true }
-  } else {
-    Style { reverse: true, bold: true }
-  }
 }

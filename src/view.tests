@@ -106,11 +106,12 @@ test "a line describes the cursor's crossing in the tick that's shown, even besi
 
 test "villagers who are cut off are underlined in their own colour, even under the cursor" {
   var screen = Screen.after("wk7 vk7 vl7 vn7 vj5")
-  colour = ink_style(:cut_off).color
+  colour = cut_off_style.color
   expect screen.underlined() == ["j5", "n7"]
   expect screen.crossings((_, style) => style.color == colour) == ["j5", "n7"]
   expect screen.crossings((_, style) => style.reverse) == ["j5"]
-  expect Ink.all.count(ink => ink_style(ink).color == colour) == 1
+  others = Ink.all.map(ink => ink_style(ink)) + [picked_style, in_reach_style, cursor_style]
+  expect others.all(style => style.color != colour)
 }
 
 test "a crossing's style shows the pick first, then who's cut off, and then the cursor" {
@@ -402,11 +403,15 @@ test "no street falls without a warning that the screen explains" (seed: u64, tu
   }
 }
 
-test "the legend has an entry for each ink, and for a handover's arrow" {
-  for ink in Ink.all.filter(used => used is not :ground) {
-    expect legend.any(entries => entries.any(entry => entry.1 == ink))
+test "the legend explains each ink, each highlight and a handover's arrow" {
+  // Bare ground needs no entry, and a villager with no buckets is the 0 of "0-8 buckets held".
+  inks = Ink.all.filter(ink => ink is not :ground | :dry)
+  for style in inks.map(ink => ink_style(ink)) + [cut_off_style, picked_style, in_reach_style] {
+    expect legend.any(entries => entries.any(entry => entry.1 == style))
   }
 
   var screen = Screen.new()
-  expect screen.press("?").contains("> handover")
+  shown = screen.press("?")
+  expect shown.contains("0-8 buckets held") and shown.contains("> handover")
+  expect screen.characters()[footer_top + 2].has(('?', Style { bold: true }))
 }
