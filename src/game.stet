@@ -73,6 +73,12 @@ pub fn Game.arguments(self) -> Text {
   (["--seed {@seed}"] + @moves.map(made => made.text())).join(" ")
 }
 
+// The line that's printed when the player quits, and saved if their window closes.
+pub fn Game.parting_line(self) -> Text {
+  next = if @is_over() { "To see it again: brigade replay" } else { "To carry on: brigade play" }
+  "{next} {@arguments()}"
+}
+
 pub fn Game.is_over(self) -> Bool { @turns_played >= turns }
 
 // The moves since the last end of a turn.
