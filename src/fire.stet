@@ -3,7 +3,7 @@
 // Few houses are alight at once, so a tick visits only them and their neighbours.
 part proofs/fire
 
-import ./flags { Flags, SparseFlags, Walk }
+import ./flags { Flags, Scan, SparseFlags }
 import ./grid { Grid, Side }
 import ./strips { Strips }
 
@@ -339,20 +339,20 @@ fn spread(
     and lists_caught(changes, result.1, old warmth, warmth)
 
   var spent: Size = 0, caught: Size = changes.size
-  var walk = flames.walk()
+  var scan = flames.scan()
   loop {
-    invariant every block: Size { not flames.is_left(walk, block) or flames.holds(block) }
+    invariant every block: Size { not flames.is_left(scan, block) or flames.holds(block) }
     invariant every block in 0..warmth.size {
-      is_done = is_visited(flames, walk, old warmth, block)
+      is_done = is_visited(flames, scan, old warmth, block)
       warmth[block] == grown(
         (old warmth)[block],
         is_done,
-        blazes_visited(width, flames, walk, old warmth, block),
+        blazes_visited(width, flames, scan, old warmth, block),
       ) and fuel[block] == (old fuel)[block] - Int(is_done)
     }
 
-    spec (walked, warmth_before) = (walk, warmth)
-    block = flames.next(edit walk) else return (spent, caught)
+    spec (scan_before, warmth_before) = (scan, warmth)
+    block = flames.next(edit scan) else return (spent, caught)
     burn_house(
       width,
       block,
@@ -367,15 +367,15 @@ fn spread(
     prove every other in 0..warmth.size {
       warmth[other] == grown(
         (old warmth)[other],
-        is_visited(flames, walk, old warmth, other),
-        blazes_visited(width, flames, walk, old warmth, other),
+        is_visited(flames, scan, old warmth, other),
+        blazes_visited(width, flames, scan, old warmth, other),
       )
     } by {
       one_more_is_visited(
         width,
         flames,
-        walked,
-        walk,
+        scan_before,
+        scan,
         old warmth,
         warmth_before,
         warmth,

@@ -90,9 +90,9 @@ pub inline fn SparseFlags.set(edit self, number: Size, is_member: Bool) -> Bool 
   was_member
 }
 
-// How far a visit to the members has got. It has the bits that are left of one word of flags, and
+// How far a scan of the members has got. It has the bits that are left of one word of flags, and
 // of the word of `used_words` before `next_group`.
-pub type Walk { next_group: Size = 0, used: u64 = 0, index: Size = 0, bits: u64 = 0 }
+pub type Scan { next_group: Size = 0, used: u64 = 0, index: Size = 0, bits: u64 = 0 }
   claim @bits == 0 or not is_ahead(@next_group, @used, @index)
   claim @next_group > 0 or @used == 0
 
@@ -100,15 +100,15 @@ spec fn is_ahead(next_group: Int, used: u64, index: Int) -> Bool {
   index / 64 >= next_group or (index / 64 == next_group - 1 and has_bit(used, index % 64))
 }
 
-pub fn SparseFlags.walk(self) -> Walk {
+pub fn SparseFlags.scan(self) -> Scan {
   claim every number: Size { @is_left(result, number) == @holds(number) }
 
-  Walk {}
+  Scan {}
 }
 
-pub spec fn SparseFlags.is_left(self, walk: Walk, number: Size) -> Bool {
+pub spec fn SparseFlags.is_left(self, scan: Scan, number: Size) -> Bool {
   opaque
-  @is_left_of(walk.next_group, walk.used, walk.index, walk.bits, number)
+  @is_left_of(scan.next_group, scan.used, scan.index, scan.bits, number)
 }
 
 spec fn SparseFlags.is_left_of(
@@ -124,21 +124,21 @@ spec fn SparseFlags.is_left_of(
 }
 
 // Returns each member once, from the smallest up.
-pub inline fn SparseFlags.next(self, edit walk: Walk) -> Size? {
-  claim if result is some(member) { @is_left(old walk, member) }
+pub inline fn SparseFlags.next(self, edit scan: Scan) -> Size? {
+  claim if result is some(member) { @is_left(old scan, member) }
   claim every number: Size {
-    @is_left(walk, number) == (@is_left(old walk, number) and result != number)
+    @is_left(scan, number) == (@is_left(old scan, number) and result != number)
   }
 
   claim if result is none {
-    every number: Size { not @is_left(walk, number) }
+    every number: Size { not @is_left(scan, number) }
   }
 
-  var next_group = walk.next_group, used = walk.used, index = walk.index, bits = walk.bits
+  var next_group = scan.next_group, used = scan.used, index = scan.index, bits = scan.bits
   while bits == 0 and (used != 0 or next_group < @used_words.words.size) {
     invariant (bits == 0 or not is_ahead(next_group, used, index)) and (next_group > 0 or used == 0)
     invariant every number: Size {
-      @is_left_of(next_group, used, index, bits, number) == @is_left(old walk, number)
+      @is_left_of(next_group, used, index, bits, number) == @is_left(old scan, number)
     }
 
     if used == 0 {
@@ -161,12 +161,12 @@ pub inline fn SparseFlags.next(self, edit walk: Walk) -> Size? {
   }
 
   if bits == 0 {
-    walk = Walk { next_group, used, index, bits }
+    scan = Scan { next_group, used, index, bits }
     return none
   }
 
   proof lowest_set_bit(bits)
-  walk = Walk { next_group, used, index, bits: bits & (bits - 1) }
+  scan = Scan { next_group, used, index, bits: bits & (bits - 1) }
   64 * index + bits.trailing_zeros()
 }
 
@@ -178,8 +178,8 @@ test "sparse flags visit their members in order" (changes: List<(u16, Bool)>, re
     if is_member { model.add(number) } else { model.retain(member => member != number) }
   }
 
-  var walk = flags.walk()
-  while flags.next(edit walk) is some(number) { visited.push(number) }
+  var scan = flags.scan()
+  while flags.next(edit scan) is some(number) { visited.push(number) }
   expect visited == model.keys().sorted()
 }
 

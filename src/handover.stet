@@ -1,4 +1,7 @@
 // The rules for one handover, between two villagers who know only each other's backlogs.
+//
+// The game never runs `weight` or `flow`. It runs the gates in circuits.stet, and these two are
+// what the proofs and the tests check those gates against, so they have to stay apart from them.
 
 pub const queue_size = 8
 pub const max_capacity = 3

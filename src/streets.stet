@@ -16,16 +16,16 @@ spec fn are_sound(grid: Grid, capacities: [u8], fallen: Flags) -> Bool {
   opaque
   every street: Street {
     if fallen.holds(number_of(street)) {
-      grid.is_inside(street) and capacity_in(capacities, number_of(street)) == 0
+      grid.is_inside(street) and stored_capacity(capacities, number_of(street)) == 0
     } else {
-      grid.is_inside(street) or capacity_in(capacities, number_of(street)) == 0
+      grid.is_inside(street) or stored_capacity(capacities, number_of(street)) == 0
     }
   }
 }
 
 spec fn number_of(street: Street) -> Int { 2 * street.cell + Int(street.heading) }
 
-spec fn capacity_in(capacities: [u8], number: Int) -> Capacity {
+spec fn stored_capacity(capacities: [u8], number: Int) -> Capacity {
   opaque
   if 0 <= number < 4 * capacities.size { pair(capacities[number / 4], number % 4) } else { 0 }
 }
@@ -39,7 +39,7 @@ pub spec fn Streets.carries(self, street: Street) -> Int {
     unfold are_sound(@grid, @capacities, @fallen)
   }
 
-  capacity_in(@capacities, number_of(street))
+  stored_capacity(@capacities, number_of(street))
 }
 
 pub spec fn Streets.is_down(self, street: Street) -> Bool {
@@ -84,11 +84,11 @@ inline fn with_pair(byte: u8, slot: Slot, capacity: Capacity) -> u8 {
 
 inline fn set_capacity(edit capacities: [u8], number: Size, capacity: Capacity) {
   claim every other: Street {
-    capacity_in(capacities, number_of(other))
+    stored_capacity(capacities, number_of(other))
       == if number_of(other) == number {
         capacity
       } else {
-        capacity_in(old capacities, number_of(other))
+        stored_capacity(old capacities, number_of(other))
       }
   }
 

@@ -101,25 +101,25 @@ spec fn blazes_in(width: Int, warmth: [Warmth], block: Int) -> Int {
     + Int(warmth_at(warmth, block + width) >= blazing_heat)
 }
 
-spec fn is_visited(flames: SparseFlags, walk: Walk, first: [Warmth], block: Int) -> Bool {
-  0 <= block < 1 << 56 and warmth_at(first, block) > 0 and not flames.is_left(walk, block)
+spec fn is_visited(flames: SparseFlags, scan: Scan, first: [Warmth], block: Int) -> Bool {
+  0 <= block < 1 << 56 and warmth_at(first, block) > 0 and not flames.is_left(scan, block)
 }
 
-spec fn has_blazed(flames: SparseFlags, walk: Walk, first: [Warmth], block: Int) -> Int {
-  Int(is_visited(flames, walk, first, block) and warmth_at(first, block) >= blazing_heat)
+spec fn has_blazed(flames: SparseFlags, scan: Scan, first: [Warmth], block: Int) -> Int {
+  Int(is_visited(flames, scan, first, block) and warmth_at(first, block) >= blazing_heat)
 }
 
 spec fn blazes_visited(
   width: Int,
   flames: SparseFlags,
-  walk: Walk,
+  scan: Scan,
   first: [Warmth],
   block: Int,
 ) -> Int {
-  has_blazed(flames, walk, first, block - width)
-    + has_blazed(flames, walk, first, block - 1)
-    + has_blazed(flames, walk, first, block + 1)
-    + has_blazed(flames, walk, first, block + width)
+  has_blazed(flames, scan, first, block - width)
+    + has_blazed(flames, scan, first, block - 1)
+    + has_blazed(flames, scan, first, block + 1)
+    + has_blazed(flames, scan, first, block + width)
 }
 
 // The warmth of `other` after a visit to `block`.
@@ -135,31 +135,31 @@ spec fn after_visit(width: Int, warmth: [Warmth], block: Int, other: Int) -> Int
 proof fn one_more_is_visited(
   width: Side,
   flames: SparseFlags,
-  walked: Walk,
-  walk: Walk,
+  scan_before: Scan,
+  scan: Scan,
   first: [Warmth],
   before: [Warmth],
   after: [Warmth],
   block: Size,
   other: Size,
 ) {
-  require flames.is_left(walked, block),
+  require flames.is_left(scan_before, block),
     warmth_at(first, block) > 0,
     warmth_at(before, block) == warmth_at(first, block)
   require every number: Size {
-    flames.is_left(walk, number) == (flames.is_left(walked, number) and number != block)
+    flames.is_left(scan, number) == (flames.is_left(scan_before, number) and number != block)
   }
 
   require warmth_at(before, other) == grown(
     warmth_at(first, other),
-    is_visited(flames, walked, first, other),
-    blazes_visited(width, flames, walked, first, other),
+    is_visited(flames, scan_before, first, other),
+    blazes_visited(width, flames, scan_before, first, other),
   )
   require warmth_at(after, other) == after_visit(width, before, block, other), block < 1 << 56
   claim warmth_at(after, other) == grown(
     warmth_at(first, other),
-    is_visited(flames, walk, first, other),
-    blazes_visited(width, flames, walk, first, other),
+    is_visited(flames, scan, first, other),
+    blazes_visited(width, flames, scan, first, other),
   )
 }
 
