@@ -101,6 +101,8 @@ inline fn connect(
   for direction, street in grid.streets_at(cell) {
     invariant connects(grid, streets, villagers, old queues, queues, cell, direction)
 
+    // The & and the product avoid branches, which the processor can't predict among villagers who
+    // are scattered at random. With an `if`, a large village takes longer to set up.
     is_manned = villagers.has(street.cell) & villagers.has(grid.far_end(street))
     queues.set_capacity(place, direction, streets.capacity(street) * u8(is_manned))
   }
@@ -114,8 +116,8 @@ inline fn Brigade.ends(self, street: Street) -> (Place, Place, Direction) {
   claim layout.crossing(result.1) == @queues.partner(red_end_of(@grid, street), result.2)
 
   (near, far, is_odd) = (street.cell, @grid.far_end(street), street.cell & 1)
-  red_end = near + (far - near) * is_odd
-  (@place(red_end), @place(near + far - red_end), 2 * Int(street.heading) + is_odd)
+  (red_end, black_end) = if is_odd == 1 { (far, near) } else { (near, far) }
+  (@place(red_end), @place(black_end), 2 * Int(street.heading) + is_odd)
 }
 
 pub fn Brigade.capacity(self, street: Street) -> Capacity {
@@ -288,6 +290,8 @@ pub simd fn Brigade.throw(edit self, fire: Fire) {
   @hit_count = 0
   if fire.burning == 0 { return }
 
+  // The queues list the throwers' crossings, and the loop replaces each with the block that they
+  // hit. One list serves for both, since a tick can't allocate, and a second would have to be kept.
   edit targets = @targets
   count = @queues.throw(fire.fronts, edit targets)
   first = @grid.first()
@@ -298,8 +302,8 @@ pub simd fn Brigade.throw(edit self, fire: Fire) {
 
     invariant every index in at..count { (old self).throws(fire, first + targets[index]) == 1 }
 
-    targets[at] =
-      fire.hottest_beside(first + targets[at]) else panic("a front has a fire beside it")
+    thrower = first + targets[at]
+    targets[at] = fire.hottest_beside(thrower) else panic("a front has a fire beside it")
   }
 
   @hit_count = count
@@ -334,9 +338,6 @@ pub fn Brigade.hits(self) -> [Size] { @targets[..@hit_count] }
 // at a well draw as much as it gives and there's room for. Bids at one crossing are never equal, so
 // a villager takes part in one handover at most, and no bucket can go two streets.
 pub fn Brigade.hand_over_and_draw(edit self, ranks: Ranks) {
-  require ranks[0] != ranks[1], ranks[0] != ranks[2], ranks[0] != ranks[3]
-  require ranks[1] != ranks[2], ranks[1] != ranks[3], ranks[2] != ranks[3]
-
   proved require every a in 0..4 {
     every b in 0..a { ranks[a] != ranks[b] }
   }

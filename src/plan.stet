@@ -101,7 +101,7 @@ fn Plan.lay_streets(edit self, edit rng: Rng) -> Roll {
 
 inline fn Plan.lay(edit self, street: Street, kind: Capacity, edit laid: Flags, edit rng: Rng) {
   is_missing = kind == alley and rng.chance(missing_alley_chance)
-  @streets.lay(street, kind * u8(not is_missing))
+  @streets.lay(street, if is_missing { 0 } else { kind })
   laid.set(street.number(), not is_missing)
 }
 
